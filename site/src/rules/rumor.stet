@@ -1,0 +1,40 @@
+// A rumor is one small truth, and the tellings that grew from it.
+import ../stories/puddle
+
+pub const last_stage = 4
+
+// How many times the story has been passed on. Stage 0 is the truth.
+pub type Stage = Int where 0 <= it <= last_stage
+
+// Something that a teller adds, such as a ferry, and that everyone after them repeats.
+pub type Detail = | puddle(puddle.Detail)
+
+// A story is a list of these, written as an outline: each telling was heard from the nearest one
+// above it that's a stage earlier.
+pub data Telling {
+  stage: Stage,
+  adds: Detail,
+  title: Text,
+  hearsay: Text,
+  teller: Text,
+  note: Text,  // What's written on the drawing once this has been corrected.
+}
+
+pub table Rumor | truth: Str {
+  puddle        | "a puddle"
+}
+
+pub fn Rumor.story(self) -> List<Telling> {
+  match self {
+    :puddle => puddle.story
+  }
+}
+
+// About how large the thing is said to be at each stage, in centimeters.
+pub fn Rumor.size_at(self, stage: Stage) -> Int {
+  sizes = match self {
+    :puddle => [60, 1_400, 90_000, 2_400_000, 41_000_000]
+  }
+
+  sizes[stage]
+}
