@@ -43,6 +43,12 @@ pub fn Town.new(sheet: Sheet) -> Town {
 pub fn Town.plot_indexes(self) -> List<Int> { List.filled_by(@plots.size, i => i) }
 pub fn Town.version(self, plot: Int) -> read Version { @spread.versions[plot] }
 
+// The plots that are one street away.
+pub fn Town.neighbors(self, plot: Int) -> List<Int> {
+  @streets.filter(street => street.to == plot).map(street => street.from)
+    + @streets.filter(street => street.from == plot).map(street => street.to)
+}
+
 // Where a street leaves one ring road, and where it meets the other.
 pub fn Town.ends_of(self, street: Street) -> (Vector, Vector) {
   (from, to) = (@plots[street.from], @plots[street.to])
