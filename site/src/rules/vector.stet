@@ -21,12 +21,11 @@ pub fn Vector.direction(self) -> Vector {
   if @length() == 0.0 { self } else { self / @length() }
 }
 
-// How far it is to the nearest point of the straight line from `start` to `end`.
-pub fn Vector.distance_to_line(self, start: Vector, end: Vector) -> F64 {
+// The nearest point of the straight line from `start` to `end`.
+pub fn Vector.nearest_on_line(self, start: Vector, end: Vector) -> Vector {
   direction = (end - start).direction()
-  along = (self - start).dot(direction).clamp(0.0, start.distance_to(end))
-  @distance_to(start + direction * along)
+  start + direction * (self - start).dot(direction).clamp(0.0, start.distance_to(end))
 }
 
-expect Vector(5, 3).distance_to_line(Vector(0, 0), Vector(10, 0)) == 3.0
-expect Vector(13, 4).distance_to_line(Vector(0, 0), Vector(10, 0)) == 5.0
+expect Vector(5, 3).nearest_on_line(Vector(0, 0), Vector(10, 0)) == Vector(5, 0)
+expect Vector(13, 4).nearest_on_line(Vector(0, 0), Vector(10, 0)) == Vector(10, 0)
