@@ -30,7 +30,7 @@ pub fn Bicycle.is_on(self, roads: Roads) -> Bool { roads.are_joined(@from, @to) 
 
 // Turns round on the spot, if a new aim calls for that.
 pub fn Bicycle.face(edit self, roads: Roads, aim: Aim, top_speed: F64) {
-  require @is_on(roads)
+  proved require @is_on(roads)
   claim @is_on(roads)
 
   position = @position(roads)
@@ -50,7 +50,7 @@ pub fn Bicycle.face(edit self, roads: Roads, aim: Aim, top_speed: F64) {
 
 // Returns true once it has reached the end of a route.
 pub fn Bicycle.pedal(edit self, roads: Roads, aim: Aim, top_speed: F64, seconds: F64) -> Bool {
-  require @is_on(roads)
+  proved require @is_on(roads)
   claim @is_on(roads)
 
   wanted_speed = if aim is :coast { 0.0 } else { top_speed }
@@ -69,7 +69,7 @@ pub fn Bicycle.pedal(edit self, roads: Roads, aim: Aim, top_speed: F64, seconds:
 }
 
 fn Bicycle.roll(edit self, roads: Roads, aim: Aim, distance: F64) {
-  require @is_on(roads)
+  proved require @is_on(roads)
   claim @is_on(roads)
 
   @along += distance

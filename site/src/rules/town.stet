@@ -40,7 +40,12 @@ pub fn Town.new(sheet: Sheet) -> Town {
   Town { sheet, spread, plots, streets }
 }
 
-pub fn Town.plot_indexes(self) -> List<Int> { List.filled_by(@plots.size, i => i) }
+pub fn Town.plot_indexes(self) -> List<Int> {
+  claim result == range_list(0, @plots.size)
+
+  List.filled_by(@plots.size, i => i)
+}
+
 pub fn Town.version(self, plot: Int) -> read Version { @spread.versions[plot] }
 
 // The plots that are one street away.
@@ -104,9 +109,24 @@ fn cross_streets(versions: [Version], plots: [Plot], edit rng: Rng) -> List<Stre
     for from in 1..to {
       are_peers = versions[from].telling.stage == versions[to].telling.stage
       are_neighbors = plots[from].center.direction().dot(plots[to].center.direction()) > 0.3
-      if are_peers and are_neighbors and rng.chance(0.7) { streets.push(Street { from, to }) }
+      if not (are_peers and are_neighbors) { continue }
+      has_room = has_room_for_gate(versions, plots, from, to)
+        and has_room_for_gate(versions, plots, to, from)
+      if has_room and rng.chance(0.8) { streets.push(Street { from, to }) }
     }
   }
 
   streets
+}
+
+// The arrow keys couldn't tell two streets apart if they left a plot in much the same direction.
+fn has_room_for_gate(versions: [Version], plots: [Plot], plot: Int, destination: Int) -> Bool {
+  wanted = (plots[destination].center - plots[plot].center).direction()
+  for other, version in versions {
+    has_street = version.source == plot or versions[plot].source == other
+    taken = (plots[other].center - plots[plot].center).direction()
+    if has_street and wanted.dot(taken) > 0.5 { return false }
+  }
+
+  true
 }

@@ -1,0 +1,105 @@
+// One ride through one town: where the bicycle is, and what its bell has corrected.
+import ./bicycle { Aim, Bicycle }
+import ./paving { open_paths, pave }
+import ./roads { Roads, keeps_every_road }
+import ./route { Route }
+import ./spread { truth }
+import ./town { Sheet, Town }
+import ./vector { Vector }
+
+// The corner of each ring road that's in front of its plot, where a guided ride stops to look.
+const viewpoint = 24
+
+pub type Ride {
+  pub readonly town: Town,
+  pub readonly roads: Roads,
+  pub readonly bicycle: Bicycle,
+  pub readonly aim: Aim = :coast,
+  pub readonly seconds: F64 = 0.0,                   // This only drives the animation.
+  pub readonly corrected_at: Map<Int, F64> = Map(),  // By plot, in the order that they were rung.
+}
+  claim @bicycle.is_on(@roads)
+  claim not @corrected_at.has(truth)
+
+pub fn Ride.new(sheet: Sheet) -> Ride {
+  town = Town(sheet)
+  roads = pave(town)
+  start = roads.nearest_corner(town.plots[truth].ring_corner(viewpoint))
+  bicycle = Bicycle(start, roads.corners[start].exits[1])
+  Ride { town, roads, bicycle }
+}
+
+// The farther out, the larger everything is. The bicycle's speed, the bell's reach and the view
+// all grow by this factor, so that a sea doesn't take all day.
+pub fn grandeur_at(point: Vector) -> F64 { min(1.0 + point.length() / 950.0, 2.9) }
+
+pub fn Ride.position(self) -> Vector { @bicycle.position(@roads) }
+pub fn Ride.here(self) -> Int { @town.nearest_plot(@position()) }
+pub fn Ride.bell_reach(self) -> F64 { 58.0 * grandeur_at(@position()) }
+fn Ride.top_speed(self) -> F64 { 120.0 * grandeur_at(@position()) }
+
+pub fn Ride.is_standing(self, plot: Int) -> Bool { plot != truth and not @corrected_at.has(plot) }
+
+pub fn Ride.is_in_earshot(self, plot: Int) -> Bool {
+  @town.plots[plot].gap_to(@position()) <= @bell_reach()
+}
+
+// Nothing but the bell changes the town, however long the ride takes.
+pub fn Ride.advance(edit self, seconds: F64) {
+  claim identical(self, Ride { ..old self, bicycle: @bicycle, aim: @aim, seconds: @seconds })
+
+  @seconds += seconds
+  top_speed = @top_speed()
+  if @bicycle.pedal(@roads, @aim, top_speed, seconds) { @aim = :coast }
+}
+
+pub fn Ride.steer(edit self, take aim: Aim) {
+  claim identical(self, Ride { ..old self, bicycle: @bicycle, aim: @aim })
+
+  top_speed = @top_speed()
+  @bicycle.face(@roads, aim, top_speed)
+  @aim = aim
+}
+
+pub fn Ride.go_to(edit self, point: Vector) { @steer(:follow(Route(@roads, point))) }
+pub fn Ride.visit(edit self, plot: Int) { @go_to(@town.plots[plot].ring_corner(viewpoint)) }
+
+// The next marvel in the story that's still standing, or none if they've all been corrected.
+pub fn Ride.next_marvel(self) -> Int? {
+  here = @here()
+  standing = @town.plot_indexes().filter(plot => @is_standing(plot))
+  standing.min_by(plot => (plot <= here, plot))
+}
+
+// Returns the plots that it corrected.
+pub fn Ride.ring_bell(edit self) -> List<Int> {
+  claim every plot in 0..@town.plots.size {
+    @is_standing(plot) == ((old self).is_standing(plot) and not (old self).is_in_earshot(plot))
+  }
+
+  // The bell never strands the rider, or takes away the outlines that lead to the truth.
+  claim keeps_every_road(@roads, old @roads)
+  claim identical(@town, old @town) and identical(@bicycle, old @bicycle)
+
+  heard = @marvels_in_earshot()
+  for done, plot in heard {
+    invariant every other: Int {
+      @corrected_at.has(other) == ((old @corrected_at).has(other) or heard[..done].has(other))
+    }
+
+    open_paths(edit @roads, @town, plot)
+    @corrected_at[plot] = @seconds
+  }
+
+  // A route that's under way doesn't know about the paths that have just opened.
+  if @aim is :follow(route) { @aim = :follow(Route(@roads, route.stop)) }
+  heard
+}
+
+pub fn Ride.marvels_in_earshot(self) -> List<Int> {
+  claim every plot in 0..@town.plots.size {
+    result.has(plot) == (@is_standing(plot) and @is_in_earshot(plot))
+  }
+
+  @town.plot_indexes().filter(plot => @is_standing(plot) and @is_in_earshot(plot))
+}
