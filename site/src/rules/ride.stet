@@ -8,7 +8,7 @@ import ./town { Sheet, Town }
 import ./vector { Vector }
 
 // The corner of each ring road that's in front of its plot, where a guided ride stops to look.
-const viewpoint = 24
+const viewpoint = 22
 
 pub type Ride {
   pub readonly town: Town,

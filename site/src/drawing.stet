@@ -1,0 +1,57 @@
+// The canvas, which is redrawn in every frame and can be pointed at.
+import browser
+import extra/gestures
+import ./paint/pen { Pen }
+import ./paint/scene { Scene }
+import ./rules/vector { Vector }
+import ./session
+
+pub view Drawing() {
+  var pointers = gestures.Pointers.new()
+
+  <canvas
+    role="img"
+    aria-label="A blueprint of the town, with a bicycle in red pencil"
+    on.mount={await animate(element)}
+    on.pointerdown={@pointers.press(event)}
+    on.pointermove={if @pointers.move(event) is some(motion) { follow(motion, event) }}
+    on.pointerup={if @pointers.lift(event) { session.ride_to_pixel(Vector(event.x, event.y)) }}
+    on.pointercancel={@pointers.cancel(event)}
+    on.wheel.prevent={session.magnify(gestures.wheel(event, always_zooms: true).scale)}
+  ></canvas>
+}
+
+// One finger leads the bicycle, and two zoom.
+fn follow(motion: gestures.Motion, event: PointerEvent) {
+  if motion.pointer_count == 1 {
+    session.ride_to_pixel(Vector(event.x, event.y))
+  } else {
+    session.magnify(motion.scale)
+  }
+}
+
+fn animate(canvas: HTMLCanvasElement) {
+  context = canvas.get_context("2d") else return
+  scene = Scene(session.ride.town)
+  var last_frame = await Window.next_frame()
+  loop {
+    now = await Window.next_frame()
+    (width, height) = Window.size()
+    screen = Vector(F64(max(width, 1)), F64(max(height, 1)))
+
+    // A hidden tab gets no frames, so a long gap counts as a short one.
+    session.advance(min(now - last_frame, 250.0) / 1000.0, screen)
+    last_frame = now
+
+    pixel_ratio = min(window.device_pixel_ratio, 2.0)
+    resize(canvas, screen * pixel_ratio)
+    camera = session.camera else continue
+    scene.draw(Pen { context, camera, pixel_ratio }, session.ride, session.facing)
+  }
+}
+
+fn resize(canvas: HTMLCanvasElement, size: Vector) {
+  (width, height) = (size.x.to_int_clamped(), size.y.to_int_clamped())
+  if canvas.width != width { canvas.width = width }
+  if canvas.height != height { canvas.height = height }
+}

@@ -1,0 +1,54 @@
+// Which part of the sheet is on the screen.
+import ../art/frame { Frame, to_ground, to_paper }
+import ../rules/ride { Ride, grandeur_at }
+import ../rules/vector { Vector }
+
+pub data Camera {
+  focus: Vector,  // The point on the paper that's in the middle of the screen.
+  zoom: F64,
+  screen: Vector,  // The screen's size, in CSS pixels.
+}
+
+// Looks between the bicycle and the marvel that it's beside, from far enough off to show both.
+pub fn Camera.following(ride: Ride, screen: Vector, magnification: F64) -> Camera {
+  position = ride.position()
+  room = min(screen.x / 760.0, screen.y / 760.0)
+  zoom = 2.15 * room * magnification / grandeur_at(position)
+
+  plot = ride.town.plots[ride.here()]
+  closeness = (1.3 - plot.gap_to(position) / ride.bell_reach()).clamp(0.0, 1.0)
+  marvel = to_paper(plot.center, height: 0.3 * plot.radius)
+  lean = (marvel - to_paper(position)) * (0.8 * closeness)
+  limit = screen * (0.29 / zoom)
+  focus =
+    to_paper(position) + Vector(lean.x.clamp(-limit.x, limit.x), lean.y.clamp(-limit.y, limit.y))
+  Camera { focus, zoom, screen }
+}
+
+pub fn Camera.eased_toward(self, target: Camera, seconds: F64) -> Camera {
+  share = 1.0 - (-4.0 * seconds).exp()
+
+  // Easing the width of the view, and not the zoom, keeps what's in both views on the screen.
+  zoom = 1.0 / ((1.0 - share) / @zoom + share / target.zoom)
+  Camera { focus: @focus.toward(target.focus, share), zoom, screen: target.screen }
+}
+
+// Takes points on the paper to pixels.
+pub fn Camera.frame(self) -> Frame {
+  origin = @screen / 2.0 + Vector(-@focus.x, @focus.y) * @zoom
+  Frame { origin, right: Vector(@zoom, 0), up: Vector(0, -@zoom) }
+}
+
+pub fn Camera.pixel_of(self, ground: Vector) -> Vector { @frame().locate(to_paper(ground)) }
+
+pub fn Camera.ground_at(self, pixel: Vector) -> Vector {
+  offset = (pixel - @screen / 2.0) / @zoom
+  to_ground(@focus + Vector(offset.x, -offset.y))
+}
+
+// Whether anything within `reach` of a point on the ground could be on the screen.
+pub fn Camera.can_see(self, ground: Vector, reach: F64) -> Bool {
+  offset = to_paper(ground) - @focus
+  half = @screen / (2.0 * @zoom)
+  offset.x.abs() < half.x + reach and offset.y.abs() < half.y + reach
+}
