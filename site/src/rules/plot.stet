@@ -7,7 +7,7 @@ pub const road_width = 18.0
 pub const ring_size = 36
 
 // From a plot's edge to the middle of its ring road.
-const verge = 21.0
+pub const verge = 21.0
 
 // Every plot in a town has the same lopsided shape, so the sea is recognizably the puddle.
 pub type Shape { phases: List<F64> }
