@@ -23,7 +23,7 @@ pub fn Frame.at(origin: Vector, scale: F64 = 1.0) -> Frame {
 }
 
 pub fn Frame.locate(self, point: Vector) -> Vector { @origin + @stretch(point) }
-fn Frame.stretch(self, offset: Vector) -> Vector { @right * offset.x + @up * offset.y }
+pub fn Frame.stretch(self, offset: Vector) -> Vector { @right * offset.x + @up * offset.y }
 
 pub fn Frame.within(self, outer: Frame) -> Frame {
   Frame { origin: outer.locate(@origin), right: outer.stretch(@right), up: outer.stretch(@up) }

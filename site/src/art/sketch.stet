@@ -6,6 +6,7 @@ pub type Ink =
   | solid   // An outline that hides whatever is behind it.
   | shaded  // The same, for a face that catches the light.
   | white
+  | wash  // A pale tint with no outline, for water and light.
   | line
   | fine
   | dashed
@@ -16,6 +17,7 @@ pub type Sketch = List<Stroke>
 pub fn solid(path: Str) -> Sketch { [Stroke { ink: :solid, path }] }
 pub fn shaded(path: Str) -> Sketch { [Stroke { ink: :shaded, path }] }
 pub fn white(path: Str) -> Sketch { [Stroke { ink: :white, path }] }
+pub fn wash(path: Str) -> Sketch { [Stroke { ink: :wash, path }] }
 pub fn line(path: Str) -> Sketch { [Stroke { ink: :line, path }] }
 pub fn fine(path: Str) -> Sketch { [Stroke { ink: :fine, path }] }
 pub fn dashed(path: Str) -> Sketch { [Stroke { ink: :dashed, path }] }

@@ -77,6 +77,7 @@ pub fn Pen.draw(self, stencil: Stencil, frame: Frame, weight: F64 = 1.4, opacity
         @stroke(path, chalk, bold, opacity: opacity)
       }
       :white => @fill(path, chalk, opacity: opacity)
+      :wash => @fill(path, "#8cc8ff", opacity: 0.2 * opacity)
       :line => @stroke(path, chalk, bold, opacity: opacity)
       :fine => @stroke(path, chalk, thin, opacity: 0.62 * opacity)
       :dashed => @stroke_dashed(path, chalk, thin, opacity: 0.75 * opacity)

@@ -1,32 +1,64 @@
 // Draws a whole frame, from the paper up.
 import browser
+import ../art/frame { Frame, to_paper }
+import ../art/townscape { townscape }
 import ../rules/ride { Ride }
 import ../rules/town { Sheet, Town }
 import ../rules/vector { Vector }
 import ./cyclist { draw_cyclist }
+import ./exhibit { Exhibit }
 import ./ground { draw_paper, draw_streets, trace_streets }
 import ./pen { Pen, Stencil }
-import ../art/frame { Frame, to_paper }
-import ../art/townscape { townscape }
+
+type Thing = fixture(Stencil) | marvel(plot: Int)
 
 // The parts of a town's drawing that are prepared once.
-pub type Scene { pub readonly sheet: Sheet, streets: Path2D, fixtures: List<(Vector, Stencil)> }
+pub type Scene {
+  pub readonly sheet: Sheet,
+  streets: Path2D,
+  exhibits: List<Exhibit>,
+  things: List<(Vector, Thing)>,  // They go from north to south, so that near ones hide far ones.
+}
 
 pub fn Scene.new(town: Town) -> Scene {
-  // What's farther north is drawn first, so that nearer things hide it.
-  fixtures = townscape(town)
-    .sorted_by(fixture => -fixture.foot.y)
-    .map(fixture => (fixture.foot, Stencil(fixture.sketch)))
-  Scene { sheet: town.sheet, streets: trace_streets(town), fixtures }
+  var things =
+    townscape(town).map(fixture => (fixture.foot, Thing.fixture(Stencil(fixture.sketch))))
+  for i, plot in town.plots { things.push((plot.center, :marvel(i))) }
+
+  things.sort_by(((foot, _)) => -foot.y)
+  exhibits = town.plot_indexes().map(i => Exhibit(town, i))
+  Scene { sheet: town.sheet, streets: trace_streets(town), exhibits, things }
 }
 
 pub fn Scene.draw(self, pen: Pen, ride: Ride, facing: Vector) {
   pen.context.line_join = :round
   draw_paper(pen)
   draw_streets(pen, @streets)
-  for (foot, stencil) in @fixtures {
-    if pen.camera.can_see(foot, 100) { pen.draw(stencil, Frame.at(to_paper(foot)), weight: 0.8) }
+  for (foot, thing) in @things {
+    match thing {
+      :fixture(stencil) => draw_fixture(pen, stencil, foot)
+      :marvel(plot) => @draw_marvel(pen, ride, plot)
+    }
+  }
+
+  for exhibit in @exhibits {
+    if is_in_view(pen, exhibit) { exhibit.annotate(pen, 1.0) }
   }
 
   draw_cyclist(pen, ride, facing)
+}
+
+fn draw_fixture(pen: Pen, stencil: Stencil, foot: Vector) {
+  if not pen.camera.can_see(foot, 100) { return }
+  pen.draw(stencil, Frame.at(to_paper(foot)), weight: min(0.7, 0.25 + 0.4 * pen.camera.zoom))
+}
+
+fn is_in_view(pen: Pen, exhibit: Exhibit) -> Bool {
+  pen.camera.can_see(exhibit.plot.center, 1.8 * exhibit.plot.radius + 100.0)
+}
+
+fn Scene.draw_marvel(self, pen: Pen, ride: Ride, plot: Int) {
+  exhibit = @exhibits[plot]
+  if not is_in_view(pen, exhibit) { return }
+  exhibit.draw(pen, exhibit.frame(), ride.seconds)
 }

@@ -1,0 +1,39 @@
+// A marvel on its plot, ready to be drawn.
+import ../art/frame { Frame, to_paper }
+import ../art/marvel { Marvel }
+import ../rules/measure { measurement }
+import ../rules/plot { Plot }
+import ../rules/town { Town }
+import ./annotations { draw_dimension }
+import ./pen { Pen, Stencil }
+
+pub type Exhibit {
+  pub readonly plot: Plot,
+  marvel: Marvel,
+  size: Text,
+  lying: Stencil,
+  standing: List<Stencil>,  // There's one for each of the marvel's pieces.
+}
+
+pub fn Exhibit.new(town: Town, index: Int) -> Exhibit {
+  marvel = Marvel(town, index)
+  lying = Stencil(marvel.lying)
+  standing = marvel.pieces.map(piece => Stencil(piece.sketch))
+  size = measurement(town.version(index).centimeters)
+  Exhibit { plot: town.plots[index], marvel, size, lying, standing }
+}
+
+pub fn Exhibit.frame(self) -> Frame {
+  Frame.at(to_paper(@plot.center), scale: @plot.radius / 100.0)
+}
+
+pub fn Exhibit.draw(self, pen: Pen, frame: Frame, seconds: F64, opacity: F64 = 1.0) {
+  pen.draw(@lying, frame, opacity: opacity)
+  for i, piece in @marvel.pieces {
+    pen.draw(@standing[i], piece.frame_at(seconds).within(frame), opacity: opacity)
+  }
+}
+
+pub fn Exhibit.annotate(self, pen: Pen, opacity: F64) {
+  draw_dimension(pen, @marvel.dimension, @frame(), @size, opacity)
+}

@@ -1,0 +1,11 @@
+// Writes a length as a dimension line would, in the unit that suits it.
+pub fn measurement(centimeters: Int) -> Text {
+  if centimeters < 100 { return "{centimeters} cm" }
+  if centimeters < 100_000 { return in_tenths(centimeters / 10, "m") }
+  in_tenths(centimeters / 10_000, "km")
+}
+
+fn in_tenths(tenths: Int, unit: Str) -> Text { "{tenths / 10}.{tenths % 10} {unit}" }
+
+expect [99, 100, 1_456, 99_999, 100_000, 41_230_000].map(measurement)
+  == ["99 cm", "1.0 m", "14.5 m", "999.9 m", "1.0 km", "412.3 km"]
