@@ -2,10 +2,12 @@
 import math { pi }
 import ./frame { to_paper }
 import ../rules/plot { Plot }
-import ../rules/spread { truth }
+import ../rules/spread { truth, usual_radius }
 import ../rules/town { Town }
 import ../rules/vector { Vector }
-import ./piece { Piece }
+import ./piece { Feature, Piece }
+import ./puddle_features
+import ../rules/rumor { Detail }
 import ./sketch { Sketch, dashed, placed, polygon }
 import ./water { coast, water }
 
@@ -15,14 +17,47 @@ pub data Dimension { from: Vector, to: Vector, offset: Vector }
 // The thing that a rumor is about, without any of its details.
 pub data Subject { lying: Sketch = [], standing: Sketch = [], outline: Text, dimension: Dimension }
 
-pub data Marvel { lying: Sketch, pieces: List<Piece>, dimension: Dimension }
+// The label names the newest detail, and points to `highlight`.
+pub data Marvel {
+  lying: Sketch,
+  pieces: List<Piece>,
+  dimension: Dimension,
+  label: Text,
+  highlight: Vector,
+}
 
 pub fn Marvel.new(town: Town, index: Int) -> Marvel {
   subject = subject_of(town, index)
+  features = town.version(index).details.map(feature_for)
+  stage = town.version(index).telling.stage
+
+  var details = List<Piece>()
+  for debut, feature in features {
+    details += aged(feature, F64(usual_radius[stage]) / F64(usual_radius[debut]))
+  }
+
+  details.sort_by(piece => -piece.foot.y)
+  newest = features[stage].pieces[0]
   Marvel {
-    lying: subject.lying + as_last_told(town, index),
-    pieces: [],
+    lying: subject.lying,
+    pieces: details.filter(piece => piece.is_behind)
+      + [Piece { sketch: subject.standing + as_last_told(town, index) }]
+      + details.filter(piece => not piece.is_behind),
     dimension: subject.dimension,
+    label: features[stage].label,
+    highlight: newest.foot + Vector(0, 12.0 * newest.scale.abs()),
+  }
+}
+
+// An old detail goes on growing, but more slowly than its marvel, which leaves room for new ones.
+fn aged(feature: Feature, growth: F64) -> List<Piece> {
+  lag = if feature.is_attached { 1.0 } else { growth.pow(0.6) }
+  feature.pieces.map(piece => Piece { ..piece, scale: piece.scale / lag })
+}
+
+fn feature_for(detail: Detail) -> Feature {
+  match detail {
+    :puddle(added) => puddle_features.feature_for(added)
   }
 }
 

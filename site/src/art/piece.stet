@@ -5,7 +5,8 @@ import ../rules/vector { Vector }
 import ./frame { Frame, to_paper }
 import ./sketch { Sketch }
 
-pub type Motion = still | bob | sway | sail | spin | sweep
+// The last two turn a piece about a hub that's above its foot, either upright or lying flat.
+pub type Motion = still | bob | sway | sail | spin(hub: F64) | sweep(hub: F64)
 
 pub data Piece {
   sketch: Sketch,
@@ -54,8 +55,9 @@ fn movement(motion: Motion, time: F64) -> Frame {
     :bob => Frame { ..turned(0.035 * (1.3 * time).sin()), origin: Vector(0, 1.5 * time.sin()) }
     :sway => Frame { up: Vector(0.06 * time.sin(), 1.0 + 0.03 * (1.7 * time).sin()) }
     :sail => Frame { ..turned(0.015 * time.sin()), origin: Vector(20.0 * (0.3 * time).sin(), 0) }
-    :spin => turned(-1.5 * time)
-    :sweep => Frame {
+    :spin(hub) => Frame { ..turned(-1.5 * time), origin: Vector(0, hub) }
+    :sweep(hub) => Frame {
+      origin: Vector(0, hub),
       right: to_paper(Vector.polar(1.0, time)),
       up: to_paper(Vector.polar(1.0, time + pi / 2.0)),
     }

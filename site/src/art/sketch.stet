@@ -5,6 +5,7 @@ import ./frame { Frame, tilt }
 pub type Ink =
   | solid   // An outline that hides whatever is behind it.
   | shaded  // The same, for a face that catches the light.
+  | facet   // The same as solid, with a fine outline.
   | white
   | wash  // A pale tint with no outline, for water and light.
   | line
@@ -16,6 +17,7 @@ pub type Sketch = List<Stroke>
 
 pub fn solid(path: Str) -> Sketch { [Stroke { ink: :solid, path }] }
 pub fn shaded(path: Str) -> Sketch { [Stroke { ink: :shaded, path }] }
+pub fn facet(path: Str) -> Sketch { [Stroke { ink: :facet, path }] }
 pub fn white(path: Str) -> Sketch { [Stroke { ink: :white, path }] }
 pub fn wash(path: Str) -> Sketch { [Stroke { ink: :wash, path }] }
 pub fn line(path: Str) -> Sketch { [Stroke { ink: :line, path }] }

@@ -2,9 +2,9 @@
 import browser
 import ../art/marvel { Dimension }
 import ../art/frame { Frame }
-import ../art/sketch { through }
+import ../art/sketch { circle, through }
 import ../rules/vector { Vector }
-import ./lettering { figures }
+import ./lettering { figures, small_print }
 import ./pen { Pen, chalk, paper_blue }
 
 pub fn draw_dimension(pen: Pen, dimension: Dimension, frame: Frame, text: Str, opacity: F64) {
@@ -26,4 +26,18 @@ pub fn draw_dimension(pen: Pen, dimension: Dimension, frame: Frame, text: Str, o
   outward = offset.direction()
   clearance = Vector(outward.x * (figures.width_of(pen, text) / 2.0 + 8.0), outward.y * 14.0)
   figures.write(pen, text, from.toward(to, 0.5) + offset + clearance, opacity: opacity)
+}
+
+// A leader line runs from `target` up to a shelf at `elbow`, on which the words sit.
+pub fn draw_label(pen: Pen, text: Str, target: Vector, elbow: Vector, opacity: F64) {
+  (start, bend) = (pen.camera.frame().locate(target), pen.camera.frame().locate(elbow))
+  shelf = Vector((small_print.width_of(pen, text) + 8.0).copysign(bend.x - start.x), 0)
+  small_print.write(pen, text, bend + shelf / 2.0 - Vector(0, 10), opacity: opacity)
+  pen.use_pixels()
+  pen.stroke(
+    Path2D(circle(start.x, start.y, 2.5) + through([start, bend, bend + shelf])),
+    chalk,
+    1.0,
+    opacity: opacity,
+  )
 }

@@ -4,7 +4,8 @@ import ../art/marvel { Marvel }
 import ../rules/measure { measurement }
 import ../rules/plot { Plot }
 import ../rules/town { Town }
-import ./annotations { draw_dimension }
+import ./annotations { draw_dimension, draw_label }
+import ../rules/vector { Vector }
 import ./pen { Pen, Stencil }
 
 pub type Exhibit {
@@ -36,4 +37,16 @@ pub fn Exhibit.draw(self, pen: Pen, frame: Frame, seconds: F64, opacity: F64 = 1
 
 pub fn Exhibit.annotate(self, pen: Pen, opacity: F64) {
   draw_dimension(pen, @marvel.dimension, @frame(), @size, opacity)
+  if @plot.radius * pen.camera.zoom < 90.0 { return }
+
+  target = @marvel.highlight
+  elbow =
+    Vector(max(target.x.abs() + 22.0, 50.0).copysign(target.x - 1.0), max(target.y + 22.0, 58.0))
+  draw_label(
+    pen,
+    @marvel.label.upper_ascii(),
+    @frame().locate(target),
+    @frame().locate(elbow),
+    opacity,
+  )
 }

@@ -6,12 +6,18 @@ import ./pen { Pen, chalk, paper_blue }
 const drafting_face =
   `"DIN Alternate", Bahnschrift, "Liberation Sans Narrow", "Arial Narrow", sans-serif`
 
-pub data Lettering { font: Text, color: Text = chalk, spacing: F64 = 1.0 }
+pub data Lettering {
+  size: F64,
+  style: Text = "normal",
+  face: Text = drafting_face,
+  color: Text = chalk,
+  spacing: F64 = 1.0,
+}
 
-pub const figures = Lettering { font: "bold 17px {drafting_face}" }
-pub const small_print = Lettering { font: "13px {drafting_face}" }
+pub const figures = Lettering { size: 17.0, style: "bold" }
+pub const small_print = Lettering { size: 13.0 }
 
-// A halo of bare paper keeps the words clear of whatever lines they cross.
+// A patch of bare paper keeps the words clear of whatever lines they cross.
 pub fn Lettering.write(
   self,
   pen: Pen,
@@ -21,16 +27,15 @@ pub fn Lettering.write(
   opacity: F64 = 1.0,
 ) {
   context = pen.context
-  @select(pen)
+  width = @width_of(pen, text) + 6.0
   pen.use_pixels()
   context.translate(middle.x, middle.y)
   context.rotate(angle)
   context.global_alpha = opacity
   context.text_align = :center
   context.text_baseline = :middle
-  context.stroke_style = paper_blue
-  context.line_width = 6
-  context.stroke_text(text, 0, 0)
+  context.fill_style = paper_blue
+  context.fill_rect(-width / 2.0, -0.6 * @size, width, 1.15 * @size)
   context.fill_style = @color
   context.fill_text(text, 0, 0)
 }
@@ -41,6 +46,6 @@ pub fn Lettering.width_of(self, pen: Pen, text: Str) -> F64 {
 }
 
 fn Lettering.select(self, pen: Pen) {
-  pen.context.font = @font
+  pen.context.font = "{@style} {@size}px {@face}"
   pen.context.letter_spacing = "{@spacing}px"
 }

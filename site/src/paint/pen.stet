@@ -7,7 +7,7 @@ import ./camera { Camera }
 
 pub const paper_blue = "#123f80"
 pub const road_blue = "#0d3470"
-pub const lit_blue = "#2f5c9b"
+pub const lit_blue = "#3362a3"
 pub const chalk = "#f2f7ff"
 pub const red_pencil = "#ff9d7e"
 
@@ -76,8 +76,12 @@ pub fn Pen.draw(self, stencil: Stencil, frame: Frame, weight: F64 = 1.4, opacity
         @fill(path, if ink == :solid { paper_blue } else { lit_blue }, opacity: opacity)
         @stroke(path, chalk, bold, opacity: opacity)
       }
+      :facet => {
+        @fill(path, paper_blue, opacity: opacity)
+        @stroke(path, chalk, thin, opacity: 0.62 * opacity)
+      }
       :white => @fill(path, chalk, opacity: opacity)
-      :wash => @fill(path, "#8cc8ff", opacity: 0.2 * opacity)
+      :wash => @fill(path, "#8cc8ff", opacity: 0.14 * opacity)
       :line => @stroke(path, chalk, bold, opacity: opacity)
       :fine => @stroke(path, chalk, thin, opacity: 0.62 * opacity)
       :dashed => @stroke_dashed(path, chalk, thin, opacity: 0.75 * opacity)
