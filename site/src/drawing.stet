@@ -46,7 +46,7 @@ fn animate(canvas: HTMLCanvasElement) {
     pixel_ratio = min(window.device_pixel_ratio, 2.0)
     resize(canvas, screen * pixel_ratio)
     camera = session.camera else continue
-    scene.draw(Pen { context, camera, pixel_ratio }, session.ride, session.facing)
+    scene.draw(Pen { context, camera, pixel_ratio }, session.ride, session.facing, session.chimes)
   }
 }
 

@@ -1,5 +1,7 @@
 // The ride that's under way, and the view of it.
 import ./paint/camera { Camera }
+import ./bell_sound
+import ./paint/revisions { Chime }
 import ./rules/ride { Ride }
 import ./rules/vector { Vector }
 
@@ -11,6 +13,7 @@ pub var camera: Camera? = none
 // The way that the bicycle is drawn, which swings round a little after its road does.
 pub var facing = Vector(1, 0)
 
+pub var chimes: List<Chime> = []
 var magnification = 1.0
 
 pub fn advance(seconds: F64, screen: Vector) {
@@ -30,3 +33,11 @@ pub fn ride_to_pixel(pixel: Vector) {
 }
 
 pub fn magnify(factor: F64) { @magnification = (@magnification * factor).clamp(0.35, 2.0) }
+
+pub fn ring() {
+  bell_sound.play()
+  now = @ride.seconds
+  @chimes.retain(chime => now - chime.rung_at < 2.0)
+  @chimes.push(Chime { position: @ride.position(), reach: @ride.bell_reach(), rung_at: now })
+  _ = @ride.ring_bell()
+}

@@ -52,3 +52,6 @@ pub fn Camera.can_see(self, ground: Vector, reach: F64) -> Bool {
   half = @screen / (2.0 * @zoom)
   offset.x.abs() < half.x + reach and offset.y.abs() < half.y + reach
 }
+
+// Whether things are too small on the screen to have more than a word or two written by each.
+pub fn Camera.is_far_off(self) -> Bool { min(@screen.x, @screen.y) / @zoom > 1800.0 }

@@ -1,4 +1,5 @@
 // A marvel on its plot, ready to be drawn.
+import browser
 import ../art/frame { Frame, to_paper }
 import ../art/marvel { Marvel }
 import ../rules/measure { measurement }
@@ -6,7 +7,10 @@ import ../rules/plot { Plot }
 import ../rules/town { Town }
 import ./annotations { draw_dimension, draw_label }
 import ../rules/vector { Vector }
-import ./pen { Pen, Stencil }
+import ./pen { Pen, Stencil, chalk }
+import ../art/fold { Fold, ease, fold_seconds }
+
+const eraser_smudge = "M-70 -12L-42 30L-44 -28L-6 40L-12 -38L28 36L20 -36L56 22L52 -24"
 
 pub type Exhibit {
   pub readonly plot: Plot,
@@ -32,6 +36,26 @@ pub fn Exhibit.draw(self, pen: Pen, frame: Frame, seconds: F64, opacity: F64 = 1
   pen.draw(@lying, frame, opacity: opacity)
   for i, piece in @marvel.pieces {
     pen.draw(@standing[i], piece.frame_at(seconds).within(frame), opacity: opacity)
+  }
+}
+
+pub fn Exhibit.draw_folding(self, pen: Pen, fold: Fold, rung_at: F64) {
+  frame = fold.paper().within(@frame())
+  opacity = 1.0 - ease(fold.elapsed, fold_seconds - 0.2, 0.2)
+  pen.draw(Stencil(fold.pleats()), frame, opacity: 0.8 * opacity * ease(fold.elapsed, 0.6, 0.35))
+  pen.draw(@lying, frame, opacity: opacity)
+  for i, piece in @marvel.pieces {
+    hinge = fold.hinge(F64(i) / F64(@marvel.pieces.size))
+    pen.draw(@standing[i], hinge.within(piece.frame_at(rung_at)).within(frame), opacity: opacity)
+  }
+}
+
+pub fn Exhibit.draw_erased(self, pen: Pen, rung_at: F64) {
+  _ = pen.use_frame(@frame())
+  pen.stroke(Path2D(eraser_smudge), chalk, 13, opacity: 0.03)
+  pen.draw_erased(@lying, @frame())
+  for i, piece in @marvel.pieces {
+    pen.draw_erased(@standing[i], piece.frame_at(rung_at).within(@frame()))
   }
 }
 

@@ -88,3 +88,11 @@ pub fn Pen.draw(self, stencil: Stencil, frame: Frame, weight: F64 = 1.4, opacity
     }
   }
 }
+
+// What's left of a sketch that has been rubbed out.
+pub fn Pen.draw_erased(self, stencil: Stencil, frame: Frame) {
+  pixel = @use_frame(frame)
+  for (ink, path) in stencil.paths {
+    if ink is not :wash | :fine | :facet { @stroke(path, chalk, pixel, opacity: 0.3) }
+  }
+}

@@ -9,6 +9,9 @@ import ./cyclist { draw_cyclist }
 import ./exhibit { Exhibit }
 import ./ground { draw_paper, draw_streets, trace_streets }
 import ./pen { Pen, Stencil }
+import ./revisions { Chime, draw_chime, draw_note, draw_paths }
+import ../art/fold { Fold, ease, fold_seconds }
+import ../rules/spread { truth }
 
 type Thing = fixture(Stencil) | marvel(plot: Int)
 
@@ -30,7 +33,7 @@ pub fn Scene.new(town: Town) -> Scene {
   Scene { sheet: town.sheet, streets: trace_streets(town), exhibits, things }
 }
 
-pub fn Scene.draw(self, pen: Pen, ride: Ride, facing: Vector) {
+pub fn Scene.draw(self, pen: Pen, ride: Ride, facing: Vector, chimes: [Chime]) {
   pen.context.line_join = :round
   draw_paper(pen)
   draw_streets(pen, @streets)
@@ -41,11 +44,32 @@ pub fn Scene.draw(self, pen: Pen, ride: Ride, facing: Vector) {
     }
   }
 
-  for exhibit in @exhibits {
-    if is_in_view(pen, exhibit) { exhibit.annotate(pen, 1.0) }
-  }
+  @annotate(pen, ride)
+  for chime in chimes { draw_chime(pen, chime, ride.seconds) }
 
   draw_cyclist(pen, ride, facing)
+}
+
+fn Scene.annotate(self, pen: Pen, ride: Ride) {
+  for plot, exhibit in @exhibits {
+    if is_in_view(pen, exhibit) {
+      exhibit.annotate(pen, if ride.corrected_at.has(plot) { 0.4 } else { 1.0 })
+    }
+  }
+
+  var number = 0
+  for plot, rung_at in ride.corrected_at {
+    number += 1
+    if not is_in_view(pen, @exhibits[plot]) { continue }
+    opacity = ease(ride.seconds - rung_at, fold_seconds - 0.1, 0.3)
+    draw_note(
+      pen,
+      ride.town.version(plot).telling.note,
+      number,
+      @exhibits[plot].plot.center,
+      opacity,
+    )
+  }
 }
 
 fn draw_fixture(pen: Pen, stencil: Stencil, foot: Vector) {
@@ -60,5 +84,21 @@ fn is_in_view(pen: Pen, exhibit: Exhibit) -> Bool {
 fn Scene.draw_marvel(self, pen: Pen, ride: Ride, plot: Int) {
   exhibit = @exhibits[plot]
   if not is_in_view(pen, exhibit) { return }
-  exhibit.draw(pen, exhibit.frame(), ride.seconds)
+  rung_at = ride.corrected_at.get(plot) else {
+    exhibit.draw(pen, exhibit.frame(), ride.seconds)
+    return
+  }
+
+  exhibit.draw_erased(pen, rung_at)
+  draw_paths(pen, ride.town, plot)
+
+  actual = @exhibits[truth]
+  fold = Fold {
+    elapsed: ride.seconds - rung_at,
+    final_scale: actual.plot.radius / exhibit.plot.radius,
+  }
+
+  frame = Frame { ..actual.frame(), origin: exhibit.frame().origin }
+  actual.draw(pen, frame, ride.seconds, opacity: ease(fold.elapsed, fold_seconds - 0.3, 0.3))
+  if fold.elapsed < fold_seconds { exhibit.draw_folding(pen, fold, rung_at) }
 }

@@ -31,7 +31,7 @@ pub fn Ride.new(sheet: Sheet) -> Ride {
 
 // The farther out, the larger everything is. The bicycle's speed, the bell's reach and the view
 // all grow by this factor, so that a sea doesn't take all day.
-pub fn grandeur_at(point: Vector) -> F64 { min(1.0 + point.length() / 950.0, 2.9) }
+pub fn grandeur_at(point: Vector) -> F64 { min(1.0 + point.length() / 1150.0, 2.65) }
 
 pub fn Ride.position(self) -> Vector { @bicycle.position(@roads) }
 pub fn Ride.here(self) -> Int { @town.nearest_plot(@position()) }
