@@ -2,12 +2,143 @@
 
 @palette { color: #ff9d7e; gray: cool }
 
+/* The first three match the canvas's colors, which are in src/paint/pen.stet. */
 :root {
   --paper: #123f80;
+  --chalk: #f2f7ff;
+  --pencil: #ff9d7e;
+  --panel: #0f3771;
+  --faint: #b4c9ea;
+  --rule: 1px solid rgb(242 247 255 / 70%);
+  --margin: 12px;
+  --radius: 0px;
+  --font-sans: "DIN Alternate", Bahnschrift, "Liberation Sans Narrow", "Arial Narrow", sans-serif;
+  --font-heading: var(--font-sans);
+  --font-hand: Georgia, "Liberation Serif", serif;
 }
 
 html, body { background: var(--paper); overflow: hidden }
 
-main { position: fixed; inset: 0 }
+main { position: fixed; inset: 0; color: var(--chalk); font-size: 1rem; line-height: 1.35 }
 
-canvas { position: absolute; inset: 0; width: 100%; height: 100%; touch-action: none; cursor: crosshair }
+/* The sheet's border, and the uneven exposure of a real blueprint. */
+main::after {
+  content: "";
+  position: absolute;
+  inset: var(--margin);
+  border: 2px solid var(--chalk);
+  box-shadow: 0 0 0 var(--margin) var(--panel), inset 0 0 9rem rgb(4 18 52 / 22%);
+  pointer-events: none;
+}
+
+canvas {
+  position: absolute;
+  inset: 0;
+  width: 100%;
+  height: 100%;
+  touch-action: none;
+  cursor: crosshair;
+}
+
+h1, h2, dt, button { text-transform: uppercase; letter-spacing: 0.08em }
+h1, h2, p, dl, dd { margin: 0 }
+h1 { font-size: 1.45rem; letter-spacing: 0.14em }
+h2 { font-size: 1.05rem }
+
+.note { font: italic 1rem/1.35 var(--font-hand); color: var(--pencil) }
+.panel { position: absolute; background: var(--panel); border: var(--rule) }
+
+button {
+  background: var(--panel);
+  border: var(--rule);
+  color: var(--chalk);
+  font-size: 0.85rem;
+  min-height: 2.6rem;
+  white-space: nowrap;
+  touch-action: manipulation;
+}
+
+button:hover:enabled { background: #27589c }
+button:disabled { opacity: 1; color: #7894c0; border-color: #4f73a8 }
+
+main > header {
+  top: var(--margin);
+  left: var(--margin);
+  display: grid;
+  gap: 0.5rem;
+  padding: 0.7rem 1.1rem;
+}
+
+main > header p { max-width: 23rem }
+.for-touch { display: none }
+
+@media (pointer: coarse) {
+  .for-touch { display: block }
+  .for-keys { display: none }
+}
+
+.handlebars {
+  position: absolute;
+  left: calc(var(--margin) + 1rem);
+  bottom: calc(var(--margin) + 1rem);
+  display: flex;
+  align-items: center;
+  gap: 0.5rem;
+  pointer-events: none;
+}
+
+.handlebars button { pointer-events: auto }
+
+.handlebars .note {
+  position: absolute;
+  inset: auto 0 calc(100% + 0.5rem);
+  width: fit-content;
+  margin-inline: auto;
+  padding: 0.2rem 0.6rem;
+  background: var(--panel);
+  text-align: center;
+}
+
+.handlebars .note:empty { padding: 0 }
+
+button.bell {
+  flex-direction: column;
+  gap: 0.1rem;
+  width: 4.8rem;
+  height: 4.8rem;
+  border: 2px solid var(--pencil);
+  border-radius: 50%;
+  color: var(--pencil);
+  font-weight: bold;
+}
+
+button.bell svg { width: 1.7rem; height: 1.7rem }
+button.bell:active svg { rotate: 18deg }
+button.bell.is-heard { background: var(--pencil); color: var(--panel) }
+
+.title-block { right: var(--margin); bottom: var(--margin); width: 24rem }
+.title-block .subject { display: grid; align-content: center; min-height: 4.2rem; padding: 0.4rem 0.8rem }
+.title-block .teller { color: var(--faint); white-space: nowrap }
+.title-block del { color: var(--faint); text-decoration: line-through var(--pencil) 2px }
+.title-block dl { display: flex; gap: 0; border-top: var(--rule) }
+.title-block dl div { display: block; flex: auto; padding: 0.35rem 0 0.5rem 0.8rem }
+.title-block dl div + div { border-left: var(--rule) }
+.title-block dt { color: var(--faint); font-size: 0.7rem }
+.title-block dd { font-weight: bold; white-space: nowrap }
+
+@media (max-width: 860px) {
+  :root { --margin: 5px }
+  h1 { font-size: 1.1rem }
+  main > header { padding: 0.55rem 0.8rem }
+  .handlebars { left: calc(var(--margin) + 0.5rem); bottom: calc(var(--margin) + 0.5rem) }
+  .handlebars button:not(.bell) { width: 6.2rem; white-space: normal; font-size: 0.75rem; line-height: 1.15 }
+  .handlebars button:not(.bell) svg { display: none }
+  .title-block { width: 21rem; font-size: 0.9rem }
+  .title-block h2 { font-size: 0.95rem }
+}
+
+@media (max-width: 660px) {
+  main > header { right: var(--margin) }
+  .handlebars { inset: auto var(--margin) 8.4rem; justify-content: center }
+  .title-block { left: var(--margin); width: auto }
+}

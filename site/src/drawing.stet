@@ -9,25 +9,34 @@ import ./session
 pub view Drawing() {
   var pointers = gestures.Pointers.new()
 
+  // This lasts until the next touch, since a pinch's fingers never lift at quite the same time.
+  var is_pinch = false
+
+  fn press(event: PointerEvent) {
+    @pointers.press(event)
+    @is_pinch = @pointers.count() > 1
+  }
+
+  // One finger leads the bicycle, and two zoom.
+  fn move(event: PointerEvent) {
+    motion = @pointers.move(event) else return
+    if @is_pinch {
+      session.magnify(motion.scale)
+    } else {
+      session.ride_to_pixel(Vector(event.x, event.y))
+    }
+  }
+
   <canvas
     role="img"
     aria-label="A blueprint of the town, with a bicycle in red pencil"
     on.mount={await animate(element)}
-    on.pointerdown={@pointers.press(event)}
-    on.pointermove={if @pointers.move(event) is some(motion) { follow(motion, event) }}
+    on.pointerdown={press(event)}
+    on.pointermove={move(event)}
     on.pointerup={if @pointers.lift(event) { session.ride_to_pixel(Vector(event.x, event.y)) }}
     on.pointercancel={@pointers.cancel(event)}
     on.wheel.prevent={session.magnify(gestures.wheel(event, always_zooms: true).scale)}
   ></canvas>
-}
-
-// One finger leads the bicycle, and two zoom.
-fn follow(motion: gestures.Motion, event: PointerEvent) {
-  if motion.pointer_count == 1 {
-    session.ride_to_pixel(Vector(event.x, event.y))
-  } else {
-    session.magnify(motion.scale)
-  }
 }
 
 fn animate(canvas: HTMLCanvasElement) {

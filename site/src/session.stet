@@ -3,6 +3,7 @@ import ./paint/camera { Camera }
 import ./bell_sound
 import ./paint/revisions { Chime }
 import ./rules/ride { Ride }
+import ./rules/spread { truth }
 import ./rules/vector { Vector }
 
 pub var ride = Ride(1)
@@ -15,6 +16,18 @@ pub var facing = Vector(1, 0)
 
 pub var chimes: List<Chime> = []
 var magnification = 1.0
+
+// What the last ring came to.
+pub var remark = ""
+
+pub live rumor = @ride.town.spread.rumor
+pub live here = @ride.here()
+pub live marvels = @ride.town.plots.size - 1
+pub live corrections = @ride.corrected_at.size
+pub live is_all_corrected = @corrections == @marvels
+pub live can_go_smaller = @here != truth
+pub live would_be_heard = not @ride.marvels_in_earshot().is_empty()
+pub live has_set_off = @ride.bicycle.mileage > 120.0
 
 pub fn advance(seconds: F64, screen: Vector) {
   @ride.advance(seconds)
@@ -32,6 +45,15 @@ pub fn ride_to_pixel(pixel: Vector) {
   @ride.go_to(view.ground_at(pixel))
 }
 
+pub fn follow_rumor() {
+  if @ride.next_marvel() is some(plot) { @ride.visit(plot) }
+}
+
+pub fn go_smaller() {
+  source = @ride.town.version(@here).source
+  @ride.visit(source)
+}
+
 pub fn magnify(factor: F64) { @magnification = (@magnification * factor).clamp(0.35, 2.0) }
 
 pub fn ring() {
@@ -39,5 +61,21 @@ pub fn ring() {
   now = @ride.seconds
   @chimes.retain(chime => now - chime.rung_at < 2.0)
   @chimes.push(Chime { position: @ride.position(), reach: @ride.bell_reach(), rung_at: now })
-  _ = @ride.ring_bell()
+  corrected = @ride.ring_bell()
+  show_remark(remark_on(corrected))
+}
+
+fn remark_on(corrected: [Int]) -> Text {
+  titles = corrected.map(plot => @ride.town.version(plot).telling.title)
+  if not titles.is_empty() { return "Corrected: {titles.join(". ")}." }
+  if not @ride.is_in_earshot(@here) { return "Nothing is near enough to hear." }
+  if @here == truth { @ride.town.version(truth).telling.note } else { "Already corrected." }
+}
+
+action show_remark(text: Text) {
+  restart if running
+
+  @remark = text
+  await sleep(3s)
+  @remark = ""
 }

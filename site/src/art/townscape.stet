@@ -91,7 +91,7 @@ fn Builder.line_ring_road(edit self, plot: Plot) {
 // Houses get lower and farther apart toward the suburbs.
 fn Builder.add_house(edit self, curb: Vector, away: Vector) {
   foot = curb + away * max(30.0, 13.0 - hidden_depth * away.y)
-  remoteness = foot.length() / 3200.0
+  remoteness = foot.length() / 4400.0
   if @rng.chance(0.12 + remoteness) { return }
   floors: Size = if @rng.chance(0.3 + 2.0 * remoteness) { 1 } else { 2 }
   width = 18.0 + 6.0 * @rng.float()

@@ -1,0 +1,18 @@
+// The bell, and a button on either side of it that steers.
+import icons { Icon }
+import ./session
+
+pub view Handlebars() {
+  <div class="handlebars">
+    <p role="status" class="note">{session.remark}</p>
+    <button disabled={not session.can_go_smaller} on.click={session.go_smaller()}>
+      <Icon name={icons.minimize_2}/>"Smaller things"
+    </button>
+    <button class="bell" class.is-heard={session.would_be_heard} on.click={session.ring()}>
+      <Icon name={icons.bell_ring}/>"Ring"
+    </button>
+    <button disabled={session.is_all_corrected} on.click={session.follow_rumor()}>
+      <Icon name={icons.maximize_2}/>"Follow the rumor"
+    </button>
+  </div>
+}

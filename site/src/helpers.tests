@@ -1,0 +1,25 @@
+import test_tabs { BrowserTab, css, open_tab, wait }
+
+// Few frames keep a long ride quick to test.
+pub fn open_town(address: Str = "/") -> BrowserTab {
+  tab = open_tab(address)
+  tab.set_frame_rate(4)
+  wait(750ms)
+  tab
+}
+
+pub fn place(tab: BrowserTab) -> Text { tab.texts(css(".title-block h2")).join("") }
+pub fn figures(tab: BrowserTab) -> List<Text> { tab.texts(css(".title-block dd")) }
+pub fn tally(tab: BrowserTab) -> Text { figures(tab)[3] }
+pub fn remark(tab: BrowserTab) -> Text { tab.texts(css(".handlebars p")).join("") }
+
+pub fn ride(tab: BrowserTab, button: Str) {
+  tab.click(button)
+  wait(7s)
+}
+
+pub fn click_at(tab: BrowserTab, x: F64, y: F64) {
+  tab.point_at(css("canvas"), x, y)
+  tab.pointer_down()
+  tab.pointer_up()
+}

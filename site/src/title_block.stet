@@ -1,0 +1,32 @@
+// The box in the corner of the drawing, which says what the bicycle is beside.
+import ./rules/measure { measurement }
+import ./rules/spread { truth }
+import ./session
+
+pub view TitleBlock() {
+  live version = session.ride.town.version(session.here)
+  live is_corrected = session.ride.corrected_at.has(session.here)
+  live actual = session.ride.town.version(truth).centimeters
+
+  <section class="title-block panel" aria-label="Where you are">
+    <div class="subject" aria-live="polite">
+      <h2>
+        if @is_corrected { <del>{@version.telling.title}</del> } else { {@version.telling.title} }
+      </h2>
+      if @is_corrected {
+        <p class="note">{@version.telling.note}</p>
+      } else {
+        <p>
+          <q>{@version.telling.hearsay}</q>" "
+          <span class="teller">"— {@version.telling.teller}"</span>
+        </p>
+      }
+    </div>
+    <dl>
+      <div><dt>"As told"</dt><dd>{measurement(@version.centimeters)}</dd></div>
+      <div><dt>"Actual"</dt><dd>{measurement(@actual)}</dd></div>
+      <div><dt>"Scale"</dt><dd>"{(@version.centimeters / @actual).with_commas()} : 1"</dd></div>
+      <div><dt>"Corrected"</dt><dd>"{session.corrections} of {session.marvels}"</dd></div>
+    </dl>
+  </section>
+}
