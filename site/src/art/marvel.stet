@@ -7,8 +7,10 @@ import ../rules/town { Town }
 import ../rules/vector { Vector }
 import ./piece { Feature, Piece }
 import ./puddle_features
+import ./molehill_features
+import ./mountain { mountain, mountain_outline, summit_height }
 import ../rules/rumor { Detail }
-import ./sketch { Sketch, dashed, placed, polygon }
+import ./sketch { Sketch, dashed, fine, placed, polygon, wash }
 import ./water { coast, water }
 
 // It measures from one point to another, along a line that's moved clear by `offset`.
@@ -58,15 +60,17 @@ fn aged(feature: Feature, growth: F64) -> List<Piece> {
 fn feature_for(detail: Detail) -> Feature {
   match detail {
     :puddle(added) => puddle_features.feature_for(added)
+    :molehill(added) => molehill_features.feature_for(added)
   }
 }
 
-// The outline of the version that this one grew from, to the same scale.
+// The outlines of all the versions that this one grew from, each inside the next.
 fn as_last_told(town: Town, index: Int) -> Sketch {
   if index == truth { return [] }
   source = town.version(index).source
   scale = town.plots[source].radius / town.plots[index].radius
-  placed(dashed(subject_of(town, source).outline), 0, 0, scale)
+  outline = subject_of(town, source).outline
+  placed(wash(outline) + dashed(outline) + as_last_told(town, source), 0, 0, scale)
 }
 
 fn subject_of(town: Town, index: Int) -> Subject {
@@ -76,6 +80,12 @@ fn subject_of(town: Town, index: Int) -> Subject {
       lying: water(plot.shape, stage),
       outline: polygon(coast(plot.shape, stage)),
       dimension: width_of(plot),
+    }
+    :molehill => Subject {
+      lying: lawn(plot),
+      standing: mountain(stage),
+      outline: mountain_outline,
+      dimension: height_of(summit_height),
     }
   }
 }
@@ -88,4 +98,13 @@ fn width_of(plot: Plot) -> Dimension {
     to: Vector(100.0 * plot.shape.reach(0), 0),
     offset: to_paper(Vector(0, -south)),
   }
+}
+
+fn height_of(height: F64) -> Dimension {
+  Dimension { from: Vector(56, 0), to: Vector(56, height), offset: Vector(42, 0) }
+}
+
+fn lawn(plot: Plot) -> Sketch {
+  edge = polygon(coast(plot.shape, 0))
+  wash(edge) + fine(edge)
 }

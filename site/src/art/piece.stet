@@ -27,6 +27,11 @@ pub fn piece(
   Piece { sketch, foot: Vector(x, y), scale, motion, is_behind }
 }
 
+// Each place is an x, a y and a scale.
+pub fn several(sketch: Sketch, places: [(F64, F64, F64)], motion: Motion = :still) -> List<Piece> {
+  places.map(((x, y, scale)) => piece(sketch, x, y, scale, motion: motion))
+}
+
 // How one of a story's details is drawn. Its label points to its first piece.
 pub data Feature {
   label: Text,

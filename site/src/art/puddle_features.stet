@@ -7,7 +7,7 @@ import ./landforms { floe, iceberg, island, volcano }
 import ./landmarks {
   beam, bridge, igloo, lamp_height, lighthouse, north_pole, oil_rig, palace, temple, turret,
 }
-import ./piece { Feature, Piece, attachment, feature, piece, turned }
+import ./piece { Feature, Piece, attachment, feature, piece, several, turned }
 import ./sketch { Sketch, framed, placed }
 import ./solids { drum }
 
@@ -45,36 +45,36 @@ fn lit_lighthouse(x: F64, y: F64, scale: F64) -> List<Piece> {
 }
 
 fn navy() -> List<Piece> {
-  ships = [
-    (8.0, 6.0, 0.52), (-14.0, 25.0, 0.3), (30.0, 25.0, 0.26), (-48.0, -1.0, 0.3), (56.0, 0.0, 0.24),
-  ]
-  ships.map(((x, y, scale)) => piece(warship(), x, y, scale, motion: :sail))
+  several(
+    warship(),
+    [(8, 6, 0.52), (-14, 25, 0.3), (30, 25, 0.26), (-48, -1, 0.3), (56, 0, 0.24)],
+    motion: :sail,
+  )
     + [piece(submarine(), -8, -20, -0.22, motion: :sail)]
-    + lit_lighthouse(60, 22, 0.4)
+    + lit_lighthouse(62, 18, 0.36)
     + lit_lighthouse(22, -40, 0.22)
 }
 
 fn oil_field() -> List<Piece> {
-  rigs = [(0.0, 26.0, 0.55), (-58.0, -6.0, 0.34), (58.0, -4.0, 0.36), (-6.0, -14.0, 0.36)]
-  rigs.map(((x, y, scale)) => piece(oil_rig(), x, y, scale))
+  several(oil_rig(), [(0, 32, 0.55), (-58, -12, 0.32), (60, -10, 0.32), (-6, -18, 0.36)])
     + [piece(tanker(), 22, -34, 0.3, motion: :sail)]
 }
 
 fn kraken_with_ship() -> List<Piece> {
-  catch_of_the_day = placed(framed(galleon(), turned(0.5)), 8, 66, 0.34) + tentacle()
-  arms = [
-    (-24.0, 2.0, -0.55), (-34.0, 24.0, -0.7), (-62.0, -10.0, -0.4), (-10.0, -20.0, -0.34),
-    (66.0, -2.0, 0.45), (8.0, -34.0, 0.26),
-  ]
-  [piece(kraken(), 0, 12, 0.85, motion: :bob), piece(catch_of_the_day, 32, 18, 0.85, motion: :sway)]
-    + arms.map(((x, y, scale)) => piece(tentacle(), x, y, scale, motion: :sway))
+  catch_of_the_day = tentacle() + placed(framed(galleon(), turned(-0.5)), 8, 74, 0.36)
+  [piece(kraken(), 0, 12, 0.85, motion: :bob), piece(catch_of_the_day, 34, 18, 0.75, motion: :sway)]
+    + several(
+      tentacle(),
+      [(-24, 2, -0.55), (-34, 24, -0.7), (-62, -10, -0.4), (-10, -20, -0.34), (66, -2, 0.45)],
+      motion: :sway,
+    )
 }
 
 fn atlantis() -> List<Piece> {
   citadel = drum(78, 76, 6) + placed(drum(66, 64, 8), 0, 7, 1) + placed(palace(), 0, 18, 1)
-  towers = [(-26.0, 30.0), (62.0, 6.0), (-64.0, -12.0), (12.0, -36.0), (-18.0, -22.0)]
-  [piece(citadel, 12, 14, 0.56)]
-    + towers.map(((x, y)) => piece(ripples(16) + turret(50), x, y, 0.26))
+  [piece(citadel, 12, 14, 0.56)] + several(ripples(16) + turret(50), [
+    (-26, 30, 0.3), (62, 6, 0.3), (-64, -12, 0.26), (12, -36, 0.22), (-18, -22, 0.26),
+  ])
 }
 
 fn colony() -> Sketch {
@@ -84,10 +84,7 @@ fn colony() -> Sketch {
 }
 
 fn icebergs() -> List<Piece> {
-  [
-    piece(iceberg(), -42, 14, 0.32), piece(iceberg(), 50, 18, -0.18),
-    piece(iceberg(), -12, 30, -0.16),
-  ]
+  several(iceberg(), [(-42, 14, 0.32), (50, 18, -0.18), (-12, 30, -0.16)])
 }
 
 fn polar_camp() -> List<Piece> {
@@ -95,12 +92,15 @@ fn polar_camp() -> List<Piece> {
     + placed(north_pole(), 0, 8, 0.85)
     + placed(igloo(), -26, 3, 0.36)
     + placed(igloo(), 26, 4, 0.3)
-  floes = [(-62.0, -8.0), (-10.0, -18.0), (16.0, -36.0), (64.0, -4.0)]
-  [piece(camp, 12, 10, 0.72), piece(galleon(), -14, -12, 0.22)]
-    + floes.map(((x, y)) => piece(floe(), x, y, 0.16, motion: :bob))
+  [piece(camp, 12, 10, 0.72), piece(galleon(), -14, -12, 0.22)] + several(
+    floe(),
+    [(-62, -8, 0.2), (-10, -22, 0.14), (16, -36, 0.2), (64, -4, 0.16)],
+    motion: :bob,
+  )
 }
 
 fn archipelago() -> List<Piece> {
-  islands = [(-22.0, 30.0), (62.0, 2.0), (-4.0, -14.0), (16.0, -36.0), (-64.0, -10.0)]
-  [piece(volcano(), 20, 14, 0.34)] + islands.map(((x, y)) => piece(island(), x, y, -0.2))
+  [piece(volcano(), 20, 14, 0.34)] + several(island(), [
+    (-22, 30, -0.2), (62, 2, 0.24), (-4, -14, -0.26), (16, -36, 0.2), (-64, -10, -0.2),
+  ])
 }

@@ -22,7 +22,7 @@ fn Block.corner(self, index: Int, height: F64) -> Vector {
 
 pub fn Block.walls(self, front: Sketch, side: Sketch) -> Sketch {
   [0, 1, 2, 3].flat_map(i => {
-    wall = solid(square) + if i % 2 == 0 { front } else { side }
+    wall = solid(square) + if i % 2 == 0 { copy front } else { copy side }
     face(@corner(i, 0), @corner(i + 1, 0), Vector(0, @height), wall)
   })
 }
@@ -44,7 +44,7 @@ pub fn Block.pointed_roof(self, rise: F64, courses: Sketch = []) -> Sketch {
   [0, 1, 2, 3].flat_map(i => {
     (start, end) = (@corner(i, @height), @corner(i + 1, @height))
     slope = if i % 2 == 0 { shaded(triangle) } else { solid(triangle) }
-    face(start, end, Vector(0, @height + rise) - start.toward(end, 0.5), slope + courses)
+    face(start, end, Vector(0, @height + rise) - start.toward(end, 0.5), slope + copy courses)
   })
 }
 

@@ -12,12 +12,13 @@ pub data Camera {
 // Looks between the bicycle and the marvel that it's beside, from far enough off to show both.
 pub fn Camera.following(ride: Ride, screen: Vector, magnification: F64) -> Camera {
   position = ride.position()
-  room = min(screen.x / 760.0, screen.y / 760.0)
-  zoom = 2.15 * room * magnification / grandeur_at(position)
+  room = min(screen.x, screen.y) / 760.0
+  is_tall = ride.town.spread.rumor.is_tall
+  zoom = (if is_tall { 1.9 } else { 2.2 }) * room * magnification / grandeur_at(position)
 
   plot = ride.town.plots[ride.here()]
   closeness = (1.3 - plot.gap_to(position) / ride.bell_reach()).clamp(0.0, 1.0)
-  marvel = to_paper(plot.center, height: 0.3 * plot.radius)
+  marvel = to_paper(plot.center, height: plot.radius * if is_tall { 0.6 } else { 0.2 })
   lean = (marvel - to_paper(position)) * (0.8 * closeness)
   limit = screen * (0.29 / zoom)
   focus =

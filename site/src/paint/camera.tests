@@ -7,7 +7,7 @@ test "north is up, and a pixel leads back to the ground under it" {
 test "the bicycle stays on the screen for a whole tour" {
   screen = each(Vector(1280, 800), Vector(360, 740), Vector(740, 360))
   magnification = each(0.35, 1.0, 2.0)
-  var ride = Ride(1)
+  var ride = Ride(each(1, 2))
   var camera = Camera.following(ride, screen, magnification)
   for plot in 1..=20 {
     ride.visit(plot)

@@ -65,7 +65,7 @@ pub fn Exhibit.annotate(self, pen: Pen, opacity: F64) {
 
   target = @marvel.highlight
   elbow =
-    Vector(max(target.x.abs() + 22.0, 50.0).copysign(target.x - 1.0), max(target.y + 22.0, 58.0))
+    Vector(max(target.x.abs() + 22.0, 50.0).copysign(target.x - 1.0), max(target.y + 22.0, 72.0))
   draw_label(
     pen,
     @marvel.label.upper_ascii(),

@@ -78,7 +78,7 @@ pub fn Pen.draw(self, stencil: Stencil, frame: Frame, weight: F64 = 1.4, opacity
       }
       :facet => {
         @fill(path, paper_blue, opacity: opacity)
-        @stroke(path, chalk, thin, opacity: 0.62 * opacity)
+        @stroke(path, chalk, thin, opacity: 0.4 * opacity)
       }
       :white => @fill(path, chalk, opacity: opacity)
       :wash => @fill(path, "#8cc8ff", opacity: 0.14 * opacity)
