@@ -7,6 +7,8 @@ import ../rules/town { Town }
 import ../rules/vector { Vector }
 import ./piece { Feature, Piece }
 import ./puddle_features
+import ./goose_features
+import ./bird { standing_goose, goose_height, goose_outline }
 import ./molehill_features
 import ./mountain { mountain, mountain_outline, summit_height }
 import ../rules/rumor { Detail }
@@ -17,7 +19,13 @@ import ./water { coast, water }
 pub data Dimension { from: Vector, to: Vector, offset: Vector }
 
 // The thing that a rumor is about, without any of its details.
-pub data Subject { lying: Sketch = [], standing: Sketch = [], outline: Text, dimension: Dimension }
+pub data Subject {
+  lying: Sketch = [],
+  standing: Sketch = [],
+  outline: Text,
+  dimension: Dimension,
+  outline_at: Vector = Vector {},  // Where the next version shows this one's outline.
+}
 
 // The label names the newest detail, and points to `highlight`.
 pub data Marvel {
@@ -61,6 +69,7 @@ fn feature_for(detail: Detail) -> Feature {
   match detail {
     :puddle(added) => puddle_features.feature_for(added)
     :molehill(added) => molehill_features.feature_for(added)
+    :goose(added) => goose_features.feature_for(added)
   }
 }
 
@@ -69,8 +78,13 @@ fn as_last_told(town: Town, index: Int) -> Sketch {
   if index == truth { return [] }
   source = town.version(index).source
   scale = town.plots[source].radius / town.plots[index].radius
-  outline = subject_of(town, source).outline
-  placed(wash(outline) + dashed(outline) + as_last_told(town, source), 0, 0, scale)
+  Subject { outline, outline_at, .. } = subject_of(town, source)
+  placed(
+    wash(outline) + dashed(outline) + as_last_told(town, source),
+    outline_at.x,
+    outline_at.y,
+    scale,
+  )
 }
 
 fn subject_of(town: Town, index: Int) -> Subject {
@@ -86,6 +100,13 @@ fn subject_of(town: Town, index: Int) -> Subject {
       standing: mountain(stage),
       outline: mountain_outline,
       dimension: height_of(summit_height),
+    }
+    :goose => Subject {
+      lying: lawn(plot),
+      standing: standing_goose(stage),
+      outline: goose_outline,
+      outline_at: Vector(-38, -14),
+      dimension: height_of(goose_height),
     }
   }
 }

@@ -9,7 +9,7 @@ pub const truth = 0
 type Stretch = Int where 92 <= it <= 108
 
 // The radius that each stage takes up on the drawing, where a house is about 24 across.
-pub const usual_radius = [11, 54, 112, 230, 470]
+pub const usual_radius = [14, 54, 112, 230, 470]
 
 // A telling as it was believed in one part of town.
 pub data Version {
