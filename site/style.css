@@ -126,6 +126,21 @@ button.bell.is-heard { background: var(--pencil); color: var(--panel) }
 .title-block dt { color: var(--faint); font-size: 0.7rem }
 .title-block dd { font-weight: bold; white-space: nowrap }
 
+.tools { position: absolute; top: var(--margin); right: var(--margin); display: flex }
+.tools button { margin-left: -1px }
+.tools button[aria-pressed="true"] { background: var(--chalk); color: var(--panel) }
+
+dialog { background: var(--panel); color: var(--chalk); border: 2px solid var(--chalk); font-size: 1rem }
+dialog::backdrop { background: rgb(6 24 58 / 55%); backdrop-filter: none }
+dialog p { margin-block: 0.5rem; color: var(--faint) }
+dialog input { background: var(--paper); border: var(--rule); color: var(--chalk); font-size: 1rem }
+dialog kbd { background: none; color: var(--chalk) }
+dialog kbd kbd { border: var(--rule) }
+
+@media (max-width: 1060px) {
+  .tools span { display: none }
+}
+
 @media (max-width: 860px) {
   :root { --margin: 5px }
   h1 { font-size: 1.1rem }
@@ -138,7 +153,9 @@ button.bell.is-heard { background: var(--pencil); color: var(--panel) }
 }
 
 @media (max-width: 660px) {
-  main > header { right: var(--margin) }
+  main > header { max-width: calc(100% - 2 * var(--margin) - 2.6rem) }
+  .tools { flex-direction: column }
+  .tools button { width: 2.65rem; margin: 0 0 -1px; padding: 0 }
   .handlebars { inset: auto var(--margin) 8.4rem; justify-content: center }
   .title-block { left: var(--margin); width: auto }
 }

@@ -1,34 +1,53 @@
+import icons { Icon }
 import site
+import widgets/dialog
 import widgets/shortcuts { Command }
+import widgets/tooltips
+import ./bell_sound
 import ./drawing { Drawing }
 import ./handlebars { Handlebars }
 import ./session
+import ./sheets { SheetChooser }
 import ./steering
 import ./title_block { TitleBlock }
 
 const config = site.Config { base: "./" }
 
-type Action = ring | follow_rumor | go_smaller
+type Panel = sheets | help
+type Action = ring | follow_rumor | go_smaller | toggle_whole_sheet | show(Panel)
 
 const commands = [
   Command { id: Action.ring, label: "Ring the bell", keys: "space" },
   Command { id: Action.follow_rumor, label: "Follow the rumor", keys: "f" },
   Command { id: Action.go_smaller, label: "Ride toward smaller things", keys: "t" },
+  Command { id: Action.toggle_whole_sheet, label: "See the whole sheet", keys: "m" },
+  Command { id: Action.show(:sheets), label: "Choose another rumor", keys: "n" },
+  Command { id: Action.show(:help), label: "Show this help", keys: "?" },
 ]
 
 var listener = shortcuts.Listener()
+var panel: Panel? = none
 
 fn run(action: Action) {
   match action {
     :ring => session.ring()
     :follow_rumor => session.follow_rumor()
     :go_smaller => session.go_smaller()
+    :toggle_whole_sheet => session.toggle_whole_sheet()
+    :show(wanted) => {
+      steering.release_all()
+      @panel = wanted
+    }
   }
 }
 
 fn press(event: KeyEvent) {
-  steering.press(event)
-  if @listener.press(event, commands) is some(action) and not event.repeat { run(action) }
+  action = @listener.press(event, commands) else {
+    steering.press(event)
+    return
+  }
+
+  if not event.repeat { run(action) }
 }
 
 view Page() {
@@ -42,17 +61,22 @@ view Page() {
       on.keydown={if event.key == " " { event.stop_propagation() }}
     >
       <Handlebars/>
+      <Toolbar/>
     </div>
     <TitleBlock/>
+    if @panel == :sheets { <SheetChooser on.close={@panel = none}/> }
+    if @panel == :help { <Help on.close={@panel = none}/> }
+    <tooltips.Tooltips/>
   </main>
 }
 
 view Introduction() {
   <header class="panel">
     <h1>"It was {session.rumor.truth}"</h1>
-    if not session.has_set_off {
+    if not session.has_set_off and not session.shows_whole_sheet {
       <p>
-        "You are a correction, on a bicycle. The lie left ten minutes ago, and the town has been redrawn wherever it was believed."
+        "You are a correction, on a bicycle. The lie left ten minutes ago, and the town has been "
+        "redrawn wherever it was believed."
       </p>
       <p class="note for-keys">
         "Ride with the arrow keys, or click a street. Space rings the bell."
@@ -60,4 +84,44 @@ view Introduction() {
       <p class="note for-touch">"Tap a street to ride there."</p>
     }
   </header>
+}
+
+view Toolbar() {
+  <div class="tools">
+    <button
+      aria-label="Whole sheet"
+      aria-pressed={session.shows_whole_sheet}
+      on.click={run(:toggle_whole_sheet)}
+    >
+      <Icon name={icons.map}/><span>"Whole sheet"</span>
+    </button>
+    <button aria-label="Other rumors" on.click={run(:show(:sheets))}>
+      <Icon name={icons.messages_square}/><span>"Other rumors"</span>
+    </button>
+    <button
+      aria-label="Mute"
+      data-tip="Mute"
+      aria-pressed={not bell_sound.is_on}
+      on.click={bell_sound.toggle()}
+    >
+      <Icon name={if bell_sound.is_on { icons.volume_2 } else { icons.volume_x }}/>
+    </button>
+    <button aria-label="Help" data-tip="Help" on.click={run(:show(:help))}>
+      <Icon name={icons.info}/>
+    </button>
+  </div>
+}
+
+view Help(on.close) {
+  <dialog.Dialog aria-label="General notes" on.close={on.close()}>
+    <h2>"General notes"</h2>
+    <ol>
+      <li>"Ride with the arrow keys or W, A, S and D, or click or tap where you want to go."</li>
+      <li>"The bell folds nearby marvels down to actual size. Ringing is optional."</li>
+      <li>"To find the truth, ride toward smaller things."</li>
+      <li>"Scroll or pinch to zoom. Do not scale from this drawing."</li>
+    </ol>
+    <div class="for-keys"><shortcuts.Sheet commands={commands}/></div>
+    <footer><button on.click={on.close()}>"Keep riding"</button></footer>
+  </dialog.Dialog>
 }

@@ -41,10 +41,11 @@ pub view Drawing() {
 
 fn animate(canvas: HTMLCanvasElement) {
   context = canvas.get_context("2d") else return
-  scene = Scene(session.ride.town)
+  var scene = Scene(session.ride.town)
   var last_frame = await Window.next_frame()
   loop {
     now = await Window.next_frame()
+    if scene.sheet != session.ride.town.sheet { scene = Scene(session.ride.town) }
     (width, height) = Window.size()
     screen = Vector(F64(max(width, 1)), F64(max(height, 1)))
 

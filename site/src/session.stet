@@ -1,12 +1,18 @@
 // The ride that's under way, and the view of it.
+import router
 import ./paint/camera { Camera }
+import ./rules/town { Sheet }
 import ./bell_sound
 import ./paint/revisions { Chime }
 import ./rules/ride { Ride }
 import ./rules/spread { truth }
 import ./rules/vector { Vector }
 
-pub var ride = Ride(1)
+// The sheet is in the address, so that a town can be sent to a friend.
+pub live sheet: Sheet = sheet_in_address() else 1
+
+pub var ride = Ride(@sheet)
+pub var shows_whole_sheet = false
 
 // It's none until the first frame, which shows the start at once.
 pub var camera: Camera? = none
@@ -29,10 +35,38 @@ pub live can_go_smaller = @here != truth
 pub live would_be_heard = not @ride.marvels_in_earshot().is_empty()
 pub live has_set_off = @ride.bicycle.mileage > 120.0
 
+fn sheet_in_address() -> Sheet? { Sheet.of(try (try router.query("sheet")).to_int()) }
+
+pub fn open(wanted: Sheet) {
+  start(wanted)
+  if wanted != @sheet { router.push("?sheet={wanted}") }
+}
+
+task follow_back_and_forward {
+  restart on @sheet
+
+  if @sheet != @ride.town.sheet { start(@sheet) }
+}
+
+fn start(wanted: Sheet) {
+  @ride = Ride(wanted)
+  @camera = none
+  @chimes = []
+  @remark = ""
+  @shows_whole_sheet = false
+}
+
+pub fn toggle_whole_sheet() { @shows_whole_sheet = not @shows_whole_sheet }
+
 pub fn advance(seconds: F64, screen: Vector) {
   @ride.advance(seconds)
   @facing = @facing.toward(@ride.bicycle.heading(@ride.roads), min(1.0, 14.0 * seconds))
-  target = Camera.following(@ride, screen, @magnification)
+  target = if @shows_whole_sheet {
+    Camera.over(@ride.town, screen)
+  } else {
+    Camera.following(@ride, screen, @magnification)
+  }
+
   @camera = @camera?.eased_toward(target, seconds) else target
 }
 
@@ -43,6 +77,7 @@ pub fn head(heading: Vector) {
 pub fn ride_to_pixel(pixel: Vector) {
   view = @camera else return
   @ride.go_to(view.ground_at(pixel))
+  @shows_whole_sheet = false
 }
 
 pub fn follow_rumor() {
@@ -54,7 +89,13 @@ pub fn go_smaller() {
   @ride.visit(source)
 }
 
-pub fn magnify(factor: F64) { @magnification = (@magnification * factor).clamp(0.35, 2.0) }
+pub fn magnify(factor: F64) {
+  if @shows_whole_sheet {
+    @shows_whole_sheet = factor <= 1.0
+  } else {
+    @magnification = (@magnification * factor).clamp(0.35, 2.0)
+  }
+}
 
 pub fn ring() {
   bell_sound.play()

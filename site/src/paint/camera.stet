@@ -1,6 +1,7 @@
 // Which part of the sheet is on the screen.
 import ../art/frame { Frame, to_ground, to_paper }
 import ../rules/ride { Ride, grandeur_at }
+import ../rules/town { Town }
 import ../rules/vector { Vector }
 
 pub data Camera {
@@ -24,6 +25,21 @@ pub fn Camera.following(ride: Ride, screen: Vector, magnification: F64) -> Camer
   focus =
     to_paper(position) + Vector(lean.x.clamp(-limit.x, limit.x), lean.y.clamp(-limit.y, limit.y))
   Camera { focus, zoom, screen }
+}
+
+// Shows the whole town.
+pub fn Camera.over(town: Town, screen: Vector) -> Camera {
+  var low = Vector {}, high = Vector {}
+  height = if town.spread.rumor.is_tall { 1.5 } else { 1.0 }
+  for plot in town.plots {
+    bottom_left = to_paper(plot.center) - Vector(1.15, 0.9) * plot.radius
+    top_right = to_paper(plot.center) + Vector(1.15, height) * plot.radius
+    low = Vector(min(low.x, bottom_left.x), min(low.y, bottom_left.y))
+    high = Vector(max(high.x, top_right.x), max(high.y, top_right.y))
+  }
+
+  zoom = 0.94 * min(screen.x / (high.x - low.x), screen.y / (high.y - low.y))
+  Camera { focus: low.toward(high, 0.5), zoom, screen }
 }
 
 pub fn Camera.eased_toward(self, target: Camera, seconds: F64) -> Camera {

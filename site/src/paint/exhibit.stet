@@ -60,8 +60,9 @@ pub fn Exhibit.draw_erased(self, pen: Pen, rung_at: F64) {
 }
 
 pub fn Exhibit.annotate(self, pen: Pen, opacity: F64) {
+  if pen.camera.is_far_off() and @plot.radius * pen.camera.zoom < 70.0 { return }
   draw_dimension(pen, @marvel.dimension, @frame(), @size, opacity)
-  if @plot.radius * pen.camera.zoom < 90.0 { return }
+  if pen.camera.is_far_off() or @plot.radius * pen.camera.zoom < 80.0 { return }
 
   target = @marvel.highlight
   elbow =

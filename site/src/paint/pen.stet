@@ -1,4 +1,4 @@
-// Puts lines and lettering on the canvas. A line keeps its weight at every zoom, as a pen's would.
+// Puts sketches on the canvas. A line's weight is in pixels, however large its sketch is drawn.
 import browser
 import ../art/frame { Frame }
 import ../art/sketch { Ink, Sketch }
@@ -69,7 +69,10 @@ pub fn Pen.fill(self, path: Path2D, color: Str, opacity: F64 = 1.0) {
 
 pub fn Pen.draw(self, stencil: Stencil, frame: Frame, weight: F64 = 1.4, opacity: F64 = 1.0) {
   pixel = @use_frame(frame)
-  (bold, thin) = (weight * pixel, min(weight, 1.0) * pixel)
+
+  // From a long way off, full weight would clog the detail.
+  nib = pixel * min(1.0, 0.35 + 1.4 * @camera.zoom)
+  (bold, thin) = (weight * nib, min(weight, 1.0) * nib)
   for (ink, path) in stencil.paths {
     match ink {
       :solid | :shaded => {

@@ -32,6 +32,14 @@ pub type Town {
 
 pub fn rumor_on(sheet: Sheet) -> Rumor { Rumor.all[(sheet - 1) % Rumor.all.size] }
 
+// It's never the current sheet, so choosing the same rumor again gives a new town.
+pub fn next_sheet_with(rumor: Rumor, current: Sheet) -> Sheet {
+  claim rumor_on(result) == rumor and result != current
+
+  next = current + 1 + (Int(rumor) - current).floor_mod(Rumor.all.size)
+  if next <= last_sheet { next } else { Int(rumor) + 1 }
+}
+
 pub fn Town.new(sheet: Sheet) -> Town {
   var rng = random.new(sheet)
   spread = Spread(rumor_on(sheet), edit rng)

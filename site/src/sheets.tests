@@ -1,0 +1,60 @@
+import test_tabs { css, wait }
+import ./helpers { figures, open_town, place, ride, tally }
+
+with test_tabs
+
+test "another rumor starts afresh, and Back returns to the puddle" {
+  tab = open_town()
+  ride(tab, "Follow the rumor")
+  tab.click("Ring")
+  tab.click("Other rumors")
+  tab.click("It was a slightly large goose")
+  wait(1s)
+  expect tab.address() == "/?sheet=3"
+  expect tab.texts(css("h1")) == ["It was a slightly large goose"]
+  expect figures(tab) == ["91 cm", "91 cm", "1 : 1", "0 of 20"]
+
+  tab.back()
+  expect place(tab) == "A puddle"
+}
+
+test "closing the dialog keeps the corrections, and opening the same sheet clears them" {
+  tab = open_town()
+  ride(tab, "Follow the rumor")
+  tab.click("Other rumors")
+  tab.type("Sheet number", "5")
+  tab.press("escape")
+  tab.press("space")
+  expect tally(tab) == "1 of 20"
+
+  tab.click("Other rumors")
+  expect tab.value("Sheet number") == "1"
+  tab.click("Open that sheet")
+  expect place(tab) == "A puddle" and tally(tab) == "0 of 20"
+}
+
+test "only a sheet that exists can be opened" {
+  tab = open_town()
+  tab.click("Other rumors")
+  for mistake in ["", "0", "1000", "goose"] {
+    tab.type("Sheet number", mistake)
+    expect tab.is_disabled("Open that sheet")
+  }
+
+  tab.type("Sheet number", "998")
+  tab.press("enter")
+  expect place(tab) == "A molehill" and tab.address() == "/?sheet=998"
+}
+
+test "an address names its sheet, and a broken one gives the first" {
+  (query, truth) = each(("2", "A molehill"), ("1000", "A puddle"), ("goose", "A puddle"))
+  expect place(open_town("/?sheet={query}")) == truth
+}
+
+test "a key that's held as a dialog opens doesn't go on pedaling" {
+  tab = open_town()
+  tab.key_down("down")
+  tab.click("Other rumors")
+  wait(3s)
+  expect place(tab) == "A puddle"
+}
