@@ -21,13 +21,13 @@ html, body { background: var(--paper); overflow: hidden }
 
 main { position: fixed; inset: 0; color: var(--chalk); font-size: 1rem; line-height: 1.35 }
 
-/* The sheet's border, and the uneven exposure of a real blueprint. */
+/* This is the border of the sheet. */
 main::after {
   content: "";
   position: absolute;
   inset: var(--margin);
   border: 2px solid var(--chalk);
-  box-shadow: 0 0 0 var(--margin) var(--panel), inset 0 0 9rem rgb(4 18 52 / 22%);
+  box-shadow: 0 0 0 var(--margin) var(--panel);
   pointer-events: none;
 }
 

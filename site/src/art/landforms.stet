@@ -4,7 +4,7 @@ import ../rules/vector { Vector }
 import ./buildings { puff }
 import ./frame { to_paper }
 import ./sketch {
-  Sketch, circle, disc, facet, fine, line, placed, polygon, shaded, solid, wash, white,
+  Sketch, circle, disc, facet, fine, line, placed, polygon, shaded, solid, through, wash, white,
 }
 
 // A heap of triangles, 100 in radius, as a surveyor would model it.
@@ -43,16 +43,22 @@ fn Crag.band(self, level: Int) -> List<List<Vector>> {
 }
 
 pub fn Crag.sketch(self) -> Sketch {
-  var sketch: Sketch = []
+  var sketch: Sketch = [], triangles = List<List<Vector>>()
   for level in 0..@levels {
     band = @band(level)
+    triangles.extend(band)
     lit = band.filter(is_lit).map(corners => polygon(corners)).join("")
     sketch += facet(band.map(corners => polygon(corners)).join(""))
     sketch += if level >= @levels - @snowy_levels { white(lit) } else { wash(lit) }
   }
 
-  // Inking every edge first leaves a bold line only where no facet covers it, on the skyline.
-  line(sketch.map(stroke => stroke.path).join("")) + sketch
+  sketch + line(skyline(triangles))
+}
+
+// The edges that have a visible triangle on one side only.
+fn skyline(triangles: [List<Vector>]) -> Text {
+  edges = triangles.flat_map(corners => [0, 1, 2].map(i => (corners[i], corners[(i + 1) % 3])))
+  edges.filter(((a, b)) => not edges.has((b, a))).map(((a, b)) => through([a, b])).join("")
 }
 
 // The light comes from the left, where a level's edge slopes down toward the viewer.

@@ -1,47 +1,31 @@
 // Draws a whole frame, from the paper up.
 import browser
-import ../art/frame { Frame, to_paper }
-import ../art/townscape { townscape }
+import ../art/frame { Frame }
+import ../rules/plot { Plot }
 import ../rules/ride { Ride }
 import ../rules/town { Sheet, Town }
 import ../rules/vector { Vector }
 import ./cyclist { draw_cyclist }
 import ./exhibit { Exhibit }
-import ./ground { draw_paper, draw_streets, trace_streets }
-import ./pen { Pen, Stencil }
+import ./pen { Pen }
+import ./backdrop { Backdrop }
 import ./revisions { Chime, draw_chime, draw_note, draw_paths }
 import ../art/fold { Fold, ease, fold_seconds }
 import ../rules/spread { truth }
 
-type Thing = fixture(Stencil) | marvel(plot: Int)
-
 // The parts of a town's drawing that are prepared once.
-pub type Scene {
-  pub readonly sheet: Sheet,
-  streets: Path2D,
-  exhibits: List<Exhibit>,
-  things: List<(Vector, Thing)>,  // They go from north to south, so that near ones hide far ones.
-}
+pub type Scene { pub readonly sheet: Sheet, backdrop: Backdrop, exhibits: List<Exhibit> }
 
 pub fn Scene.new(town: Town) -> Scene {
-  var things =
-    townscape(town).map(fixture => (fixture.foot, Thing.fixture(Stencil(fixture.sketch))))
-  for i, plot in town.plots { things.push((plot.center, :marvel(i))) }
-
-  things.sort_by(((foot, _)) => -foot.y)
   exhibits = town.plot_indexes().map(i => Exhibit(town, i))
-  Scene { sheet: town.sheet, streets: trace_streets(town), exhibits, things }
+  Scene { sheet: town.sheet, backdrop: Backdrop(town), exhibits }
 }
 
-pub fn Scene.draw(self, pen: Pen, ride: Ride, facing: Vector, chimes: [Chime]) {
-  pen.context.line_join = :round
-  draw_paper(pen)
-  draw_streets(pen, @streets)
-  for (foot, thing) in @things {
-    match thing {
-      :fixture(stencil) => draw_fixture(pen, stencil, foot)
-      :marvel(plot) => @draw_marvel(pen, ride, plot)
-    }
+pub fn Scene.draw(edit self, pen: Pen, ride: Ride, facing: Vector, chimes: [Chime]) {
+  pen.context.line_join = :bevel
+  @backdrop.draw(pen)
+  for plot in ride.town.plot_indexes().sorted_by(i => -ride.town.plots[i].center.y) {
+    @draw_marvel(pen, ride, plot)
   }
 
   @annotate(pen, ride)
@@ -72,13 +56,11 @@ fn Scene.annotate(self, pen: Pen, ride: Ride) {
   }
 }
 
-fn draw_fixture(pen: Pen, stencil: Stencil, foot: Vector) {
-  if not pen.camera.can_see(foot, 100) { return }
-  pen.draw(stencil, Frame.at(to_paper(foot)), weight: min(0.7, 0.25 + 0.4 * pen.camera.zoom))
-}
-
 fn is_in_view(pen: Pen, exhibit: Exhibit) -> Bool {
-  pen.camera.can_see(exhibit.plot.center, 1.8 * exhibit.plot.radius + 100.0)
+  Plot { center, radius, .. } = exhibit.plot
+
+  // A marvel rises over the ground to its north, and its labels stick out beyond that.
+  pen.camera.can_see(center + Vector(0, 0.7 * radius), 1.15 * radius + 160.0 / pen.camera.zoom)
 }
 
 fn Scene.draw_marvel(self, pen: Pen, ride: Ride, plot: Int) {
