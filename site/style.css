@@ -133,6 +133,10 @@ button.bell.is-heard { background: var(--pencil); color: var(--panel) }
 dialog { background: var(--panel); color: var(--chalk); border: 2px solid var(--chalk); font-size: 1rem }
 dialog::backdrop { background: rgb(6 24 58 / 55%); backdrop-filter: none }
 dialog p { margin-block: 0.5rem; color: var(--faint) }
+dialog .stack { --gap: 0.5rem; margin-block: 1rem }
+dialog .stack button { width: 100% }
+dialog ol { margin-block: 0.75rem }
+dialog dt { text-transform: none; letter-spacing: 0 }
 dialog input { background: var(--paper); border: var(--rule); color: var(--chalk); font-size: 1rem }
 dialog kbd { background: none; color: var(--chalk) }
 dialog kbd kbd { border: var(--rule) }

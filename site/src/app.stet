@@ -78,9 +78,7 @@ view Introduction() {
         "You are a correction, on a bicycle. The lie left ten minutes ago, and the town has been "
         "redrawn wherever it was believed."
       </p>
-      <p class="note for-keys">
-        "Ride with the arrow keys, or click a street. Space rings the bell."
-      </p>
+      <p class="note for-keys">"Ride by arrow keys or by clicking. Space rings."</p>
       <p class="note for-touch">"Tap a street to ride there."</p>
     }
   </header>

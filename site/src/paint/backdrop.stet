@@ -13,7 +13,6 @@ const tile_size = 256
 
 // Neighboring tiles overlap a little, or the seams would show.
 const tile_spacing = 254.0
-const tile_pixel_ratio = 2
 
 type Scenery { foot: Vector, reach: F64, stencil: Stencil }
 
@@ -38,7 +37,7 @@ pub fn Backdrop.new(town: Town) -> Backdrop {
 
 pub fn Backdrop.draw(edit self, pen: Pen) {
   // A tile is stretched a little to follow the zoom, before it's worth drawing again.
-  if not (0.72 < pen.camera.zoom / @zoom < 1.2) { (@zoom, @tiles) = (pen.camera.zoom, Map()) }
+  if not (0.85 < pen.camera.zoom / @zoom < 1.15) { (@zoom, @tiles) = (pen.camera.zoom, Map()) }
 
   pen.use_pixels()
   pen.context.global_alpha = 1
@@ -48,7 +47,7 @@ pub fn Backdrop.draw(edit self, pen: Pen) {
   var in_view = Map<(Int, Int), HTMLCanvasElement>()
   for row in tiles_across(origin.y, spacing, pen.camera.screen.y) {
     for column in tiles_across(origin.x, spacing, pen.camera.screen.x) {
-      tile = @tiles.get((column, row)) else @new_tile(column, row)
+      tile = @tiles.get((column, row)) else @new_tile(column, row, pen.pixel_ratio)
       corner = origin + Vector(F64(column), F64(row)) * spacing
       pen.context.draw_image(tile, corner.x, corner.y, side, side)
       in_view[(column, row)] = tile
@@ -68,17 +67,19 @@ fn tiles_across(origin: F64, spacing: F64, screen: F64) -> List<Int> {
 expect tiles_across(150, 100, 400) == [-2, -1, 0, 1, 2]
 expect tiles_across(-250, 100, 100) == [2, 3]
 
-fn Backdrop.new_tile(self, column: Int, row: Int) -> HTMLCanvasElement {
+fn Backdrop.new_tile(self, column: Int, row: Int, pixel_ratio: F64) -> HTMLCanvasElement {
+  // On a coarse screen, a few extra pixels keep a stretched tile from blurring.
+  side = F64(tile_size)
+  pixels = (side * max(pixel_ratio, 1.5)).to_int_clamped()
   tile = document.create_element("canvas")
-  tile.width = tile_size * tile_pixel_ratio
-  tile.height = tile_size * tile_pixel_ratio
+  tile.width = pixels
+  tile.height = pixels
   context = tile.get_context("2d") else return tile
   context.line_join = :round
 
-  side = F64(tile_size)
   focus = Vector(F64(column) + 0.5, -F64(row) - 0.5) * (tile_spacing / @zoom)
   camera = Camera { focus, zoom: @zoom, screen: Vector(side, side) }
-  @paint(Pen { context, camera, pixel_ratio: F64(tile_pixel_ratio) })
+  @paint(Pen { context, camera, pixel_ratio: F64(pixels) / side })
   tile
 }
 

@@ -5,9 +5,9 @@ import ../art/frame { Frame, to_paper }
 import ../art/sketch { circle, polygon, through }
 import ../rules/ride { Ride, grandeur_at }
 import ../rules/vector { Vector }
-import ./pen { Pen, paper_blue, red_pencil }
+import ./pen { Pen, Stencil, paper_blue, red_pencil }
 
-pub fn draw_cyclist(pen: Pen, ride: Ride, facing: Vector) {
+pub fn draw_cyclist(pen: Pen, ride: Ride, facing: Vector, basket: Stencil) {
   // It isn't to scale, or it would be lost beside a sea.
   scale = max(0.28 * grandeur_at(ride.position()).pow(0.75), 0.33 / pen.camera.zoom)
   frame = Frame.at(to_paper(ride.position()), scale: scale)
@@ -22,6 +22,7 @@ pub fn draw_cyclist(pen: Pen, ride: Ride, facing: Vector) {
   pen.stroke(masses, paper_blue, 5.0 * pixel)
   pen.stroke(lines, red_pencil, 2.0 * pixel)
   pen.fill(masses, red_pencil)
+  pen.draw(basket, Frame.at(pose.at(Vector(36, 43)), scale: 0.3).within(frame), weight: 1.0)
 }
 
 // The figure is drawn from the side, and this turns it to face along the road.

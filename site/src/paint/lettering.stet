@@ -11,6 +11,7 @@ pub data Lettering {
   style: Text = "normal",
   face: Text = drafting_face,
   color: Text = chalk,
+  background: Text = paper_blue,
   spacing: F64 = 1.0,
 }
 
@@ -34,7 +35,7 @@ pub fn Lettering.write(
   context.global_alpha = opacity
   context.text_align = :center
   context.text_baseline = :middle
-  context.fill_style = paper_blue
+  context.fill_style = @background
   context.fill_rect(-width / 2.0, -0.6 * @size, width, 1.15 * @size)
   context.fill_style = @color
   context.fill_text(text, 0, 0)

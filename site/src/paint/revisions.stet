@@ -33,6 +33,12 @@ pub fn draw_chime(pen: Pen, chime: Chime, seconds: F64) {
   }
 }
 
+pub fn draw_destination(pen: Pen, stop: Vector) {
+  spot = pen.camera.pixel_of(stop)
+  pen.use_pixels()
+  pen.stroke(Path2D("M{spot.x - 8.0} {spot.y - 5.0}l16 10m0 -10l-16 10"), red_pencil, 2.5)
+}
+
 // The ways through a corrected marvel's outline.
 pub fn draw_paths(pen: Pen, town: Town, index: Int) {
   plot = town.plots[index]

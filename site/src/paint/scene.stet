@@ -7,23 +7,37 @@ import ../rules/town { Sheet, Town }
 import ../rules/vector { Vector }
 import ./cyclist { draw_cyclist }
 import ./exhibit { Exhibit }
-import ./pen { Pen }
+import ./pen { Pen, Stencil }
+import ./inset { draw_inset }
+import ./street_names { draw_street_names }
+import ../art/basket { basket }
 import ./backdrop { Backdrop }
-import ./revisions { Chime, draw_chime, draw_note, draw_paths }
+import ./revisions { Chime, draw_chime, draw_destination, draw_note, draw_paths }
 import ../art/fold { Fold, ease, fold_seconds }
 import ../rules/spread { truth }
 
 // The parts of a town's drawing that are prepared once.
-pub type Scene { pub readonly sheet: Sheet, backdrop: Backdrop, exhibits: List<Exhibit> }
+pub type Scene {
+  pub readonly sheet: Sheet,
+  backdrop: Backdrop,
+  exhibits: List<Exhibit>,
+  basket: Stencil,
+}
 
 pub fn Scene.new(town: Town) -> Scene {
   exhibits = town.plot_indexes().map(i => Exhibit(town, i))
-  Scene { sheet: town.sheet, backdrop: Backdrop(town), exhibits }
+  Scene {
+    sheet: town.sheet,
+    backdrop: Backdrop(town),
+    exhibits,
+    basket: Stencil(basket(town.spread.rumor)),
+  }
 }
 
 pub fn Scene.draw(edit self, pen: Pen, ride: Ride, facing: Vector, chimes: [Chime]) {
   pen.context.line_join = :bevel
   @backdrop.draw(pen)
+  draw_street_names(pen, ride.town)
   for plot in ride.town.plot_indexes().sorted_by(i => -ride.town.plots[i].center.y) {
     @draw_marvel(pen, ride, plot)
   }
@@ -31,7 +45,9 @@ pub fn Scene.draw(edit self, pen: Pen, ride: Ride, facing: Vector, chimes: [Chim
   @annotate(pen, ride)
   for chime in chimes { draw_chime(pen, chime, ride.seconds) }
 
-  draw_cyclist(pen, ride, facing)
+  if ride.aim is :follow(route) { draw_destination(pen, route.stop) }
+  draw_cyclist(pen, ride, facing, @basket)
+  draw_inset(pen, @basket)
 }
 
 fn Scene.annotate(self, pen: Pen, ride: Ride) {
@@ -67,7 +83,7 @@ fn Scene.draw_marvel(self, pen: Pen, ride: Ride, plot: Int) {
   exhibit = @exhibits[plot]
   if not is_in_view(pen, exhibit) { return }
   rung_at = ride.corrected_at.get(plot) else {
-    exhibit.draw(pen, exhibit.frame(), ride.seconds)
+    exhibit.draw(pen, exhibit.frame(), ride.seconds, opacity: solidity(ride, exhibit.plot))
     return
   }
 
@@ -83,4 +99,13 @@ fn Scene.draw_marvel(self, pen: Pen, ride: Ride, plot: Int) {
   frame = Frame { ..actual.frame(), origin: exhibit.frame().origin }
   actual.draw(pen, frame, ride.seconds, opacity: ease(fold.elapsed, fold_seconds - 0.3, 0.3))
   if fold.elapsed < fold_seconds { exhibit.draw_folding(pen, fold, rung_at) }
+}
+
+// A tall marvel turns to tracing paper when it would hide the streets that the rider is in.
+fn solidity(ride: Ride, plot: Plot) -> F64 {
+  if not ride.town.spread.rumor.is_tall { return 1.0 }
+  offset = (ride.position() - plot.center) / plot.radius
+  overlap = ease(offset.y, 0.3, 0.4) * (1.0 - ease(offset.y, 2.3, 0.4))
+    * (1.0 - ease(offset.x.abs(), 0.6, 0.4))
+  1.0 - 0.55 * overlap
 }

@@ -1,0 +1,21 @@
+// An enlarged detail of the basket, in the margin of a screen that has room for it.
+import browser
+import ../art/frame { Frame }
+import ../art/sketch { circle }
+import ../rules/vector { Vector }
+import ./camera { Camera }
+import ./lettering { small_print }
+import ./pen { Pen, Stencil, chalk, road_blue }
+
+pub fn draw_inset(pen: Pen, basket: Stencil) {
+  if pen.camera.screen.x < 900.0 or pen.camera.screen.y < 560.0 { return }
+  middle = Vector(96, pen.camera.screen.y - 232.0)
+  rim = Path2D(circle(middle.x, middle.y, 58))
+  pen.use_pixels()
+  pen.fill(rim, road_blue)
+  pen.stroke(rim, chalk, 1.5)
+  small_print.write(pen, "DETAIL A: THE TRUTH", middle + Vector(0, 72))
+
+  close_up = Camera { focus: Vector(0, 50), zoom: 0.74, screen: middle * 2.0 }
+  Pen { ..pen, camera: close_up }.draw(basket, Frame {})
+}
