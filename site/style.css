@@ -141,7 +141,29 @@ dialog input { background: var(--paper); border: var(--rule); color: var(--chalk
 dialog kbd { background: none; color: var(--chalk) }
 dialog kbd kbd { border: var(--rule) }
 
-@media (max-width: 1060px) {
+dialog.schedule { width: min(50rem, 94vw); max-width: none; --background: var(--panel); --card: var(--panel); --muted: var(--paper); --row-background: var(--panel); --border: #4f73a8; --muted-foreground: var(--faint) }
+dialog.schedule h2 { margin-bottom: 0.75rem }
+td.revised { font: italic 1rem var(--font-hand); color: var(--pencil) }
+
+.stamp {
+  position: absolute;
+  top: 5.5rem;
+  right: 3.5rem;
+  display: grid;
+  gap: 0.5rem;
+  width: 17rem;
+  padding: 0.8rem 1.2rem 1.2rem;
+  border: 6px double var(--pencil);
+  background: var(--panel);
+  text-align: center;
+  rotate: -5deg;
+  animation: stamp 0.25s 0.8s backwards;
+}
+
+.stamp strong { color: var(--pencil); font-size: 2.3rem; letter-spacing: 0.12em; text-transform: uppercase }
+@keyframes stamp { from { opacity: 0; scale: 2 } }
+
+@media (max-width: 1160px) {
   .tools span { display: none }
 }
 

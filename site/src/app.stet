@@ -6,6 +6,7 @@ import widgets/tooltips
 import ./bell_sound
 import ./drawing { Drawing }
 import ./handlebars { Handlebars }
+import ./schedule { Schedule, Stamp }
 import ./session
 import ./sheets { SheetChooser }
 import ./steering
@@ -13,7 +14,7 @@ import ./title_block { TitleBlock }
 
 const config = site.Config { base: "./" }
 
-type Panel = sheets | help
+type Panel = revisions | sheets | help
 type Action = ring | follow_rumor | go_smaller | toggle_whole_sheet | show(Panel)
 
 const commands = [
@@ -21,6 +22,7 @@ const commands = [
   Command { id: Action.follow_rumor, label: "Follow the rumor", keys: "f" },
   Command { id: Action.go_smaller, label: "Ride toward smaller things", keys: "t" },
   Command { id: Action.toggle_whole_sheet, label: "See the whole sheet", keys: "m" },
+  Command { id: Action.show(:revisions), label: "List the revisions", keys: "r" },
   Command { id: Action.show(:sheets), label: "Choose another rumor", keys: "n" },
   Command { id: Action.show(:help), label: "Show this help", keys: "?" },
 ]
@@ -62,8 +64,10 @@ view Page() {
     >
       <Handlebars/>
       <Toolbar/>
+      if session.is_all_corrected and session.shows_whole_sheet { <Stamp on.next={run(:show(:sheets))}/> }
     </div>
     <TitleBlock/>
+    if @panel == :revisions { <Schedule on.close={@panel = none}/> }
     if @panel == :sheets { <SheetChooser on.close={@panel = none}/> }
     if @panel == :help { <Help on.close={@panel = none}/> }
     <tooltips.Tooltips/>
@@ -92,6 +96,9 @@ view Toolbar() {
       on.click={run(:toggle_whole_sheet)}
     >
       <Icon name={icons.map}/><span>"Whole sheet"</span>
+    </button>
+    <button aria-label="Revisions" on.click={run(:show(:revisions))}>
+      <Icon name={icons.triangle}/><span>"Revisions"</span>
     </button>
     <button aria-label="Other rumors" on.click={run(:show(:sheets))}>
       <Icon name={icons.messages_square}/><span>"Other rumors"</span>

@@ -120,3 +120,11 @@ action show_remark(text: Text) {
   await sleep(3s)
   @remark = ""
 }
+
+// Once the last note has been read, the view draws back to show the finished sheet.
+task admire_finished_sheet {
+  run while @is_all_corrected
+
+  await sleep(3.8s)
+  @shows_whole_sheet = true
+}

@@ -1,0 +1,53 @@
+// The schedule of revisions, and the stamp that a fully corrected sheet earns.
+import fields
+import extra/data_table
+import widgets/dialog
+import ./rules/measure { measurement }
+import ./rules/ride { Ride }
+import ./session
+
+pub data Revision { number: Int, was: Text, as_told: Text, note: Text }
+pub Revision is fields.Fields
+
+fn revisions_of(ride: Ride) -> List<Revision> {
+  var revisions = List<Revision>()
+  for plot, _ in ride.corrected_at {
+    version = ride.town.version(plot)
+    revisions.push(Revision {
+      number: revisions.size + 1,
+      was: version.telling.title,
+      as_told: measurement(version.centimeters),
+      note: version.telling.note,
+    })
+  }
+
+  revisions
+}
+
+pub view Schedule(on.close) {
+  live columns = [
+    data_table.column("number", "No.", sortable: false),
+    data_table.column("was", "Was", sortable: false),
+    data_table.column("as_told", "As told", sortable: false, numeric: true),
+    data_table.column("note", "Now", sortable: false, cell_class: "revised"),
+  ]
+  live table = data_table.table(revisions_of(session.ride), row => "{row.number}", @columns)
+
+  <dialog.Dialog class="schedule" aria-label="Schedule of revisions" on.close={on.close()}>
+    <h2>"Schedule of revisions, sheet {session.sheet}"</h2>
+    <data_table.Table
+      table={@table}
+      label="Revisions"
+      empty="Nothing has been corrected. Ring beside a marvel, if you have the heart."
+    />
+    <footer><button on.click={on.close()}>"Keep riding"</button></footer>
+  </dialog.Dialog>
+}
+
+pub view Stamp(on.next) {
+  <aside class="stamp" role="alert">
+    <strong>"As built"</strong>
+    <p class="note">"It was {session.rumor.truth}. Everyone is a little disappointed."</p>
+    <button on.click={on.next()}>"Hear another rumor"</button>
+  </aside>
+}
