@@ -141,7 +141,17 @@ dialog input { background: var(--paper); border: var(--rule); color: var(--chalk
 dialog kbd { background: none; color: var(--chalk) }
 dialog kbd kbd { border: var(--rule) }
 
-dialog.schedule { width: min(50rem, 94vw); max-width: none; --background: var(--panel); --card: var(--panel); --muted: var(--paper); --row-background: var(--panel); --border: #4f73a8; --muted-foreground: var(--faint) }
+dialog.schedule {
+  width: min(50rem, 94vw);
+  max-width: none;
+  --background: var(--panel);
+  --card: var(--panel);
+  --muted: var(--paper);
+  --row-background: var(--panel);
+  --border: #4f73a8;
+  --muted-foreground: var(--faint);
+}
+
 dialog.schedule h2 { margin-bottom: 0.75rem }
 td.revised { font: italic 1rem var(--font-hand); color: var(--pencil) }
 
@@ -179,7 +189,7 @@ td.revised { font: italic 1rem var(--font-hand); color: var(--pencil) }
 }
 
 @media (max-width: 660px) {
-  main > header { max-width: calc(100% - 2 * var(--margin) - 2.6rem) }
+  main > header { max-width: calc(100% - 2 * var(--margin) - 2.65rem) }
   .tools { flex-direction: column }
   .tools button { width: 2.65rem; margin: 0 0 -1px; padding: 0 }
   .handlebars { inset: auto var(--margin) 8.4rem; justify-content: center }

@@ -64,7 +64,9 @@ view Page() {
     >
       <Handlebars/>
       <Toolbar/>
-      if session.is_all_corrected and session.shows_whole_sheet { <Stamp on.next={run(:show(:sheets))}/> }
+      if session.is_all_corrected and session.shows_whole_sheet {
+        <Stamp on.next={run(:show(:sheets))}/>
+      }
     </div>
     <TitleBlock/>
     if @panel == :revisions { <Schedule on.close={@panel = none}/> }

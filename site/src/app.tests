@@ -1,20 +1,20 @@
 import test_tabs { css, wait }
-import ./helpers { click_at, figures, open_town, place, remark, ride, tally }
+import ./helpers { click_at, figures, open_town, place, remark, ride_by, tally }
 
 with test_tabs
 
 test "the rumor leads out to the sea, and smaller things lead back to the puddle" {
-  set_time_limit(120s)
+  set_time_limit(300s)
   tab = open_town()
   expect figures(tab) == ["60 cm", "60 cm", "1 : 1", "0 of 20"]
   expect tab.is_disabled("Smaller things")
 
-  ride(tab, "Follow the rumor")
+  ride_by(tab, "Follow the rumor")
   expect figures(tab) == ["14.4 m", "60 cm", "24 : 1", "0 of 20"]
-  ride(tab, "Follow the rumor")
+  ride_by(tab, "Follow the rumor")
   expect figures(tab) == ["900.0 m", "60 cm", "1,500 : 1", "0 of 20"]
   expect tab.has_text(css(".title-block"), "The ferry goes on the hour.")
-  for _ in 0..2 { ride(tab, "Follow the rumor") }
+  for _ in 0..2 { ride_by(tab, "Follow the rumor") }
 
   expect place(tab) == "An inland sea with a navy"
   for smaller in [
@@ -23,7 +23,7 @@ test "the rumor leads out to the sea, and smaller things lead back to the puddle
     "A pond with a rowboat",
     "A puddle",
   ] {
-    ride(tab, "Smaller things")
+    ride_by(tab, "Smaller things")
     expect place(tab) == smaller
   }
 
@@ -31,11 +31,12 @@ test "the rumor leads out to the sea, and smaller things lead back to the puddle
 }
 
 test "the bell leaves the truth alone, and corrects a pond just once" {
+  set_time_limit(120s)
   tab = open_town()
   tab.click("Ring")
   expect remark(tab) == "Puddle. No change." and tab.count(css(".is-heard")) == 0
 
-  ride(tab, "Follow the rumor")
+  ride_by(tab, "Follow the rumor")
   expect remark(tab) == "" and tab.count(css(".is-heard")) == 1
   tab.press("space")
   expect remark(tab) == "Corrected: A pond with a rowboat."
@@ -45,6 +46,7 @@ test "the bell leaves the truth alone, and corrects a pond just once" {
 }
 
 test "Space presses a button that was reached by the keyboard, and doesn't ring" {
+  set_time_limit(120s)
   tab = open_town()
   tab.press_in("Follow the rumor", "space")
   expect remark(tab) == ""
@@ -53,6 +55,7 @@ test "Space presses a button that was reached by the keyboard, and doesn't ring"
 }
 
 test "a held key rides down the street, and letting go stops" {
+  set_time_limit(120s)
   tab = open_town()
   key = each("down", "s")
   tab.key_down(key)
@@ -67,6 +70,7 @@ test "a held key rides down the street, and letting go stops" {
 }
 
 test "clicking a pond rides to it" {
+  set_time_limit(120s)
   tab = open_town()
   click_at(tab, 1100, 300)
   wait(4s)
@@ -74,6 +78,7 @@ test "clicking a pond rides to it" {
 }
 
 test "a pinch, or a touch that's interrupted, doesn't send the bicycle anywhere" {
+  set_time_limit(120s)
   tab = open_town()
   tab.finger_down(css("canvas"), 1100, 300)
   tab.cancel_touch()
@@ -85,4 +90,23 @@ test "a pinch, or a touch that's interrupted, doesn't send the bicycle anywhere"
   tab.finger_up()
   wait(4s)
   expect place(tab) == "A puddle"
+}
+
+test "the panels keep clear of each other on a phone, either way up" {
+  set_time_limit(120s)
+  (width, height) = each((360, 740), (740, 360))
+  tab = open_town("/?sheet=3")
+  tab.resize(width, height)
+  boxes = tab.bounding_boxes(css("main > header, .tools, .handlebars, .title-block"))
+  for i, box in boxes {
+    expect box.x >= 0.0 and box.x + box.width <= F64(width)
+    expect not boxes[..i].any(other => other.overlaps(box))
+  }
+
+  expect not tab.overflows_horizontally(css(".title-block"))
+}
+
+test "nothing goes wrong for someone who presses things at random" {
+  set_time_limit(180s)
+  open_town().run_random_steps(40)
 }

@@ -13,7 +13,7 @@ pub fn figures(tab: BrowserTab) -> List<Text> { tab.texts(css(".title-block dd")
 pub fn tally(tab: BrowserTab) -> Text { figures(tab)[3] }
 pub fn remark(tab: BrowserTab) -> Text { tab.texts(css(".handlebars p")).join("") }
 
-pub fn ride(tab: BrowserTab, button: Str) {
+pub fn ride_by(tab: BrowserTab, button: Str) {
   tab.click(button)
   wait(7s)
 }

@@ -38,9 +38,10 @@ pub view Schedule(on.close) {
     <data_table.Table
       table={@table}
       label="Revisions"
+      style.max-height="60vh"
       empty="Nothing has been corrected. Ring beside a marvel, if you have the heart."
     />
-    <footer><button on.click={on.close()}>"Keep riding"</button></footer>
+    <footer><button autofocus on.click={on.close()}>"Keep riding"</button></footer>
   </dialog.Dialog>
 }
 

@@ -1,19 +1,20 @@
 import test_tabs { becomes_true, css, wait }
-import ./helpers { open_town, place, ride, tally }
+import ./helpers { open_town, place, ride_by, tally }
 import ./stories/puddle
 
 with test_tabs
 
 test "the schedule lists the revisions in the order that they were rung" {
+  set_time_limit(120s)
   tab = open_town()
   tab.click("Revisions")
   expect tab.has_text(css("dialog"), "Nothing has been corrected.")
   tab.click("Keep riding")
 
-  for _ in 0..2 { ride(tab, "Follow the rumor") }
+  for _ in 0..2 { ride_by(tab, "Follow the rumor") }
 
   tab.click("Ring")
-  ride(tab, "Smaller things")
+  ride_by(tab, "Smaller things")
   tab.click("Ring")
   tab.press("r")
   expect tab.texts(css("tbody tr")) == [

@@ -1,11 +1,12 @@
 import test_tabs { css, wait }
-import ./helpers { figures, open_town, place, ride, tally }
+import ./helpers { figures, open_town, place, ride_by, tally }
 
 with test_tabs
 
 test "another rumor starts afresh, and Back returns to the puddle" {
+  set_time_limit(120s)
   tab = open_town()
-  ride(tab, "Follow the rumor")
+  ride_by(tab, "Follow the rumor")
   tab.click("Ring")
   tab.click("Other rumors")
   tab.click("It was a slightly large goose")
@@ -19,8 +20,9 @@ test "another rumor starts afresh, and Back returns to the puddle" {
 }
 
 test "closing the dialog keeps the corrections, and opening the same sheet clears them" {
+  set_time_limit(120s)
   tab = open_town()
-  ride(tab, "Follow the rumor")
+  ride_by(tab, "Follow the rumor")
   tab.click("Other rumors")
   tab.type("Sheet number", "5")
   tab.press("escape")
@@ -34,6 +36,7 @@ test "closing the dialog keeps the corrections, and opening the same sheet clear
 }
 
 test "only a sheet that exists can be opened" {
+  set_time_limit(120s)
   tab = open_town()
   tab.click("Other rumors")
   for mistake in ["", "0", "1000", "goose"] {
@@ -47,11 +50,13 @@ test "only a sheet that exists can be opened" {
 }
 
 test "an address names its sheet, and a broken one gives the first" {
+  set_time_limit(120s)
   (query, truth) = each(("2", "A molehill"), ("1000", "A puddle"), ("goose", "A puddle"))
   expect place(open_town("/?sheet={query}")) == truth
 }
 
 test "a key that's held as a dialog opens doesn't go on pedaling" {
+  set_time_limit(120s)
   tab = open_town()
   tab.key_down("down")
   tab.click("Other rumors")

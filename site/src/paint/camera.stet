@@ -13,7 +13,10 @@ pub data Camera {
 // Looks between the bicycle and the marvel that it's beside, from far enough off to show both.
 pub fn Camera.following(ride: Ride, screen: Vector, magnification: F64) -> Camera {
   position = ride.position()
-  room = min(screen.x, screen.y) / 760.0
+
+  // A small screen has to draw back for a sea, but can stay closer in the middle of town.
+  fit = min(screen.x, screen.y) / 760.0
+  room = max(fit, 0.8 / grandeur_at(position).sqrt())
   is_tall = ride.town.spread.rumor.is_tall
   zoom = (if is_tall { 1.9 } else { 2.2 }) * room * magnification / grandeur_at(position)
 

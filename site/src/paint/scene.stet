@@ -60,7 +60,8 @@ fn Scene.annotate(self, pen: Pen, ride: Ride) {
   var number = 0
   for plot, rung_at in ride.corrected_at {
     number += 1
-    if not is_in_view(pen, @exhibits[plot]) { continue }
+    is_speck = @exhibits[plot].plot.radius * pen.camera.zoom < 9.0
+    if is_speck or not is_in_view(pen, @exhibits[plot]) { continue }
     opacity = ease(ride.seconds - rung_at, fold_seconds - 0.1, 0.3)
     draw_note(
       pen,

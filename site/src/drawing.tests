@@ -1,0 +1,87 @@
+// These read the canvas's pixels, at points that were worked out from the town's plan.
+import test_tabs { BrowserTab, TestColor, css, wait }
+import ./helpers { click_at, open_town, place, ride_by }
+import ./paint/camera { Camera }
+import ./rules/ride { Ride }
+
+with test_tabs
+
+const window_size = Vector { x: 1280.0, y: 800.0 }
+const road = TestColor { r: 0x0d, g: 0x34, b: 0x70, a: 255 }
+
+fn color(tab: BrowserTab, pixel: Vector) -> TestColor {
+  tab.color_at(css("canvas"), pixel.x, pixel.y)
+}
+
+// The paper has almost no red in it, so this finds any line that passes through a point.
+fn reddest_near(tab: BrowserTab, pixel: Vector) -> TestColor {
+  around = List.filled_by(25, i => color(tab, pixel + Vector(F64(i % 5 - 2), F64(i / 5 - 2))))
+  around.max_by(found => found.r) else panic("there are 25 pixels")
+}
+
+fn camera_beside(plot: Int) -> Camera {
+  var trip = Ride(1)
+  trip.visit(plot)
+  for _ in 0..200 { trip.advance(0.1) }
+
+  Camera.following(trip, window_size, 1)
+}
+
+test "a corrected pond leaves a faint shore, a puddle and a note" {
+  set_time_limit(120s)
+  (pond, camera) = (Ride(1).town.plots[1], camera_beside(1))
+  northeast = Vector.polar(pond.shape.reach(0.4), 0.4)
+  shore = camera.pixel_of(pond.center + northeast * pond.radius)
+  puddle_edge = camera.pixel_of(pond.center + northeast * 14.0)
+  note_leader = camera.pixel_of(pond.center) - Vector(0, 40)
+
+  tab = open_town()
+  ride_by(tab, "Follow the rumor")
+  expect reddest_near(tab, shore).r > 200
+  expect reddest_near(tab, note_leader).r < 200
+
+  tab.click("Ring")
+  wait(3s)
+  expect 50 < reddest_near(tab, shore).r < 110
+  expect reddest_near(tab, puddle_edge).r > 200
+  leader = reddest_near(tab, note_leader)
+  expect leader.r > leader.b + 40
+}
+
+test "the three streets from the bakery are drawn where they can be ridden" {
+  set_time_limit(120s)
+  sheet = each(1, 2, 3)
+  start = Ride(sheet)
+  camera = Camera.following(start, window_size, 1)
+  tab = open_town("/?sheet={sheet}")
+  for street in start.town.streets.filter(street => street.from == 0) {
+    (from, to) = start.town.ends_of(street)
+    expect [0.3, 0.4, 0.5].any(share => color(tab, camera.pixel_of(from.toward(to, share))) == road)
+  }
+}
+
+test "another sheet is drawn with its own marvels" {
+  set_time_limit(120s)
+  tab = open_town()
+  tab.click("Other rumors")
+  tab.click("It was a slightly large goose")
+  wait(1s)
+
+  start = Ride(3)
+  (goose, camera) = (start.town.plots[7], Camera.following(start, window_size, 1))
+  beak = camera.pixel_of(goose.center) + Vector(0.5, -1.04) * (goose.radius * camera.zoom)
+  expect color(tab, beak) == TestColor { r: 0xf2, g: 0xf7, b: 0xff, a: 255 }
+}
+
+test "clicking the sea on the whole sheet rides to it" {
+  set_time_limit(120s)
+  town = Ride(1).town
+  sea = Camera.over(town, window_size).pixel_of(town.plots[4].center)
+  tab = open_town()
+  tab.click("Whole sheet")
+  wait(2s)
+  click_at(tab, sea.x, sea.y)
+  expect tab.attribute("Whole sheet", "aria-pressed") == "false"
+  wait(18s)
+  expect place(tab) == "An inland sea with a navy"
+}
