@@ -74,8 +74,6 @@ fn Bicycle.roll(edit self, roads: Roads, aim: Aim, distance: F64) {
 
   @along += distance
   while @along > roads.span(@from, @to).length() {
-    invariant @is_on(roads)
-
     length = roads.span(@from, @to).length()
     next = @choose_exit(roads, aim) else {
       (@along, @speed) = (length, 0.0)

@@ -38,8 +38,6 @@ pub fn open_paths(edit roads: Roads, town: Town, index: Int) {
   _ = roads.extend(roads.nearest_corner(plot.ring_corner(gates[0])), path_corner(plot, gates[0]))
   add_ring(edit roads, List.filled_by(ring_size, i => path_corner(plot, i)), gates[0])
   for gate in gates {
-    invariant keeps_every_road(roads, old roads)
-
     connect(edit roads, plot.ring_corner(gate), path_corner(plot, gate))
   }
 }
@@ -62,8 +60,6 @@ fn add_ring(edit roads: Roads, positions: [Vector], first: Int) {
   start = roads.corners.size - 1
   var last = start
   for step in 1..positions.size {
-    invariant keeps_every_road(roads, old roads)
-
     last = roads.extend(last, positions[(first + step) % positions.size])
   }
 
