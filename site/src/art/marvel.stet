@@ -1,6 +1,7 @@
 // Puts together the drawing of one version of the story.
 import math { pi }
 import ./frame { to_paper }
+import ../rules/measure { measurement }
 import ../rules/plot { Plot }
 import ../rules/spread { truth, usual_radius }
 import ../rules/town { Town }
@@ -32,6 +33,7 @@ pub data Marvel {
   lying: Sketch,
   pieces: List<Piece>,
   dimension: Dimension,
+  figure: Text,
   label: Text,
   highlight: Vector,
 }
@@ -54,6 +56,7 @@ pub fn Marvel.new(town: Town, index: Int) -> Marvel {
       + [Piece { sketch: subject.standing + as_last_told(town, index) }]
       + details.filter(piece => not piece.is_behind),
     dimension: subject.dimension,
+    figure: measurement(town.version(index).centimeters),
     label: features[stage].label,
     highlight: newest.foot + Vector(0, 12.0 * newest.scale.abs()),
   }

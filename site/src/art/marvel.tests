@@ -20,3 +20,10 @@ test "every marvel is drawn with all of its source's details, larger, and with s
     expect carried == earlier.pieces.size - 1
   }
 }
+
+test "each marvel is dimensioned at the size that was told, and its newest detail is labeled" {
+  marvels = [0, 1, 2, 3, 4].map(plot => Marvel(Town(1), plot))
+  expect marvels.map(marvel => marvel.figure)
+    == ["60 cm", "14.4 m", "900.0 m", "24.2 km", "401.8 km"]
+  expect marvels[2].label == "Ferry, 400 passengers" and marvels[4].label == "Home fleet"
+}

@@ -2,7 +2,6 @@
 import browser
 import ../art/frame { Frame, to_paper }
 import ../art/marvel { Marvel }
-import ../rules/measure { measurement }
 import ../rules/plot { Plot }
 import ../rules/town { Town }
 import ./annotations { draw_dimension, draw_label }
@@ -15,7 +14,6 @@ const eraser_smudge = "M-70 -12L-42 30L-44 -28L-6 40L-12 -38L28 36L20 -36L56 22L
 pub type Exhibit {
   pub readonly plot: Plot,
   marvel: Marvel,
-  size: Text,
   lying: Stencil,
   standing: List<Stencil>,  // There's one for each of the marvel's pieces.
 }
@@ -24,8 +22,7 @@ pub fn Exhibit.new(town: Town, index: Int) -> Exhibit {
   marvel = Marvel(town, index)
   lying = Stencil(marvel.lying)
   standing = marvel.pieces.map(piece => Stencil(piece.sketch))
-  size = measurement(town.version(index).centimeters)
-  Exhibit { plot: town.plots[index], marvel, size, lying, standing }
+  Exhibit { plot: town.plots[index], marvel, lying, standing }
 }
 
 pub fn Exhibit.frame(self) -> Frame {
@@ -61,7 +58,7 @@ pub fn Exhibit.draw_erased(self, pen: Pen, rung_at: F64) {
 
 pub fn Exhibit.annotate(self, pen: Pen, opacity: F64) {
   if pen.camera.is_far_off() and @plot.radius * pen.camera.zoom < 70.0 { return }
-  draw_dimension(pen, @marvel.dimension, @frame(), @size, opacity)
+  draw_dimension(pen, @marvel.dimension, @frame(), @marvel.figure, opacity)
   if pen.camera.is_far_off() or @plot.radius * pen.camera.zoom < 80.0 { return }
 
   target = @marvel.highlight
