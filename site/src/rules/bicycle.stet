@@ -9,6 +9,9 @@ pub type Aim = coast | head(Vector) | follow(Route)
 // key take it all the way round a lake to the street on the far side.
 const worst_alignment = -0.5
 
+// How far round a ring road the rider can see a turning.
+const corners_in_sight = 4
+
 // It's on the road from one corner to another, and has come `along` of the way.
 pub type Bicycle {
   pub readonly from: Int,
@@ -36,8 +39,8 @@ pub fn Bicycle.face(edit self, roads: Roads, aim: Aim, top_speed: F64) {
   position = @position(roads)
   is_facing_away = match aim {
     :coast => false
-    :head(heading) => @heading(roads).dot(heading)
-      < if @speed < top_speed / 2.0 { 0.0 } else { worst_alignment }
+    :head(heading) => appeal(roads, @to, @from, heading) > appeal(roads, @from, @to, heading)
+      and (@speed < top_speed / 2.0 or alignment(roads, @from, @to, heading) < worst_alignment)
     :follow(route) => route.distance_left(roads, position, @to, @from)
       < route.distance_left(roads, position, @from, @to)
   }
@@ -103,6 +106,40 @@ fn Bicycle.exit_toward(self, roads: Roads, heading: Vector) -> Int? {
   claim if result is some(exit) { roads.are_joined(@to, exit) }
 
   onward = roads.corners[@to].exits.filter(exit => exit != @from)
-  best = try onward.max_by(exit => roads.span(@to, exit).direction().dot(heading))
-  if roads.span(@to, best).direction().dot(heading) < worst_alignment { none } else { best }
+  best = try onward.max_by(exit => appeal(roads, @to, exit, heading))
+  if appeal(roads, @to, best, heading) < worst_alignment { none } else { best }
 }
+
+// It's 1 for a road that runs along the heading, and -1 for one that runs against it.
+fn alignment(roads: Roads, from: Int, to: Int, heading: Vector) -> F64 {
+  roads.span(from, to).direction().dot(heading)
+}
+
+// A ring road can bend away from a street just before its mouth. So if the rider points over 25°
+// off the road, and within 60° of a turning that's in sight, the road is as good as that turning.
+fn appeal(roads: Roads, from: Int, to: Int, heading: Vector) -> F64 {
+  var best = alignment(roads, from, to, heading)
+  if best.abs() > 0.9 { return best }
+
+  junction = junction_in_sight(roads, from, to) else return best
+  for exit in roads.corners[junction].exits {
+    // Streets and paths are the only roads that run straight from one junction to another.
+    if exit == from or not is_junction(roads, exit) { continue }
+    turning = alignment(roads, junction, exit, heading)
+    if turning > 0.5 { best = max(best, turning) }
+  }
+
+  best
+}
+
+fn junction_in_sight(roads: Roads, from: Int, to: Int) -> Int? {
+  var behind = from, ahead = to
+  for _ in 0..corners_in_sight {
+    if is_junction(roads, ahead) { return ahead }
+    (behind, ahead) = (ahead, try roads.corners[ahead].exits.first_where(exit => exit != behind))
+  }
+
+  none
+}
+
+fn is_junction(roads: Roads, corner: Int) -> Bool { roads.corners[corner].exits.size > 2 }

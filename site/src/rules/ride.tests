@@ -1,3 +1,6 @@
+import ./paving { gates_of, path_corner }
+import ./town { last_sheet }
+
 fn arrive_at(edit ride: Ride, plot: Int) {
   ride.visit(plot)
   finish_route(edit ride)
@@ -62,13 +65,19 @@ test "ringing on the way somewhere doesn't lose the way" {
   expect ride.here() == 4
 }
 
-// Steers as someone at a keyboard would, who holds whichever of the eight directions points best.
-fn steer_by_keys(edit ride: Ride, target: Vector) -> Bool {
+// Whichever of the arrow keys' eight directions points best.
+fn key_for(direction: Vector) -> Vector {
+  eighths = (direction.angle().to_degrees() / 45.0).round()
+  Vector.polar(1.0, (eighths * 45.0).to_radians())
+}
+
+// Steers as someone at a keyboard would, and returns false if a minute of that isn't enough.
+fn steer_by_keys(edit ride: Ride, target: Vector, until_on: (Int, Int)? = none) -> Bool {
   var held = Vector {}
   for _ in 0..2000 {
     if ride.position().distance_to(target) < 12.0 { return true }
-    eighths = ((target - ride.position()).angle().to_degrees() / 45.0).round()
-    heading = Vector.polar(1.0, (eighths * 45.0).to_radians())
+    if until_on == (ride.bicycle.from, ride.bicycle.to) { return true }
+    heading = key_for(target - ride.position())
     if heading != held { ride.steer(:head(heading)) }
     held = heading
     ride.advance(0.03)
@@ -77,8 +86,9 @@ fn steer_by_keys(edit ride: Ride, target: Vector) -> Bool {
   false
 }
 
-test "every street can be entered from either end with the arrow keys" {
-  var ride = Ride(each(1, 2, 3))
+// On sheets 5 and 7, a ring road bends away from a street just before its mouth.
+test "every street can be ridden from either end with the arrow keys" {
+  var ride = Ride(each(1, 2, 3, 5, 7))
   for street in copy ride.town.streets {
     (start, end) = ride.town.ends_of(street)
     for (plot, far_end) in [(street.from, end), (street.to, start)] {
@@ -86,6 +96,109 @@ test "every street can be entered from either end with the arrow keys" {
       ride.go_to(ring.ring_corner(ring.gate_toward(far_end) + 3))
       finish_route(edit ride)
       expect steer_by_keys(edit ride, far_end)
+    }
+  }
+}
+
+fn corner_at(ride: Ride, position: Vector) -> Int {
+  ride.roads.corners.find_where(corner => corner.position == position) else panic("no such corner")
+}
+
+// Aims for the far end of a turning, from each corner within three of its mouth, facing either way
+// round the ring. Returns the sheet and the corner of each start that didn't get there.
+fn misses(
+  edit ride: Ride,
+  gate: Int,
+  far_end: Vector,
+  ring: fn(Int) -> Vector,
+) -> List<(Int, Int)> {
+  nearby = List.filled_by(9, i => corner_at(ride, ring((gate + i - 4).floor_mod(36))))
+  turning = (nearby[4], corner_at(ride, far_end))
+  horizon = ring(gate).toward(far_end, 1000.0)
+  var missed = List<(Int, Int)>()
+  for start in 1..=7 {
+    // Beside the mouth, the key that points along the turning has to take it too. From farther off,
+    // that key may be the one for the ring road itself.
+    targets: List<Vector> = if 3 <= start <= 5 { [far_end, horizon] } else { [far_end] }
+    for ahead in [start - 1, start + 1] {
+      for target in targets {
+        ride.bicycle = Bicycle(nearby[start], nearby[ahead])
+        if not steer_by_keys(edit ride, target, until_on: turning) {
+          missed.push((ride.town.sheet, nearby[start]))
+        }
+      }
+    }
+  }
+
+  missed
+}
+
+test "on every sheet, the arrow keys can turn into every street from either side" {
+  set_time_limit(300s)
+  for sheet in 1..=last_sheet {
+    var ride = Ride(sheet)
+    for street in copy ride.town.streets {
+      (start, end) = ride.town.ends_of(street)
+      (from, to) = (ride.town.plots[street.from], ride.town.plots[street.to])
+      expect misses(edit ride, from.gate_toward(to.center), end, i => from.ring_corner(i)) == []
+      expect misses(edit ride, to.gate_toward(from.center), start, i => to.ring_corner(i)) == []
+    }
+  }
+}
+
+fn with_every_path_open(sheet: Sheet) -> Ride {
+  var ride = Ride(sheet)
+  for plot in 1..=20 { open_paths(edit ride.roads, ride.town, plot) }
+
+  ride
+}
+
+test "on every sheet, the arrow keys can take every path into a corrected marvel, and out of it" {
+  set_time_limit(300s)
+  for sheet in 1..=last_sheet {
+    var ride = with_every_path_open(sheet)
+    for index in 1..=20 {
+      plot = copy ride.town.plots[index]
+      for gate in gates_of(ride.town, index) {
+        expect misses(edit ride, gate, path_corner(plot, gate), i => plot.ring_corner(i)) == []
+        expect misses(edit ride, gate, plot.ring_corner(gate), i => path_corner(plot, i)) == []
+      }
+    }
+  }
+}
+
+test "no turning lures the bicycle back from a key that points along its road" (sheet: Sheet) {
+  var ride = with_every_path_open(sheet)
+  for from, corner in copy ride.roads.corners {
+    for to in corner.exits {
+      for bicycle in [Bicycle(from, to), Bicycle(to, from)] {
+        ride.bicycle = bicycle
+        ride.steer(:head(key_for(ride.roads.span(from, to))))
+        expect ride.bicycle.to == to
+      }
+    }
+  }
+}
+
+test "the arrow keys can ride right round every ring road, past all its turnings" (sheet: Sheet) {
+  var ride = with_every_path_open(sheet)
+  for plot in copy ride.town.plots {
+    for way in [1, -1] {
+      lap = List.filled_by(38, i => corner_at(ride, plot.ring_corner((way * i).floor_mod(36))))
+      ride.bicycle = Bicycle(lap[0], lap[1])
+
+      // The rider gets up to speed, and from then on points along the next piece of road.
+      ride.steer(:head(key_for(ride.roads.span(lap[0], lap[1]))))
+      for _ in 0..11 { ride.advance(0.01) }
+
+      for i in 1..=36 {
+        ride.steer(:head(key_for(ride.roads.span(lap[i], lap[i + 1]))))
+        for _ in 0..200 {
+          if ride.bicycle.to == lap[i] { ride.advance(0.01) }
+        }
+
+        expect ride.bicycle.to == lap[i + 1]
+      }
     }
   }
 }
