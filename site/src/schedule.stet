@@ -6,22 +6,19 @@ import ./rules/measure { measurement }
 import ./rules/ride { Ride }
 import ./session
 
-pub data Revision { number: Int, was: Text, as_told: Text, note: Text }
-pub Revision is fields.Fields
+pub data Row { number: Int, was: Text, as_told: Text, note: Text }
+pub Row is fields.Fields
 
-fn revisions_of(ride: Ride) -> List<Revision> {
-  var revisions = List<Revision>()
-  for plot, _ in ride.corrected_at {
-    version = ride.town.version(plot)
-    revisions.push(Revision {
-      number: revisions.size + 1,
+fn rows_of(ride: Ride) -> List<Row> {
+  ride.revisions().map(revision => {
+    version = ride.town.version(revision.plot)
+    Row {
+      number: revision.number,
       was: version.telling.title,
       as_told: measurement(version.centimeters),
-      note: version.telling.note,
-    })
-  }
-
-  revisions
+      note: revision.note,
+    }
+  })
 }
 
 pub view Schedule(on.close) {
@@ -31,7 +28,7 @@ pub view Schedule(on.close) {
     data_table.column("as_told", "As told", sortable: false, numeric: true),
     data_table.column("note", "Now", sortable: false, cell_class: "revised"),
   ]
-  live table = data_table.table(revisions_of(session.ride), row => "{row.number}", @columns)
+  live table = data_table.table(rows_of(session.ride), row => "{row.number}", @columns)
 
   <dialog.Dialog class="schedule" aria-label="Schedule of revisions" on.close={on.close()}>
     <h2>"Schedule of revisions, sheet {session.sheet}"</h2>

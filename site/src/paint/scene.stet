@@ -57,19 +57,13 @@ fn Scene.annotate(self, pen: Pen, ride: Ride) {
     }
   }
 
-  var number = 0
-  for plot, rung_at in ride.corrected_at {
-    number += 1
-    is_speck = @exhibits[plot].plot.radius * pen.camera.zoom < 9.0
-    if is_speck or not is_in_view(pen, @exhibits[plot]) { continue }
+  for revision in ride.revisions() {
+    exhibit = @exhibits[revision.plot]
+    is_speck = exhibit.plot.radius * pen.camera.zoom < 9.0
+    if is_speck or not is_in_view(pen, exhibit) { continue }
+    rung_at = ride.corrected_at.get(revision.plot) else panic("a revision has been rung")
     opacity = ease(ride.seconds - rung_at, fold_seconds - 0.1, 0.3)
-    draw_note(
-      pen,
-      ride.town.version(plot).telling.note,
-      number,
-      @exhibits[plot].plot.center,
-      opacity,
-    )
+    draw_note(pen, revision.note, revision.number, exhibit.plot.center, opacity)
   }
 }
 

@@ -20,6 +20,15 @@ pub type Ride {
 }
   claim @bicycle.is_on(@roads)
   claim not @corrected_at.has(truth)
+  // Nothing that a rider does can change the plan, move or close a road, or renumber a revision.
+  claim every method {
+    identical(@town, old @town)
+      and keeps_every_road(@roads, old @roads)
+      and @corrected_at.keys().starts_with((old @corrected_at).keys())
+  }
+
+// What the drawing and the schedule both say about one correction.
+pub data Revision { number: Int, plot: Int, note: Text }
 
 pub fn Ride.new(sheet: Sheet) -> Ride {
   town = Town(sheet)
@@ -77,15 +86,21 @@ pub fn Ride.ring_bell(edit self) -> List<Int> {
     @is_standing(plot) == ((old self).is_standing(plot) and not (old self).is_in_earshot(plot))
   }
 
+  // New revisions are numbered after the earlier ones.
+  claim @corrected_at.keys() == (old @corrected_at).keys() + result
+
   // The bell never strands the rider, or takes away the outlines that lead to the truth.
   claim keeps_every_road(@roads, old @roads)
   claim identical(@town, old @town) and identical(@bicycle, old @bicycle)
+  claim identical(@position(), (old self).position())
 
   heard = @marvels_in_earshot()
   for done, plot in heard {
     invariant every other: Int {
       @corrected_at.has(other) == ((old @corrected_at).has(other) or heard[..done].has(other))
     }
+
+    invariant @corrected_at.keys() == (old @corrected_at).keys() + heard[..done]
 
     open_paths(edit @roads, @town, plot)
     @corrected_at[plot] = @seconds
@@ -96,9 +111,27 @@ pub fn Ride.ring_bell(edit self) -> List<Int> {
   heard
 }
 
+pub fn Ride.revisions(self) -> List<Revision> {
+  claim result.size == @corrected_at.size
+  claim every i, revision in result {
+    revision.number == i + 1
+      and revision.plot == @corrected_at.keys()[i]
+      and revision.note == @town.spread.versions[revision.plot].telling.note
+  }
+
+  plots = @corrected_at.keys()
+  List.filled_by(plots.size, i => {
+    Revision { number: i + 1, plot: plots[i], note: @town.version(plots[i]).telling.note }
+  })
+}
+
 pub fn Ride.marvels_in_earshot(self) -> List<Int> {
   claim every plot in 0..@town.plots.size {
     result.has(plot) == (@is_standing(plot) and @is_in_earshot(plot))
+  }
+
+  claim every later in 0..result.size {
+    every earlier in 0..later { result[earlier] < result[later] }
   }
 
   @town.plot_indexes().filter(plot => @is_standing(plot) and @is_in_earshot(plot))

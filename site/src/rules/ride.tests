@@ -30,6 +30,20 @@ test "ringing beside the lake corrects it once, and leaves the pond and the sea"
   expect ride.corrected_at.keys() == [2]
 }
 
+test "a revision keeps its number and its note as others are added" {
+  var ride = Ride(1)
+  for plot in [2, 1, 2, 4] {
+    arrive_at(edit ride, plot)
+    _ = ride.ring_bell()
+  }
+
+  expect ride.revisions() == [
+    Revision { number: 1, plot: 2, note: "Puddle. The ferry was a leaf." },
+    Revision { number: 2, plot: 1, note: "Puddle." },
+    Revision { number: 3, plot: 4, note: "Puddle. Navy stood down." },
+  ]
+}
+
 test "following the rumor visits every marvel, whether or not the bell is rung" {
   var ride = Ride(each(1, 2, 3, 500, 999))
   is_ringing = each(false, true)

@@ -23,9 +23,11 @@ pub fn Roads.are_joined(self, from: Int, to: Int) -> Bool {
   0 <= from < @corners.size and @corners[from].exits.has(to)
 }
 
+// Every corner is still where it was, and has all the roads that it had.
 pub spec fn keeps_every_road(later: Roads, earlier: Roads) -> Bool {
-  every from in 0..earlier.corners.size {
-    every to in earlier.corners[from].exits { later.are_joined(from, to) }
+  later.corners.size >= earlier.corners.size and every from in 0..earlier.corners.size {
+    identical(later.corners[from].position, earlier.corners[from].position)
+      and every to in earlier.corners[from].exits { later.are_joined(from, to) }
   }
 }
 
