@@ -1,4 +1,4 @@
-import ./town { last_sheet }
+import ./town { Sheet, last_sheet }
 
 fn has_road(roads: Roads, start: Vector, end: Vector) -> Bool {
   roads.corners.any(
@@ -23,6 +23,19 @@ test "on every sheet, the roads are just the planned streets and ring roads" {
   }
 }
 
+test "corrections add just a loop for each marvel, and a path for each of its streets" (
+  sheet: Sheet,
+) {
+  town = Town(sheet)
+  var roads = pave(town)
+  before = roads.corners.sum(corner => corner.exits.size)
+  for plot in 1..=20 { open_paths(edit roads, town, plot) }
+
+  // Three streets end at the truth, which has no paths.
+  added = 20 * 36 + 2 * town.streets.size - 3
+  expect roads.corners.sum(corner => corner.exits.size) == before + 2 * added
+}
+
 test "paths through a corrected lake shorten the way across it, and lengthen no other" {
   town = Town(1)
   var roads = pave(town)
@@ -30,7 +43,7 @@ test "paths through a corrected lake shorten the way across it, and lengthen no 
   open_paths(edit roads, town, 2)
   after = roads.distances_to(0)
 
-  sea = roads.nearest_corner(town.plots[4].center)
+  sea = roads.corner_at(town.plots[4].ring_corner(0))
   expect after[sea] < before[sea] - 10.0
   expect after.all(distance => distance.is_finite())
   for i, distance in before { expect after[i] <= distance }

@@ -1,7 +1,7 @@
 // One ride through one town: where the bicycle is, and what its bell has corrected.
 import ./bicycle { Aim, Bicycle }
-import ./paving { open_paths, pave }
-import ./roads { Roads, keeps_every_road }
+import ./paving { has_every_street, has_way_through, open_paths, pave, stays_open }
+import ./roads { Roads, keeps_every_road, stays_paved }
 import ./route { Route }
 import ./spread { truth }
 import ./town { Sheet, Town }
@@ -20,6 +20,10 @@ pub type Ride {
 }
   claim @bicycle.is_on(@roads)
   claim not @corrected_at.has(truth)
+  claim has_every_street(@roads, @town)
+  claim every plot, _ in @corrected_at {
+    0 <= plot < @town.plots.size and has_way_through(@roads, @town, plot)
+  }
   // Nothing that a rider does can change the plan, move or close a road, or renumber a revision.
   claim every method {
     identical(@town, old @town)
@@ -33,7 +37,7 @@ pub data Revision { number: Int, plot: Int, note: Text }
 pub fn Ride.new(sheet: Sheet) -> Ride {
   town = Town(sheet)
   roads = pave(town)
-  start = roads.nearest_corner(town.plots[truth].ring_corner(viewpoint))
+  start = roads.corner_at(town.plots[truth].ring_corner(viewpoint))
   bicycle = Bicycle(start, roads.corners[start].exits[1])
   Ride { town, roads, bicycle }
 }
@@ -101,8 +105,18 @@ pub fn Ride.ring_bell(edit self) -> List<Int> {
     }
 
     invariant @corrected_at.keys() == (old @corrected_at).keys() + heard[..done]
+    invariant has_every_street(@roads, @town)
+    invariant every other, _ in @corrected_at {
+      0 <= other < @town.plots.size and has_way_through(@roads, @town, other)
+    }
 
+    spec before = @roads
     open_paths(edit @roads, @town, plot)
+    proof stays_paved(@roads, before)
+    prove every other, _ in @corrected_at { has_way_through(@roads, @town, other) } by {
+      stays_open(@roads, before, @town, other)
+    }
+
     @corrected_at[plot] = @seconds
   }
 

@@ -114,10 +114,6 @@ test "every street can be ridden from either end with the arrow keys" {
   }
 }
 
-fn corner_at(ride: Ride, position: Vector) -> Int {
-  ride.roads.corners.find_where(corner => corner.position == position) else panic("no such corner")
-}
-
 // Aims for the far end of a turning, from each corner within three of its mouth, facing either way
 // round the ring. Returns the sheet and the corner of each start that didn't get there.
 fn misses(
@@ -126,8 +122,8 @@ fn misses(
   far_end: Vector,
   ring: fn(Int) -> Vector,
 ) -> List<(Int, Int)> {
-  nearby = List.filled_by(9, i => corner_at(ride, ring((gate + i - 4).floor_mod(36))))
-  turning = (nearby[4], corner_at(ride, far_end))
+  nearby = List.filled_by(9, i => ride.roads.corner_at(ring((gate + i - 4).floor_mod(36))))
+  turning = (nearby[4], ride.roads.corner_at(far_end))
   horizon = ring(gate).toward(far_end, 1000.0)
   var missed = List<(Int, Int)>()
   for start in 1..=7 {
@@ -198,7 +194,7 @@ test "the arrow keys can ride right round every ring road, past all its turnings
   var ride = with_every_path_open(sheet)
   for plot in copy ride.town.plots {
     for way in [1, -1] {
-      lap = List.filled_by(38, i => corner_at(ride, plot.ring_corner((way * i).floor_mod(36))))
+      lap = List.filled_by(38, i => ride.roads.corner_at(plot.ring_corner((way * i).floor_mod(36))))
       ride.bicycle = Bicycle(lap[0], lap[1])
 
       // The rider gets up to speed, and from then on points along the next piece of road.

@@ -31,33 +31,58 @@ pub spec fn keeps_every_road(later: Roads, earlier: Roads) -> Bool {
   }
 }
 
+// A piece of road runs straight from one point to the other.
+pub spec fn is_paved(roads: Roads, start: Vector, end: Vector) -> Bool {
+  opaque
+
+  any from in 0..roads.corners.size {
+    any to in 0..roads.corners.size {
+      roads.are_joined(from, to)
+        and identical(roads.corners[from].position, start)
+        and identical(roads.corners[to].position, end)
+    }
+  }
+}
+
+pub proof fn stays_paved(later: Roads, earlier: Roads) {
+  require keeps_every_road(later, earlier)
+  claim every start: Vector {
+    every end: Vector {
+      if is_paved(earlier, start, end) { is_paved(later, start, end) }
+    }
+  }
+}
+
 // Builds a road to a new corner, and returns that corner.
 pub fn Roads.extend(edit self, from: Int, position: Vector) -> Int {
   require 0 <= from < @corners.size
   claim keeps_every_road(self, old self)
+  claim is_paved(self, old @corners[from].position, position)
 
   corner = @corners.size
   @corners[from].exits.push(corner)
   @corners.push(Corner { position, exits: [from] })
+  prove @are_joined(from, corner)
   corner
 }
 
 pub fn Roads.join(edit self, a: Int, b: Int) {
   require 0 <= a < @corners.size and 0 <= b < @corners.size
   claim keeps_every_road(self, old self)
-  claim @are_joined(a, b)
+  claim @are_joined(a, b) and is_paved(self, @corners[a].position, @corners[b].position)
 
   @corners[a].exits.push(b)
   @corners[b].exits.push(a)
 }
 
-pub fn Roads.nearest_corner(self, point: Vector) -> Int {
-  var nearest = 0
-  for i, corner in @corners {
-    if corner.position.distance_to(point) < @position(nearest).distance_to(point) { nearest = i }
-  }
+// A point of the plan is worked out the same way each time, so its corner is exactly there.
+pub fn Roads.corner_at(self, point: Vector) -> Int {
+  claim 0 <= result < @corners.size and identical(@corners[result].position, point)
 
-  nearest
+  @corners.find_where(
+    corner => corner.position.x.bits() == point.x.bits()
+      and corner.position.y.bits() == point.y.bits()
+  ) else panic("a road is built to each corner before it's looked for")
 }
 
 // How far each corner is from `destination` by road, by Dijkstra's algorithm.

@@ -6,5 +6,5 @@ test "distances follow the shorter way round" {
 
   roads.join(far, 0)
   expect roads.distances_to(0) == [0.0, 4.0, 5.0]
-  expect roads.nearest_corner(Vector(5, 2)) == far
+  expect roads.corner_at(Vector(4, 3)) == far
 }

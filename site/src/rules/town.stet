@@ -25,6 +25,7 @@ pub type Town {
   pub readonly streets: List<Street>,
 }
   claim @plots.size == @spread.versions.size
+  claim every street in @streets { 0 <= street.from < street.to < @plots.size }
   // Every exaggeration has a street to the smaller thing that it grew from.
   claim every i in 1..@plots.size {
     @streets.has(Street { from: @spread.versions[i].source, to: i })
@@ -58,6 +59,14 @@ pub fn Town.version(self, plot: Int) -> read Version { @spread.versions[plot] }
 
 // The plots that are one street away.
 pub fn Town.neighbors(self, plot: Int) -> List<Int> {
+  claim every street in @streets {
+    if street.from == plot { result.has(street.to) }
+  }
+
+  claim every street in @streets {
+    if street.to == plot { result.has(street.from) }
+  }
+
   @streets.filter(street => street.to == plot).map(street => street.from)
     + @streets.filter(street => street.from == plot).map(street => street.to)
 }
@@ -103,6 +112,9 @@ fn is_final(version: Version) -> Bool { version.telling.stage == last_stage }
 
 fn rumor_streets(versions: [Version]) -> List<Street> {
   claim every i in 1..versions.size { result.has(Street { from: versions[i].source, to: i }) }
+  claim every street in result {
+    0 < street.to < versions.size and street.from == versions[street.to].source
+  }
 
   var streets = List<Street>()
   for i in 1..versions.size { streets.push(Street { from: versions[i].source, to: i }) }
@@ -112,6 +124,8 @@ fn rumor_streets(versions: [Version]) -> List<Street> {
 
 // Most neighboring districts are joined too, so that a tour needn't go back through the middle.
 fn cross_streets(versions: [Version], plots: [Plot], edit rng: Rng) -> List<Street> {
+  claim every street in result { 0 <= street.from < street.to < plots.size }
+
   var streets = List<Street>()
   for to in 1..plots.size {
     for from in 1..to {
