@@ -9,6 +9,8 @@ import ./vector { Vector }
 pub const path_radius = 24.0
 
 pub spec fn has_every_street(roads: Roads, town: Town) -> Bool {
+  opaque
+
   every street in town.streets { has_street(roads, town, street) }
     and every plot in town.plots { has_ring_road(roads, plot) }
 }
@@ -24,9 +26,7 @@ spec fn has_street(roads: Roads, town: Town, street: Street) -> Bool {
 }
 
 // A path goes right round the middle of the plot, and every street that meets the plot leads to it.
-pub spec fn has_way_through(roads: Roads, town: Town, index: Int) -> Bool {
-  opaque
-
+spec fn has_way_through(roads: Roads, town: Town, index: Int) -> Bool {
   plot = town.plots[index]
   has_loop(roads, plot) and every street in town.streets {
     (if street.from == index {
@@ -48,10 +48,17 @@ spec fn has_path(roads: Roads, plot: Plot, gate: Int) -> Bool {
   is_paved(roads, plot.ring_corner(gate), path_corner(plot, gate))
 }
 
-pub proof fn stays_open(later: Roads, earlier: Roads, town: Town, index: Int) {
-  require keeps_every_road(later, earlier)
-  require 0 <= index < town.plots.size and has_way_through(earlier, town, index)
-  claim has_way_through(later, town, index)
+pub spec fn are_open(roads: Roads, town: Town, plots: [Int]) -> Bool {
+  opaque
+
+  every index in plots {
+    0 <= index < town.plots.size and has_way_through(roads, town, index)
+  }
+}
+
+pub proof fn stay_open(later: Roads, earlier: Roads, town: Town, plots: [Int]) {
+  require keeps_every_road(later, earlier) and are_open(earlier, town, plots)
+  claim are_open(later, town, plots)
 
   stays_paved(later, earlier)
 }

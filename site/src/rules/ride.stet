@@ -1,6 +1,6 @@
 // One ride through one town: where the bicycle is, and what its bell has corrected.
 import ./bicycle { Aim, Bicycle }
-import ./paving { has_every_street, has_way_through, open_paths, pave, stays_open }
+import ./paving { are_open, has_every_street, open_paths, pave, stay_open }
 import ./roads { Roads, keeps_every_road, stays_paved }
 import ./route { Route }
 import ./spread { truth }
@@ -20,10 +20,7 @@ pub type Ride {
 }
   claim @bicycle.is_on(@roads)
   claim not @corrected_at.has(truth)
-  claim has_every_street(@roads, @town)
-  claim every plot, _ in @corrected_at {
-    0 <= plot < @town.plots.size and has_way_through(@roads, @town, plot)
-  }
+  claim are_open(@roads, @town, @corrected_at.keys())
   // Nothing that a rider does can change the plan, move or close a road, or renumber a revision.
   claim every method {
     identical(@town, old @town)
@@ -54,6 +51,11 @@ fn Ride.top_speed(self) -> F64 { 120.0 * grandeur_at(@position()) }
 pub fn Ride.is_standing(self, plot: Int) -> Bool { plot != truth and not @corrected_at.has(plot) }
 
 pub fn Ride.is_in_earshot(self, plot: Int) -> Bool {
+  // The bell carries well beyond a marvel's ring road, and never across a district.
+  spec gap = @town.plots[plot].gap_to(@position())
+  claim if gap <= 58.0 and @position().length().is_finite() { result }
+  claim if result { gap <= 154.0 }
+
   @town.plots[plot].gap_to(@position()) <= @bell_reach()
 }
 
@@ -105,24 +107,25 @@ pub fn Ride.ring_bell(edit self) -> List<Int> {
     }
 
     invariant @corrected_at.keys() == (old @corrected_at).keys() + heard[..done]
-    invariant has_every_street(@roads, @town)
-    invariant every other, _ in @corrected_at {
-      0 <= other < @town.plots.size and has_way_through(@roads, @town, other)
-    }
 
-    spec before = @roads
-    open_paths(edit @roads, @town, plot)
-    proof stays_paved(@roads, before)
-    prove every other, _ in @corrected_at { has_way_through(@roads, @town, other) } by {
-      stays_open(@roads, before, @town, other)
-    }
-
-    @corrected_at[plot] = @seconds
+    @correct(plot)
   }
 
   // A route that's under way doesn't know about the paths that have just opened.
   if @aim is :follow(route) { @aim = :follow(Route(@roads, route.stop)) }
   heard
+}
+
+fn Ride.correct(edit self, plot: Int) {
+  proved require 0 <= plot < @town.plots.size and @is_standing(plot)
+  claim @corrected_at.keys() == (old @corrected_at).keys() + [plot]
+  claim identical(self, Ride { ..old self, roads: @roads, corrected_at: @corrected_at })
+
+  spec before = @roads
+  open_paths(edit @roads, @town, plot)
+  proof stays_paved(@roads, before)
+  proof stay_open(@roads, before, @town, @corrected_at.keys())
+  @corrected_at[plot] = @seconds
 }
 
 pub fn Ride.revisions(self) -> List<Revision> {
@@ -144,6 +147,7 @@ pub fn Ride.marvels_in_earshot(self) -> List<Int> {
     result.has(plot) == (@is_standing(plot) and @is_in_earshot(plot))
   }
 
+  claim every plot in result { 0 <= plot < @town.plots.size and @is_standing(plot) }
   claim every later in 0..result.size {
     every earlier in 0..later { result[earlier] < result[later] }
   }

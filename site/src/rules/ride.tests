@@ -1,5 +1,6 @@
 import ./paving { gates_of, path_corner }
-import ./town { last_sheet }
+import ./plot { Plot }
+import ./town { Street, last_sheet }
 
 fn arrive_at(edit ride: Ride, plot: Int) {
   ride.visit(plot)
@@ -28,6 +29,60 @@ test "ringing beside the lake corrects it once, and leaves the pond and the sea"
   expect ride.ring_bell() == [2]
   expect ride.ring_bell().is_empty()
   expect ride.corrected_at.keys() == [2]
+}
+
+// Puts the bicycle a share of the way along a street.
+fn stop_along(edit ride: Ride, start: Vector, end: Vector, share: F64) {
+  ride.bicycle = Bicycle(ride.roads.corner_at(start), ride.roads.corner_at(end))
+  ride.go_to(start.toward(end, share))
+  finish_route(edit ride)
+}
+
+test "the bell is heard from down the street, and from farther off in the suburbs" {
+  (plot, heard_at, unheard_at) =
+    each((1, 35.0, 50.0), (2, 45.0, 60.0), (3, 65.0, 85.0), (4, 95.0, 115.0))
+  var ride = Ride(1)
+  (start, end) = ride.town.ends_of(Street { from: plot - 1, to: plot })
+  stop_along(edit ride, end, start, unheard_at / start.distance_to(end))
+  expect not ride.ring_bell().has(plot)
+  stop_along(edit ride, end, start, heard_at / start.distance_to(end))
+  expect ride.ring_bell() == [plot]
+}
+
+test "one ring between two marvels that are close together corrects both" {
+  var ride = Ride(3)
+  (start, end) = ride.town.ends_of(Street { from: 1, to: 2 })
+  stop_along(edit ride, start, end, 0.48)
+  expect ride.ring_bell() == [1, 2]
+  expect ride.revisions().map(revision => revision.plot) == [1, 2]
+}
+
+fn distance_to_shore(plot: Plot, point: Vector) -> F64 {
+  distances = List.filled_by(120, i => {
+    angle = F64(3 * i).to_radians()
+    point.distance_to(plot.center + Vector.polar(plot.radius * plot.shape.reach(angle), angle))
+  })
+
+  distances.min() else panic("a shore has points")
+}
+
+// The bell measures straight out from a plot's middle, which can be a little over the shortest way.
+test "a marvel hears the bell if its shore is well within reach, and not if it's beyond" (
+  sheet: Sheet,
+  share: u8,
+) {
+  set_time_limit(120s)
+  var ride = Ride(sheet)
+  for street in copy ride.town.streets {
+    (start, end) = ride.town.ends_of(street)
+    stop_along(edit ride, start, end, F64(share) / 255.0)
+    heard = ride.marvels_in_earshot()
+    for plot in 1..=20 {
+      distance = distance_to_shore(ride.town.plots[plot], ride.position())
+      if distance < 0.85 * ride.bell_reach() { expect heard.has(plot) }
+      if distance > 1.01 * ride.bell_reach() { expect not heard.has(plot) }
+    }
+  }
 }
 
 test "a revision keeps its number and its note as others are added" {
