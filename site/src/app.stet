@@ -1,4 +1,5 @@
 import icons { Icon }
+import router
 import site
 import widgets/dialog
 import widgets/shortcuts { Command }
@@ -6,6 +7,7 @@ import widgets/tooltips
 import ./bell_sound
 import ./drawing { Drawing }
 import ./handlebars { Handlebars }
+import ./rules/ride { Ride }
 import ./schedule { Schedule, Stamp }
 import ./session
 import ./sheets { SheetChooser }
@@ -13,6 +15,15 @@ import ./steering
 import ./title_block { TitleBlock }
 
 const config = site.Config { base: "./" }
+
+// There's no timer: a ride only starts afresh when a sheet is chosen, or the address changes.
+claim never uses Ride.new except [session.ride_on_load, session.start]
+claim never uses session.start except [session.open, session.follow_back_and_forward]
+claim never uses session.open except [SheetChooser]
+claim never uses router.push except [session.open]
+
+// Ringing is optional: only the keys and the buttons do it.
+claim never uses Ride.ring_bell except [run, Handlebars]
 
 type Panel = revisions | sheets | help
 type Action = ring | follow_rumor | go_smaller | toggle_whole_sheet | show(Panel)

@@ -45,6 +45,34 @@ test "the bell leaves the truth alone, and corrects a pond just once" {
   expect remark(tab) == "Already corrected." and tally(tab) == "1 of 20"
 }
 
+test "there's no timer: after half an hour in view and a day out of it, the ride goes on" {
+  set_time_limit(600s)
+  tab = open_town()
+  ride_by(tab, "Follow the rumor")
+  tab.click("Ring")
+  ride_by(tab, "Follow the rumor")
+
+  // The lake is in earshot, and has to be left standing. A small window is quick to draw.
+  tab.resize(200, 200)
+  before = tab.screen()
+  expect tally(tab) == "1 of 20" and tab.count(css(".is-heard")) == 1
+  for _ in 0..31 {
+    wait(1m)
+    expect tab.screen() == before
+  }
+
+  tab.hide()
+  wait(24h)
+  tab.show()
+  wait(1s)
+  expect tab.screen() == before
+
+  tab.resize(1280, 800)
+  ride_by(tab, "Follow the rumor")
+  tab.click("Ring")
+  expect remark(tab) == "Corrected: A great lake with a lighthouse." and tally(tab) == "2 of 20"
+}
+
 test "Space presses a button that was reached by the keyboard, and doesn't ring" {
   set_time_limit(120s)
   tab = open_town()

@@ -3,6 +3,7 @@ import browser
 import extra/gestures
 import ./paint/pen { Pen }
 import ./paint/scene { Scene }
+import ./rules/ride { Ride }
 import ./rules/vector { Vector }
 import ./session
 
@@ -40,6 +41,9 @@ pub view Drawing() {
 }
 
 fn animate(canvas: HTMLCanvasElement) {
+  // A frame moves the bicycle on, but never takes the handlebars.
+  claim never uses Ride.steer
+
   context = canvas.get_context("2d") else return
   var scene = Scene(session.ride.town)
   var last_frame = await Window.next_frame()

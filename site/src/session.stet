@@ -11,7 +11,7 @@ import ./rules/vector { Vector }
 // The sheet is in the address, so that a town can be sent to a friend.
 pub live sheet: Sheet = sheet_in_address() else 1
 
-pub var ride = Ride(@sheet)
+pub var ride = ride_on_load()
 pub var shows_whole_sheet = false
 
 // It's none until the first frame, which shows the start at once.
@@ -36,6 +36,8 @@ pub live would_be_heard = not @ride.marvels_in_earshot().is_empty()
 pub live has_set_off = @ride.bicycle.mileage > 120.0
 
 fn sheet_in_address() -> Sheet? { Sheet.of(try (try router.query("sheet")).to_int()) }
+
+fn ride_on_load() -> Ride { Ride(@sheet) }
 
 pub fn open(wanted: Sheet) {
   start(wanted)

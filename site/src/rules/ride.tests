@@ -270,16 +270,38 @@ test "the arrow keys can ride right round every ring road, past all its turnings
 
 type Move = head(degrees: u16) | click(x: i8, y: i8) | let_go | ring
 
+fn make(edit ride: Ride, move: Move) {
+  match move {
+    :head(degrees) => ride.steer(:head(Vector.polar(1.0, F64(degrees).to_radians())))
+    :click(x, y) => ride.go_to(Vector(F64(x), F64(y)) * 20.0)
+    :let_go => ride.steer(:coast)
+    :ring => _ = ride.ring_bell()
+  }
+}
+
+test "the same moves give the same ride, however late they're made" (
+  sheet: Sheet,
+  delay: u32,
+  moves: List<Move>,
+) {
+  set_time_limit(120s)
+  var early = Ride(sheet), late = Ride { ..Ride(sheet), seconds: F64(delay) }
+  for move in moves {
+    make(edit early, move)
+    make(edit late, move)
+    for _ in 0..6 {
+      early.advance(0.25)
+      late.advance(0.25)
+    }
+
+    expect late.bicycle == early.bicycle and late.revisions() == early.revisions()
+  }
+}
+
 test "no way of riding ends up inside a marvel that's standing" (sheet: Sheet, moves: List<Move>) {
   var ride = Ride(sheet)
   for move in moves {
-    match move {
-      :head(degrees) => ride.steer(:head(Vector.polar(1.0, F64(degrees).to_radians())))
-      :click(x, y) => ride.go_to(Vector(F64(x), F64(y)) * 20.0)
-      :let_go => ride.steer(:coast)
-      :ring => _ = ride.ring_bell()
-    }
-
+    make(edit ride, move)
     for _ in 0..12 {
       ride.advance(0.25)
       here = ride.here()
