@@ -7,12 +7,15 @@ import widgets/tooltips
 import ./bell_sound
 import ./drawing { Drawing }
 import ./handlebars { Handlebars }
+import ./paint/lettering { CanvasWords, Words }
 import ./rules/ride { Ride }
 import ./schedule { Schedule, Stamp }
 import ./session
 import ./sheets { SheetChooser }
 import ./steering
 import ./title_block { TitleBlock }
+
+with Words = CanvasWords {}
 
 const config = site.Config { base: "./" }
 

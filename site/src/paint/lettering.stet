@@ -18,7 +18,34 @@ pub data Lettering {
 pub const figures = Lettering { size: 17.0, style: "bold" }
 pub const small_print = Lettering { size: 13.0 }
 
-// A patch of bare paper keeps the words clear of whatever lines they cross.
+pub data Inscription { lettering: Lettering, text: Text, middle: Vector, angle: F64, opacity: F64 }
+
+// Words can't be read back from a canvas, so they go through a port, where a test can see them.
+pub port Words {
+  ink(pen: Pen, inscription: Inscription)
+}
+
+pub data CanvasWords {}
+
+pub CanvasWords is Words {
+  // A patch of bare paper keeps the words clear of whatever lines they cross.
+  fn ink(self, pen: Pen, inscription: Inscription) {
+    Inscription { lettering, text, middle, angle, opacity } = inscription
+    context = pen.context
+    width = lettering.width_of(pen, text) + 6.0
+    pen.use_pixels()
+    context.translate(middle.x, middle.y)
+    context.rotate(angle)
+    context.global_alpha = opacity
+    context.text_align = :center
+    context.text_baseline = :middle
+    context.fill_style = lettering.background
+    context.fill_rect(-width / 2.0, -0.6 * lettering.size, width, 1.15 * lettering.size)
+    context.fill_style = lettering.color
+    context.fill_text(text, 0, 0)
+  }
+}
+
 pub fn Lettering.write(
   self,
   pen: Pen,
@@ -27,18 +54,7 @@ pub fn Lettering.write(
   angle: F64 = 0.0,
   opacity: F64 = 1.0,
 ) {
-  context = pen.context
-  width = @width_of(pen, text) + 6.0
-  pen.use_pixels()
-  context.translate(middle.x, middle.y)
-  context.rotate(angle)
-  context.global_alpha = opacity
-  context.text_align = :center
-  context.text_baseline = :middle
-  context.fill_style = @background
-  context.fill_rect(-width / 2.0, -0.6 * @size, width, 1.15 * @size)
-  context.fill_style = @color
-  context.fill_text(text, 0, 0)
+  Words.ink(pen, Inscription { lettering: self, text, middle, angle, opacity })
 }
 
 pub fn Lettering.width_of(self, pen: Pen, text: Str) -> F64 {
