@@ -40,8 +40,12 @@ test "a corrected pond leaves a faint shore, a puddle and a note" {
   expect reddest_near(tab, shore).r > 200
   expect reddest_near(tab, note_leader).r < 200
 
+  // It folds down, and doesn't just vanish.
   tab.click("Ring")
-  wait(3s)
+  wait(500ms)
+  expect reddest_near(tab, shore).r > 200
+
+  wait(2500ms)
   expect 50 < reddest_near(tab, shore).r < 110
   expect reddest_near(tab, puddle_edge).r > 200
   leader = reddest_near(tab, note_leader)

@@ -21,6 +21,24 @@ test "every marvel is drawn with all of its source's details, larger, and with s
   }
 }
 
+test "every marvel shows the dashed outline of each size that it grew from, to scale" {
+  town = Town(1 + each(0..Rumor.all.size))
+  for i in 1..town.plots.size {
+    strokes = Marvel(town, i).pieces.flat_map(piece => piece.sketch)
+    var earlier = i
+    while earlier != truth {
+      earlier = town.version(earlier).source
+      outline = subject_of(town, earlier).outline
+      scale = town.plots[earlier].radius / town.plots[i].radius
+      expect strokes.any(
+        stroke => stroke.ink == :dashed
+          and stroke.path == outline
+          and stroke.frame.up.y.is_near(scale, 0.0001)
+      )
+    }
+  }
+}
+
 test "each marvel is dimensioned at the size that was told, and its newest detail is labeled" {
   marvels = [0, 1, 2, 3, 4].map(plot => Marvel(Town(1), plot))
   expect marvels.map(marvel => marvel.figure)

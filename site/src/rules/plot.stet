@@ -11,6 +11,7 @@ pub const verge = 21.0
 
 // Every plot in a town has the same lopsided shape, so the sea is recognizably the puddle.
 pub type Shape { phases: List<F64> }
+  claim @phases.size == 3
 
 pub fn Shape.new(edit rng: Rng) -> Shape {
   Shape { phases: List.filled_by(3, _ => rng.float() * tau) }

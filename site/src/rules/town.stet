@@ -25,6 +25,7 @@ pub type Town {
   pub readonly streets: List<Street>,
 }
   claim @plots.size == @spread.versions.size
+  claim every i, plot in @plots { identical(plot.radius, F64(@spread.versions[i].radius)) }
   claim every street in @streets { 0 <= street.from < street.to < @plots.size }
   // Every exaggeration has a street to the smaller thing that it grew from.
   claim every i in 1..@plots.size {
@@ -82,6 +83,9 @@ pub fn Town.nearest_plot(self, point: Vector) -> Int {
 }
 
 fn lay_out(versions: [Version], edit rng: Rng) -> List<Plot> {
+  claim result.size == versions.size
+  claim every i, plot in result { identical(plot.radius, F64(versions[i].radius)) }
+
   shape = Shape(edit rng)
   spiral = 0.2 + 0.2 * rng.float()
   handedness = if rng.chance(0.5) { 1.0 } else { -1.0 }
@@ -89,12 +93,19 @@ fn lay_out(versions: [Version], edit rng: Rng) -> List<Plot> {
   // Turning by thirds always leaves the north side of the square free for the bakery.
   turn = F64(rng.below(3)) * tau / 3.0
 
-  List.filled_by(versions.size, i => {
+  var plots = List<Plot>()
+  for i in 0..versions.size {
+    invariant plots.size == i
+    invariant every done, plot in plots { identical(plot.radius, F64(versions[done].radius)) }
+
     stage = versions[i].telling.stage
     drift = spiral * F64(stage - 1) + 0.12 * (rng.float() - 0.5)
     angle = pi / 2.0 + handedness * (turn + bearing(versions, i) + drift)
-    Plot { center: Vector.polar(distances[stage], angle), radius: F64(versions[i].radius), shape }
-  })
+    center = Vector.polar(distances[stage], angle)
+    plots.push(Plot { center, radius: F64(versions[i].radius), shape })
+  }
+
+  plots
 }
 
 // Each final enormity has an equal wedge of the town, and an earlier version sits in the middle of
