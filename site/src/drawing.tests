@@ -1,6 +1,6 @@
 // These read the canvas's pixels, at points that were worked out from the town's plan.
 import test_tabs { BrowserTab, TestColor, css, wait }
-import ./helpers { click_at, open_town, place, ride_by }
+import ./helpers { click_at, open_town, place, remark, ride_by, tally }
 import ./paint/camera { Camera }
 import ./rules/ride { Ride }
 
@@ -88,4 +88,19 @@ test "clicking the sea on the whole sheet rides to it" {
   expect tab.attribute("Whole sheet", "aria-pressed") == "false"
   wait(18s)
   expect place(tab) == "An inland sea with a navy"
+}
+
+test "a bell that's rung halfway along the longest street isn't heard" {
+  set_time_limit(120s)
+  town = Ride(1).town
+  streets = town.streets.map(street => town.ends_of(street))
+  (start, end) = streets.max_by(ends => ends.0.distance_to(ends.1)) else panic("there are streets")
+  halfway = Camera.over(town, window_size).pixel_of(start.toward(end, 0.5))
+  tab = open_town()
+  tab.click("Whole sheet")
+  wait(2s)
+  click_at(tab, halfway.x, halfway.y)
+  wait(22s)
+  tab.click("Ring")
+  expect remark(tab) == "Nothing is near enough to hear." and tally(tab) == "0 of 20"
 }

@@ -298,12 +298,18 @@ test "the same moves give the same ride, however late they're made" (
   }
 }
 
-test "no way of riding ends up inside a marvel that's standing" (sheet: Sheet, moves: List<Move>) {
+test "no way of riding leaves the road, or enters a standing marvel" (
+  sheet: Sheet,
+  moves: List<Move>,
+) {
   var ride = Ride(sheet)
   for move in moves {
     make(edit ride, move)
     for _ in 0..12 {
       ride.advance(0.25)
+      (from, to) = (ride.roads.position(ride.bicycle.from), ride.roads.position(ride.bicycle.to))
+      expect ride.position().nearest_on_line(from, to).distance_to(ride.position()) < 0.001
+
       here = ride.here()
       expect not ride.is_standing(here) or ride.town.plots[here].gap_to(ride.position()) > 0.0
     }
