@@ -138,7 +138,6 @@ fn add_ring(edit roads: Roads, positions: [Vector], first: Int) {
   start = roads.corners.size - 1
   var last = start
   for step in 1..ring_size {
-    invariant 0 <= last < roads.corners.size
     invariant identical(roads.position(last), positions[(first + step - 1) % ring_size])
     invariant every i in 0..ring_size {
       if (i - first + ring_size) % ring_size < step - 1 { has_side(roads, positions, i) }

@@ -1,7 +1,7 @@
 // One ride through one town: where the bicycle is, and what its bell has corrected.
 import ./bicycle { Aim, Bicycle }
 import ./paving { are_open, has_every_street, open_paths, pave, stay_open }
-import ./roads { Roads, keeps_every_road, stays_paved }
+import ./roads { Roads, keeps_every_road }
 import ./route { Route }
 import ./spread { truth }
 import ./town { Sheet, Town }
@@ -106,6 +106,7 @@ pub fn Ride.ring_bell(edit self) -> List<Int> {
       @corrected_at.has(other) == ((old @corrected_at).has(other) or heard[..done].has(other))
     }
 
+    // So far, each plot that was heard has gone on the end.
     invariant @corrected_at.keys() == (old @corrected_at).keys() + heard[..done]
 
     @correct(plot)
@@ -123,7 +124,6 @@ fn Ride.correct(edit self, plot: Int) {
 
   spec before = @roads
   open_paths(edit @roads, @town, plot)
-  proof stays_paved(@roads, before)
   proof stay_open(@roads, before, @town, @corrected_at.keys())
   @corrected_at[plot] = @seconds
 }

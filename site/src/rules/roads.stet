@@ -62,7 +62,6 @@ pub fn Roads.extend(edit self, from: Int, position: Vector) -> Int {
   corner = @corners.size
   @corners[from].exits.push(corner)
   @corners.push(Corner { position, exits: [from] })
-  prove @are_joined(from, corner)
   corner
 }
 

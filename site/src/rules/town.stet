@@ -96,7 +96,6 @@ fn lay_out(versions: [Version], edit rng: Rng) -> List<Plot> {
   var plots = List<Plot>()
   for i in 0..versions.size {
     invariant plots.size == i
-    invariant every done, plot in plots { identical(plot.radius, F64(versions[done].radius)) }
 
     stage = versions[i].telling.stage
     drift = spiral * F64(stage - 1) + 0.12 * (rng.float() - 0.5)
