@@ -11,6 +11,8 @@ You are a correction, on a bicycle. The lie left the bakery ten minutes ago, and
 | List your revisions | R |
 | Choose another rumor | N |
 
+The bicycle keeps to the roads. If a key points off a ring road, toward a street or a path just round the bend, it makes for that turning.
+
 Apart from steering, each key has a button too. There are 999 sheets, each with its own layout, and they take turns among three stories: a puddle, a molehill and a slightly large goose. The sheet is in the address, as in `?sheet=3`. Corrections aren't saved, so a reload lets the rumor out again.
 
 It's written in Stet, whose pages are experimental, and has only been tried in Chromium.
@@ -22,26 +24,36 @@ It's written in Stet, whose pages are experimental, and has only been tried in C
 
 ## The rules that it keeps
 
-The proofs are about the code in site/src/rules, and about calls that return. No proof covers what's drawn.
+The proofs are about the code in site/src/rules, and about calls that return. No proof covers what's drawn, or where the steering takes the bicycle.
 
 **Each exaggeration grows out of the one before it.**
 - Proved: it's over half as large again as its source, both in its stated size and in its plot's radius, and it has all of its source's details and one more.
-- Tested: its picture has every one of those details, in the same place and larger.
+- Tested: its picture has every one of those details, in the same place and larger, and a dashed outline of each size that it grew from.
 
 **Riding toward smaller things finds the truth.**
-- Proved: the town's plan has a street from every exaggeration to its smaller source, and nothing is as small as the truth.
+- Proved: there's a street from every exaggeration to its smaller source, and nothing is as small as the truth.
 - Tested: on all 999 sheets, the truth is the only place with nothing smaller next to it. A page test rides back from the sea.
 
 **Every street stays reachable.**
-- Proved: there's a way from any corner of the roads to any other, the bell never removes a road, and the bicycle is always on one.
-- Tested: on all 999 sheets, the planned streets become roads, and no marvel's ground covers one. On a few sheets, no house stands on a road, guided rides arrive, and the arrow keys can enter every street.
+- Proved: every street and ring road in the plan is a road, and there's a way from any corner of the roads to any other. Nothing that a rider does removes a road or moves a corner, and the bicycle is always going from one corner to another that's joined to it.
+- Checked at run time: paving panics if a corner isn't where the plan puts it. All 999 sheets are tested, with every path opened.
+- Tested on all 999 sheets: no marvel's ground covers a road, and the arrow keys turn into every street from within 30° of its mouth, on either side.
+- Tested on some sheets: no house stands on a road, guided rides arrive, the keys ride the length of each street and round each ring road, and the bicycle never runs off the end of its road.
 
 **There's no timer, and ringing is optional.**
-- Proved: neither steering nor the passing of time changes the town, its roads or its corrections. The bell corrects just the marvels that are in earshot, never undoes a correction, and never corrects the truth.
-- Tested: which marvels are in earshot, and that every one can be visited without ringing.
+- Proved: neither steering nor the passing of time changes a ride's town, its roads or its corrections.
+- Checked by the compiler, of the whole page: a ride is only started by the code for loading the page, choosing a sheet or following the address. Only the code for the keys and the buttons rings the bell, and drawing a frame never steers. That says which code may make those calls, and not when it runs.
+- Tested: the page is unchanged after half an hour in view and a day in a hidden tab, and can still be ridden. The same moves give the same ride, however late they're made. Every marvel can be visited without ringing.
+
+**The bell corrects the nearby marvels.**
+- Proved: it corrects just the marvels that are in earshot, never undoes a correction, and never corrects the truth. Earshot reaches at least 58 beyond a marvel's edge and at most 154, where a house is about 24 across. The first of those supposes that the bicycle's position is finite.
+- Only tested: measuring the distance to that edge, and that earshot grows toward the suburbs.
 
 **A corrected marvel leaves a note, and a faint outline to ride through.**
-- Only tested, by reading the canvas's pixels, and by riding to the middle of a corrected sea.
+- Proved: a path goes round the middle of every corrected marvel, each of its streets leads to that, and they all stay open. In the list of revisions, each has its own marvel's note, and keeps its number.
+- Tested on all 999 sheets: the arrow keys take every path, inward and outward.
+- Tested by sampling the canvas's pixels, for all 20 marvels on one sheet of each story: the faint outlines of the marvel and its details, the dashed paths, the truth in the middle, and pencil in the note.
+- Tested on three marvels of the puddle and one of each other story: the words and the number that are written on the canvas.
 
 The bell's sound isn't tested.
 
@@ -52,7 +64,7 @@ In site/src:
 - **rules/** has the spread of the story, the town, its roads, the bicycle and the ride.
 - **stories/** has the words of the three rumors.
 - **art/** turns those into sketches, which are plain values.
-- **paint/** puts sketches on the canvas.
+- **paint/** puts sketches on the canvas. Words go through a port, so that tests can read them.
 - The files beside them are the page's state and views.
 
 The page uses Stet's look, icons, dialog, tooltips, shortcuts, gestures and data_table. It leaves out toasts, since a bell gets rung over and over, and one line that's replaced doesn't pile up over the drawing. It leaves out menus, since choosing a sheet takes a form. The view follows the bicycle, so it zooms by gestures, and not by zoomable.
