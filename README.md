@@ -37,7 +37,7 @@ The proofs are about the code in site/src/rules, and about calls that return. No
 **Every street stays reachable.**
 - Proved: every street and ring road in the plan is a road, and there's a way from any corner of the roads to any other. Nothing that a rider does removes a road or moves a corner, and the bicycle is always going from one corner to another that's joined to it.
 - Checked at run time: paving panics if a corner isn't where the plan puts it. All 999 sheets are tested, with every path opened.
-- Tested on all 999 sheets: no marvel's ground covers a road, and the arrow keys turn into every street from within 30° of its mouth, on either side.
+- Tested on all 999 sheets: no marvel's ground covers a road, and the arrow keys turn into every street from a standing start up to 30° round the ring road, on either side.
 - Tested on some sheets: no house stands on a road, guided rides arrive, the keys ride the length of each street and round each ring road, and the bicycle never runs off the end of its road.
 
 **There's no timer, and ringing is optional.**
