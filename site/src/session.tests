@@ -1,5 +1,7 @@
-import test_tabs
+import random
+import test_tabs { BrowserTab, css, wait }
 import ./helpers { open_town, ride_by, tally }
+import ./rules/town { rumor_on }
 
 with test_tabs
 
@@ -17,4 +19,60 @@ test "a reload, or going back after opening another rumor by mistake, keeps the 
   expect tally(tab) == "1 of 20"
   tab.reload()
   expect tally(tab) == "1 of 20"
+}
+
+// What a rider expects of a tab: its history, and how far each sheet's story has been corrected.
+type Visit {
+  tab: BrowserTab,
+  history: List<Sheet> = [1],
+  at: Int = 0,
+  corrected: Map<Sheet, Int> = Map(),
+}
+
+fn Visit.current(self) -> Sheet { @history[@at] }
+fn Visit.count(self) -> Int { @corrected.get(@current()) else 0 }
+
+fn Visit.correct_next(edit self) {
+  @tab.press("f")
+  wait(20s)
+  @tab.press("space")
+  (current, count) = (@current(), @count())
+  @corrected[current] = count + 1
+}
+
+fn Visit.choose(edit self, wanted: Sheet) {
+  @tab.press("n")
+  @tab.type("Sheet number", "{wanted}")
+  @tab.press("enter")
+  @corrected[wanted] = 0
+  if wanted == @current() { return }
+  @at += 1
+  @history = @history[..@at] + [wanted]
+}
+
+fn Visit.go(edit self, step: Int) {
+  if not (0 <= @at + step < @history.size) { return }
+  @at += step
+  if step < 0 { @tab.back() } else { @tab.forward() }
+}
+
+test "a sheet keeps its own revisions, in order, until it's chosen afresh" {
+  set_time_limit(300s)
+  var rng = random.new(each(1, 2, 3))
+  var visit = Visit { tab: open_town() }
+  visit.tab.resize(480, 400)
+  for _ in 0..24 {
+    match rng.below(6) {
+      0 => visit.choose(rng.between(1, 3))
+      1 => visit.tab.reload()
+      2 => visit.go(-1)
+      3 => visit.go(1)
+      else => visit.correct_next()
+    }
+
+    tellings = rumor_on(visit.current()).story()[1..1 + visit.count()]
+    visit.tab.press("r")
+    expect visit.tab.texts(css("td.revised")) == tellings.map(telling => telling.note)
+    visit.tab.press("escape")
+  }
 }
