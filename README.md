@@ -13,7 +13,7 @@ You are a correction, on a bicycle. The lie left the bakery ten minutes ago, and
 
 The bicycle keeps to the roads. If a key points off a ring road, toward a street or a path just round the bend, it makes for that turning.
 
-Apart from steering, each key has a button too. There are 999 sheets, each with its own layout, and they take turns among three stories: a puddle, a molehill and a slightly large goose. The sheet is in the address, as in `?sheet=3`. Corrections aren't saved, so a reload lets the rumor out again.
+Apart from steering, each key has a button too. There are 999 sheets, each with its own layout, and they take turns among three stories: a puddle, a molehill and a slightly large goose. The sheet is in the address, as in `?sheet=3`. A tab remembers each sheet's corrections through a reload, Back and Forward, if the browser lets it store them. The bicycle starts from the bakery each time. Choosing a sheet in the dialog, or opening a new tab, lets the rumor out again.
 
 It's written in Stet, whose pages are experimental, and has only been tried in Chromium.
 

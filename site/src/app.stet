@@ -9,6 +9,7 @@ import ./drawing { Drawing }
 import ./handlebars { Handlebars }
 import ./paint/lettering { CanvasWords, Words }
 import ./rules/ride { Ride }
+import ./saves
 import ./schedule { Schedule, Stamp }
 import ./session
 import ./sheets { SheetChooser }
@@ -19,14 +20,19 @@ with Words = CanvasWords {}
 
 const config = site.Config { base: "./" }
 
-// There's no timer: a ride only starts afresh when a sheet is chosen, or the address changes.
+// There's no timer: a ride only starts when a sheet is chosen, or the address changes.
 claim never uses Ride.new except [session.ride_on_load, session.start]
 claim never uses session.start except [session.open, session.follow_back_and_forward]
 claim never uses session.open except [SheetChooser]
 claim never uses router.push except [session.open]
 
+// A sheet's corrections are only forgotten when it's chosen afresh.
+claim never uses Storage.set except [saves.keep, saves.forget]
+claim never uses saves.forget except [session.open]
+
 // Ringing is optional: only the keys and the buttons do it.
 claim never uses Ride.ring_bell except [run, Handlebars]
+claim never uses Ride.resumed except [saves.load]
 
 type Panel = revisions | sheets | help
 type Action = ring | follow_rumor | go_smaller | toggle_whole_sheet | show(Panel)

@@ -7,6 +7,7 @@ import ./paint/revisions { Chime }
 import ./rules/ride { Ride }
 import ./rules/spread { truth }
 import ./rules/vector { Vector }
+import ./saves
 
 // The sheet is in the address, so that a town can be sent to a friend.
 pub live sheet: Sheet = sheet_in_address() else 1
@@ -37,9 +38,10 @@ pub live has_set_off = @ride.bicycle.mileage > 120.0
 
 fn sheet_in_address() -> Sheet? { Sheet.of(try (try router.query("sheet")).to_int()) }
 
-fn ride_on_load() -> Ride { Ride(@sheet) }
+fn ride_on_load() -> Ride { saves.load(@sheet) }
 
 pub fn open(wanted: Sheet) {
+  saves.forget(wanted)
   start(wanted)
   if wanted != @sheet { router.push("?sheet={wanted}") }
 }
@@ -51,7 +53,7 @@ task follow_back_and_forward {
 }
 
 fn start(wanted: Sheet) {
-  @ride = Ride(wanted)
+  @ride = saves.load(wanted)
   @camera = none
   @chimes = []
   @remark = ""
@@ -105,6 +107,7 @@ pub fn ring() {
   @chimes.retain(chime => now - chime.rung_at < 2.0)
   @chimes.push(Chime { position: @ride.position(), reach: @ride.bell_reach(), rung_at: now })
   corrected = @ride.ring_bell()
+  saves.keep(@ride)
   show_remark(remark_on(corrected))
 }
 

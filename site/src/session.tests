@@ -76,3 +76,15 @@ test "a sheet keeps its own revisions, in order, until it's chosen afresh" {
     visit.tab.press("escape")
   }
 }
+
+test "a save that's damaged, or storage that's full, doesn't stop the ride" {
+  set_time_limit(120s)
+  (text, expected) = each(("[2, 0, 2, -1, 21, 4]", "3 of 20"), ("goose", "1 of 20"))
+  tab = open_town()
+  tab.store(:tab, "sheet-1", text)
+  tab.reload()
+  tab.set_storage_full(true)
+  ride_by(tab, "Follow the rumor")
+  tab.click("Ring")
+  expect tally(tab) == expected
+}

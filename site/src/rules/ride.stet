@@ -32,11 +32,33 @@ pub type Ride {
 pub data Revision { number: Int, plot: Int, note: Text }
 
 pub fn Ride.new(sheet: Sheet) -> Ride {
+  claim result.corrected_at.size == 0
+
   town = Town(sheet)
   roads = pave(town)
   start = roads.corner_at(town.plots[truth].ring_corner(viewpoint))
   bicycle = Bicycle(start, roads.corners[start].exits[1])
   Ride { town, roads, bicycle }
+}
+
+// Starts from the bakery again, with the corrections that an earlier ride made.
+pub fn Ride.resumed(sheet: Sheet, corrected: [Int]) -> Ride {
+  claim every plot in 1..result.town.plots.size {
+    result.corrected_at.has(plot) == corrected.has(plot)
+  }
+
+  var ride = Ride(sheet)
+  for done, plot in corrected {
+    invariant every other in 1..ride.town.plots.size {
+      ride.corrected_at.has(other) == corrected[..done].has(other)
+    }
+
+    if 0 <= plot < ride.town.plots.size and ride.is_standing(plot) { ride.correct(plot) }
+  }
+
+  // They were rung a while ago, so they don't fold down a second time.
+  ride.seconds = 60.0
+  ride
 }
 
 // The farther out, the larger everything is. The bicycle's speed, the bell's reach and the view

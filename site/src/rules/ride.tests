@@ -99,6 +99,17 @@ test "a revision keeps its number and its note as others are added" {
   ]
 }
 
+test "a resumed ride has the same revisions, and the same ways through them" {
+  var ride = Ride(1)
+  for plot in [2, 1, 4] {
+    arrive_at(edit ride, plot)
+    _ = ride.ring_bell()
+  }
+
+  resumed = Ride.resumed(1, ride.corrected_at.keys())
+  expect resumed.revisions() == ride.revisions() and resumed.roads == ride.roads
+}
+
 test "following the rumor visits every marvel, whether or not the bell is rung" {
   var ride = Ride(each(1, 2, 3, 500, 999))
   is_ringing = each(false, true)

@@ -1,0 +1,20 @@
+// A tab remembers each sheet's corrections, so that they outlast a reload or a change of sheet.
+import json
+import ./rules/ride { Ride }
+import ./rules/town { Sheet }
+
+fn key_of(sheet: Sheet) -> Text { "sheet-{sheet}" }
+
+// What's stored may have been changed by hand. If it can't be read, the sheet starts afresh.
+pub fn load(sheet: Sheet) -> Ride {
+  text = Storage.get(:tab, key_of(sheet)) else return Ride(sheet)
+  corrected = json.decode<List<Int>>(text) catch _ { return Ride(sheet) }
+  Ride.resumed(sheet, corrected)
+}
+
+// If the browser won't store it, the ride still goes on.
+pub fn keep(ride: Ride) {
+  _ = Storage.set(:tab, key_of(ride.town.sheet), json.encode(ride.corrected_at.keys()))
+}
+
+pub fn forget(sheet: Sheet) { _ = Storage.set(:tab, key_of(sheet), none) }
