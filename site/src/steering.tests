@@ -22,3 +22,13 @@ test "two held keys steer between them" with test_tabs {
   wait(2s)
   expect place(tab) == pond
 }
+
+test "letting go of an arrow just after pressing F doesn't cancel the ride" with test_tabs {
+  set_time_limit(120s)
+  tab = open_town()
+  tab.key_down("left")
+  tab.press("f")
+  tab.key_up("left")
+  wait(5s)
+  expect place(tab) == "A pond with a rowboat"
+}
