@@ -1,5 +1,5 @@
 import test_tabs { wait }
-import ./helpers { open_town, place }
+import ./helpers { click_at, open_town, place }
 
 test heading_of {
   "ArrowUp"    => Vector(0, 1)
@@ -31,4 +31,34 @@ test "letting go of an arrow just after pressing F doesn't cancel the ride" with
   tab.key_up("left")
   wait(5s)
   expect place(tab) == "A pond with a rowboat"
+}
+
+test "the bicycle obeys the last thing that was pressed, whatever is let go" with test_tabs {
+  set_time_limit(300s)
+  tab = open_town()
+  by_click = each(false, true)
+  for lifted in [0, 1, 2] {
+    tab.reload()
+    wait(750ms)
+    held = ["down", "left"]
+    for key in held { tab.key_down(key) }
+    if by_click { click_at(tab, 1100, 300) } else { tab.press("f") }
+    for key in held[..lifted] { tab.key_up(key) }
+
+    // A dialog lets go of any that are left.
+    tab.press("r")
+    tab.press("escape")
+    wait(4s)
+    expect place(tab) == if by_click { "A pond with a duck" } else { "A pond with a rowboat" }
+    for key in held[lifted..] { tab.key_up(key) }
+  }
+
+  tab.reload()
+  wait(750ms)
+  if by_click { click_at(tab, 1100, 300) } else { tab.press("f") }
+  tab.key_down("down")
+  wait(1500ms)
+  tab.key_up("down")
+  wait(4s)
+  expect place(tab) == "A pond with something in it"
 }
