@@ -24,7 +24,9 @@ pub fn press(event: KeyEvent) {
 pub fn release(code: Str) {
   if not @held_keys.has(code) { return }
   @held_keys.swap_remove(code)
-  steer()
+
+  // A guided ride that's under way was asked for after this key went down.
+  if session.ride.aim is not :follow(_) { steer() }
 }
 
 pub fn release_all() {
