@@ -82,6 +82,17 @@ test "Space presses a button that was reached by the keyboard, and doesn't ring"
   expect place(tab) == "A pond with a rowboat"
 }
 
+test "Space rings again once the button that had the focus is disabled" {
+  set_time_limit(120s)
+  tab = open_town()
+  ride_by(tab, "Follow the rumor")
+  tab.press_in("Smaller things", "enter")
+  wait(7s)
+  expect tab.is_disabled("Smaller things")
+  tab.press("space")
+  expect remark(tab) == "Puddle. No change."
+}
+
 test "a held key rides down the street, and letting go stops" {
   set_time_limit(120s)
   tab = open_town()
