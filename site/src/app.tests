@@ -1,5 +1,5 @@
 import test_tabs { css, wait }
-import ./helpers { click_at, figures, open_town, place, remark, ride_by, tally }
+import ./helpers { click_at, figures, open_corrected, open_town, place, remark, ride_by, tally }
 
 with test_tabs
 
@@ -91,6 +91,34 @@ test "Space rings again once the button that had the focus is disabled" {
   expect tab.is_disabled("Smaller things")
   tab.press("space")
   expect remark(tab) == "Puddle. No change."
+}
+
+test "whichever button was focused, Space rings unless that button can still be pressed" {
+  set_time_limit(300s)
+  (button, is_left) = each(
+    ("Smaller things", false),
+    ("Follow the rumor", false),
+    ("Hear another rumor", false),
+    ("Whole sheet", true),
+  )
+
+  tab = open_corrected(1, 19)
+  tab.resize(800, 500)
+  if tab.is_visible(button) and tab.is_enabled(button) { tab.focus(button) }
+  tab.press("f")
+  wait(15s)
+  tab.click("Ring")
+  wait(5s)
+  if tab.is_enabled(button) { tab.focus(button) }
+  tab.press("m")
+  for _ in 0..4 {
+    tab.press("t")
+    wait(7s)
+  }
+
+  tab.press("space")
+  expect place(tab) == "A puddle" and tally(tab) == "20 of 20"
+  expect remark(tab) == if is_left { "" } else { "Puddle. No change." }
 }
 
 test "a held key rides down the street, and letting go stops" {

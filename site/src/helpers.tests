@@ -1,3 +1,4 @@
+import json
 import test_tabs { BrowserTab, css, open_tab, wait }
 
 // Few frames keep a long ride quick to test.
@@ -22,4 +23,12 @@ pub fn click_at(tab: BrowserTab, x: F64, y: F64) {
   tab.point_at(css("canvas"), x, y)
   tab.pointer_down()
   tab.pointer_up()
+}
+
+// Opens a sheet on which the story's first few marvels have been corrected.
+pub fn open_corrected(sheet: Int, count: Size) -> BrowserTab {
+  tab = open_town("/?sheet={sheet}")
+  tab.store(:tab, "sheet-{sheet}", json.encode(List.filled_by(count, i => i + 1)))
+  tab.reload()
+  tab
 }
