@@ -77,10 +77,11 @@ view Page() {
     <Drawing/>
     <Introduction/>
     // A clicked button doesn't take the focus, so Space goes on ringing the bell. One that was
-    // reached by Tab keeps Space for itself.
+    // reached by Tab keeps Space for itself. If it's then disabled or removed, its keys go to this
+    // div, which has to pass them on.
     <div
       on.mousedown={event.prevent_default()}
-      on.keydown={if event.key == " " { event.stop_propagation() }}
+      on.keydown={if event.key == " " and not event.target_is_self { event.stop_propagation() }}
     >
       <Handlebars/>
       <Toolbar/>
