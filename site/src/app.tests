@@ -144,6 +144,15 @@ test "clicking a pond rides to it" {
   expect place(tab) == "A pond with a duck"
 }
 
+test "a right click doesn't send the bicycle anywhere" {
+  set_time_limit(120s)
+  tab = open_town()
+  tab.point_at(css("canvas"), 1100, 300)
+  tab.right_click(css("canvas"))
+  wait(4s)
+  expect place(tab) == "A puddle"
+}
+
 test "a pinch, or a touch that's interrupted, doesn't send the bicycle anywhere" {
   set_time_limit(120s)
   tab = open_town()
