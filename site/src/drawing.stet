@@ -8,6 +8,9 @@ import ./rules/vector { Vector }
 import ./session
 
 pub view Drawing() {
+  // Only a finger or the main button leads the bicycle. The other buttons are the browser's.
+  claim before gestures.Pointers.press(_, pressed) { pressed.button == 0 }
+
   var pointers = gestures.Pointers.new()
 
   // This lasts until the next touch, since a pinch's fingers never lift at quite the same time.
