@@ -17,6 +17,7 @@ pub view Drawing() {
   var is_pinch = false
 
   fn press(event: PointerEvent) {
+    if event.button != 0 { return }
     @pointers.press(event)
     @is_pinch = @pointers.count() > 1
   }
