@@ -104,3 +104,17 @@ test "a bell that's rung halfway along the longest street isn't heard" {
   tab.click("Ring")
   expect remark(tab) == "Nothing is near enough to hear." and tally(tab) == "0 of 20"
 }
+
+// A row of pixels across the houses to the north, where nothing moves.
+fn skyline(tab: BrowserTab) -> List<TestColor> {
+  List.filled_by(30, i => color(tab, Vector(20.0 + 40.0 * F64(i), 150)))
+}
+
+test "the keyboard can zoom" {
+  set_time_limit(120s)
+  tab = open_town()
+  before = skyline(tab)
+  tab.press("-")
+  wait(3s)
+  expect skyline(tab) != before
+}
