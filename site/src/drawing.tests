@@ -105,9 +105,9 @@ test "a bell that's rung halfway along the longest street isn't heard" {
   expect remark(tab) == "Nothing is near enough to hear." and tally(tab) == "0 of 20"
 }
 
-// A row of pixels across the houses to the north, where nothing moves.
+// A row of pixels across the houses to the north.
 fn skyline(tab: BrowserTab) -> List<TestColor> {
-  List.filled_by(30, i => color(tab, Vector(20.0 + 40.0 * F64(i), 150)))
+  List.filled_by(30, i => color(tab, Vector(16.0 * F64(i), 90)))
 }
 
 test "the keyboard can zoom" {
@@ -117,4 +117,48 @@ test "the keyboard can zoom" {
   tab.press("-")
   wait(3s)
   expect skyline(tab) != before
+}
+
+type Use = button(label: Text) | wheel(pixels: F64)
+
+// What the page and its canvas show after something has been done beside the first marvel.
+fn outcome(act: fn(BrowserTab)) -> (Text, List<TestColor>) {
+  tab = open_town()
+  tab.resize(480, 400)
+  ride_by(tab, "Follow the rumor")
+  act(tab)
+  wait(4s)
+  shown = (tab.screen(), skyline(tab))
+  tab.close()
+  shown
+}
+
+test "each key has the same outcome as its button, or as the wheel" {
+  set_time_limit(300s)
+  (key, presses, with_mouse) = each(
+    ("space", 1, Use.button("Ring")),
+    ("f", 1, Use.button("Follow the rumor")),
+    ("t", 1, Use.button("Smaller things")),
+    ("m", 1, Use.button("Whole sheet")),
+    ("r", 1, Use.button("Revisions")),
+    ("n", 1, Use.button("Other rumors")),
+    ("?", 1, Use.button("Help")),
+    ("+", 8, Use.wheel(-300)),
+    ("-", 8, Use.wheel(300)),
+  )
+
+  by_key = outcome(tab => {
+    for _ in 0..presses { tab.press(key) }
+  })
+
+  by_mouse = outcome(tab => {
+    for _ in 0..presses {
+      match with_mouse {
+        :button(label) => tab.click(label)
+        :wheel(pixels) => tab.scroll_by(css("canvas"), 0, pixels)
+      }
+    }
+  })
+
+  expect by_key == by_mouse
 }
