@@ -7,13 +7,14 @@ You are a correction, on a bicycle. The lie left the bakery ten minutes ago, and
 | Ride | Hold the arrow keys or W, A, S and D, or click or tap where you want to go |
 | Ring the bell | Space |
 | Be led to the next marvel, or toward smaller things | F, or T |
-| See the whole sheet | M. The wheel or a pinch zooms |
+| See the whole sheet | M |
+| Zoom | + and -, the wheel or a pinch |
 | List your revisions | R |
 | Choose another rumor | N |
 
 The bicycle keeps to the roads. If a key points off a ring road, toward a street or a path just round the bend, it makes for that turning.
 
-Apart from steering, each key has a button too. There are 999 sheets, each with its own layout, and they take turns among three stories: a puddle, a molehill and a slightly large goose. The sheet is in the address, as in `?sheet=3`. A tab remembers each sheet's corrections through a reload, Back and Forward, if the browser lets it store them. The bicycle starts from the bakery each time. Choosing a sheet in the dialog, or opening a new tab, lets the rumor out again.
+Apart from steering and zooming, each key has a button too. There are 999 sheets, each with its own layout, and they take turns among three stories: a puddle, a molehill and a slightly large goose. The sheet is in the address, as in `?sheet=3`. A tab remembers each sheet's corrections through a reload, Back and Forward, if the browser lets it store them. The bicycle starts from the bakery each time. Choosing a sheet in the dialog, or opening a new tab, lets the rumor out again.
 
 It's written in Stet, whose pages are experimental, and has only been tried in Chromium.
 

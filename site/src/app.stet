@@ -35,17 +35,22 @@ claim never uses Ride.ring_bell except [run, Handlebars]
 claim never uses Ride.resumed except [saves.load]
 
 type Panel = revisions | sheets | help
-type Action = ring | follow_rumor | go_smaller | toggle_whole_sheet | show(Panel)
+type Action = ring | follow_rumor | go_smaller | toggle_whole_sheet | zoom_in | zoom_out | show(Panel)
 
 const commands = [
   Command { id: Action.ring, label: "Ring the bell", keys: "space" },
   Command { id: Action.follow_rumor, label: "Follow the rumor", keys: "f" },
   Command { id: Action.go_smaller, label: "Ride toward smaller things", keys: "t" },
   Command { id: Action.toggle_whole_sheet, label: "See the whole sheet", keys: "m" },
+  Command { id: Action.zoom_in, label: "Zoom in", keys: "plus" },
+  Command { id: Action.zoom_out, label: "Zoom out", keys: "-" },
   Command { id: Action.show(:revisions), label: "List the revisions", keys: "r" },
   Command { id: Action.show(:sheets), label: "Choose another rumor", keys: "n" },
   Command { id: Action.show(:help), label: "Show this help", keys: "?" },
 ]
+
+// On many keyboards a plus takes Shift, which makes it a different shortcut.
+const unlisted_commands = [Command { id: Action.zoom_in, label: "Zoom in", keys: "shift+plus" }]
 
 var listener = shortcuts.Listener()
 var panel: Panel? = none
@@ -56,6 +61,8 @@ fn run(action: Action) {
     :follow_rumor => session.follow_rumor()
     :go_smaller => session.go_smaller()
     :toggle_whole_sheet => session.toggle_whole_sheet()
+    :zoom_in => session.magnify(1.25)
+    :zoom_out => session.magnify(0.8)
     :show(wanted) => {
       steering.release_all()
       @panel = wanted
@@ -64,7 +71,7 @@ fn run(action: Action) {
 }
 
 fn press(event: KeyEvent) {
-  action = @listener.press(event, commands) else {
+  action = @listener.press(event, commands[..] + unlisted_commands) else {
     steering.press(event)
     return
   }

@@ -1,7 +1,8 @@
 // These read the canvas's pixels, at points that were worked out from the town's plan.
 import test_tabs { BrowserTab, TestColor, css, wait }
-import ./helpers { click_at, open_town, place, remark, ride_by, tally }
+import ./helpers { Unwritten, camera_shown, click_at, open_town, place, remark, ride_by, tally }
 import ./paint/camera { Camera }
+import ./paint/lettering { Words }
 import ./rules/ride { Ride }
 
 with test_tabs
@@ -119,46 +120,38 @@ test "the keyboard can zoom" {
   expect skyline(tab) != before
 }
 
-type Use = button(label: Text) | wheel(pixels: F64)
-
-// What the page and its canvas show after something has been done beside the first marvel.
-fn outcome(act: fn(BrowserTab)) -> (Text, List<TestColor>) {
-  tab = open_town()
-  tab.resize(480, 400)
-  ride_by(tab, "Follow the rumor")
-  act(tab)
-  wait(4s)
-  shown = (tab.screen(), skyline(tab))
-  tab.close()
-  shown
+test "each key has the same outcome as its button" {
+  set_time_limit(120s)
+  (by_key, by_mouse) = (open_town(), open_town())
+  for tab in [by_key, by_mouse] { tab.resize(480, 400) }
+  for (key, button) in [
+    ("f", "Follow the rumor"),
+    ("space", "Ring"),
+    ("t", "Smaller things"),
+    ("m", "Whole sheet"),
+    ("r", "Revisions"),
+    ("n", "Other rumors"),
+    ("?", "Help"),
+  ] {
+    by_key.press(key)
+    by_mouse.click(button)
+    wait(5s)
+    expect by_key.screen() == by_mouse.screen()
+    for tab in [by_key, by_mouse] { tab.press("escape") }
+  }
 }
 
-test "each key has the same outcome as its button, or as the wheel" {
-  set_time_limit(300s)
-  (key, presses, with_mouse) = each(
-    ("space", 1, Use.button("Ring")),
-    ("f", 1, Use.button("Follow the rumor")),
-    ("t", 1, Use.button("Smaller things")),
-    ("m", 1, Use.button("Whole sheet")),
-    ("r", 1, Use.button("Revisions")),
-    ("n", 1, Use.button("Other rumors")),
-    ("?", 1, Use.button("Help")),
-    ("+", 8, Use.wheel(-300)),
-    ("-", 8, Use.wheel(300)),
-  )
-
-  by_key = outcome(tab => {
-    for _ in 0..presses { tab.press(key) }
-  })
-
-  by_mouse = outcome(tab => {
-    for _ in 0..presses {
-      match with_mouse {
-        :button(label) => tab.click(label)
-        :wheel(pixels) => tab.scroll_by(css("canvas"), 0, pixels)
-      }
+test "the keys and the wheel both zoom all the way in and out" with Words = Unwritten {} {
+  set_time_limit(120s)
+  by_key = each(false, true)
+  tab = open_town()
+  usual = camera_shown().zoom
+  for (key, pixels, limit) in [("+", -300.0, 2.0), ("-", 300.0, 0.35)] {
+    for _ in 0..8 {
+      if by_key { tab.press(key) } else { tab.scroll_by(css("canvas"), 0, pixels) }
     }
-  })
 
-  expect by_key == by_mouse
+    wait(3s)
+    expect camera_shown().zoom.is_near(limit * usual, 0.001)
+  }
 }

@@ -1,5 +1,22 @@
 import json
 import test_tabs { BrowserTab, css, open_tab, wait }
+import ./paint/camera { Camera }
+import ./paint/lettering { Inscription, Words }
+import ./paint/pen { Pen }
+
+// The tests read this fake's calls.
+pub data Unwritten {}
+
+pub Unwritten is Words {
+  fn ink(self, _pen: Pen, _inscription: Inscription) {}
+}
+
+// The camera of the next frame, which has to have some words in it.
+pub fn camera_shown() -> Camera {
+  earlier = Words.ink.calls.size
+  wait(250ms)
+  Words.ink.calls[earlier].args.pen.camera
+}
 
 // Few frames keep a long ride quick to test.
 pub fn open_town(address: Str = "/") -> BrowserTab {

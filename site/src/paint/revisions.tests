@@ -1,14 +1,7 @@
 // These read the words that the page writes on its canvas.
 import test_tabs { BrowserTab, wait }
-import ../helpers { open_town, ride_by }
+import ../helpers { Unwritten, open_town, ride_by }
 import ./lettering { Inscription, Words }
-
-// The tests read this fake's calls.
-type Unwritten {}
-
-Unwritten is Words {
-  fn ink(self, _pen: Pen, _inscription: Inscription) {}
-}
 
 with test_tabs, Words = Unwritten {}
 
