@@ -35,7 +35,15 @@ claim never uses Ride.ring_bell except [run, Handlebars]
 claim never uses Ride.resumed except [saves.load]
 
 type Panel = revisions | sheets | help
-type Action = ring | follow_rumor | go_smaller | toggle_whole_sheet | zoom_in | zoom_out | show(Panel)
+
+type Action =
+  | ring
+  | follow_rumor
+  | go_smaller
+  | toggle_whole_sheet
+  | zoom_in
+  | zoom_out
+  | show(Panel)
 
 const commands = [
   Command { id: Action.ring, label: "Ring the bell", keys: "space" },

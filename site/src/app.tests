@@ -30,6 +30,13 @@ test "the rumor leads out to the sea, and smaller things lead back to the puddle
   expect tally(tab) == "0 of 20"
 }
 
+test "a goose that's told at nearly three times its size has a scale of 3 : 1" {
+  set_time_limit(120s)
+  tab = open_town("/?sheet=3")
+  ride_by(tab, "Follow the rumor")
+  expect figures(tab) == ["2.6 m", "91 cm", "3 : 1", "0 of 20"]
+}
+
 test "the bell leaves the truth alone, and corrects a pond just once" {
   set_time_limit(120s)
   tab = open_town()
