@@ -1,5 +1,5 @@
 // The box in the corner of the drawing, which says what the bicycle is beside.
-import ./rules/measure { measurement }
+import ./rules/measure { measurement, scale }
 import ./rules/spread { truth }
 import ./session
 
@@ -25,7 +25,7 @@ pub view TitleBlock() {
     <dl>
       <div><dt>"As told"</dt><dd>{measurement(@version.centimeters)}</dd></div>
       <div><dt>"Actual"</dt><dd>{measurement(@actual)}</dd></div>
-      <div><dt>"Scale"</dt><dd>"{(@version.centimeters / @actual).with_commas()} : 1"</dd></div>
+      <div><dt>"Scale"</dt><dd>"{scale(@version.centimeters, @actual).with_commas()} : 1"</dd></div>
       <div><dt>"Corrected"</dt><dd>"{session.corrections} of {session.marvels}"</dd></div>
     </dl>
   </section>

@@ -9,3 +9,13 @@ fn in_tenths(tenths: Int, unit: Str) -> Text { "{tenths / 10}.{tenths % 10} {uni
 
 expect [99, 100, 1_456, 99_999, 100_000, 41_230_000].map(measurement)
   == ["99 cm", "1.0 m", "14.5 m", "999.9 m", "1.0 km", "412.3 km"]
+
+// How many times its actual size a thing is said to be.
+pub fn scale(told: Int, actual: Int) -> Int {
+  require told >= 0 and actual > 0
+
+  // No whole number is nearer.
+  claim -actual <= 2 * (result * actual - told) <= actual
+
+  told / actual
+}
