@@ -17,5 +17,5 @@ pub fn scale(told: Int, actual: Int) -> Int {
   // No whole number is nearer.
   claim -actual <= 2 * (result * actual - told) <= actual
 
-  told / actual
+  (told + actual / 2) / actual
 }
