@@ -177,7 +177,7 @@ test "a pinch, or a touch that's interrupted, doesn't send the bicycle anywhere"
 
 test "the panels keep clear of each other on a phone, either way up" {
   set_time_limit(120s)
-  (width, height) = each((360, 740), (740, 360))
+  (width, height) = each((360, 740), (740, 360), (640, 360))
   tab = open_town("/?sheet=3")
   tab.resize(width, height)
   boxes = tab.bounding_boxes(css("main > header, .tools, .handlebars, .title-block"))
