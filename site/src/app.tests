@@ -1,4 +1,4 @@
-import test_tabs { css, wait }
+import test_tabs { BrowserTab, css, wait }
 import ./helpers { click_at, figures, open_corrected, open_town, place, remark, ride_by, tally }
 
 with test_tabs
@@ -175,18 +175,33 @@ test "a pinch, or a touch that's interrupted, doesn't send the bicycle anywhere"
   expect place(tab) == "A puddle"
 }
 
-test "the panels keep clear of each other on a phone, either way up" {
-  set_time_limit(120s)
-  (width, height) = each((360, 740), (740, 360), (640, 360))
-  tab = open_town("/?sheet=3")
+fn expect_panels_apart(tab: BrowserTab, width: Int, height: Int) {
   tab.resize(width, height)
-  boxes = tab.bounding_boxes(css("main > header, .tools, .handlebars, .title-block"))
+  boxes = tab.bounding_boxes(css("main > header, .tools, .handlebars, .title-block, .stamp"))
   for i, box in boxes {
     expect box.x >= 0.0 and box.x + box.width <= F64(width)
-    expect not boxes[..i].any(other => other.overlaps(box))
+    expect (width, height, boxes[..i].filter(other => other.overlaps(box))) == (width, height, [])
   }
 
   expect not tab.overflows_horizontally(css(".title-block"))
+}
+
+test "the panels keep clear of each other on a phone, either way up" {
+  set_time_limit(120s)
+  (width, height) = each((360, 740), (740, 360), (640, 360))
+  expect_panels_apart(open_town("/?sheet=3"), width, height)
+}
+
+test "the panels and the stamp keep clear of each other in any window from 320 by 568 up" {
+  set_time_limit(300s)
+  tab = open_corrected(3, each(20, 0))
+  wait(6s)
+  for short in [320, 360, 414, 480, 481, 560, 561] {
+    for long in [568, 640, 660, 661, 740, 860, 861, 1161] {
+      expect_panels_apart(tab, long, short)
+      expect_panels_apart(tab, short, long)
+    }
+  }
 }
 
 test "nothing goes wrong for someone who presses things at random" {
