@@ -177,7 +177,7 @@ td.revised { font: italic 1rem var(--font-hand); color: var(--pencil) }
   .tools span { display: none }
 }
 
-@media (max-width: 860px) {
+@media (max-width: 860px), (max-height: 480px) {
   :root { --margin: 5px }
   h1 { font-size: 1.1rem }
   main > header { padding: 0.55rem 0.8rem }
@@ -188,10 +188,28 @@ td.revised { font: italic 1rem var(--font-hand); color: var(--pencil) }
   .title-block h2 { font-size: 0.95rem }
 }
 
+@media (max-width: 660px), (max-height: 480px) {
+  .stamp { top: 4.2rem; left: 1.5rem; gap: 0.2rem; width: 14rem; padding: 0.3rem 0.5rem 0.5rem }
+  .stamp strong { font-size: 1.3rem }
+  .stamp .note { font-size: 0.8rem }
+  .stamp button { padding-inline: 0; font-size: 0.75rem }
+}
+
 @media (max-width: 660px) {
+  main > header { max-width: calc(100% - 2 * var(--margin) - 13rem) }
+  main > header p, main > header .note { font-size: 0.85rem }
+  h1 { font-size: 0.95rem }
+  .handlebars { gap: 0.25rem }
+  .handlebars button:not(.bell) { width: 5.5rem; padding-inline: 0 }
+  button.bell { width: 4rem; height: 4rem; padding: 0 }
+  .title-block { width: calc(100% - 17rem) }
+}
+
+@media (max-width: 560px) {
   main > header { max-width: calc(100% - 2 * var(--margin) - 2.65rem) }
   .tools { flex-direction: column }
   .tools button { width: 2.65rem; margin: 0 0 -1px; padding: 0 }
   .handlebars { inset: auto var(--margin) 8.4rem; justify-content: center }
   .title-block { left: var(--margin); width: auto }
+  .stamp { top: 5.5rem }
 }
