@@ -1,5 +1,5 @@
 // These read the canvas's pixels, at points that were worked out from the town's plan.
-import test_tabs { BrowserTab, TestColor, css, wait }
+import test_tabs { BoundingBox, BrowserTab, TestColor, css, wait }
 import ./helpers { Unwritten, camera_shown, click_at, open_town, place, remark, ride_by, tally }
 import ./paint/camera { Camera }
 import ./paint/lettering { Words }
@@ -154,4 +154,32 @@ test "the keys and the wheel both zoom all the way in and out" with Words = Unwr
     wait(3s)
     expect camera_shown().zoom.is_near(limit * usual, 0.001)
   }
+}
+
+// Rides to a corner of the ring road round sheet 3's first enormity, and returns where that is.
+fn stop_by_enormity(tab: BrowserTab, corner: Int) -> Vector {
+  town = Ride(3).town
+  stop = town.plots[4].ring_corner(corner)
+  pixel = Camera.over(town, window_size).pixel_of(stop)
+  tab.resize(1280, 800)
+  tab.click("Whole sheet")
+  wait(3s)
+  click_at(tab, pixel.x, pixel.y)
+  tab.resize(480, 400)
+  wait(15s)
+  stop
+}
+
+fn panels_over(tab: BrowserTab, ground: Vector, width: Int, height: Int) -> List<BoundingBox> {
+  tab.resize(width, height)
+  wait(2s)
+  pixel = camera_shown().pixel_of(ground)
+  wheels = BoundingBox { x: pixel.x - 12.0, y: pixel.y - 12.0, width: 24.0, height: 16.0 }
+  tab.bounding_boxes(css(".panel, button")).filter(panel => panel.overlaps(wheels))
+}
+
+test "the title block doesn't hide the bicycle on a phone" with Words = Unwritten {} {
+  set_time_limit(120s)
+  tab = open_town("/?sheet=3")
+  expect panels_over(tab, stop_by_enormity(tab, 30), 740, 360) == []
 }
