@@ -183,3 +183,14 @@ test "the title block doesn't hide the bicycle on a phone" with Words = Unwritte
   tab = open_town("/?sheet=3")
   expect panels_over(tab, stop_by_enormity(tab, 30), 740, 360) == []
 }
+
+test "the bicycle shows on every side of an enormity, in any window" with Words = Unwritten {} {
+  set_time_limit(300s)
+  tab = open_town("/?sheet=3")
+  for corner in [0, 9, 18, 23, 27, 31] {
+    stop = stop_by_enormity(tab, corner)
+    for (width, height) in [(320, 568), (360, 740), (568, 320), (740, 360), (1280, 600)] {
+      expect panels_over(tab, stop, width, height) == []
+    }
+  }
+}
