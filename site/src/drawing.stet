@@ -1,5 +1,6 @@
 // The canvas, which is redrawn in every frame and can be pointed at.
 import browser
+import page
 import extra/gestures
 import ./paint/pen { Pen }
 import ./paint/scene { Scene }
@@ -56,9 +57,10 @@ fn animate(canvas: HTMLCanvasElement) {
     if scene.sheet != session.ride.town.sheet { scene = Scene(session.ride.town) }
     (width, height) = Window.size()
     screen = Vector(F64(max(width, 1)), F64(max(height, 1)))
+    panels = [".handlebars", ".title-block"].filter_map(selector => page.rect(selector))
 
     // A hidden tab gets no frames, so a long gap counts as a short one.
-    session.advance(min(now - last_frame, 250.0) / 1000.0, screen)
+    session.advance(min(now - last_frame, 250.0) / 1000.0, screen, panels)
     last_frame = now
 
     pixel_ratio = min(window.device_pixel_ratio, 2.0)

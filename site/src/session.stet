@@ -1,4 +1,5 @@
 // The ride that's under way, and the view of it.
+import page { Rect }
 import router
 import ./paint/camera { Camera }
 import ./rules/town { Sheet }
@@ -62,13 +63,13 @@ fn start(wanted: Sheet) {
 
 pub fn toggle_whole_sheet() { @shows_whole_sheet = not @shows_whole_sheet }
 
-pub fn advance(seconds: F64, screen: Vector) {
+pub fn advance(seconds: F64, screen: Vector, panels: [Rect]) {
   @ride.advance(seconds)
   @facing = @facing.toward(@ride.bicycle.heading(@ride.roads), min(1.0, 14.0 * seconds))
   target = if @shows_whole_sheet {
     Camera.over(@ride.town, screen)
   } else {
-    Camera.following(@ride, screen, @magnification)
+    Camera.following(@ride, screen, @magnification).keeping_above(panels, @ride.position())
   }
 
   @camera = @camera?.eased_toward(target, seconds) else target

@@ -1,4 +1,5 @@
 // Which part of the sheet is on the screen.
+import page { Rect }
 import ../art/frame { Frame, to_ground, to_paper }
 import ../rules/ride { Ride, grandeur_at }
 import ../rules/town { Town }
@@ -28,6 +29,20 @@ pub fn Camera.following(ride: Ride, screen: Vector, magnification: F64) -> Camer
   focus =
     to_paper(position) + Vector(lean.x.clamp(-limit.x, limit.x), lean.y.clamp(-limit.y, limit.y))
   Camera { focus, zoom, screen }
+}
+
+// Lifts a point on the ground clear of the panels along the bottom of the screen, though never past
+// the screen's middle.
+pub fn Camera.keeping_above(self, panels: [Rect], ground: Vector) -> Camera {
+  pixel = @pixel_of(ground)
+  var lift = 0.0
+  for panel in panels {
+    if panel.x - 24.0 < pixel.x < panel.x + panel.width + 24.0 {
+      lift = max(lift, pixel.y - max(panel.y - 12.0, @screen.y / 2.0))
+    }
+  }
+
+  Camera { ..self, focus: @focus - Vector(0, lift / @zoom) }
 }
 
 // Shows the whole town.
