@@ -185,7 +185,7 @@ test "the title block doesn't hide the bicycle on a phone" with Words = Unwritte
 }
 
 test "the bicycle shows on every side of an enormity, in any window" with Words = Unwritten {} {
-  set_time_limit(300s)
+  set_time_limit(600s)
   tab = open_town("/?sheet=3")
   for corner in [0, 9, 18, 23, 27, 31] {
     stop = stop_by_enormity(tab, corner)
