@@ -32,6 +32,7 @@ claim never uses saves.forget except [session.open]
 
 // Ringing is optional: only the keys and the buttons do it.
 claim never uses Ride.ring_bell except [run, Handlebars]
+claim never uses run except [Page]
 claim never uses Ride.resumed except [saves.load]
 
 type Panel = revisions | sheets | help

@@ -46,8 +46,10 @@ pub view Drawing() {
 }
 
 fn animate(canvas: HTMLCanvasElement) {
-  // A frame moves the bicycle on, but never takes the handlebars.
+  // A frame moves the bicycle on, but never steers, rings or starts the ride again.
   claim never uses Ride.steer
+  claim never uses Ride.ring_bell
+  claim Ride.new never called
 
   context = canvas.get_context("2d") else return
   var scene = Scene(session.ride.town)

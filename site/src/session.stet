@@ -122,6 +122,9 @@ fn remark_on(corrected: [Int]) -> Text {
 action show_remark(text: Text) {
   restart if running
 
+  // The end of this wait isn't the end of the ride.
+  claim never uses Ride.new
+
   @remark = text
   await sleep(3s)
   @remark = ""
@@ -130,6 +133,8 @@ action show_remark(text: Text) {
 // Once the last note has been read, the view draws back to show the finished sheet.
 task admire_finished_sheet {
   run while @is_all_corrected
+
+  claim never uses Ride.new
 
   await sleep(3.8s)
   @shows_whole_sheet = true

@@ -58,7 +58,9 @@ pub spec fn are_open(roads: Roads, town: Town, plots: [Int]) -> Bool {
 
 pub proof fn stay_open(later: Roads, earlier: Roads, town: Town, plots: [Int]) {
   require keeps_every_road(later, earlier) and are_open(earlier, town, plots)
+  require has_every_street(earlier, town)
   claim are_open(later, town, plots)
+  claim has_every_street(later, town)
 
   stays_paved(later, earlier)
 }

@@ -18,6 +18,7 @@ pub type Ride {
   pub readonly seconds: F64 = 0.0,                   // This only drives the animation.
   pub readonly corrected_at: Map<Int, F64> = Map(),  // By plot, in the order that they were rung.
 }
+  claim has_every_street(@roads, @town)
   claim @bicycle.is_on(@roads)
   claim not @corrected_at.has(truth)
   claim are_open(@roads, @town, @corrected_at.keys())
