@@ -1,3 +1,4 @@
+import ../art/frame { to_paper }
 import ./paving { gates_of, path_corner }
 import ./plot { Plot }
 import ./town { Street, last_sheet }
@@ -238,6 +239,40 @@ test "on every sheet, the arrow keys can take every path into a corrected marvel
       for gate in gates_of(ride.town, index) {
         expect misses(edit ride, gate, path_corner(plot, gate), i => plot.ring_corner(i)) == []
         expect misses(edit ride, gate, plot.ring_corner(gate), i => path_corner(plot, i)) == []
+      }
+    }
+  }
+}
+
+// Comes a third of the way round a ring road, and presses one key `early` corners before a street.
+// The ground is foreshortened, so the key is chosen by how the street looks on the screen.
+fn turns_at_speed(edit ride: Ride, plot: Plot, other: Plot, way: Int, early: Int) -> Bool {
+  gate = plot.gate_toward(other.center)
+  far_end = ride.roads.corner_at(other.ring_corner(other.gate_toward(plot.center)))
+  run_up =
+    List.filled_by(13, i => ride.roads.corner_at(plot.ring_corner((gate - way * i).floor_mod(36))))
+  ride.bicycle = Bicycle(run_up[12], run_up[11])
+  ride.go_to(plot.ring_corner(gate))
+  while ride.bicycle.from != run_up[early] { ride.advance(0.01) }
+
+  ride.steer(:head(key_for(to_paper(ride.roads.span(run_up[0], far_end)))))
+  for _ in 0..300 {
+    ride.advance(0.016)
+    if ride.bicycle.to == far_end { return true }
+  }
+
+  false
+}
+
+test "a rider at full speed can turn into every street with the key that points along it" {
+  set_time_limit(120s)
+  var ride = Ride(each(1, 2, 3, 5, 7))
+  for street in copy ride.town.streets {
+    (from, to) = (copy ride.town.plots[street.from], copy ride.town.plots[street.to])
+    for way in [1, -1] {
+      for early in 1..=3 {
+        expect turns_at_speed(edit ride, from, to, way, early)
+        expect turns_at_speed(edit ride, to, from, way, early)
       }
     }
   }
