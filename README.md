@@ -23,9 +23,16 @@ It's written in Stet, whose pages are experimental, and has only been tried in C
     stet test --thorough --scripts    # needs Chromium
     stet release                      # writes the site to site/dist
 
+## Questions for the owner
+
+- Should corrections outlast the tab? They don't, so that a later visit finds the rumor at full size.
+- On a Colemak keyboard, the key in S's place types R, so it lists the revisions and doesn't steer. The arrows work. Should steering win, and leave that list to its button?
+- From a near standstill, a key that's over 25° off the road can turn the bicycle back to a turning just behind it. Is that wanted? The alternative is that a rider who overshoots a street has to ride back first.
+- On a narrow phone, a marvel's label can run off the side, and panels can cover part of the whole sheet. Is that acceptable? The alternative is a smaller drawing.
+
 ## The rules that it keeps
 
-The proofs are about the code in site/src/rules, and about calls that return. No proof covers what's drawn, or where the steering takes the bicycle.
+The proofs are about calls that return, and all but two are about the code in site/src/rules. No proof covers what's drawn, or where the steering takes the bicycle.
 
 **Each exaggeration grows out of the one before it.**
 - Proved: it's over half as large again as its source, both in its stated size and in its plot's radius, and it has all of its source's details and one more.
@@ -36,14 +43,15 @@ The proofs are about the code in site/src/rules, and about calls that return. No
 - Tested: on all 999 sheets, the truth is the only place with nothing smaller next to it. A page test rides back from the sea.
 
 **Every street stays reachable.**
-- Proved: every street and ring road in the plan is a road, and there's a way from any corner of the roads to any other. Nothing that a rider does removes a road or moves a corner, and the bicycle is always going from one corner to another that's joined to it.
+- Proved: in every ride, each street and ring road in the plan is a road, and there's a way from any corner of the roads to any other. Nothing that a rider does removes a road or moves a corner, and the bicycle is always going from one corner to another that's joined to it.
 - Checked at run time: paving panics if a corner isn't where the plan puts it. All 999 sheets are tested, with every path opened.
 - Tested on all 999 sheets: no marvel's ground covers a road, and the arrow keys turn into every street from a standing start up to 30° round the ring road, on either side.
-- Tested on some sheets: no house stands on a road, guided rides arrive, the keys ride the length of each street and round each ring road, and the bicycle never runs off the end of its road.
+- Tested on some sheets: no house stands on a road, guided rides arrive, the keys turn into each street at speed, ride its length and go round each ring road, and the bicycle never runs off the end of its road.
 
 **There's no timer, and ringing is optional.**
 - Proved: neither steering nor the passing of time changes a ride's town, its roads or its corrections.
-- Checked by the compiler, of the whole page: a ride is only started by the code for loading the page, choosing a sheet or following the address. Only the code for the keys and the buttons rings the bell, and drawing a frame never steers. That says which code may make those calls, and not when it runs.
+- Checked by the compiler, of the whole page: a ride is only started by the code for loading the page, choosing a sheet or following the address. Only the code for the keys and the buttons rings the bell, and drawing a frame never steers or rings. Neither of the page's two waits starts a ride, and it's proved that a frame doesn't.
+- Those claims say which code may make a call, and not when it runs. They'd allow a new timer that called the code for loading the page, or one inside a view that rang the bell.
 - Tested: the page is unchanged after half an hour in view and a day in a hidden tab, and can still be ridden. The same moves give the same ride, however late they're made. Every marvel can be visited without ringing.
 
 **The bell corrects the nearby marvels.**
@@ -55,6 +63,16 @@ The proofs are about the code in site/src/rules, and about calls that return. No
 - Tested on all 999 sheets: the arrow keys take every path, inward and outward.
 - Tested by sampling the canvas's pixels, for all 20 marvels on one sheet of each story: the faint outlines of the marvel and its details, the dashed paths, the truth in the middle, and pencil in the note.
 - Tested on three marvels of the puddle and one of each other story: the words and the number that are written on the canvas.
+
+**Corrections last as long as the tab, unless their sheet is chosen afresh.**
+- Proved: a resumed ride has corrected just the marvels in the list that it's given.
+- Checked by the compiler: only the code for choosing a sheet removes its save.
+- Only tested: writing and reading that list, and keeping its order, through reloads, Back and Forward.
+
+**The page can be read and used.**
+- Proved: the scale is rounded to the nearest whole number, and only a finger or the main button starts a click or a drag on the drawing.
+- Tested: each key does what its button does, the keys zoom as far as the wheel, and letting go of a key doesn't cancel a guided ride.
+- Tested on one sheet, in a range of windows from 320 by 568 up, either way round: the panels don't overlap, and don't hide a bicycle that has stopped beside an enormity.
 
 The bell's sound isn't tested.
 
