@@ -28,6 +28,7 @@ claim never uses router.push except [session.open]
 
 // A sheet's corrections are only forgotten when it's chosen afresh.
 claim never uses Storage.set except [saves.keep, saves.forget]
+claim never uses saves.keep except [session.ring]
 claim never uses saves.forget except [session.open]
 
 // Ringing is optional: only the keys and the buttons do it.

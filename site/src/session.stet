@@ -134,6 +134,7 @@ action show_remark(text: Text) {
 task admire_finished_sheet {
   run while @is_all_corrected
 
+  // A finished sheet stays open for riding.
   claim never uses Ride.new
 
   await sleep(3.8s)
