@@ -36,6 +36,9 @@ claim never uses Ride.ring_bell except [run, Handlebars]
 claim never uses run except [Page]
 claim never uses Ride.resumed except [saves.load]
 
+// Every shortcut goes through the one function that's never given a steering key.
+claim never uses shortcuts.Listener.press except [try_shortcut]
+
 type Panel = revisions | sheets | help
 
 type Action =
@@ -81,12 +84,19 @@ fn run(action: Action) {
 }
 
 fn press(event: KeyEvent) {
-  action = @listener.press(event, commands[..] + unlisted_commands) else {
-    steering.press(event)
-    return
-  }
+  if not try_shortcut(event) { steering.press(event) }
+}
 
+fn try_shortcut(event: KeyEvent) -> Bool {
+  // Whatever they type, the keys in the places of W, A, S and D aren't shortcuts by themselves.
+  proved require event.code is not "KeyW" | "KeyA" | "KeyS" | "KeyD"
+    or event.ctrl
+    or event.alt
+    or event.meta
+
+  action = @listener.press(event, commands[..] + unlisted_commands) else return false
   if not event.repeat { run(action) }
+  true
 }
 
 view Page() {
