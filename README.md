@@ -14,6 +14,8 @@ You are a correction, on a bicycle. The lie left the bakery ten minutes ago, and
 
 The bicycle keeps to the roads. If a key points off a ring road, toward a street or a path just round the bend, it makes for that turning.
 
+The four keys in the places of W, A, S and D steer on any layout, whatever they type. So on Colemak, Revisions has only its button.
+
 Apart from steering and zooming, each key has a button too. There are 999 sheets, each with its own layout, and they take turns among three stories: a puddle, a molehill and a slightly large goose. The sheet is in the address, as in `?sheet=3`. A tab remembers each sheet's corrections through a reload, Back and Forward, if the browser lets it store them. The bicycle starts from the bakery each time. Choosing a sheet in the dialog, or opening a new tab, lets the rumor out again.
 
 It's written in Stet, whose pages are experimental, and has only been tried in Chromium.
@@ -23,12 +25,12 @@ It's written in Stet, whose pages are experimental, and has only been tried in C
     stet test --thorough --scripts    # needs Chromium
     stet release                      # writes the site to site/dist
 
-## Questions for the owner
+## What the owner has decided
 
-- Should corrections outlast the tab? They don't, so that a later visit finds the rumor at full size.
-- On a Colemak keyboard, the key in S's place types R, so it lists the revisions and doesn't steer. The arrows work. Should steering win, and leave that list to its button?
-- From a near standstill, a key that's over 25° off the road can turn the bicycle back to a turning just behind it. Is that wanted? The alternative is that a rider who overshoots a street has to ride back first.
-- On a narrow phone, a marvel's label can run off the side, and panels can cover part of the whole sheet. Is that acceptable? The alternative is a smaller drawing.
+- Corrections last as long as the tab, so a later visit finds the rumor at full size.
+- From a near standstill, a key that's over 25° off the road can turn the bicycle back to a turning just behind it. That stays.
+- The page test is guard enough against a timer.
+- Tests are enough for movement and drawing.
 
 ## The rules that it keeps
 
@@ -71,6 +73,7 @@ The proofs are about calls that return, and all but two are about the code in si
 
 **The page can be read and used.**
 - Proved: the scale is rounded to the nearest whole number, and only a finger or the main button starts a click or a drag on the drawing.
+- Proved: the keys in the places of W, A, S and D are never tried as shortcuts, unless Ctrl, Alt or Meta is held. That they steer is only tested, on Colemak's S by test/keyboard.py.
 - Tested: each key does what its button does, the keys zoom as far as the wheel, and letting go of a key doesn't cancel a guided ride.
 - Tested on one sheet, in a range of windows from 320 by 568 up, either way round: the panels don't overlap, and don't hide a bicycle that has stopped beside an enormity.
 

@@ -84,19 +84,18 @@ fn run(action: Action) {
 }
 
 fn press(event: KeyEvent) {
-  if not try_shortcut(event) { steering.press(event) }
+  if not steering.press(event) { try_shortcut(event) }
 }
 
-fn try_shortcut(event: KeyEvent) -> Bool {
+fn try_shortcut(event: KeyEvent) {
   // Whatever they type, the keys in the places of W, A, S and D aren't shortcuts by themselves.
   proved require event.code is not "KeyW" | "KeyA" | "KeyS" | "KeyD"
     or event.ctrl
     or event.alt
     or event.meta
 
-  action = @listener.press(event, commands[..] + unlisted_commands) else return false
+  action = @listener.press(event, commands[..] + unlisted_commands) else return
   if not event.repeat { run(action) }
-  true
 }
 
 view Page() {

@@ -13,12 +13,16 @@ table heading_of(code: Str) -> Vector? {
   else                   => none
 }
 
-pub fn press(event: KeyEvent) {
-  if heading_of(event.code) is none or event.ctrl or event.meta or event.alt { return }
+// Returns false if the key isn't one that steers.
+pub fn press(event: KeyEvent) -> Bool {
+  if heading_of(event.code) is none or event.ctrl or event.meta or event.alt { return false }
   event.prevent_default()
-  if @held_keys.has(event.code) { return }
-  @held_keys.add(event.code)
-  steer()
+  if not @held_keys.has(event.code) {
+    @held_keys.add(event.code)
+    steer()
+  }
+
+  true
 }
 
 pub fn release(code: Str) {
