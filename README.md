@@ -58,6 +58,7 @@ The proofs are about calls that return, and all but two are about the code in si
 
 **The bell corrects the nearby marvels.**
 - Proved: it corrects just the marvels that are in earshot, never undoes a correction, and never corrects the truth. Earshot reaches at least 58 beyond a marvel's edge and at most 154, where a house is about 24 across. The first of those supposes that the bicycle's position is finite.
+- Tested: it sounds once for each ring, unless it's muted. What it sounds like isn't tested.
 - Only tested: measuring the distance to that edge, and that earshot grows toward the suburbs.
 
 **A corrected marvel leaves a note, and a faint outline to ride through.**
@@ -76,8 +77,6 @@ The proofs are about calls that return, and all but two are about the code in si
 - Proved: the keys in the places of W, A, S and D are never tried as shortcuts, unless Ctrl, Alt or Meta is held. That they steer is only tested, on Colemak's S by test/keyboard.py.
 - Tested: each key does what its button does, the keys zoom as far as the wheel, and letting go of a key doesn't cancel a guided ride.
 - Tested on one sheet, in a range of windows from 320 by 568 up, either way round: the panels don't overlap, and don't hide a bicycle that has stopped beside an enormity.
-
-The bell's sound isn't tested.
 
 ## Where things are
 

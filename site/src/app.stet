@@ -4,7 +4,7 @@ import site
 import widgets/dialog
 import widgets/shortcuts { Command }
 import widgets/tooltips
-import ./bell_sound
+import ./bell_sound { AudioBell, Bell }
 import ./drawing { Drawing }
 import ./handlebars { Handlebars }
 import ./paint/lettering { CanvasWords, Words }
@@ -16,7 +16,7 @@ import ./sheets { SheetChooser }
 import ./steering
 import ./title_block { TitleBlock }
 
-with Words = CanvasWords {}
+with Words = CanvasWords {}, Bell = AudioBell {}
 
 const config = site.Config { base: "./" }
 

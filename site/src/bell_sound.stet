@@ -11,7 +11,21 @@ var audio: AudioContext? = none
 pub fn toggle() { @is_on = not @is_on }
 
 pub fn play() {
-  if not @is_on { return }
+  if @is_on { Bell.sound() }
+}
+
+// A test can't hear the page, so the sound goes through a port, where a test can count it.
+pub port Bell {
+  sound()
+}
+
+pub data AudioBell {}
+
+pub AudioBell is Bell {
+  fn sound(self) { strike_twice() }
+}
+
+fn strike_twice() {
   if @audio is none and window.supports("AudioContext") { @audio = AudioContext() }
   context = @audio else return
   for delay in [0.0, 0.11] {
