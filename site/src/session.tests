@@ -1,6 +1,6 @@
 import random
 import test_tabs { BrowserTab, css, wait }
-import ./helpers { open_town, ride_by, tally }
+import ./helpers { open_town, remark, ride_by, tally }
 import ./rules/town { rumor_on }
 
 with test_tabs
@@ -87,4 +87,31 @@ test "a save that's damaged, or storage that's full, doesn't stop the ride" {
   ride_by(tab, "Follow the rumor")
   tab.click("Ring")
   expect tally(tab) == expected
+}
+
+const warning = " Not saved: a reload will lose this."
+
+test "a correction that can't be stored says so, and the next save includes it" {
+  set_time_limit(120s)
+  tab = open_town()
+  tab.set_storage_full(true)
+  tab.click("Ring")
+  expect remark(tab) == "Puddle. No change."
+  ride_by(tab, "Follow the rumor")
+  tab.click("Ring")
+  expect remark(tab) == "Corrected: A pond with a rowboat." + warning and tally(tab) == "1 of 20"
+  tab.click("Ring")
+  expect remark(tab) == "Already corrected."
+
+  tab.set_storage_full(false)
+  ride_by(tab, "Follow the rumor")
+  tab.click("Ring")
+  expect remark(tab) == "Corrected: A lake with a ferry."
+  tab.reload()
+  expect tally(tab) == "2 of 20"
+  tab.press("r")
+  expect tab.texts(css("tbody tr")) == [
+    "1 A pond with a rowboat 14.4 m Puddle.",
+    "2 A lake with a ferry 900.0 m Puddle. The ferry was a leaf.",
+  ]
 }
