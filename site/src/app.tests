@@ -1,5 +1,10 @@
-import test_tabs { BrowserTab, css, wait }
-import ./helpers { click_at, figures, open_corrected, open_town, place, remark, ride_by, tally }
+import test_tabs { BrowserTab, becomes_true, css, wait }
+import ./helpers {
+  click_at, figures, open_corrected, open_town, place, remark, ride_by, tally, warning,
+}
+import ./paint/camera { Camera }
+import ./rules/town { Street, Town }
+import ./rules/vector { Vector }
 
 with test_tabs
 
@@ -177,9 +182,12 @@ test "a pinch, or a touch that's interrupted, doesn't send the bicycle anywhere"
 
 fn expect_panels_apart(tab: BrowserTab, width: Int, height: Int) {
   tab.resize(width, height)
-  boxes = tab.bounding_boxes(css("main > header, .tools, .handlebars, .title-block, .stamp"))
+  boxes = tab.bounding_boxes(
+    css("main > header, .tools, .handlebars, .handlebars .note:not(:empty), .title-block, .stamp")
+  )
   for i, box in boxes {
     expect box.x >= 0.0 and box.x + box.width <= F64(width)
+    expect box.y >= 0.0 and box.y + box.height <= F64(height)
     expect (width, height, boxes[..i].filter(other => other.overlaps(box))) == (width, height, [])
   }
 
@@ -192,15 +200,51 @@ test "the panels keep clear of each other on a phone, either way up" {
   expect_panels_apart(open_town("/?sheet=3"), width, height)
 }
 
-test "the panels and the stamp keep clear of each other in any window from 320 by 568 up" {
-  set_time_limit(300s)
-  tab = open_corrected(3, each(20, 0))
-  wait(6s)
+fn expect_panels_apart_in_any_window(tab: BrowserTab) {
   for short in [320, 360, 414, 480, 481, 560, 561] {
     for long in [568, 640, 660, 661, 740, 860, 861, 1161] {
       expect_panels_apart(tab, long, short)
       expect_panels_apart(tab, short, long)
     }
+  }
+}
+
+test "the panels and the stamp keep clear of each other in any window from 320 by 568 up" {
+  set_time_limit(300s)
+  tab = open_corrected(3, each(20, 0))
+  wait(6s)
+  expect_panels_apart_in_any_window(tab)
+}
+
+test "a warning fits in any window, after the two longest titles that one ring corrects" {
+  set_time_limit(300s)
+  town = Town(96)
+  (start, end) = town.ends_of(Street { from: 11, to: 12 })
+  halfway = Camera.over(town, Vector(1280, 800)).pixel_of(start.toward(end, 0.5))
+  tab = open_town("/?sheet=96")
+  tab.click("Whole sheet")
+  wait(3s)
+  click_at(tab, halfway.x, halfway.y)
+  wait(12s)
+  tab.set_storage_full(true)
+  tab.click("Ring")
+  expect_panels_apart_in_any_window(tab)
+  expect remark(tab)
+    == "Corrected: A goose that breaks windows. A goose that drives the windmills." + warning
+}
+
+test "a warning fits on a phone while the introduction is still showing" {
+  set_time_limit(120s)
+  tab = open_town("/?sheet=3")
+  tab.set_frame_rate(30)
+  tab.set_storage_full(true)
+  tab.key_down("down")
+  expect becomes_true(5s, () => tab.count(css(".is-heard")) == 1)
+  tab.click("Ring")
+  expect remark(tab).ends_with(warning) and tab.count(css("header p")) > 0
+  for long in [568, 660, 661, 740] {
+    expect_panels_apart(tab, long, 320)
+    expect_panels_apart(tab, 320, long)
   }
 }
 

@@ -4,6 +4,8 @@ import ./paint/camera { Camera }
 import ./paint/lettering { Inscription, Words }
 import ./paint/pen { Pen }
 
+pub const warning = " Not saved: a reload will lose this."
+
 // The tests read this fake's calls.
 pub data Unwritten {}
 

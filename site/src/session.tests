@@ -1,6 +1,6 @@
 import random
 import test_tabs { BrowserTab, css, wait }
-import ./helpers { open_town, remark, ride_by, tally }
+import ./helpers { open_town, remark, ride_by, tally, warning }
 import ./rules/town { rumor_on }
 
 with test_tabs
@@ -89,8 +89,6 @@ test "a save that's damaged, or storage that's full, doesn't stop the ride" {
   expect tally(tab) == expected
 }
 
-const warning = " Not saved: a reload will lose this."
-
 test "a correction that can't be stored says so, and the next save includes it" {
   set_time_limit(120s)
   tab = open_town()
@@ -114,4 +112,39 @@ test "a correction that can't be stored says so, and the next save includes it" 
     "1 A pond with a rowboat 14.4 m Puddle.",
     "2 A lake with a ferry 900.0 m Puddle. The ferry was a leaf.",
   ]
+}
+
+test "however storage comes and goes, a reload loses only what the rider was warned of" {
+  set_time_limit(300s)
+  number = each(1, 2, 3)
+  var rng = random.new(number)
+  tellings = rumor_on(number).story()[1..]
+  tab = open_town("/?sheet={number}")
+  tab.resize(480, 400)
+  var corrected = 0, stored = 0
+  for _ in 0..8 {
+    is_full = rng.chance(0.5)
+    tab.set_storage_full(is_full)
+    if rng.chance(0.7) {
+      tab.press("f")
+      wait(15s)
+      tab.press("space")
+      usual = "Corrected: {tellings[corrected].title}."
+      expect remark(tab) == if is_full { usual + warning } else { usual }
+      corrected += 1
+    } else {
+      tab.press("space")
+      expect ["Already corrected.", Ride(number).town.version(truth).telling.note].has(remark(tab))
+    }
+
+    if not is_full { stored = corrected }
+    if rng.chance(0.3) {
+      tab.reload()
+      corrected = stored
+    }
+
+    tab.press("r")
+    expect tab.texts(css("td.revised")) == tellings[..corrected].map(telling => telling.note)
+    tab.press("escape")
+  }
 }
