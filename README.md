@@ -16,7 +16,7 @@ The bicycle keeps to the roads. If a key points off a ring road, toward a street
 
 The four keys in the places of W, A, S and D steer on any layout, whatever they type. So on Colemak, Revisions has only its button.
 
-Apart from steering and zooming, each key has a button too. There are 999 sheets, each with its own layout, and they take turns among three stories: a puddle, a molehill and a slightly large goose. The sheet is in the address, as in `?sheet=3`. A tab remembers each sheet's corrections through a reload, Back and Forward, if the browser lets it store them. The bicycle starts from the bakery each time. Choosing a sheet in the dialog, or opening a new tab, lets the rumor out again.
+Apart from steering and zooming, each key has a button too. There are 999 sheets, each with its own layout, and they take turns among three stories: a puddle, a molehill and a slightly large goose. The sheet is in the address, as in `?sheet=3`. A tab remembers each sheet's corrections through a reload, Back and Forward. If the browser won't store a correction, it still happens, and its remark ends "Not saved: a reload will lose this." The next ring that can save stores them all. The bicycle starts from the bakery each time. Choosing a sheet in the dialog, or opening a new tab, lets the rumor out again.
 
 It's written in Stet, whose pages are experimental, and has only been tried in Chromium.
 
@@ -71,6 +71,7 @@ The proofs are about calls that return, and all but two are about the code in si
 - Proved: a resumed ride has corrected just the marvels in the list that it's given.
 - Checked by the compiler: only the code for choosing a sheet removes its save.
 - Only tested: writing and reading that list, and keeping its order, through reloads, Back and Forward.
+- Only tested: a ring warns just when it has corrected something that couldn't be stored, and the warning fits in a range of windows.
 
 **The page can be read and used.**
 - Proved: the scale is rounded to the nearest whole number, and only a finger or the main button starts a click or a drag on the drawing.

@@ -12,9 +12,9 @@ pub fn load(sheet: Sheet) -> Ride {
   Ride.resumed(sheet, corrected)
 }
 
-// If the browser won't store it, the ride still goes on.
-pub fn keep(ride: Ride) {
-  _ = Storage.set(:tab, key_of(ride.town.sheet), json.encode(ride.corrected_at.keys()))
+// Stores all of the ride's corrections, and returns false if the browser won't have them.
+pub fn keep(ride: Ride) -> Bool {
+  Storage.set(:tab, key_of(ride.town.sheet), json.encode(ride.corrected_at.keys()))
 }
 
 pub fn forget(sheet: Sheet) { _ = Storage.set(:tab, key_of(sheet), none) }

@@ -108,13 +108,14 @@ pub fn ring() {
   @chimes.retain(chime => now - chime.rung_at < 2.0)
   @chimes.push(Chime { position: @ride.position(), reach: @ride.bell_reach(), rung_at: now })
   corrected = @ride.ring_bell()
-  saves.keep(@ride)
-  show_remark(remark_on(corrected))
+  is_saved = saves.keep(@ride)
+  show_remark(remark_on(corrected, is_saved))
 }
 
-fn remark_on(corrected: [Int]) -> Text {
+fn remark_on(corrected: [Int], is_saved: Bool) -> Text {
   titles = corrected.map(plot => @ride.town.version(plot).telling.title)
-  if not titles.is_empty() { return "Corrected: {titles.join(". ")}." }
+  warning = if is_saved { "" } else { " Not saved: a reload will lose this." }
+  if not titles.is_empty() { return "Corrected: {titles.join(". ")}.{warning}" }
   if not @ride.is_in_earshot(@here) { return "Nothing is near enough to hear." }
   if @here == truth { @ride.town.version(truth).telling.note } else { "Already corrected." }
 }
