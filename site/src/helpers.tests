@@ -1,5 +1,5 @@
 import json
-import test_tabs { BrowserTab, css, open_tab, wait }
+import test_tabs { BoundingBox, BrowserTab, css, open_tab, wait }
 import ./paint/camera { Camera }
 import ./paint/lettering { Inscription, Words }
 import ./paint/pen { Pen }
@@ -50,4 +50,33 @@ pub fn open_corrected(sheet: Int, count: Size) -> BrowserTab {
   tab.store(:tab, "sheet-{sheet}", json.encode(List.filled_by(count, i => i + 1)))
   tab.reload()
   tab
+}
+
+// The inside of the sheet's border, and whatever lies over the drawing.
+pub data Viewport { inside: BoundingBox, covers: List<BoundingBox> }
+
+pub fn Viewport.new(tab: BrowserTab) -> Viewport {
+  BoundingBox { width, height, .. } = tab.bounding_box(css("canvas"))
+
+  // The heading is in the border's corner, and the border's line is 2 pixels thick.
+  edge = tab.bounding_box(css("main > header")).x + 2.0
+  inside = BoundingBox { x: edge, y: edge, width: width - 2.0 * edge, height: height - 2.0 * edge }
+  var covers = tab.bounding_boxes(
+    css(".panel, .tools button, .handlebars button, .handlebars .note:not(:empty)")
+  )
+
+  // A large window has the detail of the basket on its canvas.
+  if width >= 900.0 and height >= 560.0 {
+    covers.push(BoundingBox { x: 28.0, y: height - 290.0, width: 136.0, height: 138.0 })
+  }
+
+  Viewport { inside, covers }
+}
+
+pub fn Viewport.shows(self, box: BoundingBox) -> Bool {
+  @inside.x <= box.x
+    and box.x + box.width <= @inside.x + @inside.width
+    and @inside.y <= box.y
+    and box.y + box.height <= @inside.y + @inside.height
+    and not @covers.any(cover => cover.overlaps(box))
 }

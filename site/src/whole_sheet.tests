@@ -1,0 +1,120 @@
+// These compare what each marvel's own lines take up with the boxes of the page's panels.
+import test_tabs { BoundingBox, BrowserTab, wait }
+import ./art/frame { Frame, to_paper }
+import ./art/marvel { Marvel }
+import ./helpers { Unwritten, Viewport, camera_shown, click_at, open_town, place }
+import ./paint/camera { Camera }
+import ./paint/lettering { Words }
+import ./rules/paving { ring_road }
+import ./rules/plot { road_width }
+import ./rules/town { Town }
+import ./rules/vector { Vector }
+
+with test_tabs, Words = Unwritten {}
+
+// A curve stays inside its control points, and an arc within its radii of its chord's middle.
+fn points_around(path: Str) -> List<Vector> {
+  var spaced = Text(path)
+  for letter in "MLHVQCTSAZmlhvqctsaz".chars { spaced = spaced.replace("{letter}", ";{letter} ") }
+
+  var points = List<Vector>(), at = Vector {}, start = Vector {}
+  for step in spaced.split(';').list()[1..] {
+    numbers = step[1..].words().list().map(word => word.to_float() else panic("{word} in {path}"))
+    from = if step[0] is 'a'..='z' { at } else { Vector {} }
+    command = step[..1].upper_ascii()
+    end = match command {
+      "Z" => start
+      "H" => Vector(from.x + numbers[0], at.y)
+      "V" => Vector(at.x, from.y + numbers[0])
+      else => from + Vector(numbers[numbers.size - 2], numbers[numbers.size - 1])
+    }
+
+    if command == "A" {
+      middle = at.toward(end, 0.5)
+      points += [middle - Vector(numbers[0], numbers[1]), middle + Vector(numbers[0], numbers[1])]
+    } else if numbers.size > 2 {
+      points += numbers.chunks(2).map(pair => from + Vector(pair[0], pair[1]))
+    }
+
+    if command == "M" { start = end }
+    points.push(end)
+    at = end
+  }
+
+  points
+}
+
+// The lowest and the highest corner of a box round some points.
+fn corners(points: [Vector]) -> List<Vector> {
+  var low = points[0], high = points[0]
+  for point in points {
+    low = Vector(min(low.x, point.x), min(low.y, point.y))
+    high = Vector(max(high.x, point.x), max(high.y, point.y))
+  }
+
+  [low, high]
+}
+
+// How far each marvel's pieces reach as they move, apart from a beam of light.
+fn reaches_in(town: Town) -> List<List<Vector>> {
+  town.plot_indexes().map(index => {
+    var points = List<Vector>()
+    for piece in Marvel(town, index).pieces.filter(piece => piece.motion is not :sweep(_)) {
+      own = piece.sketch.flat_map(
+        stroke => points_around(stroke.path).map(point => stroke.frame.locate(point))
+      )
+      for second in 0..21 {
+        frame = piece.frame_at(F64(second))
+        points += corners(own.map(point => frame.locate(point)))
+      }
+    }
+
+    corners(points)
+  })
+}
+
+// The marvels that don't show in full, with their tops and their ring roads.
+fn hidden(town: Town, reaches: [List<Vector>], camera: Camera, viewport: Viewport) -> List<Int> {
+  curb = Vector(road_width, road_width) / 2.0
+  town.plot_indexes().filter(index => {
+    plot = town.plots[index]
+    frame = Frame.at(to_paper(plot.center), scale: plot.radius / 100.0).within(camera.frame())
+    ring = corners(ring_road(plot))
+    box = corners(
+      reaches[index].map(point => frame.locate(point))
+        + [camera.pixel_of(ring[0] - curb), camera.pixel_of(ring[1] + curb)]
+    )
+
+    size = box[1] - box[0]
+    not viewport.shows(BoundingBox { x: box[0].x, y: box[0].y, width: size.x, height: size.y })
+  })
+}
+
+// A corrected enormity has a word written by it, which tells the test where the camera is.
+fn open_whole_sheet(sheet: Int) -> BrowserTab {
+  tab = open_town("/?sheet={sheet}")
+  tab.resize(568, 320)
+  tab.store(:tab, "sheet-{sheet}", "[4]")
+  tab.reload()
+  tab.press("m")
+  tab
+}
+
+fn settle(tab: BrowserTab, width: Int, height: Int) -> Camera {
+  tab.resize(width, height)
+  wait(2500ms)
+  camera_shown()
+}
+
+test "the goose with its own weather shows on a phone's whole sheet, and can be tapped" {
+  set_time_limit(120s)
+  (width, height) = each((740, 360), (568, 320), (320, 568))
+  (town, tab) = (Town(3), open_whole_sheet(3))
+  camera = settle(tab, width, height)
+  expect hidden(town, reaches_in(town), camera, Viewport(tab)) == []
+
+  middle = camera.pixel_of(town.plots[13].center)
+  click_at(tab, middle.x, middle.y)
+  wait(15s)
+  expect place(tab) == "A goose with its own weather"
+}
