@@ -6,6 +6,12 @@ import ./paint/pen { Pen }
 
 pub const warning = " Not saved: a reload will lose this."
 
+// The smallest window of each of the style sheet's layouts, and some common ones.
+pub const windows = [
+  (320, 568), (390, 800), (561, 568), (568, 320), (661, 320), (740, 360), (568, 481), (861, 481),
+  (900, 560), (1280, 800),
+]
+
 // The tests read this fake's calls.
 pub data Unwritten {}
 

@@ -1,12 +1,13 @@
 // These compare what each marvel's own lines take up with the boxes of the page's panels.
-import test_tabs { BoundingBox, BrowserTab, wait }
+import test_tabs { BoundingBox, BrowserTab, css, wait }
 import ./art/frame { Frame, to_paper }
 import ./art/marvel { Marvel }
-import ./helpers { Unwritten, Viewport, camera_shown, click_at, open_town, place }
+import ./helpers { Unwritten, Viewport, camera_shown, click_at, open_town, place, windows }
 import ./paint/camera { Camera }
 import ./paint/lettering { Words }
 import ./rules/paving { ring_road }
 import ./rules/plot { road_width }
+import ./rules/ride { Ride }
 import ./rules/town { Town }
 import ./rules/vector { Vector }
 
@@ -59,7 +60,8 @@ fn corners(points: [Vector]) -> List<Vector> {
 fn reaches_in(town: Town) -> List<List<Vector>> {
   town.plot_indexes().map(index => {
     var points = List<Vector>()
-    for piece in Marvel(town, index).pieces.filter(piece => piece.motion is not :sweep(_)) {
+    for piece in Marvel(town, index).pieces {
+      if piece.sketch.is_empty() or piece.motion is :sweep(_) { continue }
       own = piece.sketch.flat_map(
         stroke => points_around(stroke.path).map(point => stroke.frame.locate(point))
       )
@@ -117,4 +119,44 @@ test "the goose with its own weather shows on a phone's whole sheet, and can be 
   click_at(tab, middle.x, middle.y)
   wait(15s)
   expect place(tab) == "A goose with its own weather"
+}
+
+// The marvels that the bicycle isn't sent to by a tap on the pixel at their middle.
+fn missed(ride: Ride, camera: Camera) -> List<Int> {
+  ride.town.plot_indexes().filter(index => {
+    middle = camera.pixel_of(ride.town.plots[index].center)
+    var trip = ride
+    trip.go_to(camera.ground_at(Vector(middle.x.round(), middle.y.round())))
+    :follow(route) = trip.aim else return true
+    ride.town.nearest_plot(route.stop) != index
+  })
+}
+
+test "the whole sheet shows every marvel in any window, and each can be tapped" {
+  set_time_limit(600s)
+  sheet = each(1, 2, 3)
+  (ride, tab) = (Ride(sheet), open_whole_sheet(sheet))
+  reaches = reaches_in(ride.town)
+  for (width, height) in windows {
+    camera = settle(tab, width, height)
+    expect (width, height, hidden(ride.town, reaches, camera, Viewport(tab))) == (width, height, [])
+    expect missed(ride, camera) == [] and tab.count(css("button")) == 8
+  }
+}
+
+fn has_pencil_beside(tab: BrowserTab, pixel: Vector) -> Bool {
+  colors = List.filled_by(17, i => tab.color_at(css("canvas"), pixel.x + F64(i - 8), pixel.y))
+  colors.any(color => color.r > color.g)
+}
+
+test "on a phone's whole sheet, the bicycle is less than half as tall as in a large window" {
+  set_time_limit(120s)
+  tab = open_whole_sheet(3)
+  for (width, height, is_phone) in [(320, 568, true), (844, 390, true), (1280, 800, false)] {
+    wheels = settle(tab, width, height).pixel_of(Ride(3).position())
+    expect has_pencil_beside(tab, wheels - Vector(0, 6))
+    for above in [17.0, 30.0] {
+      expect has_pencil_beside(tab, wheels - Vector(0, above)) == not is_phone
+    }
+  }
 }
