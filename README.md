@@ -79,6 +79,11 @@ The proofs are about calls that return, and all but two are about the code in si
 - Tested: each key does what its button does, the keys zoom as far as the wheel, and letting go of a key doesn't cancel a guided ride.
 - Tested on one sheet, in a range of windows from 320 by 568 up, either way round: the panels don't overlap, and don't hide a bicycle that has stopped beside an enormity.
 
+**The whole sheet shows every marvel, and any of them can be tapped.**
+- Tested on all 999 sheets, in ten windows from 320 by 568 up: each marvel, with its top and its ring road, is inside the border and clear of the panels and buttons. The stamp may lie over it, and a lighthouse's or an airfield's beam may sweep under a panel.
+- Tested on one sheet of each story: the page draws with that view, and the pixel at each marvel's middle leads to it.
+- In this view a low window's title block keeps only its figures, and a phone's bicycle is drawn smaller.
+
 ## Where things are
 
 In site/src:

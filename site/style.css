@@ -21,13 +21,11 @@ html, body { background: var(--paper); overflow: hidden }
 
 main { position: fixed; inset: 0; color: var(--chalk); font-size: 1rem; line-height: 1.35 }
 
-/* This is the border of the sheet. */
-main::after {
-  content: "";
+/* The sheet's border is drawn round this box, so the box is what can be seen of the drawing. */
+.border {
   position: absolute;
-  inset: var(--margin);
-  border: 2px solid var(--chalk);
-  box-shadow: 0 0 0 var(--margin) var(--panel);
+  inset: calc(var(--margin) + 2px);
+  box-shadow: 0 0 0 2px var(--chalk), 0 0 0 calc(var(--margin) + 2px) var(--panel);
   pointer-events: none;
 }
 
@@ -193,6 +191,12 @@ td.revised { font: italic 1rem var(--font-hand); color: var(--pencil) }
   .stamp strong { font-size: 1.3rem }
   .stamp .note { font-size: 0.8rem }
   .stamp button { padding-inline: 0; font-size: 0.75rem }
+}
+
+/* In a low window, the title block leaves most of its height to the whole sheet. */
+@media (max-height: 480px) {
+  .title-block.is-brief .subject { display: none }
+  .title-block.is-brief dl { border-top: none }
 }
 
 @media (max-width: 660px) {

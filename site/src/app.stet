@@ -116,6 +116,7 @@ view Page() {
       }
     </div>
     <TitleBlock/>
+    <div class="border"></div>
     if @panel == :revisions { <Schedule on.close={@panel = none}/> }
     if @panel == :sheets { <SheetChooser on.close={@panel = none}/> }
     if @panel == :help { <Help on.close={@panel = none}/> }

@@ -1,10 +1,9 @@
 import test_tabs { BrowserTab, becomes_true, css, wait }
 import ./helpers {
-  click_at, figures, open_corrected, open_town, place, remark, ride_by, tally, warning,
+  click_at, click_on_sheet, figures, open_corrected, open_town, place, remark, ride_by, tally,
+  warning,
 }
-import ./paint/camera { Camera }
 import ./rules/town { Street, Town }
-import ./rules/vector { Vector }
 
 with test_tabs
 
@@ -220,11 +219,8 @@ test "a warning fits in any window, after the two longest titles that one ring c
   set_time_limit(300s)
   town = Town(96)
   (start, end) = town.ends_of(Street { from: 11, to: 12 })
-  halfway = Camera.over(town, Vector(1280, 800)).pixel_of(start.toward(end, 0.5))
   tab = open_town("/?sheet=96")
-  tab.click("Whole sheet")
-  wait(3s)
-  click_at(tab, halfway.x, halfway.y)
+  click_on_sheet(tab, town, start.toward(end, 0.5))
   wait(12s)
   tab.set_storage_full(true)
   tab.click("Ring")

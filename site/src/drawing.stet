@@ -2,7 +2,9 @@
 import browser
 import page
 import extra/gestures
+import ./paint/inset { inset_area }
 import ./paint/pen { Pen }
+import ./paint/room { Area, Room }
 import ./paint/scene { Scene }
 import ./rules/ride { Ride }
 import ./rules/vector { Vector }
@@ -59,17 +61,41 @@ fn animate(canvas: HTMLCanvasElement) {
     if scene.sheet != session.ride.town.sheet { scene = Scene(session.ride.town) }
     (width, height) = Window.size()
     screen = Vector(F64(max(width, 1)), F64(max(height, 1)))
+    room = room_on(screen) else continue
     panels = [".handlebars", ".title-block"].filter_map(selector => page.rect(selector))
 
     // A hidden tab gets no frames, so a long gap counts as a short one.
-    session.advance(min(now - last_frame, 250.0) / 1000.0, screen, panels)
+    session.advance(min(now - last_frame, 250.0) / 1000.0, room, panels)
     last_frame = now
 
     pixel_ratio = min(window.device_pixel_ratio, 2.0)
     resize(canvas, screen * pixel_ratio)
     camera = session.camera else continue
-    scene.draw(Pen { context, camera, pixel_ratio }, session.ride, session.facing, session.chimes)
+    scene.draw(
+      Pen { context, camera, pixel_ratio },
+      session.ride,
+      session.facing,
+      session.chimes,
+      session.shows_whole_sheet,
+    )
   }
+}
+
+// The panels are measured afresh in each frame, since they change size with what they say.
+fn room_on(screen: Vector) -> Room? {
+  (header, tools) = (try area_of("main > header"), try area_of(".tools"))
+
+  // Nothing is wedged into the gap between the heading and the tools.
+  top = Area { ..header, high: Vector(tools.high.x, header.high.y) }
+  lower = [".handlebars", ".handlebars .note:not(:empty)", ".title-block"].filter_map(area_of)
+  var taken = lower + [top, tools]
+  if inset_area(screen) is some(inset) { taken.push(inset) }
+  Room { screen, border: try area_of(".border"), taken }
+}
+
+fn area_of(selector: Str) -> Area? {
+  box = try page.rect(selector)
+  Area { low: Vector(box.x, box.y), high: Vector(box.x + box.width, box.y + box.height) }
 }
 
 fn resize(canvas: HTMLCanvasElement, size: Vector) {

@@ -1,6 +1,8 @@
 // These read the canvas's pixels, at points that were worked out from the town's plan.
 import test_tabs { BoundingBox, BrowserTab, TestColor, css, wait }
-import ./helpers { Unwritten, camera_shown, click_at, open_town, place, remark, ride_by, tally }
+import ./helpers {
+  Unwritten, camera_shown, click_on_sheet, open_town, place, remark, ride_by, tally,
+}
 import ./paint/camera { Camera }
 import ./paint/lettering { Words }
 import ./rules/ride { Ride }
@@ -81,11 +83,8 @@ test "another sheet is drawn with its own marvels" {
 test "clicking the sea on the whole sheet rides to it" {
   set_time_limit(120s)
   town = Ride(1).town
-  sea = Camera.over(town, window_size).pixel_of(town.plots[4].center)
   tab = open_town()
-  tab.click("Whole sheet")
-  wait(2s)
-  click_at(tab, sea.x, sea.y)
+  click_on_sheet(tab, town, town.plots[4].center)
   expect tab.attribute("Whole sheet", "aria-pressed") == "false"
   wait(18s)
   expect place(tab) == "An inland sea with a navy"
@@ -96,11 +95,8 @@ test "a bell that's rung halfway along the longest street isn't heard" {
   town = Ride(1).town
   streets = town.streets.map(street => town.ends_of(street))
   (start, end) = streets.max_by(ends => ends.0.distance_to(ends.1)) else panic("there are streets")
-  halfway = Camera.over(town, window_size).pixel_of(start.toward(end, 0.5))
   tab = open_town()
-  tab.click("Whole sheet")
-  wait(2s)
-  click_at(tab, halfway.x, halfway.y)
+  click_on_sheet(tab, town, start.toward(end, 0.5))
   wait(22s)
   tab.click("Ring")
   expect remark(tab) == "Nothing is near enough to hear." and tally(tab) == "0 of 20"
@@ -160,11 +156,8 @@ test "the keys and the wheel both zoom all the way in and out" with Words = Unwr
 fn stop_by_enormity(tab: BrowserTab, corner: Int) -> Vector {
   town = Ride(3).town
   stop = town.plots[4].ring_corner(corner)
-  pixel = Camera.over(town, window_size).pixel_of(stop)
   tab.resize(1280, 800)
-  tab.click("Whole sheet")
-  wait(3s)
-  click_at(tab, pixel.x, pixel.y)
+  click_on_sheet(tab, town, stop)
   tab.resize(480, 400)
   wait(15s)
   stop

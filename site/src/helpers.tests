@@ -1,8 +1,12 @@
 import json
 import test_tabs { BoundingBox, BrowserTab, css, open_tab, wait }
 import ./paint/camera { Camera }
+import ./paint/inset { inset_area }
 import ./paint/lettering { Inscription, Words }
 import ./paint/pen { Pen }
+import ./paint/room { Area, Room }
+import ./rules/town { Town }
+import ./rules/vector { Vector }
 
 pub const warning = " Not saved: a reload will lose this."
 
@@ -85,4 +89,26 @@ pub fn Viewport.shows(self, box: BoundingBox) -> Bool {
     and @inside.y <= box.y
     and box.y + box.height <= @inside.y + @inside.height
     and not @covers.any(cover => cover.overlaps(box))
+}
+
+fn area_of(box: BoundingBox) -> Area {
+  Area { low: Vector(box.x, box.y), high: Vector(box.x + box.width, box.y + box.height) }
+}
+
+// The room that the page has for its drawing, for a test that has to work out the page's camera.
+pub fn room_in(tab: BrowserTab) -> Room {
+  screen = area_of(tab.bounding_box(css("canvas"))).high
+  panels = tab.bounding_boxes(css(".panel, .tools, .handlebars, .handlebars .note:not(:empty)"))
+  header = area_of(tab.bounding_box(css("main > header")))
+  var taken = panels.map(area_of) + [Area { ..header, high: Vector(screen.x, header.high.y) }]
+  if inset_area(screen) is some(inset) { taken.push(inset) }
+  Room { screen, border: area_of(tab.bounding_box(css(".border"))), taken }
+}
+
+// Shows the whole sheet, and clicks a point on its ground.
+pub fn click_on_sheet(tab: BrowserTab, town: Town, ground: Vector) {
+  tab.click("Whole sheet")
+  wait(3s)
+  pixel = Camera.over(town, room_in(tab)).pixel_of(ground)
+  click_at(tab, pixel.x, pixel.y)
 }

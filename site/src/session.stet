@@ -5,6 +5,7 @@ import ./paint/camera { Camera }
 import ./rules/town { Sheet }
 import ./bell_sound
 import ./paint/revisions { Chime }
+import ./paint/room { Room }
 import ./rules/ride { Ride }
 import ./rules/spread { truth }
 import ./rules/vector { Vector }
@@ -63,13 +64,13 @@ fn start(wanted: Sheet) {
 
 pub fn toggle_whole_sheet() { @shows_whole_sheet = not @shows_whole_sheet }
 
-pub fn advance(seconds: F64, screen: Vector, panels: [Rect]) {
+pub fn advance(seconds: F64, room: Room, panels: [Rect]) {
   @ride.advance(seconds)
   @facing = @facing.toward(@ride.bicycle.heading(@ride.roads), min(1.0, 14.0 * seconds))
   target = if @shows_whole_sheet {
-    Camera.over(@ride.town, screen)
+    Camera.over(@ride.town, room)
   } else {
-    Camera.following(@ride, screen, @magnification).keeping_above(panels, @ride.position())
+    Camera.following(@ride, room.screen, @magnification).keeping_above(panels, @ride.position())
   }
 
   @camera = @camera?.eased_toward(target, seconds) else target

@@ -8,7 +8,11 @@ pub view TitleBlock() {
   live is_corrected = session.ride.corrected_at.has(session.here)
   live actual = session.ride.town.version(truth).centimeters
 
-  <section class="title-block panel" aria-label="Where you are">
+  <section
+    class="title-block panel"
+    class.is-brief={session.shows_whole_sheet}
+    aria-label="Where you are"
+  >
     <div class="subject" aria-live="polite">
       <h2>
         if @is_corrected { <del>{@version.telling.title}</del> } else { {@version.telling.title} }

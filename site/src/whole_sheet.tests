@@ -2,13 +2,13 @@
 import test_tabs { BoundingBox, BrowserTab, css, wait }
 import ./art/frame { Frame, to_paper }
 import ./art/marvel { Marvel }
-import ./helpers { Unwritten, Viewport, camera_shown, click_at, open_town, place, windows }
+import ./helpers { Unwritten, Viewport, camera_shown, click_at, open_town, place, room_in, windows }
 import ./paint/camera { Camera }
 import ./paint/lettering { Words }
 import ./rules/paving { ring_road }
 import ./rules/plot { road_width }
 import ./rules/ride { Ride }
-import ./rules/town { Town }
+import ./rules/town { Town, last_sheet }
 import ./rules/vector { Vector }
 
 with test_tabs, Words = Unwritten {}
@@ -119,6 +119,24 @@ test "the goose with its own weather shows on a phone's whole sheet, and can be 
   click_at(tab, middle.x, middle.y)
   wait(15s)
   expect place(tab) == "A goose with its own weather"
+}
+
+test "all 999 sheets fit what the panels leave of any window" {
+  set_time_limit(600s)
+  first = each(1, 2, 3)
+  tab = open_whole_sheet(first)
+  layouts = windows.map(((width, height)) => {
+    tab.resize(width, height)
+    (room_in(tab), Viewport(tab))
+  })
+
+  reaches = reaches_in(Town(first))
+  for sheet in first..=last_sheet by 3 {
+    town = Town(sheet)
+    for (room, viewport) in layouts {
+      expect (sheet, hidden(town, reaches, Camera.over(town, room), viewport)) == (sheet, [])
+    }
+  }
 }
 
 // The marvels that the bicycle isn't sent to by a tap on the pixel at their middle.

@@ -1,9 +1,11 @@
 // Which part of the sheet is on the screen.
 import page { Rect }
-import ../art/frame { Frame, to_ground, to_paper }
+import ../art/frame { Frame, tilt, to_ground, to_paper }
+import ../rules/plot { Plot, road_width, verge }
 import ../rules/ride { Ride, grandeur_at }
 import ../rules/town { Town }
 import ../rules/vector { Vector }
+import ./room { Area, Room }
 
 pub data Camera {
   focus: Vector,  // The point on the paper that's in the middle of the screen.
@@ -45,19 +47,44 @@ pub fn Camera.keeping_above(self, panels: [Rect], ground: Vector) -> Camera {
   Camera { ..self, focus: @focus - Vector(0, lift / @zoom) }
 }
 
-// Shows the whole town.
-pub fn Camera.over(town: Town, screen: Vector) -> Camera {
-  var low = Vector {}, high = Vector {}
-  height = if town.spread.rumor.is_tall { 1.5 } else { 1.0 }
-  for plot in town.plots {
-    bottom_left = to_paper(plot.center) - Vector(1.15, 0.9) * plot.radius
-    top_right = to_paper(plot.center) + Vector(1.15, height) * plot.radius
-    low = Vector(min(low.x, bottom_left.x), min(low.y, bottom_left.y))
-    high = Vector(max(high.x, top_right.x), max(high.y, top_right.y))
+// Shows the whole town, with every marvel in the clear.
+pub fn Camera.over(town: Town, room: Room) -> Camera {
+  var paper = Area.around(Vector {}, Vector {})
+  extents = town.plots.map(plot => extent_of(plot, town.spread.rumor.is_tall))
+  for extent in extents { paper = paper.joined(extent) }
+
+  size = paper.high - paper.low
+  zoom = 0.94 * min(room.screen.x / size.x, room.screen.y / size.y)
+  Camera { focus: paper.middle(), zoom, screen: room.screen }.making_room(
+    room,
+    camera => extents.map(extent => camera.pixels_of(extent)),
+  )
+}
+
+// The paper that a marvel takes up, with its top and its ring road.
+fn extent_of(plot: Plot, is_tall: Bool) -> Area {
+  ring = plot.radius + verge + road_width / 2.0
+  across = max(ring, 1.3 * plot.radius)
+  height = max(tilt * ring, plot.radius * if is_tall { 1.5 } else { 1.0 })
+  foot = to_paper(plot.center)
+  Area { low: foot - Vector(across, tilt * ring), high: foot + Vector(across, height) }
+}
+
+fn Camera.pixels_of(self, paper: Area) -> Area {
+  (one, other) = (@frame().locate(paper.low), @frame().locate(paper.high))
+  Area { low: one.least(other), high: one.greatest(other) }
+}
+
+// Draws back and moves aside, no more than it must, until everything that's wanted is in the clear.
+// If the panels leave too little room for that, it stays as it is.
+pub fn Camera.making_room(self, room: Room, wanted: fn(Camera) -> List<Area>) -> Camera {
+  for step in 0..50 {
+    camera = Camera { ..self, zoom: @zoom * 0.96.pow(F64(step)) }
+    shift = room.shift_to_fit(wanted(camera)) else continue
+    return Camera { ..camera, focus: @focus + Vector(-shift.x, shift.y) / camera.zoom }
   }
 
-  zoom = 0.94 * min(screen.x / (high.x - low.x), screen.y / (high.y - low.y))
-  Camera { focus: low.toward(high, 0.5), zoom, screen }
+  self
 }
 
 pub fn Camera.eased_toward(self, target: Camera, seconds: F64) -> Camera {

@@ -5,11 +5,19 @@ import ../art/frame { Frame, to_paper }
 import ../art/sketch { circle, polygon, through }
 import ../rules/ride { Ride, grandeur_at }
 import ../rules/vector { Vector }
+import ./camera { Camera }
 import ./pen { Pen, Stencil, paper_blue, red_pencil }
 
-pub fn draw_cyclist(pen: Pen, ride: Ride, facing: Vector, basket: Stencil) {
-  // It isn't to scale, or it would be lost beside a sea.
-  scale = max(0.28 * grandeur_at(ride.position()).pow(0.75), 0.33 / pen.camera.zoom)
+// It isn't to scale, or it would be lost beside a sea.
+fn usual_scale(camera: Camera, ride: Ride) -> F64 {
+  max(0.28 * grandeur_at(ride.position()).pow(0.75), 0.33 / camera.zoom)
+}
+
+pub fn draw_cyclist(pen: Pen, ride: Ride, facing: Vector, basket: Stencil, is_whole_sheet: Bool) {
+  // On a phone's whole sheet, it would hide the middle of town at its usual size.
+  is_phone = min(pen.camera.screen.x, pen.camera.screen.y) <= 480.0
+  shrinkage = if is_whole_sheet and is_phone { 0.4 } else { 1.0 }
+  scale = usual_scale(pen.camera, ride) * shrinkage
   frame = Frame.at(to_paper(ride.position()), scale: scale)
   pose = Pose(facing)
   lines = Path2D(
@@ -17,12 +25,12 @@ pub fn draw_cyclist(pen: Pen, ride: Ride, facing: Vector, basket: Stencil) {
   )
   masses = Path2D(head_and_coat(pose))
 
-  pixel = pen.use_frame(frame)
+  pixel = pen.use_frame(frame) * shrinkage
   pen.stroke(lines, paper_blue, 6.0 * pixel)
   pen.stroke(masses, paper_blue, 5.0 * pixel)
   pen.stroke(lines, red_pencil, 2.0 * pixel)
   pen.fill(masses, red_pencil)
-  pen.draw(basket, Frame.at(pose.at(Vector(36, 43)), scale: 0.3).within(frame), weight: 1.0)
+  pen.draw(basket, Frame.at(pose.at(Vector(36, 43)), scale: 0.3).within(frame), weight: shrinkage)
 }
 
 // The figure is drawn from the side, and this turns it to face along the road.

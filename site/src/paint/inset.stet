@@ -6,10 +6,20 @@ import ../rules/vector { Vector }
 import ./camera { Camera }
 import ./lettering { small_print }
 import ./pen { Pen, Stencil, chalk, road_blue }
+import ./room { Area }
+
+fn middle_on(screen: Vector) -> Vector? {
+  if screen.x < 900.0 or screen.y < 560.0 { none } else { Vector(96, screen.y - 232.0) }
+}
+
+// What the detail and its caption cover.
+pub fn inset_area(screen: Vector) -> Area? {
+  middle = try middle_on(screen)
+  Area { low: middle - Vector(84, 60), high: middle + Vector(84, 80) }
+}
 
 pub fn draw_inset(pen: Pen, basket: Stencil) {
-  if pen.camera.screen.x < 900.0 or pen.camera.screen.y < 560.0 { return }
-  middle = Vector(96, pen.camera.screen.y - 232.0)
+  middle = middle_on(pen.camera.screen) else return
   rim = Path2D(circle(middle.x, middle.y, 58))
   pen.use_pixels()
   pen.fill(rim, road_blue)

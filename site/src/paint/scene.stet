@@ -34,7 +34,14 @@ pub fn Scene.new(town: Town) -> Scene {
   }
 }
 
-pub fn Scene.draw(edit self, pen: Pen, ride: Ride, facing: Vector, chimes: [Chime]) {
+pub fn Scene.draw(
+  edit self,
+  pen: Pen,
+  ride: Ride,
+  facing: Vector,
+  chimes: [Chime],
+  is_whole_sheet: Bool,
+) {
   pen.context.line_join = :bevel
   @backdrop.draw(pen)
   draw_street_names(pen, ride.town)
@@ -46,7 +53,7 @@ pub fn Scene.draw(edit self, pen: Pen, ride: Ride, facing: Vector, chimes: [Chim
   for chime in chimes { draw_chime(pen, chime, ride.seconds) }
 
   if ride.aim is :follow(route) { draw_destination(pen, route.stop) }
-  draw_cyclist(pen, ride, facing, @basket)
+  draw_cyclist(pen, ride, facing, @basket, is_whole_sheet)
   draw_inset(pen, @basket)
 }
 

@@ -12,6 +12,10 @@ pub fn Vector.distance_to(self, other: Vector) -> F64 { (other - self).length() 
 pub fn Vector.toward(self, other: Vector, share: F64) -> Vector { self + (other - self) * share }
 pub fn Vector.turned_left(self) -> Vector { Vector(-@y, @x) }
 
+// These two compare each coordinate by itself.
+pub fn Vector.least(self, other: Vector) -> Vector { Vector(min(@x, other.x), min(@y, other.y)) }
+pub fn Vector.greatest(self, other: Vector) -> Vector { Vector(max(@x, other.x), max(@y, other.y)) }
+
 pub fn Vector.turned(self, angle: F64) -> Vector {
   self * angle.cos() + @turned_left() * angle.sin()
 }
