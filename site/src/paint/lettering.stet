@@ -18,7 +18,7 @@ pub data Lettering {
 pub const figures = Lettering { size: 17.0, style: "bold" }
 pub const small_print = Lettering { size: 13.0 }
 
-pub data Inscription { lettering: Lettering, text: Text, middle: Vector, angle: F64, opacity: F64 }
+pub data Inscription { lettering: Lettering, text: Text, middle: Vector, width: F64, angle: F64, opacity: F64 }
 
 // Words can't be read back from a canvas, so they go through a port, where a test can see them.
 pub port Words {
@@ -30,9 +30,9 @@ pub data CanvasWords {}
 pub CanvasWords is Words {
   // A patch of bare paper keeps the words clear of whatever lines they cross.
   fn ink(self, pen: Pen, inscription: Inscription) {
-    Inscription { lettering, text, middle, angle, opacity } = inscription
+    Inscription { lettering, text, middle, width, angle, opacity } = inscription
     context = pen.context
-    width = lettering.width_of(pen, text) + 6.0
+    lettering.select(pen)
     pen.use_pixels()
     context.translate(middle.x, middle.y)
     context.rotate(angle)
@@ -54,7 +54,8 @@ pub fn Lettering.write(
   angle: F64 = 0.0,
   opacity: F64 = 1.0,
 ) {
-  Words.ink(pen, Inscription { lettering: self, text, middle, angle, opacity })
+  width = @width_of(pen, text) + 6.0
+  Words.ink(pen, Inscription { lettering: self, text, middle, width, angle, opacity })
 }
 
 pub fn Lettering.width_of(self, pen: Pen, text: Str) -> F64 {
