@@ -1,0 +1,83 @@
+#!/usr/bin/env python3
+"""Rides to every marvel of each story, in several windows, and reads the canvas at each stop.
+
+That's too many frames for a page test, where the page also measures its panels without their
+capitals. To try other sheets, give their numbers.
+"""
+import pathlib
+import re
+import sys
+
+from chromium import new_tab
+
+HERE = pathlib.Path(__file__).parent
+WINDOWS = [(320, 568), (390, 800), (568, 320), (740, 360), (1280, 800)]
+
+
+def labels_on(sheet):
+    """They're in the order of the story, starting with the truth's."""
+    story = ["puddle", "molehill", "goose"][(sheet - 1) % 3]
+    source = (HERE.parent / f"site/src/art/{story}_features.stet").read_text()
+    return [label.upper() for label in re.findall(r'(?:feature|attachment)\(\s*"(.*?)"', source)]
+
+
+def overlap(one, other):
+    return all(one[at] < other[at] + other[size] and other[at] < one[at] + one[size]
+               for at, size in [("x", "width"), ("y", "height")])
+
+
+def faults(frame, window, wanted, note):
+    def shows(box):
+        edge = frame["edge"]
+        return (edge <= box["x"] <= window[0] - edge - box["width"]
+                and edge <= box["y"] <= window[1] - edge - box["height"]
+                and not any(overlap(box, cover) for cover in frame["covers"]))
+
+    def is_whole(words):
+        others = [other for other in frame["words"] if other is not words]
+        return shows(words["box"]) and not any(overlap(words["box"], o["box"]) for o in others)
+
+    whole = [(words["text"], words["size"]) for words in frame["words"] if is_whole(words)]
+    wanted = wanted + list(zip(re.split(r"(?<=\.) ", note, maxsplit=1) if note else [], [24, 15]))
+    found = [f"{text} is missing or covered" for text, size in wanted if (text, size) not in whole]
+    found += [f"{words['text']} is a scrap" for words in frame["words"]
+              if not words["isPencil"] and not is_whole(words)]
+    return found if any(shows(dot) for dot in frame["dots"]) else found + ["no detail shows"]
+
+
+def check(tab, seconds, window, label):
+    frame = tab.value(f"pass({seconds})")
+    wanted = [(label, 13), (tab.text(".title-block dd"), 17)] if label else []
+    found = faults(frame, window, wanted, tab.text(".title-block .note"))
+    assert not found, f"{tab.text('.title-block h2')} in {window}: {', '.join(found)}"
+
+
+def ride(tab, sheet, window):
+    labels = labels_on(sheet)
+    tab.call("Emulation.setDeviceMetricsOverride",
+             width=window[0], height=window[1], deviceScaleFactor=1, mobile=False)
+    tab.open(sheet)
+    check(tab, 1, window, labels[0])
+    for label in labels[1:]:
+        tab.press("KeyF", "f")
+        check(tab, 15, window, label)
+        tab.press("Space", " ")
+        check(tab, 2.75, window, label)  # The remark is still showing.
+        check(tab, 0.75, window, label)
+
+    # The finished sheet is about to be shown. Smaller things lead back from its last marvel.
+    tab.value("pass(1)")
+    tab.press("KeyM", "m")
+    for label in [labels[19], labels[18], labels[14], labels[0]]:
+        tab.press("KeyT", "t")
+        check(tab, 10, window, label)
+
+
+with new_tab() as tab:
+    # With storage full, each ring has its longest remark and each visit starts afresh.
+    full = "Storage.prototype.setItem = () => { throw new DOMException('', 'QuotaExceededError') };"
+    tab.call("Page.enable")
+    tab.call("Page.addScriptToEvaluateOnNewDocument", source=full + (HERE / "labels.js").read_text())
+    for sheet in sys.argv[1:] or [1, 2, 3]:
+        for window in WINDOWS:
+            ride(tab, int(sheet), window)
