@@ -22,7 +22,7 @@ It's written in Stet, whose pages are experimental, and has only been tried in C
 
     stet run --watch                  # serves the page
     stet prove --thorough             # proves the claims
-    stet test --thorough --scripts    # needs Chromium
+    stet test --thorough --scripts    # needs Chromium and Python
     stet release                      # writes the site to site/dist
 
 ## What the owner has decided
@@ -79,6 +79,13 @@ The proofs are about calls that return, and all but two are about the code in si
 - Tested: each key does what its button does, the keys zoom as far as the wheel, and letting go of a key doesn't cancel a guided ride.
 - Tested on one sheet, in a range of windows from 320 by 568 up, either way round: the panels don't overlap, and don't hide a bicycle that has stopped beside an enormity.
 
+**When you're led to a marvel, you can read its label and its size.**
+- Where F or T stops, the view draws back if it must, to show the marvel's newest detail, its dimension line and its note. The label and the figure move to the nearest clear place. The truth at the bakery is treated the same way.
+- Any other marvel's label or figure is whole or left out. Its note can run off the screen, and is only left out where it would cover the words of the marvel that you're beside.
+- Tested on all 999 sheets, at every stop, in ten windows from 320 by 568 up, with no marvel corrected and with all of them: the label and the figure have a place inside the border, clear of the panels, the remark, the bicycle, the notes and each other. This supposes wide letters, and doesn't draw them.
+- Tested by test/labels.py, on one sheet of each story in five windows: the words that Chromium draws there are whole and at full size, and the label's leader ends in view.
+- Tested on one marvel: an erased figure is faint, and no house shows through it.
+
 **The whole sheet shows every marvel, and any of them can be tapped.**
 - Tested on all 999 sheets, in ten windows from 320 by 568 up: each marvel, with its top and its ring road, is inside the border and clear of the panels and buttons. The stamp may lie over it, and a lighthouse's or an airfield's beam may sweep under a panel.
 - Tested on one sheet of each story: the page draws with that view, and the pixel at each marvel's middle leads to it.
@@ -91,7 +98,9 @@ In site/src:
 - **rules/** has the spread of the story, the town, its roads, the bicycle and the ride.
 - **stories/** has the words of the three rumors.
 - **art/** turns those into sketches, which are plain values.
-- **paint/** puts sketches on the canvas. Words go through a port, so that tests can read them.
+- **paint/** puts sketches on the canvas, and finds room among the panels for the view and the words. Words go through a port, so that tests can read them.
 - The files beside them are the page's state and views.
+
+The scripts in test/ drive Chromium themselves, and need Python. A page test can't press a key of another layout, and its page measures the panels without their capital letters.
 
 The page uses Stet's look, icons, dialog, tooltips, shortcuts, gestures and data_table. It leaves out toasts, since a bell gets rung over and over, and one line that's replaced doesn't pile up over the drawing. It leaves out menus, since choosing a sheet takes a form. The view follows the bicycle, so it zooms by gestures, and not by zoomable.

@@ -7,6 +7,7 @@ capitals. To try other sheets, give their numbers.
 import pathlib
 import re
 import sys
+from concurrent.futures import ThreadPoolExecutor
 
 from chromium import new_tab
 
@@ -34,6 +35,8 @@ def faults(frame, window, wanted, note):
                 and not any(overlap(box, cover) for cover in frame["covers"]))
 
     def is_whole(words):
+        if words["text"] == "DETAIL A: THE TRUTH":  # It's written over whatever is on the drawing.
+            return shows(words["box"])
         others = [other for other in frame["words"] if other is not words]
         return shows(words["box"]) and not any(overlap(words["box"], o["box"]) for o in others)
 
@@ -42,12 +45,15 @@ def faults(frame, window, wanted, note):
     found = [f"{text} is missing or covered" for text, size in wanted if (text, size) not in whole]
     found += [f"{words['text']} is a scrap" for words in frame["words"]
               if not words["isPencil"] and not is_whole(words)]
-    return found if any(shows(dot) for dot in frame["dots"]) else found + ["no detail shows"]
+    label = [words["box"] for words in frame["words"] if words["text"] == wanted[0][0]]
+    is_led = any(shows(leader["dot"]) and overlap(leader["shelf"], box)
+                 for leader in frame["leaders"] for box in label)
+    return found if is_led else found + ["the label's detail doesn't show"]
 
 
-def check(tab, seconds, window, label):
-    frame = tab.value(f"pass({seconds})")
-    wanted = [(label, 13), (tab.text(".title-block dd"), 17)] if label else []
+def check(tab, wait, window, label):
+    frame = tab.value(f"{wait}.then(seen)")
+    wanted = [(label, 13), (tab.text(".title-block dd"), 17)]
     found = faults(frame, window, wanted, tab.text(".title-block .note"))
     assert not found, f"{tab.text('.title-block h2')} in {window}: {', '.join(found)}"
 
@@ -57,27 +63,32 @@ def ride(tab, sheet, window):
     tab.call("Emulation.setDeviceMetricsOverride",
              width=window[0], height=window[1], deviceScaleFactor=1, mobile=False)
     tab.open(sheet)
-    check(tab, 1, window, labels[0])
+    check(tab, "rest()", window, labels[0])
     for label in labels[1:]:
         tab.press("KeyF", "f")
-        check(tab, 15, window, label)
+        check(tab, "rest()", window, label)
         tab.press("Space", " ")
-        check(tab, 2.75, window, label)  # The remark is still showing.
-        check(tab, 0.75, window, label)
+        check(tab, "pass(2.75)", window, label)  # The remark is still showing.
+        check(tab, "pass(0.75)", window, label)
 
     # The finished sheet is about to be shown. Smaller things lead back from its last marvel.
     tab.value("pass(1)")
     tab.press("KeyM", "m")
     for label in [labels[19], labels[18], labels[14], labels[0]]:
         tab.press("KeyT", "t")
-        check(tab, 10, window, label)
+        check(tab, "rest()", window, label)
 
 
-with new_tab() as tab:
+def ride_in_each_window(sheet):
     # With storage full, each ring has its longest remark and each visit starts afresh.
     full = "Storage.prototype.setItem = () => { throw new DOMException('', 'QuotaExceededError') };"
-    tab.call("Page.enable")
-    tab.call("Page.addScriptToEvaluateOnNewDocument", source=full + (HERE / "labels.js").read_text())
-    for sheet in sys.argv[1:] or [1, 2, 3]:
+    with new_tab() as tab:
+        tab.call("Page.enable")
+        tab.call("Page.addScriptToEvaluateOnNewDocument",
+                 source=full + (HERE / "labels.js").read_text())
         for window in WINDOWS:
             ride(tab, int(sheet), window)
+
+
+with ThreadPoolExecutor(3) as pool:
+    list(pool.map(ride_in_each_window, sys.argv[1:] or [1, 2, 3]))

@@ -5,7 +5,7 @@ import extra/gestures
 import ./paint/inset { inset_area }
 import ./paint/pen { Pen }
 import ./paint/room { Area, Room }
-import ./paint/scene { Scene }
+import ./paint/scene { Scene, Viewing }
 import ./rules/ride { Ride }
 import ./rules/vector { Vector }
 import ./session
@@ -54,18 +54,17 @@ fn animate(canvas: HTMLCanvasElement) {
   claim Ride.new never called
 
   context = canvas.get_context("2d") else return
-  var scene = Scene(session.ride.town)
+  var scene = Scene(session.ride.town, context)
   var last_frame = await Window.next_frame()
   loop {
     now = await Window.next_frame()
-    if scene.sheet != session.ride.town.sheet { scene = Scene(session.ride.town) }
+    if scene.sheet != session.ride.town.sheet { scene = Scene(session.ride.town, context) }
     (width, height) = Window.size()
     screen = Vector(F64(max(width, 1)), F64(max(height, 1)))
     room = room_on(screen) else continue
-    panels = [".handlebars", ".title-block"].filter_map(selector => page.rect(selector))
 
     // A hidden tab gets no frames, so a long gap counts as a short one.
-    session.advance(min(now - last_frame, 250.0) / 1000.0, room, panels)
+    session.advance(min(now - last_frame, 250.0) / 1000.0, room, scene.captions)
     last_frame = now
 
     pixel_ratio = min(window.device_pixel_ratio, 2.0)
@@ -76,7 +75,7 @@ fn animate(canvas: HTMLCanvasElement) {
       session.ride,
       session.facing,
       session.chimes,
-      session.shows_whole_sheet,
+      Viewing { room, subject: session.subject, is_whole_sheet: session.shows_whole_sheet },
     )
   }
 }
@@ -87,10 +86,10 @@ fn room_on(screen: Vector) -> Room? {
 
   // Nothing is wedged into the gap between the heading and the tools.
   top = Area { ..header, high: Vector(tools.high.x, header.high.y) }
-  lower = [".handlebars", ".handlebars .note:not(:empty)", ".title-block"].filter_map(area_of)
-  var taken = lower + [top, tools]
-  if inset_area(screen) is some(inset) { taken.push(inset) }
-  Room { screen, border: try area_of(".border"), taken }
+  footers = [".handlebars", ".title-block"].filter_map(area_of)
+  remark = area_of(".handlebars .note:not(:empty)")
+  taken = footers + [top, tools] + [remark, inset_area(screen)].filter_map(area => area)
+  Room { screen, border: try area_of(".border"), taken, footers, remark }
 }
 
 fn area_of(selector: Str) -> Area? {

@@ -1,6 +1,8 @@
 import json
 import test_tabs { BoundingBox, BrowserTab, css, open_tab, wait }
+import ./art/marvel { Marvel }
 import ./paint/camera { Camera }
+import ./paint/captions { Caption }
 import ./paint/inset { inset_area }
 import ./paint/lettering { Inscription, Words }
 import ./paint/pen { Pen }
@@ -77,7 +79,7 @@ pub fn Viewport.new(tab: BrowserTab) -> Viewport {
 
   // A large window has the detail of the basket on its canvas.
   if width >= 900.0 and height >= 560.0 {
-    covers.push(BoundingBox { x: 28.0, y: height - 290.0, width: 136.0, height: 138.0 })
+    covers.push(BoundingBox { x: 28.0, y: height - 330.0, width: 136.0, height: 138.0 })
   }
 
   Viewport { inside, covers }
@@ -98,11 +100,28 @@ fn area_of(box: BoundingBox) -> Area {
 // The room that the page has for its drawing, for a test that has to work out the page's camera.
 pub fn room_in(tab: BrowserTab) -> Room {
   screen = area_of(tab.bounding_box(css("canvas"))).high
-  panels = tab.bounding_boxes(css(".panel, .tools, .handlebars, .handlebars .note:not(:empty)"))
   header = area_of(tab.bounding_box(css("main > header")))
-  var taken = panels.map(area_of) + [Area { ..header, high: Vector(screen.x, header.high.y) }]
-  if inset_area(screen) is some(inset) { taken.push(inset) }
-  Room { screen, border: area_of(tab.bounding_box(css(".border"))), taken }
+  top = Area { ..header, high: Vector(screen.x, header.high.y) }
+  footers = tab.bounding_boxes(css(".handlebars, .title-block")).map(area_of)
+  note = css(".handlebars .note:not(:empty)")
+  remark: Area? = if tab.is_visible(note) { area_of(tab.bounding_box(note)) } else { none }
+  taken = footers + [top, area_of(tab.bounding_box(css(".tools")))] + [remark, inset_area(screen)].filter_map(area => area)
+  Room { screen, border: area_of(tab.bounding_box(css(".border"))), taken, footers, remark }
+}
+
+// A test can't measure words, so these letters are wider than in any of the faces that the page asks for.
+pub fn captions_of(town: Town) -> List<Caption> {
+  town.plot_indexes().map(plot => {
+    marvel = Marvel(town, plot)
+    Caption {
+      plot: town.plots[plot],
+      dimension: marvel.dimension,
+      highlight: marvel.highlight,
+      label_width: 9.5 * F64(marvel.label.size),
+      figure_width: 11.0 * F64(marvel.figure.size),
+      note_reach: 108.0,
+    }
+  })
 }
 
 // Shows the whole sheet, and clicks a point on its ground.

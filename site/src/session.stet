@@ -1,10 +1,10 @@
 // The ride that's under way, and the view of it.
-import page { Rect }
 import router
 import ./paint/camera { Camera }
 import ./rules/town { Sheet }
 import ./bell_sound
 import ./paint/revisions { Chime }
+import ./paint/captions { Caption, view_of }
 import ./paint/room { Room }
 import ./rules/ride { Ride }
 import ./rules/spread { truth }
@@ -38,6 +38,15 @@ pub live can_go_smaller = @here != truth
 pub live would_be_heard = not @ride.marvels_in_earshot().is_empty()
 pub live has_set_off = @ride.bicycle.mileage > 120.0
 
+// The marvel that the bicycle is beside has its words shown, unless the rider has zoomed out.
+pub live subject: Int? = if @ride.is_in_earshot(@here)
+    and not @shows_whole_sheet
+    and @magnification > 0.9 {
+  @here
+} else {
+  none
+}
+
 fn sheet_in_address() -> Sheet? { Sheet.of(try (try router.query("sheet")).to_int()) }
 
 fn ride_on_load() -> Ride { saves.load(@sheet) }
@@ -64,13 +73,13 @@ fn start(wanted: Sheet) {
 
 pub fn toggle_whole_sheet() { @shows_whole_sheet = not @shows_whole_sheet }
 
-pub fn advance(seconds: F64, room: Room, panels: [Rect]) {
+pub fn advance(seconds: F64, room: Room, captions: [Caption]) {
   @ride.advance(seconds)
   @facing = @facing.toward(@ride.bicycle.heading(@ride.roads), min(1.0, 14.0 * seconds))
   target = if @shows_whole_sheet {
     Camera.over(@ride.town, room)
   } else {
-    Camera.following(@ride, room.screen, @magnification).keeping_above(panels, @ride.position())
+    view_of(@ride, captions, room, @magnification)
   }
 
   @camera = @camera?.eased_toward(target, seconds) else target

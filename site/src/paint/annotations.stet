@@ -1,14 +1,13 @@
-// A draftsman's marks. Their points are given on the paper.
+// A draftsman's lines. Their points are given in pixels.
 import browser
 import ../art/marvel { Dimension }
 import ../art/frame { Frame }
 import ../art/sketch { circle, through }
 import ../rules/vector { Vector }
-import ./lettering { figures, small_print }
-import ./pen { Pen, chalk, paper_blue }
+import ./pen { Pen, chalk }
+import ./room { Area }
 
-pub fn draw_dimension(pen: Pen, dimension: Dimension, frame: Frame, text: Str, opacity: F64) {
-  to_pixels = frame.within(pen.camera.frame())
+pub fn draw_dimension(pen: Pen, dimension: Dimension, to_pixels: Frame, opacity: F64) {
   (from, to) = (to_pixels.locate(dimension.from), to_pixels.locate(dimension.to))
   offset = to_pixels.stretch(dimension.offset)
   overshoot = offset + offset.direction() * 7.0
@@ -21,23 +20,12 @@ pub fn draw_dimension(pen: Pen, dimension: Dimension, frame: Frame, text: Str, o
   pen.use_pixels()
   pen.stroke(Path2D(lines), chalk, 1.0, opacity: 0.7 * opacity)
   pen.stroke(Path2D(ticks), chalk, 2.0, opacity: opacity)
-
-  // The figure goes on the outer side of its line.
-  outward = offset.direction()
-  clearance = Vector(outward.x * (figures.width_of(pen, text) / 2.0 + 8.0), outward.y * 14.0)
-  figures.write(pen, text, from.toward(to, 0.5) + offset + clearance, opacity: opacity)
 }
 
-// A leader line runs from `target` up to a shelf at `elbow`, on which the words sit.
-pub fn draw_label(pen: Pen, text: Str, target: Vector, elbow: Vector, opacity: F64) {
-  (start, bend) = (pen.camera.frame().locate(target), pen.camera.frame().locate(elbow))
-  shelf = Vector((small_print.width_of(pen, text) + 8.0).copysign(bend.x - start.x), 0)
-  small_print.write(pen, text, bend + shelf / 2.0 - Vector(0, 10), opacity: opacity)
+// A leader runs from a detail to the nearest point of the shelf on which its label sits.
+pub fn draw_leader(pen: Pen, detail: Vector, label: Area, opacity: F64) {
+  (left, right) = (Vector(label.low.x, label.high.y), label.high)
+  lines = through([detail, detail.nearest_on_line(left, right)]) + through([left, right])
   pen.use_pixels()
-  pen.stroke(
-    Path2D(circle(start.x, start.y, 2.5) + through([start, bend, bend + shelf])),
-    chalk,
-    1.0,
-    opacity: opacity,
-  )
+  pen.stroke(Path2D(circle(detail.x, detail.y, 2.5) + lines), chalk, 1.0, opacity: opacity)
 }

@@ -16,7 +16,7 @@ fn next_frame() -> List<Inscription> {
 }
 
 fn box_of(words: Inscription) -> BoundingBox {
-  (middle, width, height) = (words.middle, words.width, 1.2 * words.lettering.size)
+  (middle, width, height) = (words.middle, words.width, words.lettering.size)
   BoundingBox { x: middle.x - width / 2.0, y: middle.y - height / 2.0, width, height }
 }
 

@@ -1,5 +1,4 @@
 // Which part of the sheet is on the screen.
-import page { Rect }
 import ../art/frame { Frame, tilt, to_ground, to_paper }
 import ../rules/plot { Plot, road_width, verge }
 import ../rules/ride { Ride, grandeur_at }
@@ -35,12 +34,12 @@ pub fn Camera.following(ride: Ride, screen: Vector, magnification: F64) -> Camer
 
 // Lifts a point on the ground clear of the panels along the bottom of the screen, though never past
 // the screen's middle.
-pub fn Camera.keeping_above(self, panels: [Rect], ground: Vector) -> Camera {
+pub fn Camera.keeping_above(self, panels: [Area], ground: Vector) -> Camera {
   pixel = @pixel_of(ground)
   var lift = 0.0
   for panel in panels {
-    if panel.x - 24.0 < pixel.x < panel.x + panel.width + 24.0 {
-      lift = max(lift, pixel.y - max(panel.y - 12.0, @screen.y / 2.0))
+    if panel.low.x - 24.0 < pixel.x < panel.high.x + 24.0 {
+      lift = max(lift, pixel.y - max(panel.low.y - 12.0, @screen.y / 2.0))
     }
   }
 
@@ -85,6 +84,11 @@ pub fn Camera.making_room(self, room: Room, wanted: fn(Camera) -> List<Area>) ->
   }
 
   self
+}
+
+// Zooms about a point on the ground, which keeps its place on the screen.
+pub fn Camera.magnified(self, factor: F64, ground: Vector) -> Camera {
+  Camera { ..self, focus: to_paper(ground).toward(@focus, 1.0 / factor), zoom: @zoom * factor }
 }
 
 pub fn Camera.eased_toward(self, target: Camera, seconds: F64) -> Camera {

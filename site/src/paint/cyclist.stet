@@ -7,10 +7,17 @@ import ../rules/ride { Ride, grandeur_at }
 import ../rules/vector { Vector }
 import ./camera { Camera }
 import ./pen { Pen, Stencil, paper_blue, red_pencil }
+import ./room { Area }
 
 // It isn't to scale, or it would be lost beside a sea.
 fn usual_scale(camera: Camera, ride: Ride) -> F64 {
   max(0.28 * grandeur_at(ride.position()).pow(0.75), 0.33 / camera.zoom)
+}
+
+// The pixels that it may cover, whichever way it faces.
+pub fn cyclist_area(camera: Camera, ride: Ride) -> Area {
+  (wheels, scale) = (camera.pixel_of(ride.position()), usual_scale(camera, ride) * camera.zoom)
+  Area { low: wheels - Vector(54, 116) * scale, high: wheels + Vector(54, 24) * scale }
 }
 
 pub fn draw_cyclist(pen: Pen, ride: Ride, facing: Vector, basket: Stencil, is_whole_sheet: Bool) {

@@ -4,9 +4,11 @@ import ../art/frame { Frame, to_paper }
 import ../art/marvel { Marvel }
 import ../rules/plot { Plot }
 import ../rules/town { Town }
-import ./annotations { draw_dimension, draw_label }
 import ../rules/vector { Vector }
+import ./captions { Caption, Placement }
+import ./lettering { Lettering, figures, small_print }
 import ./pen { Pen, Stencil, chalk }
+import ./revisions { note_reach }
 import ../art/fold { Fold, ease, fold_seconds }
 
 const eraser_smudge = "M-70 -12L-42 30L-44 -28L-6 40L-12 -38L28 36L20 -36L56 22L52 -24"
@@ -56,19 +58,24 @@ pub fn Exhibit.draw_erased(self, pen: Pen, rung_at: F64) {
   }
 }
 
-pub fn Exhibit.annotate(self, pen: Pen, opacity: F64) {
-  if pen.camera.is_far_off() and @plot.radius * pen.camera.zoom < 70.0 { return }
-  draw_dimension(pen, @marvel.dimension, @frame(), @marvel.figure, opacity)
-  if pen.camera.is_far_off() or @plot.radius * pen.camera.zoom < 80.0 { return }
+pub fn Exhibit.caption(self, context: CanvasRenderingContext2D, note: Str) -> Caption {
+  Caption {
+    plot: @plot,
+    dimension: @marvel.dimension,
+    highlight: @marvel.highlight,
+    label_width: small_print.width_of(context, @marvel.label.upper_ascii()),
+    figure_width: figures.width_of(context, @marvel.figure),
+    note_reach: note_reach(context, note),
+  }
+}
 
-  target = @marvel.highlight
-  elbow =
-    Vector(max(target.x.abs() + 22.0, 50.0).copysign(target.x - 1.0), max(target.y + 22.0, 72.0))
-  draw_label(
-    pen,
-    @marvel.label.upper_ascii(),
-    @frame().locate(target),
-    @frame().locate(elbow),
-    opacity,
-  )
+pub fn Exhibit.write(self, pen: Pen, placement: Placement, strength: F64) {
+  if placement.figure is some(area) {
+    Lettering { ..figures, strength }.write(pen, @marvel.figure, area.middle())
+  }
+
+  if placement.label is some(area) {
+    text = @marvel.label.upper_ascii()
+    Lettering { ..small_print, strength }.write(pen, text, area.middle() - Vector(0, 1))
+  }
 }

@@ -8,8 +8,9 @@ import ./lettering { small_print }
 import ./pen { Pen, Stencil, chalk, road_blue }
 import ./room { Area }
 
+// It leaves room below for a remark of three lines.
 fn middle_on(screen: Vector) -> Vector? {
-  if screen.x < 900.0 or screen.y < 560.0 { none } else { Vector(96, screen.y - 232.0) }
+  if screen.x < 900.0 or screen.y < 560.0 { none } else { Vector(96, screen.y - 272.0) }
 }
 
 // What the detail and its caption cover.

@@ -13,12 +13,20 @@ pub data Lettering {
   color: Text = chalk,
   background: Text = paper_blue,
   spacing: F64 = 1.0,
+  strength: F64 = 1.0,  // Faint letters still hide the lines behind them.
 }
 
 pub const figures = Lettering { size: 17.0, style: "bold" }
 pub const small_print = Lettering { size: 13.0 }
 
-pub data Inscription { lettering: Lettering, text: Text, middle: Vector, width: F64, angle: F64, opacity: F64 }
+pub data Inscription {
+  lettering: Lettering,
+  text: Text,
+  middle: Vector,
+  width: F64,
+  angle: F64,
+  opacity: F64,
+}
 
 // Words can't be read back from a canvas, so they go through a port, where a test can see them.
 pub port Words {
@@ -32,7 +40,7 @@ pub CanvasWords is Words {
   fn ink(self, pen: Pen, inscription: Inscription) {
     Inscription { lettering, text, middle, width, angle, opacity } = inscription
     context = pen.context
-    lettering.select(pen)
+    lettering.select(context)
     pen.use_pixels()
     context.translate(middle.x, middle.y)
     context.rotate(angle)
@@ -41,6 +49,7 @@ pub CanvasWords is Words {
     context.text_baseline = :middle
     context.fill_style = lettering.background
     context.fill_rect(-width / 2.0, -0.6 * lettering.size, width, 1.15 * lettering.size)
+    context.global_alpha = opacity * lettering.strength
     context.fill_style = lettering.color
     context.fill_text(text, 0, 0)
   }
@@ -54,16 +63,16 @@ pub fn Lettering.write(
   angle: F64 = 0.0,
   opacity: F64 = 1.0,
 ) {
-  width = @width_of(pen, text) + 6.0
+  width = @width_of(pen.context, text) + 6.0
   Words.ink(pen, Inscription { lettering: self, text, middle, width, angle, opacity })
 }
 
-pub fn Lettering.width_of(self, pen: Pen, text: Str) -> F64 {
-  @select(pen)
-  pen.context.measure_text(text).width
+pub fn Lettering.width_of(self, context: CanvasRenderingContext2D, text: Str) -> F64 {
+  @select(context)
+  context.measure_text(text).width
 }
 
-fn Lettering.select(self, pen: Pen) {
-  pen.context.font = "{@style} {@size}px {@face}"
-  pen.context.letter_spacing = "{@spacing}px"
+fn Lettering.select(self, context: CanvasRenderingContext2D) {
+  context.font = "{@style} {@size}px {@face}"
+  context.letter_spacing = "{@spacing}px"
 }

@@ -6,9 +6,11 @@ import ../art/sketch { circle, through }
 import ../rules/paving { gates_of, path_corner, path_radius }
 import ../rules/town { Town }
 import ../rules/vector { Vector }
+import ./camera { Camera }
 import ./ground { ground_frame }
 import ./lettering { Lettering }
 import ./pen { Pen, paper_blue, red_pencil }
+import ./room { Area }
 
 const hand = Lettering {
   size: 15.0,
@@ -18,6 +20,7 @@ const hand = Lettering {
   spacing: 0.0,
 }
 
+const large_hand = Lettering { ..hand, size: 24.0 }
 const numerals = Lettering { size: 11.0, style: "bold", color: red_pencil, spacing: 0.0 }
 
 // One ring of the bell.
@@ -49,21 +52,42 @@ pub fn draw_paths(pen: Pen, town: Town, index: Int) {
   pen.stroke_dashed(paths, red_pencil, 1.6 * pixel, opacity: 0.8)
 }
 
-// The note's first sentence is written large. From far off, that's all that there's room for.
-pub fn draw_note(pen: Pen, note: Str, number: Int, spot: Vector, opacity: F64) {
+// A note's first sentence is its heading, and any more is its remark.
+fn parts_of(note: Str) -> (Str, Str?) {
   (verdict, remark) = note.cut_text(". ")
-  heading = if remark is none { note } else { note[..verdict.size + 1] }
-  target = pen.camera.pixel_of(spot)
-  if pen.camera.is_far_off() {
-    Lettering { ..hand, size: 12.0 }.write(pen, heading, target - Vector(0, 11), opacity: opacity)
+  (if remark is none { note } else { note[..verdict.size + 1] }, remark)
+}
+
+// How far the note's cloud reaches to either side.
+pub fn note_reach(context: CanvasRenderingContext2D, note: Str) -> F64 {
+  (heading, remark) = parts_of(note)
+  0.58 * max(large_hand.width_of(context, heading), hand.width_of(context, remark else "")) + 12.0
+}
+
+fn note_middle(camera: Camera, spot: Vector, is_brief: Bool) -> Vector {
+  camera.pixel_of(spot) - Vector(0, if is_brief { 11.0 } else { 50.0 + 18.0 * camera.zoom })
+}
+
+// The pixels that a note covers, with its cloud and its number.
+pub fn note_area(camera: Camera, spot: Vector, reach: F64, is_brief: Bool) -> Area {
+  middle = note_middle(camera, spot, is_brief)
+  if is_brief { return Area.around(middle, Vector(reach / 2.0, 8)) }
+  Area { low: middle - Vector(reach + 4.0, 43), high: middle + Vector(reach + 25.0, 40) }
+}
+
+// From far off, there's only room for a brief note, which is its heading.
+pub fn draw_note(pen: Pen, note: Str, number: Int, spot: Vector, is_brief: Bool, opacity: F64) {
+  (heading, remark) = parts_of(note)
+  middle = note_middle(pen.camera, spot, is_brief)
+  if is_brief {
+    Lettering { ..hand, size: 12.0 }.write(pen, heading, middle, opacity: opacity)
     return
   }
 
-  large = Lettering { ..hand, size: 24.0 }
-  across = 0.58 * max(large.width_of(pen, heading), hand.width_of(pen, remark else "")) + 12.0
-  middle = target - Vector(0, 50.0 + 18.0 * pen.camera.zoom)
-  draw_cloud(pen, middle, across, target - Vector(0, 14.0 * pen.camera.zoom), opacity)
-  large.write(
+  across = note_reach(pen.context, note)
+  target = pen.camera.pixel_of(spot) - Vector(0, 14.0 * pen.camera.zoom)
+  draw_cloud(pen, middle, across, target, opacity)
+  large_hand.write(
     pen,
     heading,
     middle - Vector(0, if remark is none { 0 } else { 10 }),

@@ -30,7 +30,7 @@ fn ring(tab: BrowserTab) {
 // Each word is slow to pass to a test, and a small window has fewer of them.
 fn open_beside_second_marvel(sheet: Int) -> BrowserTab {
   tab = open_town("/?sheet={sheet}")
-  tab.resize(480, 400)
+  tab.resize(600, 420)
   for _ in 0..2 { ride_by(tab, "Follow the rumor") }
 
   tab

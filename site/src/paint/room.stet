@@ -34,7 +34,30 @@ pub fn Area.overlaps(self, other: Area) -> Bool {
 }
 
 // It's what's inside the sheet's border, apart from the areas that panels and the like have taken.
-pub data Room { screen: Vector, border: Area, taken: List<Area> }
+pub data Room {
+  screen: Vector,
+  border: Area,
+  taken: List<Area>,
+  footers: List<Area> = [],  // Those of them that are the panels along the bottom.
+  remark: Area? = none,      // The one that's only there for a moment after a ring.
+}
+
+pub fn Room.without_remark(self) -> Room {
+  Room { ..self, taken: @taken.filter(area => area != @remark), remark: none }
+}
+
+// Takes an area if all of it is in the clear, and returns it.
+pub fn Room.reserve(edit self, area: Area) -> Area? {
+  if area.cut_to(@border) != area or @taken.any(other => other.overlaps(area)) { return none }
+  @taken.push(area)
+  area
+}
+
+// The same, but it moves the area as far as it has to.
+pub fn Room.reserve_near(edit self, area: Area) -> Area? {
+  shift = try @shift_to_fit([area])
+  @reserve(Area { low: area.low + shift, high: area.high + shift })
+}
 
 // The shortest move that would bring all of the areas into the clear together, if any would.
 pub fn Room.shift_to_fit(self, areas: [Area]) -> Vector? {

@@ -5,9 +5,12 @@ import ../rules/plot { Plot }
 import ../rules/ride { Ride }
 import ../rules/town { Sheet, Town }
 import ../rules/vector { Vector }
+import ./annotations { draw_dimension, draw_leader }
+import ./captions { Caption, Placement, place_words }
 import ./cyclist { draw_cyclist }
 import ./exhibit { Exhibit }
 import ./pen { Pen, Stencil }
+import ./room { Room }
 import ./inset { draw_inset }
 import ./street_names { draw_street_names }
 import ../art/basket { basket }
@@ -19,15 +22,21 @@ import ../rules/spread { truth }
 // The parts of a town's drawing that are prepared once.
 pub type Scene {
   pub readonly sheet: Sheet,
+  pub readonly captions: List<Caption>,
   backdrop: Backdrop,
   exhibits: List<Exhibit>,
   basket: Stencil,
 }
 
-pub fn Scene.new(town: Town) -> Scene {
+// How the town is being looked at. The subject is the marvel whose words have to be shown.
+pub data Viewing { room: Room, subject: Int?, is_whole_sheet: Bool }
+
+pub fn Scene.new(town: Town, context: CanvasRenderingContext2D) -> Scene {
   exhibits = town.plot_indexes().map(i => Exhibit(town, i))
   Scene {
     sheet: town.sheet,
+    captions: town.plot_indexes()
+      .map(i => exhibits[i].caption(context, town.version(i).telling.note)),
     backdrop: Backdrop(town),
     exhibits,
     basket: Stencil(basket(town.spread.rumor)),
@@ -40,7 +49,7 @@ pub fn Scene.draw(
   ride: Ride,
   facing: Vector,
   chimes: [Chime],
-  is_whole_sheet: Bool,
+  viewing: Viewing,
 ) {
   pen.context.line_join = :bevel
   @backdrop.draw(pen)
@@ -49,28 +58,48 @@ pub fn Scene.draw(
     @draw_marvel(pen, ride, plot)
   }
 
-  @annotate(pen, ride)
+  @annotate(pen, ride, viewing)
   for chime in chimes { draw_chime(pen, chime, ride.seconds) }
 
   if ride.aim is :follow(route) { draw_destination(pen, route.stop) }
-  draw_cyclist(pen, ride, facing, @basket, is_whole_sheet)
+  draw_cyclist(pen, ride, facing, @basket, viewing.is_whole_sheet)
   draw_inset(pen, @basket)
 }
 
-fn Scene.annotate(self, pen: Pen, ride: Ride) {
-  for plot, exhibit in @exhibits {
-    if is_in_view(pen, exhibit) {
-      exhibit.annotate(pen, if ride.corrected_at.has(plot) { 0.4 } else { 1.0 })
+// The words go on last, so that no line crosses them.
+fn Scene.annotate(self, pen: Pen, ride: Ride, viewing: Viewing) {
+  placements = place_words(ride, @captions, viewing.subject, pen.camera, viewing.room)
+  for plot, caption in @captions {
+    has_line = plot == viewing.subject or caption.has_dimension(pen.camera)
+    if has_line and is_in_view(pen, @exhibits[plot]) {
+      draw_dimension(pen, caption.dimension, caption.frame(pen.camera), strength(ride, plot))
+    }
+
+    if placements[plot].label is some(label) {
+      draw_leader(pen, caption.detail(pen.camera), label, strength(ride, plot))
     }
   }
 
+  @draw_notes(pen, ride, placements, viewing.subject)
+  for plot, exhibit in @exhibits { exhibit.write(pen, placements[plot], strength(ride, plot)) }
+}
+
+fn strength(ride: Ride, plot: Int) -> F64 {
+  if ride.corrected_at.has(plot) { 0.4 } else { 1.0 }
+}
+
+fn Scene.draw_notes(self, pen: Pen, ride: Ride, placements: [Placement], subject: Int?) {
   for revision in ride.revisions() {
     exhibit = @exhibits[revision.plot]
     is_speck = exhibit.plot.radius * pen.camera.zoom < 9.0
-    if is_speck or not is_in_view(pen, exhibit) { continue }
+    if is_speck or placements[revision.plot].note is none or not is_in_view(pen, exhibit) {
+      continue
+    }
+
     rung_at = ride.corrected_at.get(revision.plot) else panic("a revision has been rung")
     opacity = ease(ride.seconds - rung_at, fold_seconds - 0.1, 0.3)
-    draw_note(pen, revision.note, revision.number, exhibit.plot.center, opacity)
+    is_brief = pen.camera.is_far_off() and revision.plot != subject
+    draw_note(pen, revision.note, revision.number, exhibit.plot.center, is_brief, opacity)
   }
 }
 

@@ -3,9 +3,10 @@ import test_tabs { BrowserTab, TestColor, css, wait }
 import ../art/frame { to_paper }
 import ../art/marvel { Marvel }
 import ../art/sketch { Sketch }
-import ../helpers { open_town }
+import ../helpers { captions_of, open_town, room_in }
 import ../rules/paving { gates_of, path_corner }
 import ./camera { Camera }
+import ./captions { Caption, view_of }
 
 with test_tabs
 
@@ -15,7 +16,7 @@ const window_size = Vector { x: 880.0, y: 800.0 }
 const truth_reach = 19.0
 
 // A page, and a copy of its ride that says where things should be on the canvas.
-type Tour { tab: BrowserTab, ride: Ride }
+type Tour { tab: BrowserTab, ride: Ride, captions: List<Caption>, camera: Camera }
 
 fn Tour.new(sheet: Sheet) -> Tour {
   tab = open_town("/?sheet={sheet}")
@@ -24,7 +25,13 @@ fn Tour.new(sheet: Sheet) -> Tour {
   // Opening the sheet again starts the page's clock along with the copy's.
   tab.press("n")
   tab.click("Open that sheet")
-  Tour { tab, ride: Ride(sheet) }
+  ride = Ride(sheet)
+  Tour {
+    tab,
+    ride,
+    captions: captions_of(ride.town),
+    camera: Camera.following(ride, window_size, 1),
+  }
 }
 
 fn Tour.pass_frames(edit self, frames: Size) {
@@ -40,9 +47,8 @@ fn Tour.correct(edit self, plot: Int) {
   @tab.click("Ring")
   _ = @ride.ring_bell()
   @pass_frames(12)
+  @camera = view_of(@ride, @captions, room_in(@tab), 1)
 }
-
-fn Tour.camera(self) -> Camera { Camera.following(@ride, window_size, 1) }
 
 // A thin line can fall on either side of a point.
 fn Tour.reddest_at(self, pixel: Vector) -> TestColor {
@@ -60,7 +66,7 @@ fn Tour.uncovered(self, pixels: [Vector], plot: Plot) -> List<Vector> {
 }
 
 fn Tour.note_middle(self, plot: Plot) -> Vector {
-  @camera().pixel_of(plot.center) - Vector(0, 50.0 + 18.0 * @camera().zoom)
+  @camera.pixel_of(plot.center) - Vector(0, 50.0 + 18.0 * @camera.zoom)
 }
 
 // The paper's red is 18 and the chalk's is 242. Only the pencil has more red than green.
@@ -99,14 +105,14 @@ fn first_point(path: Str) -> Vector? {
 fn Tour.check_outlines(self, index: Int) {
   (plot, marvel) = (@ride.town.plots[index], Marvel(@ride.town, index))
   rung_at = @ride.corrected_at.get(index) else panic("it has been corrected")
-  frame = Frame.at(to_paper(plot.center), scale: plot.radius / 100.0).within(@camera().frame())
+  frame = Frame.at(to_paper(plot.center), scale: plot.radius / 100.0).within(@camera.frame())
   pieces =
     marvel.pieces.map(piece => landmarks(piece.sketch, piece.frame_at(rung_at).within(frame)))
 
   var seen = List<TestColor>()
   for outline in [landmarks(marvel.lying, frame)] + pieces {
     in_view = @uncovered(outline, plot)
-      .filter(pixel => pixel.distance_to(frame.origin) > truth_reach * @camera().zoom)
+      .filter(pixel => pixel.distance_to(frame.origin) > truth_reach * @camera.zoom)
     colors = up_to_six(in_view).map(pixel => @reddest_at(pixel))
 
     // A point or two may be behind the bicycle or a label.
@@ -128,7 +134,7 @@ fn Tour.check_paths(self, index: Int) {
   }
 
   for path in paths {
-    pixels = @uncovered(path.map(point => @camera().pixel_of(point)), plot)
+    pixels = @uncovered(path.map(point => @camera.pixel_of(point)), plot)
     expect pixels.any(pixel => is_pencil(@reddest_at(pixel)))
   }
 }
@@ -147,7 +153,7 @@ test "every corrected marvel leaves its outlines, its paths, the truth and a not
     tour.check_outlines(index)
     tour.check_paths(index)
 
-    (plot, camera) = (tour.ride.town.plots[index], tour.camera())
+    (plot, camera) = (tour.ride.town.plots[index], tour.camera)
     expect tour.finds(camera.pixel_of(plot.center), truth_reach * camera.zoom, is_chalk)
     expect tour.finds(tour.note_middle(plot) - Vector(0, 5), 30.0, is_pencil)
   }

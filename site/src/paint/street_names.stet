@@ -35,7 +35,7 @@ pub fn draw_street_names(pen: Pen, town: Town) {
 fn write_along(pen: Pen, name: Str, start: Vector, end: Vector) {
   is_leftward = end.x < start.x
   text = if is_leftward { "← {name}" } else { "{name} →" }
-  if paint.width_of(pen, text) > start.distance_to(end) { return }
+  if paint.width_of(pen.context, text) > start.distance_to(end) { return }
   angle = (end - start).angle() + if is_leftward { pi } else { 0.0 }
   paint.write(pen, text, start.toward(end, 0.5), angle: angle)
 }

@@ -102,6 +102,11 @@ pub fn Ride.steer(edit self, take aim: Aim) {
 pub fn Ride.go_to(edit self, point: Vector) { @steer(:follow(Route(@roads, point))) }
 pub fn Ride.visit(edit self, plot: Int) { @go_to(@town.plots[plot].ring_corner(viewpoint)) }
 
+// Whether the bicycle has stopped where a guided ride leaves it.
+pub fn Ride.is_at_viewpoint(self) -> Bool {
+  @aim is :coast and @position().distance_to(@town.plots[@here()].ring_corner(viewpoint)) < 1.0
+}
+
 // The next marvel in the story that's still standing, or none if they've all been corrected.
 pub fn Ride.next_marvel(self) -> Int? {
   here = @here()

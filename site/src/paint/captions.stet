@@ -1,0 +1,145 @@
+// Where each marvel's label and figure go on the screen, and the view that leaves room for them.
+import ../art/frame { Frame, to_paper }
+import ../art/marvel { Dimension }
+import ../rules/plot { Plot }
+import ../rules/ride { Ride }
+import ../rules/spread { truth }
+import ../rules/vector { Vector }
+import ./camera { Camera }
+import ./cyclist { cyclist_area }
+import ./revisions { note_area }
+import ./room { Area, Room }
+
+// What a marvel's words are attached to, and their sizes in pixels.
+pub data Caption {
+  plot: Plot,
+  dimension: Dimension,
+  highlight: Vector,
+  label_width: F64,
+  figure_width: F64,
+  note_reach: F64,
+}
+
+// Words that have no area are left out.
+pub data Placement { label: Area? = none, figure: Area? = none, note: Area? = none }
+
+fn Placement.areas(self) -> List<Area> { [@label, @figure, @note].filter_map(area => area) }
+
+// Takes the marvel's own coordinates to pixels.
+pub fn Caption.frame(self, camera: Camera) -> Frame {
+  Frame.at(to_paper(@plot.center), scale: @plot.radius / 100.0).within(camera.frame())
+}
+
+pub fn Caption.detail(self, camera: Camera) -> Vector { @frame(camera).locate(@highlight) }
+
+fn Caption.detail_area(self, camera: Camera) -> Area {
+  Area.around(@detail(camera), Vector(10, 10))
+}
+
+fn Caption.middle_of_line(self, camera: Camera) -> Vector {
+  @frame(camera).locate(@dimension.from.toward(@dimension.to, 0.5) + @dimension.offset)
+}
+
+// The figure goes on the outer side of its line.
+fn Caption.usual_figure(self, camera: Camera) -> Area {
+  outward = @frame(camera).stretch(@dimension.offset).direction()
+  clearance = Vector(outward.x * (@figure_width / 2.0 + 8.0), outward.y * 14.0)
+  Area.around(@middle_of_line(camera) + clearance, Vector(@figure_width / 2.0 + 3.0, 10.5))
+}
+
+// The label sits on a shelf that's above its detail, and runs away from the marvel's middle.
+fn Caption.usual_label(self, camera: Camera) -> Area {
+  side = 1.0.copysign(@highlight.x - 1.0)
+  elbow = Vector(side * max(@highlight.x.abs() + 22.0, 50.0), max(@highlight.y + 22.0, 72.0))
+  half = Vector(@label_width / 2.0 + 4.0, 9)
+  Area.around(@frame(camera).locate(elbow) + Vector(side * half.x, -half.y), half)
+}
+
+fn Caption.note_area(self, camera: Camera, is_brief: Bool) -> Area {
+  note_area(camera, @plot.center, @note_reach, is_brief)
+}
+
+pub fn Caption.has_dimension(self, camera: Camera) -> Bool {
+  not camera.is_far_off() or @plot.radius * camera.zoom >= 70.0
+}
+
+fn Caption.has_label(self, camera: Camera) -> Bool {
+  not camera.is_far_off() and @plot.radius * camera.zoom >= 80.0
+}
+
+// Follows the bicycle. Where a guided ride stops, it also makes room for the marvel's words.
+pub fn view_of(ride: Ride, captions: [Caption], room: Room, magnification: F64) -> Camera {
+  if not ride.is_at_viewpoint() { return following(ride, room, magnification) }
+  caption = captions[ride.here()]
+  has_note = ride.here() != truth
+  usual = following(ride, room, 1)
+
+  // A remark may lie over the bicycle or the dimension line, so that a ring seldom moves the view.
+  roomy = usual
+    .making_room(
+      room.without_remark(),
+      camera => caption.anchors(camera, has_note)
+        + [cyclist_area(camera, ride), Area.around(caption.middle_of_line(camera), Vector(4, 4))],
+    )
+    .making_room(room, camera => caption.anchors(camera, has_note))
+
+  if roomy == usual { return following(ride, room, magnification) }
+  roomy.magnified(magnification, ride.position())
+}
+
+fn following(ride: Ride, room: Room, magnification: F64) -> Camera {
+  Camera.following(ride, room.screen, magnification).keeping_above(room.footers, ride.position())
+}
+
+// These can't move aside as words can. The note has its place kept for it before it's written.
+fn Caption.anchors(self, camera: Camera, has_note: Bool) -> List<Area> {
+  if has_note { [@detail_area(camera), @note_area(camera, false)] } else { [@detail_area(camera)] }
+}
+
+// The subject's words go first, and move to the nearest place that's clear. Any other marvel's stay
+// in their usual place, and are left out if it isn't clear.
+pub fn place_words(
+  ride: Ride,
+  captions: [Caption],
+  subject: Int?,
+  camera: Camera,
+  take room: Room,
+) -> List<Placement> {
+  // Words would flicker if they gave way to a passing bicycle.
+  if ride.aim is :coast { room.taken.push(cyclist_area(camera, ride)) }
+
+  var placements = List.filled(captions.size, Placement {})
+  if subject is some(plot) {
+    placements[plot] = captions[plot].place_first(camera, edit room, ride.corrected_at.has(plot))
+  }
+
+  // Another marvel's note may run off the screen, but it mustn't cover the subject's words.
+  first = placements.flat_map(placement => placement.areas())
+  for plot, _ in ride.corrected_at {
+    note = captions[plot].note_area(camera, camera.is_far_off())
+    if plot == subject or first.any(area => area.overlaps(note)) { continue }
+    placements[plot].note = note
+    room.taken.push(note)
+  }
+
+  for plot, caption in captions {
+    if plot == subject { continue }
+    if caption.has_dimension(camera) {
+      placements[plot].figure = room.reserve(caption.usual_figure(camera))
+    }
+
+    if caption.has_label(camera) and room.border.overlaps(caption.detail_area(camera)) {
+      placements[plot].label = room.reserve(caption.usual_label(camera))
+    }
+  }
+
+  placements
+}
+
+fn Caption.place_first(self, camera: Camera, edit room: Room, is_corrected: Bool) -> Placement {
+  note: Area? = if is_corrected { @note_area(camera, false) } else { none }
+  if note is some(area) { room.taken.push(area) }
+  room.taken.push(@detail_area(camera))
+  figure = room.reserve_near(@usual_figure(camera))
+  Placement { note, figure, label: room.reserve_near(@usual_label(camera)) }
+}

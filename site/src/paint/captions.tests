@@ -1,0 +1,105 @@
+// These lay out the words for all 999 sheets, among panels that were measured on the page.
+import test_tabs
+import ../helpers { captions_of, open_town, ride_by, room_in, windows }
+import ../rules/town { last_sheet }
+
+// These have the longest heading. Half have a warning, and the rest a title of one more line.
+fn tight_rooms() -> List<Room> {
+  tab = open_town("/?sheet=3")
+  tab.set_storage_full(true)
+  ride_by(tab, "Follow the rumor")
+  var rooms = List<Room>()
+  for has_warning in [false, true] {
+    if has_warning { tab.click("Ring") }
+    for (width, height) in windows {
+      tab.resize(width, height)
+      var room = room_in(tab)
+      for edit area in room.taken {
+        is_title_block = area.high.x > room.border.high.x and area.high.y > room.border.high.y
+        if is_title_block and not has_warning { area.low.y -= 20.0 }
+      }
+
+      rooms.push(room)
+    }
+  }
+
+  rooms
+}
+
+// Says what's wrong with the words at a stop, if anything is.
+fn fault_at(ride: Ride, captions: [Caption], room: Room) -> Str? {
+  plot = ride.here()
+  camera = view_of(ride, captions, room, 1)
+  placements = place_words(ride, captions, plot, camera, room)
+  own = placements[plot]
+  if own.label is none or own.figure is none { return "the label or the figure is left out" }
+  if (own.note is not none) != ride.corrected_at.has(plot) { return "the note is wrong" }
+
+  detail = Area.around(captions[plot].detail(camera), Vector(3, 3))
+  words = placements.flat_map(placed => Placement { ..placed, note: none }.areas())
+  for area in words + own.areas() + [detail] {
+    if area.joined(room.border) != room.border { return "something is over the border" }
+    if room.taken.any(panel => panel.overlaps(area)) { return "something is under a panel" }
+  }
+
+  bicycle = cyclist_area(camera, ride)
+  if bicycle.joined(room.border) != room.border { return "the bicycle is over the border" }
+  if room.remark is none and room.taken.any(panel => panel.overlaps(bicycle)) {
+    return "the bicycle is under a panel"
+  }
+
+  notes = placements.filter_map(placed => placed.note)
+  for i, area in words {
+    others = notes + words[..i] + [detail, bicycle]
+    if others.any(other => other.overlaps(area)) { return "a label or a figure isn't clear" }
+  }
+
+  if own.note is some(note) and notes.count(other => other.overlaps(note)) > 1 {
+    return "another note is over this one"
+  }
+
+  none
+}
+
+fn ride_to(edit ride: Ride, plot: Int) {
+  ride.visit(plot)
+  while ride.aim is not :coast { ride.advance(0.25) }
+
+  expect ride.here() == plot
+}
+
+test "at every stop the marvel's words are placed, and all words are in the clear" with test_tabs {
+  set_time_limit(900s)
+  rooms = tight_rooms()
+  for sheet in 1..=last_sheet {
+    // Its neighbors' notes take the most room once they've all been corrected.
+    var standing = Ride(sheet), corrected = Ride.resumed(sheet, standing.town.plot_indexes())
+    captions = captions_of(standing.town)
+    for plot in standing.town.plot_indexes() {
+      ride_to(edit standing, plot)
+      ride_to(edit corrected, plot)
+      for room in rooms {
+        faults = [fault_at(standing, captions, room), fault_at(corrected, captions, room)]
+        stop = "plot {plot} of sheet {sheet}, at {room.screen.x} by {room.screen.y}"
+        expect faults.filter_map(fault => "{try fault}, on {stop}") == []
+      }
+    }
+  }
+}
+
+test "a view that has drawn back can still be zoomed, and keeps the bicycle in it" with test_tabs {
+  set_time_limit(120s)
+  tab = open_town("/?sheet=3")
+  tab.resize(568, 320)
+  room = room_in(tab)
+  var ride = Ride(3)
+  ride_to(edit ride, 20)
+  captions = captions_of(ride.town)
+  usual = view_of(ride, captions, room, 1)
+  expect usual.zoom < Camera.following(ride, room.screen, 1).zoom
+  for magnification in [0.35, 2.0] {
+    camera = view_of(ride, captions, room, magnification)
+    expect camera.zoom.is_near(magnification * usual.zoom, 0.000001)
+    expect camera.pixel_of(ride.position()).distance_to(usual.pixel_of(ride.position())) < 0.001
+  }
+}
