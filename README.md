@@ -34,7 +34,7 @@ It's written in Stet, whose pages are experimental, and has only been tried in C
 
 ## The rules that it keeps
 
-The proofs are about calls that return, and all but two are about the code in site/src/rules. No proof covers what's drawn, or where the steering takes the bicycle.
+The proofs are about calls that return, and all but three are about the code in site/src/rules. No proof covers what's drawn, or where the steering takes the bicycle.
 
 **Each exaggeration grows out of the one before it.**
 - Proved: it's over half as large again as its source, both in its stated size and in its plot's radius, and it has all of its source's details and one more.
@@ -82,7 +82,7 @@ The proofs are about calls that return, and all but two are about the code in si
 **When you're led to a marvel, you can read its label and its size.**
 - Where F or T stops, the view draws back if it must, to show the marvel's newest detail, its dimension line and its note. The label and the figure move to the nearest clear place. The truth at the bakery is treated the same way.
 - Any other marvel's label or figure is whole or left out. Its note can run off the screen, and is only left out where it would cover the words of the marvel that you're beside.
-- Tested on all 999 sheets, at every stop, in ten windows from 320 by 568 up, with no marvel corrected and with all of them: the label and the figure have a place inside the border, clear of the panels, the remark, the bicycle, the notes and each other. This supposes wide letters, and doesn't draw them.
+- Tested on all 999 sheets, at every stop, in ten windows from 320 by 568 up, with no marvel corrected and with all of them: the label and the figure have a place inside the border, clear of the panels, the remark, the bicycle, the notes and each other. This supposes wide letters, tries taller panels too in the smallest windows, and doesn't draw them.
 - Tested by test/labels.py, on one sheet of each story in five windows: the words that Chromium draws there are whole and at full size, and the label's leader ends in view.
 - Tested on one marvel: an erased figure is faint, and no house shows through it.
 

@@ -201,7 +201,7 @@ td.revised { font: italic 1rem var(--font-hand); color: var(--pencil) }
 
 @media (max-width: 660px) {
   main > header { max-width: calc(100% - 2 * var(--margin) - 13rem) }
-  main > header p, main > header .note { font-size: 0.85rem }
+  main > header p, main > header .note, .handlebars .note { font-size: 0.85rem }
   h1 { font-size: 0.95rem }
   .handlebars { gap: 0.25rem }
   .handlebars button:not(.bell) { width: 5.5rem; padding-inline: 0 }

@@ -105,11 +105,14 @@ pub fn room_in(tab: BrowserTab) -> Room {
   footers = tab.bounding_boxes(css(".handlebars, .title-block")).map(area_of)
   note = css(".handlebars .note:not(:empty)")
   remark: Area? = if tab.is_visible(note) { area_of(tab.bounding_box(note)) } else { none }
-  taken = footers + [top, area_of(tab.bounding_box(css(".tools")))] + [remark, inset_area(screen)].filter_map(area => area)
+  taken = footers
+    + [top, area_of(tab.bounding_box(css(".tools")))]
+    + [remark, inset_area(screen)].filter_map(area => area)
   Room { screen, border: area_of(tab.bounding_box(css(".border"))), taken, footers, remark }
 }
 
-// A test can't measure words, so these letters are wider than in any of the faces that the page asks for.
+// A test can't measure words, so these letters are wider than in any of the faces that the page
+// asks for.
 pub fn captions_of(town: Town) -> List<Caption> {
   town.plot_indexes().map(plot => {
     marvel = Marvel(town, plot)

@@ -39,13 +39,8 @@ pub live would_be_heard = not @ride.marvels_in_earshot().is_empty()
 pub live has_set_off = @ride.bicycle.mileage > 120.0
 
 // The marvel that the bicycle is beside has its words shown, unless the rider has zoomed out.
-pub live subject: Int? = if @ride.is_in_earshot(@here)
-    and not @shows_whole_sheet
-    and @magnification > 0.9 {
-  @here
-} else {
-  none
-}
+live is_close_up = not @shows_whole_sheet and @magnification > 0.9
+pub live subject: Int? = if @is_close_up and @ride.is_in_earshot(@here) { @here } else { none }
 
 fn sheet_in_address() -> Sheet? { Sheet.of(try (try router.query("sheet")).to_int()) }
 

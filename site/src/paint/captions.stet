@@ -32,9 +32,7 @@ pub fn Caption.frame(self, camera: Camera) -> Frame {
 
 pub fn Caption.detail(self, camera: Camera) -> Vector { @frame(camera).locate(@highlight) }
 
-fn Caption.detail_area(self, camera: Camera) -> Area {
-  Area.around(@detail(camera), Vector(10, 10))
-}
+fn Caption.detail_area(self, camera: Camera) -> Area { Area.around(@detail(camera), Vector(4, 4)) }
 
 fn Caption.middle_of_line(self, camera: Camera) -> Vector {
   @frame(camera).locate(@dimension.from.toward(@dimension.to, 0.5) + @dimension.offset)
@@ -70,18 +68,13 @@ fn Caption.has_label(self, camera: Camera) -> Bool {
 // Follows the bicycle. Where a guided ride stops, it also makes room for the marvel's words.
 pub fn view_of(ride: Ride, captions: [Caption], room: Room, magnification: F64) -> Camera {
   if not ride.is_at_viewpoint() { return following(ride, room, magnification) }
-  caption = captions[ride.here()]
-  has_note = ride.here() != truth
-  usual = following(ride, room, 1)
+  (plot, usual) = (ride.here(), following(ride, room, 1))
+  var roomy = captions[plot].drawn_back(usual, ride, room)
 
-  // A remark may lie over the bicycle or the dimension line, so that a ring seldom moves the view.
-  roomy = usual
-    .making_room(
-      room.without_remark(),
-      camera => caption.anchors(camera, has_note)
-        + [cyclist_area(camera, ride), Area.around(caption.middle_of_line(camera), Vector(4, 4))],
-    )
-    .making_room(room, camera => caption.anchors(camera, has_note))
+  // A note in the middle of a small window can leave too little on either side for the label.
+  if place_words(ride, captions, plot, roomy, room)[plot].label is none {
+    roomy = captions[plot].drawn_back(usual, ride, room, keeps_label: true)
+  }
 
   if roomy == usual { return following(ride, room, magnification) }
   roomy.magnified(magnification, ride.position())
@@ -91,9 +84,37 @@ fn following(ride: Ride, room: Room, magnification: F64) -> Camera {
   Camera.following(ride, room.screen, magnification).keeping_above(room.footers, ride.position())
 }
 
-// These can't move aside as words can. The note has its place kept for it before it's written.
-fn Caption.anchors(self, camera: Camera, has_note: Bool) -> List<Area> {
-  if has_note { [@detail_area(camera), @note_area(camera, false)] } else { [@detail_area(camera)] }
+// A remark may lie over the bicycle or the dimension line, so that a ring seldom moves the view.
+fn Caption.drawn_back(
+  self,
+  usual: Camera,
+  ride: Ride,
+  room: Room,
+  keeps_label: Bool = false,
+) -> Camera {
+  has_note = ride.here() != truth
+  usual
+    .making_room(room.without_remark(), camera => {
+      line = Area.around(@middle_of_line(camera), Vector(4, 4))
+      @essentials(camera, has_note, keeps_label) + [cyclist_area(camera, ride), line]
+    })
+    .making_room(room, camera => @essentials(camera, has_note, keeps_label))
+}
+
+// The note has its place kept for it before it's written.
+fn Caption.essentials(self, camera: Camera, has_note: Bool, keeps_label: Bool) -> List<Area> {
+  var areas: List<Area> = [@detail_area(camera)]
+  if has_note { areas.push(@note_area(camera, false)) }
+  if keeps_label { areas.push(@label_by_note(camera)) }
+  areas
+}
+
+// It's to the right of the note in a wide window, and above it in a tall one.
+fn Caption.label_by_note(self, camera: Camera) -> Area {
+  (note, size) = (@note_area(camera, false), Vector(@label_width + 16.0, 26))
+  is_wide = camera.screen.x > camera.screen.y
+  low = if is_wide { Vector(note.high.x, note.low.y) } else { note.low - Vector(0, size.y) }
+  Area { low, high: low + size }
 }
 
 // The subject's words go first, and move to the nearest place that's clear. Any other marvel's stay
@@ -139,7 +160,7 @@ pub fn place_words(
 fn Caption.place_first(self, camera: Camera, edit room: Room, is_corrected: Bool) -> Placement {
   note: Area? = if is_corrected { @note_area(camera, false) } else { none }
   if note is some(area) { room.taken.push(area) }
-  room.taken.push(@detail_area(camera))
-  figure = room.reserve_near(@usual_figure(camera))
-  Placement { note, figure, label: room.reserve_near(@usual_label(camera)) }
+  room.taken.push(@detail_area(camera).grown(6))
+  label = room.reserve_near(@usual_label(camera))
+  Placement { note, label, figure: room.reserve_near(@usual_figure(camera)) }
 }

@@ -3,7 +3,8 @@ import test_tabs
 import ../helpers { captions_of, open_town, ride_by, room_in, windows }
 import ../rules/town { last_sheet }
 
-// These have the longest heading. Half have a warning, and the rest a title of one more line.
+// Each window is measured with the longest heading, with and without a warning. A device that has
+// no narrow face wraps more, so the smallest have a copy whose panels are a line or two taller.
 fn tight_rooms() -> List<Room> {
   tab = open_town("/?sheet=3")
   tab.set_storage_full(true)
@@ -13,17 +14,30 @@ fn tight_rooms() -> List<Room> {
     if has_warning { tab.click("Ring") }
     for (width, height) in windows {
       tab.resize(width, height)
-      var room = room_in(tab)
-      for edit area in room.taken {
-        is_title_block = area.high.x > room.border.high.x and area.high.y > room.border.high.y
-        if is_title_block and not has_warning { area.low.y -= 20.0 }
-      }
-
-      rooms.push(room)
+      rooms.push(room_in(tab))
+      if min(width, height) == 320 { rooms.push(wrapped(room_in(tab), has_warning)) }
     }
   }
 
   rooms
+}
+
+// A marvel that has been corrected has no hearsay, so its title block grows less.
+fn wrapped(take room: Room, has_warning: Bool) -> Room {
+  title_block = copy room.footers[1]
+  for edit area in room.taken {
+    if area == title_block {
+      area.low.y -= if has_warning { 22.0 } else { 38.0 }
+    }
+
+    if area.low.y < room.border.low.y and area.low.x < room.border.low.x { area.high.y = 59.0 }
+    if area == room.remark {
+      area.low.y -= 22.0
+      room.remark = area
+    }
+  }
+
+  room
 }
 
 // Says what's wrong with the words at a stop, if anything is.
