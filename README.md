@@ -7,6 +7,7 @@ You are a correction, on a bicycle. The lie left the bakery ten minutes ago, and
 | Ride | Hold the arrow keys or W, A, S and D, or click or tap where you want to go |
 | Ring the bell | Space |
 | Be led to the next marvel, or toward smaller things | F, or T |
+| Chase the lie | L |
 | See the whole sheet | M |
 | Zoom | + and -, the wheel or a pinch |
 | List your revisions | R |
@@ -17,6 +18,10 @@ The bicycle keeps to the roads. If a key points off a ring road, toward a street
 The four keys in the places of W, A, S and D steer on any layout, whatever they type. So on Colemak, Revisions has only its button.
 
 Apart from steering and zooming, each key has a button too. There are 999 sheets, each with its own layout, and they take turns among three stories: a puddle, a molehill and a slightly large goose. The sheet is in the address, as in `?sheet=3`. A tab remembers each sheet's corrections through a reload, Back and Forward. If the browser won't store a correction, it still happens, and its remark ends "Not saved: a reload will lose this." The next ring that can save stores them all. The bicycle starts from the bakery each time. Choosing a sheet in the dialog, or opening a new tab, lets the rumor out again.
+
+The lie is in town too, in white, on a penny-farthing. It waits by the largest marvel that's still standing, going by the figures as they're written. Among equals it takes the one that F reaches first from the bakery, and once none is standing it waits at the bakery. Stop within earshot and it calls out, once for each visit. Correct its marvel and it gets away to the next largest, which borrows the detail that the old one's label named. Revisions says where it is and counts its escapes. All of that follows from the order of your corrections, so nothing more is saved.
+
+If the device asks for reduced motion, the lie is simply at its new place, the marvels hold still, and a correction fades.
 
 It's written in Stet, whose pages are experimental, and has only been tried in Chromium.
 
@@ -67,6 +72,10 @@ The proofs are about calls that return, and all but three are about the code in 
 - Tested by sampling the canvas's pixels, for all 20 marvels on one sheet of each story: the faint outlines of the marvel and its details, the dashed paths, the truth in the middle, and pencil in the note.
 - Tested on three marvels of the puddle and one of each other story: the words and the number that are written on the canvas.
 
+**The lie is always at the largest marvel still standing. You can always ride to it, and only your bell moves it.**
+
+**Whatever the lie has brought, you can read the words at each stop, and see and tap every marvel on the whole sheet.**
+
 **Corrections last as long as the tab, unless their sheet is chosen afresh.**
 - Proved: a resumed ride has corrected just the marvels in the list that it's given.
 - Checked by the compiler: only the code for choosing a sheet removes its save.
@@ -81,6 +90,7 @@ The proofs are about calls that return, and all but three are about the code in 
 
 **When you're led to a marvel, you can read its label and its size.**
 - Where F or T stops, the view draws back if it must, to show the marvel's newest detail, its dimension line and its note. The label and the figure move to the nearest clear place. The truth at the bakery is treated the same way.
+- A label keeps off the detail that it names, wherever there's room.
 - Any other marvel's label or figure is whole or left out. Its note can run off the screen, and is only left out where it would cover the words of the marvel that you're beside.
 - Tested on all 999 sheets, at every stop, in ten windows from 320 by 568 up, with no marvel corrected and with all of them: the label and the figure have a place inside the border, clear of the panels, the remark, the bicycle, the notes and each other. This supposes wide letters, tries taller panels too in the smallest windows, and doesn't draw them.
 - Tested by test/labels.py, on one sheet of each story in five windows: the words that Chromium draws there are whole and at full size, and the label's leader ends in view.
