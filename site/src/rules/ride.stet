@@ -1,5 +1,7 @@
-// One ride through one town: where the bicycle is, and what its bell has corrected.
+// One ride through one town: where the bicycle is, what its bell has corrected, and where that
+// has left the lie.
 import ./bicycle { Aim, Bicycle }
+import ./lie { Escape, Lie, is_hideout }
 import ./paving { are_open, has_every_street, open_paths, pave, stay_open }
 import ./roads { Roads, keeps_every_road }
 import ./route { Route }
@@ -14,6 +16,7 @@ pub type Ride {
   pub readonly town: Town,
   pub readonly roads: Roads,
   pub readonly bicycle: Bicycle,
+  pub readonly lie: Lie,
   pub readonly aim: Aim = :coast,
   pub readonly seconds: F64 = 0.0,                   // This only drives the animation.
   pub readonly corrected_at: Map<Int, F64> = Map(),  // By plot, in the order that they were rung.
@@ -22,6 +25,21 @@ pub type Ride {
   claim @bicycle.is_on(@roads)
   claim not @corrected_at.has(truth)
   claim are_open(@roads, @town, @corrected_at.keys())
+  // The lie is always at the largest marvel that's still standing.
+  claim is_hideout(@lie.place, @town, @corrected_at.keys())
+  // It only ever left a marvel that had been corrected, and no marvel lends or borrows twice.
+  claim every escape in @lie.escapes {
+    @corrected_at.has(escape.from) and (escape.to == @lie.place or @corrected_at.has(escape.to))
+  }
+  claim every later, escape in @lie.escapes {
+    every earlier in 0..later {
+      @lie.escapes[earlier].from != escape.from and @lie.escapes[earlier].to != escape.to
+    }
+  }
+  // The lie stays where it is for as long as nothing is corrected.
+  claim every method {
+    if @corrected_at.size == (old @corrected_at).size { identical(@lie, old @lie) }
+  }
   // Nothing that a rider does can change the plan, move or close a road, or renumber a revision.
   claim every method {
     identical(@town, old @town)
@@ -33,13 +51,14 @@ pub type Ride {
 pub data Revision { number: Int, plot: Int, note: Text }
 
 pub fn Ride.new(sheet: Sheet) -> Ride {
-  claim result.corrected_at.size == 0
+  claim result.corrected_at.size == 0 and result.lie.escapes.is_empty()
 
   town = Town(sheet)
   roads = pave(town)
   start = roads.corner_at(town.plots[truth].ring_corner(viewpoint))
   bicycle = Bicycle(start, roads.corners[start].exits[1])
-  Ride { town, roads, bicycle }
+  lie = Lie(town)
+  Ride { town, roads, bicycle, lie }
 }
 
 // Starts from the bakery again, with the corrections that an earlier ride made.
@@ -123,6 +142,9 @@ pub fn Ride.ring_bell(edit self) -> List<Int> {
   // New revisions are numbered after the earlier ones.
   claim @corrected_at.keys() == (old @corrected_at).keys() + result
 
+  // The lie only moves if its own marvel is corrected.
+  claim if not result.has(old @lie.place) { identical(@lie, old @lie) }
+
   // The bell never strands the rider, or takes away the outlines that lead to the truth.
   claim keeps_every_road(@roads, old @roads)
   claim identical(@town, old @town) and identical(@bicycle, old @bicycle)
@@ -148,12 +170,21 @@ pub fn Ride.ring_bell(edit self) -> List<Int> {
 fn Ride.correct(edit self, plot: Int) {
   proved require 0 <= plot < @town.plots.size and @is_standing(plot)
   claim @corrected_at.keys() == (old @corrected_at).keys() + [plot]
-  claim identical(self, Ride { ..old self, roads: @roads, corrected_at: @corrected_at })
+  claim identical(self, Ride { ..old self, roads: @roads, corrected_at: @corrected_at, lie: @lie })
+
+  // It's an escape if this was the lie's marvel, and another is still standing.
+  claim if plot != old @lie.place { identical(@lie, old @lie) }
+  claim if plot == old @lie.place and @lie.place != truth {
+    @lie.escapes == old @lie.escapes + [Escape { from: plot, to: @lie.place }]
+  } else {
+    @lie.escapes == old @lie.escapes
+  }
 
   spec before = @roads
   open_paths(edit @roads, @town, plot)
   proof stay_open(@roads, before, @town, @corrected_at.keys())
   @corrected_at[plot] = @seconds
+  if plot == @lie.place { @lie.flee(@town, @corrected_at.keys()) }
 }
 
 pub fn Ride.revisions(self) -> List<Revision> {
