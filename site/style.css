@@ -151,6 +151,7 @@ dialog.schedule {
 }
 
 dialog.schedule h2 { margin-bottom: 0.75rem }
+dialog .record { display: flex; flex-wrap: wrap; column-gap: 0.8rem; color: var(--chalk) }
 td.revised { font: italic 1rem var(--font-hand); color: var(--pencil) }
 
 .stamp {

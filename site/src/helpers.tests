@@ -45,6 +45,14 @@ pub fn figures(tab: BrowserTab) -> List<Text> { tab.texts(css(".title-block dd")
 pub fn tally(tab: BrowserTab) -> Text { figures(tab)[3] }
 pub fn remark(tab: BrowserTab) -> Text { tab.texts(css(".handlebars p")).join("") }
 
+// What Revisions says about the lie.
+pub fn record(tab: BrowserTab) -> Text {
+  tab.press("r")
+  text = tab.texts(css(".record")).join("")
+  tab.press("escape")
+  text
+}
+
 pub fn ride_by(tab: BrowserTab, button: Str) {
   tab.click(button)
   wait(7s)
@@ -58,8 +66,17 @@ pub fn click_at(tab: BrowserTab, x: F64, y: F64) {
 
 // Opens a sheet on which the story's first few marvels have been corrected.
 pub fn open_corrected(sheet: Int, count: Size) -> BrowserTab {
+  open_saved(sheet, List.filled_by(count, i => i + 1))
+}
+
+// Every marvel in F's order, apart from those that are left standing.
+pub fn all_but(standing: [Int]) -> List<Int> {
+  List.filled_by(20, i => i + 1).filter(plot => not standing.has(plot))
+}
+
+pub fn open_saved(sheet: Int, corrected: List<Int>) -> BrowserTab {
   tab = open_town("/?sheet={sheet}")
-  tab.store(:tab, "sheet-{sheet}", json.encode(List.filled_by(count, i => i + 1)))
+  tab.store(:tab, "sheet-{sheet}", json.encode(corrected))
   tab.reload()
   tab
 }

@@ -4,6 +4,7 @@ import extra/data_table
 import widgets/dialog
 import ./rules/measure { measurement }
 import ./rules/ride { Ride }
+import ./rules/spread { truth }
 import ./session
 
 pub data Row { number: Int, was: Text, as_told: Text, note: Text }
@@ -21,6 +22,21 @@ fn rows_of(ride: Ride) -> List<Row> {
   })
 }
 
+fn whereabouts(ride: Ride) -> Text {
+  if ride.lie.place == truth { return "The lie is at the bakery." }
+  "The lie is at: {ride.town.version(ride.lie.place).telling.title}."
+}
+
+view Record(ride: Ride) {
+  <p class="record">
+    <span>{whereabouts(ride)}</span>" "
+    if ride.lie.lender_to(ride.lie.place) is some(lender) {
+      <span>"Borrowed from: {ride.town.version(lender).telling.title}."</span>" "
+    }
+    <span>"Escapes: {ride.lie.escapes.size}."</span>
+  </p>
+}
+
 pub view Schedule(on.close) {
   live columns = [
     data_table.column("number", "No.", sortable: false),
@@ -32,6 +48,7 @@ pub view Schedule(on.close) {
 
   <dialog.Dialog class="schedule" aria-label="Schedule of revisions" on.close={on.close()}>
     <h2>"Schedule of revisions, sheet {session.sheet}"</h2>
+    <Record ride={session.ride}/>
     <data_table.Table
       table={@table}
       label="Revisions"
@@ -43,9 +60,14 @@ pub view Schedule(on.close) {
 }
 
 pub view Stamp(on.next) {
+  live escapes = session.ride.lie.escapes.size
+
   <aside class="stamp" role="alert">
     <strong>"As built"</strong>
     <p class="note">"It was {session.rumor.truth}. Everyone is a little disappointed."</p>
+    <p class="note">
+      if @escapes == 0 { "The lie never got away." } else { "Escapes: {@escapes}." }
+    </p>
     <button on.click={on.next()}>"Hear another rumor"</button>
   </aside>
 }

@@ -112,17 +112,24 @@ pub fn ring() {
   now = @ride.seconds
   @chimes.retain(chime => now - chime.rung_at < 2.0)
   @chimes.push(Chime { position: @ride.position(), reach: @ride.bell_reach(), rung_at: now })
+  hideout = @ride.lie.place
   corrected = @ride.ring_bell()
   is_saved = saves.keep(@ride)
-  show_remark(remark_on(corrected, is_saved))
+  show_remark(remark_on(corrected, hideout, is_saved))
 }
 
-fn remark_on(corrected: [Int], is_saved: Bool) -> Text {
+fn remark_on(corrected: [Int], hideout: Int, is_saved: Bool) -> Text {
   titles = corrected.map(plot => @ride.town.version(plot).telling.title)
   warning = if is_saved { "" } else { " Not saved: a reload will lose this." }
-  if not titles.is_empty() { return "Corrected: {titles.join(". ")}.{warning}" }
+  if not titles.is_empty() { return "Corrected: {titles.join(". ")}.{news_of_lie(hideout)}{warning}" }
   if not @ride.is_in_earshot(@here) { return "Nothing is near enough to hear." }
   if @here == truth { @ride.town.version(truth).telling.note } else { "Already corrected." }
+}
+
+// `hideout` is where the lie was before the ring.
+fn news_of_lie(hideout: Int) -> Str {
+  if @ride.lie.place == hideout { return "" }
+  if @ride.lie.place == truth { " The lie has nowhere left to go." } else { " The lie got away." }
 }
 
 action show_remark(text: Text) {

@@ -1,13 +1,10 @@
 import random
+import ../helpers { all_but }
 import ./measure { measurement }
 import ./ride { Ride }
 import ./town { Sheet, Street, last_sheet }
 
 fn title_at(ride: Ride) -> Text { ride.town.version(ride.lie.place).telling.title }
-
-fn all_but(standing: [Int]) -> List<Int> {
-  List.filled_by(20, i => i + 1).filter(plot => not standing.has(plot))
-}
 
 test "the lie goes from Atlantis to the abyss, and on to the sea with the abyss's own detail" {
   expect title_at(Ride(1)) == "Atlantis" and Ride(1).lie.escapes == []
