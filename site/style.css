@@ -86,6 +86,7 @@ main > header p { max-width: 23rem }
 }
 
 .handlebars button { pointer-events: auto }
+.handlebars button:not(.bell) { width: 7.6rem; padding: 0 0.6rem; white-space: normal; line-height: 1.15 }
 
 .handlebars .note {
   position: absolute;
@@ -174,6 +175,8 @@ td.revised { font: italic 1rem var(--font-hand); color: var(--pencil) }
 
 @media (max-width: 1160px) {
   .tools span { display: none }
+  .handlebars button:not(.bell) { width: 6.2rem; font-size: 0.75rem }
+  .handlebars button:not(.bell) svg { display: none }
 }
 
 @media (max-width: 860px), (max-height: 480px) {
@@ -181,10 +184,13 @@ td.revised { font: italic 1rem var(--font-hand); color: var(--pencil) }
   h1 { font-size: 1.1rem }
   main > header { padding: 0.55rem 0.8rem }
   .handlebars { left: calc(var(--margin) + 0.5rem); bottom: calc(var(--margin) + 0.5rem) }
-  .handlebars button:not(.bell) { width: 6.2rem; white-space: normal; font-size: 0.75rem; line-height: 1.15 }
-  .handlebars button:not(.bell) svg { display: none }
   .title-block { width: 21rem; font-size: 0.9rem }
   .title-block h2 { font-size: 0.95rem }
+}
+
+@media (max-width: 860px) {
+  .handlebars { gap: 0.25rem }
+  .handlebars button:not(.bell) { width: 4.5rem; padding: 0; letter-spacing: 0.03em }
 }
 
 @media (max-width: 660px), (max-height: 480px) {
@@ -198,14 +204,16 @@ td.revised { font: italic 1rem var(--font-hand); color: var(--pencil) }
 @media (max-height: 480px) {
   .title-block.is-brief .subject { display: none }
   .title-block.is-brief dl { border-top: none }
+
+  /* The left is for the lie, which can own up while the stamp is showing. */
+  .stamp { left: auto; right: 1rem }
 }
 
 @media (max-width: 660px) {
   main > header { max-width: calc(100% - 2 * var(--margin) - 13rem) }
   main > header p, main > header .note, .handlebars .note { font-size: 0.85rem }
   h1 { font-size: 0.95rem }
-  .handlebars { gap: 0.25rem }
-  .handlebars button:not(.bell) { width: 5.5rem; padding-inline: 0 }
+  .handlebars button:not(.bell) { width: 3.6rem; font-size: 0.7rem; letter-spacing: 0 }
   button.bell { width: 4rem; height: 4rem; padding: 0 }
   .title-block { width: calc(100% - 17rem) }
 }
@@ -215,6 +223,7 @@ td.revised { font: italic 1rem var(--font-hand); color: var(--pencil) }
   .tools { flex-direction: column }
   .tools button { width: 2.65rem; margin: 0 0 -1px; padding: 0 }
   .handlebars { inset: auto var(--margin) 8.4rem; justify-content: center }
+  .handlebars button:not(.bell) { width: 4.6rem; font-size: 0.75rem; letter-spacing: 0.03em }
   .title-block { left: var(--margin); width: auto }
   .stamp { top: 5.5rem }
 }

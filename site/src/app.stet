@@ -45,6 +45,7 @@ type Action =
   | ring
   | follow_rumor
   | go_smaller
+  | chase_lie
   | toggle_whole_sheet
   | zoom_in
   | zoom_out
@@ -54,6 +55,7 @@ const commands = [
   Command { id: Action.ring, label: "Ring the bell", keys: "space" },
   Command { id: Action.follow_rumor, label: "Follow the rumor", keys: "f" },
   Command { id: Action.go_smaller, label: "Ride toward smaller things", keys: "t" },
+  Command { id: Action.chase_lie, label: "Chase the lie", keys: "l" },
   Command { id: Action.toggle_whole_sheet, label: "See the whole sheet", keys: "m" },
   Command { id: Action.zoom_in, label: "Zoom in", keys: "plus" },
   Command { id: Action.zoom_out, label: "Zoom out", keys: "-" },
@@ -73,6 +75,7 @@ fn run(action: Action) {
     :ring => session.ring()
     :follow_rumor => session.follow_rumor()
     :go_smaller => session.go_smaller()
+    :chase_lie => session.chase_lie()
     :toggle_whole_sheet => session.toggle_whole_sheet()
     :zoom_in => session.magnify(1.25)
     :zoom_out => session.magnify(0.8)
@@ -174,6 +177,7 @@ view Help(on.close) {
       <li>"Ride with the arrow keys or W, A, S and D, or click or tap where you want to go."</li>
       <li>"The bell folds nearby marvels down to actual size. Ringing is optional."</li>
       <li>"To find the truth, ride toward smaller things."</li>
+      <li>"The lie waits by the largest marvel still standing. Chase it, and it will talk."</li>
       <li>"Scroll or pinch to zoom. Do not scale from this drawing."</li>
     </ol>
     <div class="for-keys"><shortcuts.Sheet commands={commands}/></div>

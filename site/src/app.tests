@@ -1,7 +1,7 @@
 import test_tabs { BrowserTab, becomes_true, css, wait }
 import ./helpers {
-  click_at, click_on_sheet, figures, open_corrected, open_town, place, remark, ride_by, tally,
-  warning,
+  all_but, click_at, click_on_sheet, figures, open_corrected, open_saved, open_town, place, remark,
+  ride_by, tally, warning,
 }
 import ./rules/town { Street, Town }
 
@@ -191,6 +191,9 @@ fn expect_panels_apart(tab: BrowserTab, width: Int, height: Int) {
   }
 
   expect not tab.overflows_horizontally(css(".title-block"))
+  for button in ["Smaller things", "Follow the rumor", "Chase the lie"] {
+    expect not tab.overflows_horizontally(button)
+  }
 }
 
 test "the panels keep clear of each other on a phone, either way up" {
@@ -215,23 +218,37 @@ test "the panels and the stamp keep clear of each other in any window from 320 b
   expect_panels_apart_in_any_window(tab)
 }
 
+test "the stamp keeps clear of the lie as it owns up, in any window" {
+  set_time_limit(300s)
+  tab = open_corrected(3, 20)
+  wait(500ms)
+  tab.press("m")
+  wait(1500ms)
+  expect remark(tab).starts_with("The lie:") and tab.is_visible("As built")
+  expect_panels_apart_in_any_window(tab)
+}
+
 test "a warning fits in any window, after the two longest titles that one ring corrects" {
   set_time_limit(300s)
   town = Town(96)
   (start, end) = town.ends_of(Street { from: 11, to: 12 })
-  tab = open_town("/?sheet=96")
+
+  // They're the last two standing, which has the longest news of the lie.
+  tab = open_saved(96, all_but([11, 12]))
   click_on_sheet(tab, town, start.toward(end, 0.5))
   wait(12s)
   tab.set_storage_full(true)
   tab.click("Ring")
   expect_panels_apart_in_any_window(tab)
   expect remark(tab)
-    == "Corrected: A goose that breaks windows. A goose that drives the windmills." + warning
+    == "Corrected: A goose that breaks windows. A goose that drives the windmills."
+      + " The lie has nowhere left to go."
+      + warning
 }
 
 test "a warning fits on a phone while the introduction is still showing" {
   set_time_limit(120s)
-  tab = open_town("/?sheet=3")
+  tab = open_saved(3, each(List<Int>(), all_but([14])))
   tab.set_frame_rate(30)
   tab.set_storage_full(true)
   tab.key_down("down")

@@ -124,6 +124,7 @@ test "each key has the same outcome as its button" {
     ("f", "Follow the rumor"),
     ("space", "Ring"),
     ("t", "Smaller things"),
+    ("l", "Chase the lie"),
     ("m", "Whole sheet"),
     ("r", "Revisions"),
     ("n", "Other rumors"),

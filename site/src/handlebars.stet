@@ -1,4 +1,4 @@
-// The bell, and a button on either side of it that steers.
+// The bell, and the buttons beside it that steer.
 import icons { Icon }
 import ./session
 
@@ -14,5 +14,6 @@ pub view Handlebars() {
     <button disabled={session.is_all_corrected} on.click={session.follow_rumor()}>
       <Icon name={icons.maximize_2}/>"Follow the rumor"
     </button>
+    <button on.click={session.chase_lie()}><Icon name={icons.bike}/>"Chase the lie"</button>
   </div>
 }

@@ -26,8 +26,11 @@ pub var facing = Vector(1, 0)
 pub var chimes: List<Chime> = []
 var magnification = 1.0
 
-// What the last ring came to.
+// What the last ring came to, or what the lie has just called out.
 pub var remark = ""
+
+// Where the lie has called out from, for as long as the bicycle stays in earshot.
+var heard_at: Int? = none
 
 pub live rumor = @ride.town.spread.rumor
 pub live here = @ride.here()
@@ -63,6 +66,7 @@ fn start(wanted: Sheet) {
   @camera = none
   @chimes = []
   @remark = ""
+  @heard_at = none
   @shows_whole_sheet = false
 }
 
@@ -70,6 +74,7 @@ pub fn toggle_whole_sheet() { @shows_whole_sheet = not @shows_whole_sheet }
 
 pub fn advance(seconds: F64, room: Room, captions: [Caption]) {
   @ride.advance(seconds)
+  listen_for_lie()
   @facing = @facing.toward(@ride.bicycle.heading(@ride.roads), min(1.0, 14.0 * seconds))
   target = if @shows_whole_sheet {
     Camera.over(@ride.town, room)
@@ -78,6 +83,17 @@ pub fn advance(seconds: F64, room: Room, captions: [Caption]) {
   }
 
   @camera = @camera?.eased_toward(target, seconds) else target
+}
+
+// It calls out once for each visit, and never interrupts a ring's remark.
+fn listen_for_lie() {
+  hideout = @ride.lie.place
+  if not @ride.is_in_earshot(hideout) {
+    @heard_at = none
+  } else if @heard_at != hideout and @ride.is_stopped() and @remark.is_empty() {
+    @heard_at = hideout
+    show_remark("The lie: {@rumor.call_at(@ride.town.version(hideout).telling.stage)}")
+  }
 }
 
 pub fn head(heading: Vector) {
@@ -97,6 +113,13 @@ pub fn follow_rumor() {
 pub fn go_smaller() {
   source = @ride.town.version(@here).source
   @ride.visit(source)
+}
+
+// The lie is met close up, where a finished sheet's stamp can't hide it.
+pub fn chase_lie() {
+  hideout = @ride.lie.place
+  @ride.visit(hideout)
+  @shows_whole_sheet = false
 }
 
 pub fn magnify(factor: F64) {

@@ -158,7 +158,7 @@ test "the whole sheet shows every marvel in any window, and each can be tapped" 
   for (width, height) in windows {
     camera = settle(tab, width, height)
     expect (width, height, hidden(ride.town, reaches, camera, Viewport(tab))) == (width, height, [])
-    expect missed(ride, camera) == [] and tab.count(css("button")) == 8
+    expect missed(ride, camera) == [] and tab.count(css("button")) == 9
   }
 }
 

@@ -121,6 +121,9 @@ pub fn Ride.steer(edit self, take aim: Aim) {
 pub fn Ride.go_to(edit self, point: Vector) { @steer(:follow(Route(@roads, point))) }
 pub fn Ride.visit(edit self, plot: Int) { @go_to(@town.plots[plot].ring_corner(viewpoint)) }
 
+// A bicycle that's coasting slows down for ever, so a crawl counts as a stop.
+pub fn Ride.is_stopped(self) -> Bool { @aim is not :follow(_) and @bicycle.speed < 1.0 }
+
 // Whether the bicycle has stopped where a guided ride leaves it.
 pub fn Ride.is_at_viewpoint(self) -> Bool {
   @aim is :coast and @position().distance_to(@town.plots[@here()].ring_corner(viewpoint)) < 1.0

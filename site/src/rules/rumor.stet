@@ -36,6 +36,15 @@ pub fn Rumor.story(self) -> List<Telling> {
   }
 }
 
+// What the lie calls out, beside a marvel of that stage or at the bakery.
+pub fn Rumor.call_at(self, stage: Stage) -> Text {
+  match self {
+    :puddle => puddle.calls[stage]
+    :molehill => molehill.calls[stage]
+    :goose => goose.calls[stage]
+  }
+}
+
 // About how large the thing is said to be at each stage, in centimeters.
 pub fn Rumor.size_at(self, stage: Stage) -> Int {
   sizes = match self {

@@ -25,6 +25,15 @@ pub type Detail =
   | mayor
   | emperor
 
+// What the lie calls out at each stage. At the bakery, it owns up.
+pub const calls: List<Text> = [
+  "All right. I made it up. It was only a goose.",
+  "It was bigger before you came. It's crouching.",
+  "I measured it myself, from a safe distance.",
+  "And I'm told that it's only a gosling.",
+  "You should see the gander.",
+]
+
 pub const story: List<Telling> = [
   Telling {
     stage: 0,

@@ -25,6 +25,15 @@ pub type Detail =
   | works
   | pyramids
 
+// What the lie calls out at each stage. At the bakery, it owns up.
+pub const calls: List<Text> = [
+  "All right. I made it up. It was a molehill.",
+  "It comes up to my hat, and I'm on a bicycle.",
+  "I had to get off and push.",
+  "I'd say more, but the air is so thin.",
+  "And that's only the part above the ground.",
+]
+
 pub const story: List<Telling> = [
   Telling {
     stage: 0,

@@ -25,6 +25,15 @@ pub type Detail =
   | pirates
   | archipelago
 
+// What the lie calls out at each stage. At the bakery, it owns up.
+pub const calls: List<Text> = [
+  "All right. I made it up. It was a puddle.",
+  "It's a pond at the very least. Feel my sock.",
+  "I only said that you couldn't jump it.",
+  "It has tides now. I've seen the tables.",
+  "And this is it in a dry year.",
+]
+
 pub const story: List<Telling> = [
   Telling {
     stage: 0,
