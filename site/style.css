@@ -152,6 +152,7 @@ dialog.schedule {
 }
 
 dialog.schedule h2 { margin-bottom: 0.75rem }
+dialog.schedule footer { position: sticky; bottom: 0; z-index: 2 }
 dialog .record { display: flex; flex-wrap: wrap; column-gap: 0.8rem; color: var(--chalk) }
 td.revised { font: italic 1rem var(--font-hand); color: var(--pencil) }
 
@@ -167,11 +168,12 @@ td.revised { font: italic 1rem var(--font-hand); color: var(--pencil) }
   background: var(--panel);
   text-align: center;
   rotate: -5deg;
-  animation: stamp 0.25s 0.8s backwards;
+  animation: ink 0.25s 0.8s backwards, stamp 0.25s 0.8s; /* It's measured while it waits. */
 }
 
 .stamp strong { color: var(--pencil); font-size: 2.3rem; letter-spacing: 0.12em; text-transform: uppercase }
-@keyframes stamp { from { opacity: 0; scale: 2 } }
+@keyframes ink { from { opacity: 0 } }
+@keyframes stamp { from { scale: 2 } }
 
 @media (max-width: 1160px) {
   .tools span { display: none }
@@ -190,7 +192,7 @@ td.revised { font: italic 1rem var(--font-hand); color: var(--pencil) }
 
 @media (max-width: 860px) {
   .handlebars { gap: 0.25rem }
-  .handlebars button:not(.bell) { width: 4.5rem; padding: 0; letter-spacing: 0.03em }
+  .handlebars button:not(.bell) { width: 4.5rem; padding: 0 0.2rem; letter-spacing: 0.03em }
 }
 
 @media (max-width: 660px), (max-height: 480px) {

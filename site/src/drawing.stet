@@ -74,6 +74,7 @@ fn animate(canvas: HTMLCanvasElement) {
       Pen { context, camera, pixel_ratio },
       session.ride,
       session.facing,
+      session.lie,
       session.chimes,
       Viewing { room, subject: session.subject, is_whole_sheet: session.shows_whole_sheet },
     )
@@ -89,7 +90,7 @@ fn room_on(screen: Vector) -> Room? {
   footers = [".handlebars", ".title-block"].filter_map(area_of)
   remark = area_of(".handlebars .note:not(:empty)")
   taken = footers + [top, tools] + [remark, inset_area(screen)].filter_map(area => area)
-  Room { screen, border: try area_of(".border"), taken, footers, remark }
+  Room { screen, border: try area_of(".border"), taken, footers, remark, stamp: area_of(".stamp") }
 }
 
 fn area_of(selector: Str) -> Area? {

@@ -114,18 +114,27 @@ fn area_of(box: BoundingBox) -> Area {
   Area { low: Vector(box.x, box.y), high: Vector(box.x + box.width, box.y + box.height) }
 }
 
+fn area_if_shown(tab: BrowserTab, target: Str) -> Area? {
+  if tab.is_visible(target) { area_of(tab.bounding_box(target)) } else { none }
+}
+
+pub fn box_of(area: Area) -> BoundingBox {
+  size = area.high - area.low
+  BoundingBox { x: area.low.x, y: area.low.y, width: size.x, height: size.y }
+}
+
 // The room that the page has for its drawing, for a test that has to work out the page's camera.
 pub fn room_in(tab: BrowserTab) -> Room {
   screen = area_of(tab.bounding_box(css("canvas"))).high
   header = area_of(tab.bounding_box(css("main > header")))
   top = Area { ..header, high: Vector(screen.x, header.high.y) }
   footers = tab.bounding_boxes(css(".handlebars, .title-block")).map(area_of)
-  note = css(".handlebars .note:not(:empty)")
-  remark: Area? = if tab.is_visible(note) { area_of(tab.bounding_box(note)) } else { none }
+  remark = area_if_shown(tab, css(".handlebars .note:not(:empty)"))
   taken = footers
     + [top, area_of(tab.bounding_box(css(".tools")))]
     + [remark, inset_area(screen)].filter_map(area => area)
-  Room { screen, border: area_of(tab.bounding_box(css(".border"))), taken, footers, remark }
+  stamp = area_if_shown(tab, css(".stamp"))
+  Room { screen, border: area_of(tab.bounding_box(css(".border"))), taken, footers, remark, stamp }
 }
 
 // A test can't measure words, so these letters are wider than in any of the faces that the page

@@ -106,3 +106,14 @@ test "a save from before the lie came to town is followed, until its sheet is ch
   tab.click("Open that sheet")
   expect record(tab) == "The lie is at: Atlantis. Escapes: 0."
 }
+
+test "the record shows above a long list on a phone, either way up" {
+  set_time_limit(120s)
+  (width, height) = each((320, 568), (568, 320))
+  tab = open_corrected(1, 19)
+  tab.resize(width, height)
+  tab.press("r")
+  wait(1s)
+  (dialog, lines) = (tab.bounding_box(css("dialog")), tab.bounding_box(css(".record")))
+  expect dialog.y < lines.y and lines.y + lines.height < tab.bounding_box("Keep riding").y
+}

@@ -6,6 +6,7 @@ import ./bell_sound
 import ./paint/revisions { Chime }
 import ./paint/captions { Caption, view_of }
 import ./paint/room { Room }
+import ./rules/fugitive { Fugitive }
 import ./rules/ride { Ride }
 import ./rules/spread { truth }
 import ./rules/vector { Vector }
@@ -15,6 +16,7 @@ import ./saves
 pub live sheet: Sheet = sheet_in_address() else 1
 
 pub var ride = ride_on_load()
+pub var lie = Fugitive(@ride)
 pub var shows_whole_sheet = false
 
 // It's none until the first frame, which shows the start at once.
@@ -63,6 +65,7 @@ task follow_back_and_forward {
 
 fn start(wanted: Sheet) {
   @ride = saves.load(wanted)
+  @lie = Fugitive(@ride)
   @camera = none
   @chimes = []
   @remark = ""
@@ -74,6 +77,7 @@ pub fn toggle_whole_sheet() { @shows_whole_sheet = not @shows_whole_sheet }
 
 pub fn advance(seconds: F64, room: Room, captions: [Caption]) {
   @ride.advance(seconds)
+  @lie.advance(@ride, seconds)
   listen_for_lie()
   @facing = @facing.toward(@ride.bicycle.heading(@ride.roads), min(1.0, 14.0 * seconds))
   target = if @shows_whole_sheet {
@@ -137,6 +141,7 @@ pub fn ring() {
   @chimes.push(Chime { position: @ride.position(), reach: @ride.bell_reach(), rung_at: now })
   hideout = @ride.lie.place
   corrected = @ride.ring_bell()
+  @lie.hear_bell(@ride)
   is_saved = saves.keep(@ride)
   show_remark(remark_on(corrected, hideout, is_saved))
 }
@@ -144,7 +149,10 @@ pub fn ring() {
 fn remark_on(corrected: [Int], hideout: Int, is_saved: Bool) -> Text {
   titles = corrected.map(plot => @ride.town.version(plot).telling.title)
   warning = if is_saved { "" } else { " Not saved: a reload will lose this." }
-  if not titles.is_empty() { return "Corrected: {titles.join(". ")}.{news_of_lie(hideout)}{warning}" }
+  if not titles.is_empty() {
+    return "Corrected: {titles.join(". ")}.{news_of_lie(hideout)}{warning}"
+  }
+
   if not @ride.is_in_earshot(@here) { return "Nothing is near enough to hear." }
   if @here == truth { @ride.town.version(truth).telling.note } else { "Already corrected." }
 }

@@ -2,9 +2,14 @@
 import test_tabs { BoundingBox, BrowserTab, css, wait }
 import ./art/frame { Frame, to_paper }
 import ./art/marvel { Marvel }
-import ./helpers { Unwritten, Viewport, camera_shown, click_at, open_town, place, room_in, windows }
+import ./helpers {
+  Unwritten, Viewport, box_of, camera_shown, click_at, open_corrected, open_town, place, room_in,
+  windows,
+}
 import ./paint/camera { Camera }
 import ./paint/lettering { Words }
+import ./paint/liar { liar_area }
+import ./paint/room { Area }
 import ./rules/paving { ring_road }
 import ./rules/plot { road_width }
 import ./rules/ride { Ride }
@@ -92,6 +97,19 @@ fn hidden(town: Town, reaches: [List<Vector>], camera: Camera, viewport: Viewpor
   })
 }
 
+// The plots at which a waiting lie wouldn't show in full, would stand over a marvel's middle, or
+// would have stepped over 12 pixels from its ring road.
+fn bad_hideouts(town: Town, camera: Camera, viewport: Viewport) -> List<Int> {
+  middles = town.plots[1..].map(plot => Area.around(camera.pixel_of(plot.center), Vector {}))
+  town.plot_indexes().filter(index => {
+    lie = liar_area(camera, town, index)
+    not viewport.shows(box_of(lie))
+      or middles.any(middle => lie.grown(-2).overlaps(middle))
+      or not ring_road(town.plots[index])
+        .any(corner => lie.grown(10).overlaps(Area.around(camera.pixel_of(corner), Vector {})))
+  })
+}
+
 // A corrected enormity has a word written by it, which tells the test where the camera is.
 fn open_whole_sheet(sheet: Int) -> BrowserTab {
   tab = open_town("/?sheet={sheet}")
@@ -134,7 +152,25 @@ test "all 999 sheets fit what the panels leave of any window" {
   for sheet in first..=last_sheet by 3 {
     town = Town(sheet)
     for (room, viewport) in layouts {
-      expect (sheet, hidden(town, reaches, Camera.over(town, room), viewport)) == (sheet, [])
+      camera = Camera.over(town, room)
+      expect (sheet, hidden(town, reaches, camera, viewport)) == (sheet, [])
+      expect (sheet, room.screen, bad_hideouts(town, camera, viewport)) == (sheet, room.screen, [])
+    }
+  }
+}
+
+test "on all 999 finished sheets, the stamp doesn't hide the lie" {
+  set_time_limit(600s)
+  first = each(1, 2, 3)
+  tab = open_corrected(first, 20)
+  wait(6s)
+  for (width, height) in windows {
+    tab.resize(width, height)
+    (room, stamp) = (room_in(tab), tab.bounding_box(css(".stamp")))
+    for sheet in first..=last_sheet by 3 {
+      town = Town(sheet)
+      lie = box_of(liar_area(Camera.over(town, room), town, 0))
+      expect (sheet, width, height, stamp.overlaps(lie)) == (sheet, width, height, false)
     }
   }
 }

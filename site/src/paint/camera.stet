@@ -2,8 +2,10 @@
 import ../art/frame { Frame, tilt, to_ground, to_paper }
 import ../rules/plot { Plot, road_width, verge }
 import ../rules/ride { Ride, grandeur_at }
+import ../rules/spread { truth }
 import ../rules/town { Town }
 import ../rules/vector { Vector }
+import ./liar { liar_area, usual_liar_area }
 import ./room { Area, Room }
 
 pub data Camera {
@@ -46,8 +48,19 @@ pub fn Camera.keeping_above(self, panels: [Area], ground: Vector) -> Camera {
   Camera { ..self, focus: @focus - Vector(0, lift / @zoom) }
 }
 
-// Shows the whole town, with every marvel in the clear.
+// Shows the whole town, with every marvel in the clear, and the lie too, wherever it waits.
 pub fn Camera.over(town: Town, room: Room) -> Camera {
+  camera = Camera.fitting(town, room)
+
+  // A finished sheet has the lie at its bakery, and moves aside if the stamp would hide that.
+  if room.stamp is some(stamp) and stamp.overlaps(liar_area(camera, town, truth)) {
+    return Camera.fitting(town, Room { ..room, taken: room.taken + [stamp] })
+  }
+
+  camera
+}
+
+fn Camera.fitting(town: Town, room: Room) -> Camera {
   var paper = Area.around(Vector {}, Vector {})
   extents = town.plots.map(plot => extent_of(plot, town.spread.rumor.is_tall))
   for extent in extents { paper = paper.joined(extent) }
@@ -56,7 +69,8 @@ pub fn Camera.over(town: Town, room: Room) -> Camera {
   zoom = 0.94 * min(room.screen.x / size.x, room.screen.y / size.y)
   Camera { focus: paper.middle(), zoom, screen: room.screen }.making_room(
     room,
-    camera => extents.map(extent => camera.pixels_of(extent)),
+    camera => town.plot_indexes()
+      .map(i => camera.pixels_of(extents[i]).joined(usual_liar_area(camera, town, i))),
   )
 }
 

@@ -7,6 +7,7 @@ import ../rules/spread { truth }
 import ../rules/vector { Vector }
 import ./camera { Camera }
 import ./cyclist { cyclist_area }
+import ./liar { liar_area }
 import ./revisions { note_area }
 import ./room { Area, Room }
 
@@ -72,12 +73,22 @@ pub fn view_of(ride: Ride, captions: [Caption], room: Room, magnification: F64) 
   var roomy = captions[plot].drawn_back(usual, ride, room)
 
   // A note in the middle of a small window can leave too little on either side for the label.
-  if place_words(ride, captions, plot, roomy, room)[plot].label is none {
-    roomy = captions[plot].drawn_back(usual, ride, room, keeps_label: true)
+  for side in Side.all {
+    if captions[plot].fits(roomy, ride, captions, room) { break }
+    roomy = captions[plot].drawn_back(usual, ride, room, label_side: side)
   }
 
   if roomy == usual { return following(ride, room, magnification) }
   roomy.magnified(magnification, ride.position())
+}
+
+// Whether the view has left room for all that's essential at a stop, and for its words.
+fn Caption.fits(self, camera: Camera, ride: Ride, captions: [Caption], room: Room) -> Bool {
+  plot = ride.here()
+  Placement { label, figure, .. } = place_words(ride, captions, plot, camera, room)[plot]
+  label is not none
+    and figure is not none
+    and @essentials(camera, ride, plot, none).all(area => room.is_clear(area))
 }
 
 fn following(ride: Ride, room: Room, magnification: F64) -> Camera {
@@ -90,30 +101,56 @@ fn Caption.drawn_back(
   usual: Camera,
   ride: Ride,
   room: Room,
-  keeps_label: Bool = false,
+  label_side: Side? = none,
 ) -> Camera {
-  has_note = ride.here() != truth
+  plot = ride.here()
   usual
     .making_room(room.without_remark(), camera => {
       line = Area.around(@middle_of_line(camera), Vector(4, 4))
-      @essentials(camera, has_note, keeps_label) + [cyclist_area(camera, ride), line]
+      @essentials(camera, ride, plot, label_side) + [cyclist_area(camera, ride), line]
     })
-    .making_room(room, camera => @essentials(camera, has_note, keeps_label))
+    .making_room(room, camera => @essentials(camera, ride, plot, label_side))
 }
 
-// The note has its place kept for it before it's written.
-fn Caption.essentials(self, camera: Camera, has_note: Bool, keeps_label: Bool) -> List<Area> {
+// The note has its place kept for it before it's written, unless the lie needs the room.
+fn Caption.essentials(
+  self,
+  camera: Camera,
+  ride: Ride,
+  plot: Int,
+  label_side: Side?,
+) -> List<Area> {
   var areas: List<Area> = [@detail_area(camera)]
-  if has_note { areas.push(@note_area(camera, false)) }
-  if keeps_label { areas.push(@label_by_note(camera)) }
+  if ride.lie.place == plot {
+    areas.push(liar_area(camera, ride.town, plot))
+  } else if is_lie_leaving(ride, plot) {
+    // Its ring road bends out this far to the east.
+    areas.push(
+      liar_area(camera, ride.town, plot).moved(Vector(0.3 * @plot.radius * camera.zoom, 0))
+    )
+  } else if plot != truth {
+    areas.push(@note_area(camera, false))
+  }
+
+  if label_side is some(side) { areas.push(@label_by_note(camera, side)) }
   areas
 }
 
-// It's to the right of the note in a wide window, and above it in a tall one.
-fn Caption.label_by_note(self, camera: Camera) -> Area {
+// The view waits to see it off, and still has time to move before the note is written.
+fn is_lie_leaving(ride: Ride, plot: Int) -> Bool {
+  rung_at = ride.corrected_at.get(plot) else return false
+  has_left = ride.lie.place == truth or ride.lie.lender_to(ride.lie.place) == plot
+  has_left and ride.seconds - rung_at < 1.25
+}
+
+type Side = right | left
+
+// It's to one side of the note in a wide window, and above it in a tall one.
+fn Caption.label_by_note(self, camera: Camera, side: Side) -> Area {
   (note, size) = (@note_area(camera, false), Vector(@label_width + 16.0, 26))
   is_wide = camera.screen.x > camera.screen.y
-  low = if is_wide { Vector(note.high.x, note.low.y) } else { note.low - Vector(0, size.y) }
+  x = if side == :right { note.high.x } else { note.low.x - size.x }
+  low = if is_wide { Vector(x, note.low.y) } else { note.low - Vector(0, size.y) }
   Area { low, high: low + size }
 }
 
@@ -129,13 +166,21 @@ pub fn place_words(
   // Words would flicker if they gave way to a passing bicycle.
   if ride.aim is :coast { room.taken.push(cyclist_area(camera, ride)) }
 
+  // The lie only gives way to the words of a marvel that isn't its own.
+  lie = liar_area(camera, ride.town, ride.lie.place)
+  if ride.lie.place == subject { room.taken.push(lie) }
+
   var placements = List.filled(captions.size, Placement {})
   if subject is some(plot) {
-    placements[plot] = captions[plot].place_first(camera, edit room, ride.corrected_at.has(plot))
+    placements[plot] =
+      captions[plot].place_first(camera, edit room, ride.corrected_at.has(plot), lie)
   }
 
-  // Another marvel's note may run off the screen, but it mustn't cover the subject's words.
-  first = placements.flat_map(placement => placement.areas())
+  room.taken.push(lie)
+
+  // Another marvel's note may run off the screen, but it mustn't cover the subject's words or the
+  // lie.
+  first = placements.flat_map(placement => placement.areas()) + [lie]
   for plot, _ in ride.corrected_at {
     note = captions[plot].note_area(camera, camera.is_far_off())
     if plot == subject or first.any(area => area.overlaps(note)) { continue }
@@ -157,10 +202,16 @@ pub fn place_words(
   placements
 }
 
-fn Caption.place_first(self, camera: Camera, edit room: Room, is_corrected: Bool) -> Placement {
+fn Caption.place_first(
+  self,
+  camera: Camera,
+  edit room: Room,
+  is_corrected: Bool,
+  lie: Area,
+) -> Placement {
   note: Area? = if is_corrected { @note_area(camera, false) } else { none }
   if note is some(area) { room.taken.push(area) }
   room.taken.push(@detail_area(camera).grown(6))
-  label = room.reserve_near(@usual_label(camera))
-  Placement { note, label, figure: room.reserve_near(@usual_figure(camera)) }
+  label = room.reserve_near(@usual_label(camera), [lie])
+  Placement { note, label, figure: room.reserve_near(@usual_figure(camera), [lie]) }
 }

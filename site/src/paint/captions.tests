@@ -1,12 +1,13 @@
 // These lay out the words for all 999 sheets, among panels that were measured on the page.
 import test_tabs
-import ../helpers { captions_of, open_town, ride_by, room_in, windows }
+import ../helpers { all_but, captions_of, open_saved, open_town, ride_by, room_in, windows }
 import ../rules/town { last_sheet }
 
-// Each window is measured with the longest heading, with and without a warning. A device that has
-// no narrow face wraps more, so the smallest have a copy whose panels are a line or two taller.
+// Each window is measured with the longest heading, with and without a warning that follows the
+// longest news of the lie. A device that has no narrow face wraps more, so the smallest have a copy
+// whose panels are a line or two taller.
 fn tight_rooms() -> List<Room> {
-  tab = open_town("/?sheet=3")
+  tab = open_saved(3, all_but([1]))
   tab.set_storage_full(true)
   ride_by(tab, "Follow the rumor")
   var rooms = List<Room>()
@@ -68,6 +69,14 @@ fn fault_at(ride: Ride, captions: [Caption], room: Room) -> Str? {
     if others.any(other => other.overlaps(area)) { return "a label or a figure isn't clear" }
   }
 
+  lie = liar_area(camera, ride.town, ride.lie.place)
+  if ride.lie.place == plot {
+    if lie.joined(room.border) != room.border { return "the lie is over the border" }
+    if (room.taken + words + notes + [bicycle]).any(other => other.overlaps(lie)) {
+      return "the lie is covered"
+    }
+  }
+
   if own.note is some(note) and notes.count(other => other.overlaps(note)) > 1 {
     return "another note is over this one"
   }
@@ -96,6 +105,56 @@ test "at every stop the marvel's words are placed, and all words are in the clea
         faults = [fault_at(standing, captions, room), fault_at(corrected, captions, room)]
         stop = "plot {plot} of sheet {sheet}, at {room.screen.x} by {room.screen.y}"
         expect faults.filter_map(fault => "{try fault}, on {stop}") == []
+      }
+    }
+  }
+}
+
+test "wherever the lie waits it's in full view, and so are the words, then and after"
+    with test_tabs {
+  set_time_limit(900s)
+  rooms = tight_rooms()
+  for sheet in 1..=last_sheet {
+    var ride = Ride(sheet)
+    captions = captions_of(ride.town)
+    for _ in 0..=20 {
+      plot = ride.lie.place
+      ride_to(edit ride, plot)
+      var rung = ride
+      _ = rung.ring_bell()
+      rung.advance(2.0)
+      for room in rooms {
+        faults = [fault_at(ride, captions, room), fault_at(rung, captions, room)]
+        stop = "plot {plot} of sheet {sheet}, at {room.screen.x} by {room.screen.y}"
+        expect faults.filter_map(fault => "{try fault}, on {stop}") == []
+      }
+
+      ride = rung
+    }
+  }
+}
+
+test "at its stops, the lie is larger on the screen at each stage" with test_tabs {
+  set_time_limit(300s)
+  rooms = tight_rooms()
+  for sheet in 1..=30 {
+    var ride = Ride(sheet), stops = List<Ride>()
+    captions = captions_of(ride.town)
+    for _ in 0..=20 {
+      hideout = ride.lie.place
+      ride_to(edit ride, hideout)
+      stops.push(ride)
+      _ = ride.ring_bell()
+    }
+
+    for room in rooms {
+      sizes = stops.map(stop => {
+        lie = liar_area(view_of(stop, captions, room, 1), stop.town, stop.lie.place)
+        (stop.town.version(stop.lie.place).telling.stage, lie.high.y - lie.low.y)
+      })
+
+      for (stage, height) in sizes {
+        expect sizes.all(other => other.0 >= stage or other.1 < height)
       }
     }
   }

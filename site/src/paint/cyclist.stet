@@ -41,18 +41,18 @@ pub fn draw_cyclist(pen: Pen, ride: Ride, facing: Vector, basket: Stencil, is_wh
 }
 
 // The figure is drawn from the side, and this turns it to face along the road.
-type Pose { ahead: Vector }
+pub type Pose { ahead: Vector }
 
 // It's never shown quite head on, when a bicycle is only a line.
-fn Pose.new(facing: Vector) -> Pose {
+pub fn Pose.new(facing: Vector) -> Pose {
   Pose { ahead: Vector(facing.x + 0.55.copysign(facing.x), facing.y).direction() }
 }
 
-fn Pose.at(self, side_view: Vector, left: F64 = 0.0) -> Vector {
+pub fn Pose.at(self, side_view: Vector, left: F64 = 0.0) -> Vector {
   to_paper(@ahead * side_view.x + @ahead.turned_left() * left, height: side_view.y)
 }
 
-fn Pose.line(self, points: [(F64, F64)], left: F64 = 0.0) -> Text {
+pub fn Pose.line(self, points: [(F64, F64)], left: F64 = 0.0) -> Text {
   through(points.map(((x, y)) => @at(Vector(x, y), left: left)))
 }
 

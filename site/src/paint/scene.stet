@@ -1,6 +1,7 @@
 // Draws a whole frame, from the paper up.
 import browser
 import ../art/frame { Frame }
+import ../rules/fugitive { Fugitive }
 import ../rules/plot { Plot }
 import ../rules/ride { Ride }
 import ../rules/town { Sheet, Town }
@@ -9,6 +10,7 @@ import ./annotations { draw_dimension, draw_leader }
 import ./captions { Caption, Placement, place_words }
 import ./cyclist { draw_cyclist }
 import ./exhibit { Exhibit }
+import ./liar { draw_liar, liar_area }
 import ./pen { Pen, Stencil }
 import ./room { Room }
 import ./inset { draw_inset }
@@ -48,21 +50,26 @@ pub fn Scene.draw(
   pen: Pen,
   ride: Ride,
   facing: Vector,
+  lie: Fugitive,
   chimes: [Chime],
   viewing: Viewing,
 ) {
   pen.context.line_join = :bevel
   @backdrop.draw(pen)
-  draw_street_names(pen, ride.town)
+  draw_street_names(pen, ride.town, liar_area(pen.camera, ride.town, ride.lie.place))
   for plot in ride.town.plot_indexes().sorted_by(i => -ride.town.plots[i].center.y) {
     @draw_marvel(pen, ride, plot)
   }
 
+  if not viewing.is_whole_sheet { draw_liar(pen, lie, ride) }
   @annotate(pen, ride, viewing)
   for chime in chimes { draw_chime(pen, chime, ride.seconds) }
 
   if ride.aim is :follow(route) { draw_destination(pen, route.stop) }
   draw_cyclist(pen, ride, facing, @basket, viewing.is_whole_sheet)
+
+  // From that far off, a bicycle at the same marvel would hide it.
+  if viewing.is_whole_sheet { draw_liar(pen, lie, ride) }
   draw_inset(pen, @basket)
 }
 

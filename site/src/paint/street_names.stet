@@ -5,6 +5,7 @@ import ../rules/spread { truth }
 import ../rules/vector { Vector }
 import ./lettering { Lettering }
 import ./pen { Pen }
+import ./room { Area }
 
 const names: List<Text> = [
   "HEARSAY LANE", "APPARENTLY ST", "THEY SAY WAY", "UPPER ESTIMATE", "HONESTLY HILL",
@@ -15,7 +16,8 @@ const names: List<Text> = [
 
 const paint = Lettering { size: 10.0, color: "#b4c9ea", background: "transparent" }
 
-pub fn draw_street_names(pen: Pen, town: Town) {
+// A name is left out if the lie would stand on it.
+pub fn draw_street_names(pen: Pen, town: Town, lie: Area) {
   if pen.camera.zoom < 0.7 { return }
 
   // The streets from the bakery are too short for names. The names run out at the cross streets,
@@ -28,14 +30,18 @@ pub fn draw_street_names(pen: Pen, town: Town) {
       names[(i + town.sheet) % names.size],
       pen.camera.pixel_of(start),
       pen.camera.pixel_of(end),
+      lie,
     )
   }
 }
 
-fn write_along(pen: Pen, name: Str, start: Vector, end: Vector) {
+fn write_along(pen: Pen, name: Str, start: Vector, end: Vector, lie: Area) {
   is_leftward = end.x < start.x
   text = if is_leftward { "← {name}" } else { "{name} →" }
-  if paint.width_of(pen.context, text) > start.distance_to(end) { return }
+  width = paint.width_of(pen.context, text)
+  (middle, half) = (start.toward(end, 0.5), (end - start).direction() * (width / 2.0))
+  gap = lie.middle().nearest_on_line(middle - half, middle + half).distance_to(lie.middle())
+  if width > start.distance_to(end) or gap < lie.middle().distance_to(lie.high) + 6.0 { return }
   angle = (end - start).angle() + if is_leftward { pi } else { 0.0 }
-  paint.write(pen, text, start.toward(end, 0.5), angle: angle)
+  paint.write(pen, text, middle, angle: angle)
 }

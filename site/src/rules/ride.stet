@@ -84,11 +84,12 @@ pub fn Ride.resumed(sheet: Sheet, corrected: [Int]) -> Ride {
 // The farther out, the larger everything is. The bicycle's speed, the bell's reach and the view
 // all grow by this factor, so that a sea doesn't take all day.
 pub fn grandeur_at(point: Vector) -> F64 { min(1.0 + point.length() / 1150.0, 2.65) }
+pub fn top_speed_at(point: Vector) -> F64 { 120.0 * grandeur_at(point) }
 
 pub fn Ride.position(self) -> Vector { @bicycle.position(@roads) }
 pub fn Ride.here(self) -> Int { @town.nearest_plot(@position()) }
 pub fn Ride.bell_reach(self) -> F64 { 58.0 * grandeur_at(@position()) }
-fn Ride.top_speed(self) -> F64 { 120.0 * grandeur_at(@position()) }
+fn Ride.top_speed(self) -> F64 { top_speed_at(@position()) }
 
 pub fn Ride.is_standing(self, plot: Int) -> Bool { plot != truth and not @corrected_at.has(plot) }
 
