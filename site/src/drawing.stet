@@ -2,9 +2,10 @@
 import browser
 import page
 import extra/gestures
+import ./art/area { Area }
 import ./paint/inset { inset_area }
 import ./paint/pen { Pen }
-import ./paint/room { Area, Room }
+import ./paint/room { Room }
 import ./paint/scene { Scene, Viewing }
 import ./rules/ride { Ride }
 import ./rules/vector { Vector }

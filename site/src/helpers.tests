@@ -1,12 +1,13 @@
 import json
 import test_tabs { BoundingBox, BrowserTab, css, open_tab, wait }
+import ./art/area { Area }
 import ./art/marvel { Marvel }
 import ./paint/camera { Camera }
 import ./paint/captions { Caption }
 import ./paint/inset { inset_area }
 import ./paint/lettering { Inscription, Words }
 import ./paint/pen { Pen }
-import ./paint/room { Area, Room }
+import ./paint/room { Room }
 import ./rules/town { Town }
 import ./rules/vector { Vector }
 

@@ -1,5 +1,6 @@
 // These compare what each marvel's own lines take up with the boxes of the page's panels.
 import test_tabs { BoundingBox, BrowserTab, css, wait }
+import ./art/area { Area }
 import ./art/frame { Frame, to_paper }
 import ./art/marvel { Marvel }
 import ./helpers {
@@ -9,7 +10,6 @@ import ./helpers {
 import ./paint/camera { Camera }
 import ./paint/lettering { Words }
 import ./paint/liar { liar_area }
-import ./paint/room { Area }
 import ./rules/paving { ring_road }
 import ./rules/plot { road_width }
 import ./rules/ride { Ride }

@@ -1,11 +1,11 @@
 // A draftsman's lines. Their points are given in pixels.
 import browser
+import ../art/area { Area }
 import ../art/marvel { Dimension }
 import ../art/frame { Frame }
 import ../art/sketch { circle, through }
 import ../rules/vector { Vector }
 import ./pen { Pen, chalk }
-import ./room { Area }
 
 pub fn draw_dimension(pen: Pen, dimension: Dimension, to_pixels: Frame, opacity: F64) {
   (from, to) = (to_pixels.locate(dimension.from), to_pixels.locate(dimension.to))

@@ -1,4 +1,5 @@
 // Which part of the sheet is on the screen.
+import ../art/area { Area }
 import ../art/frame { Frame, tilt, to_ground, to_paper }
 import ../rules/plot { Plot, road_width, verge }
 import ../rules/ride { Ride, grandeur_at }
@@ -6,7 +7,7 @@ import ../rules/spread { truth }
 import ../rules/town { Town }
 import ../rules/vector { Vector }
 import ./liar { liar_area, usual_liar_area }
-import ./room { Area, Room }
+import ./room { Room }
 
 pub data Camera {
   focus: Vector,  // The point on the paper that's in the middle of the screen.

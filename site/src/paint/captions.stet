@@ -1,4 +1,5 @@
 // Where each marvel's label and figure go on the screen, and the view that leaves room for them.
+import ../art/area { Area }
 import ../art/frame { Frame, to_paper }
 import ../art/marvel { Dimension }
 import ../rules/plot { Plot }
@@ -9,7 +10,7 @@ import ./camera { Camera }
 import ./cyclist { cyclist_area }
 import ./liar { liar_area }
 import ./revisions { note_area }
-import ./room { Area, Room }
+import ./room { Room }
 
 // What a marvel's words are attached to, and their sizes in pixels.
 pub data Caption {

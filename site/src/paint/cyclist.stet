@@ -1,13 +1,13 @@
 // The correction and its bicycle, in red pencil.
 import browser
 import math { pi, tau }
+import ../art/area { Area }
 import ../art/frame { Frame, to_paper }
 import ../art/sketch { circle, polygon, through }
 import ../rules/ride { Ride, grandeur_at }
 import ../rules/vector { Vector }
 import ./camera { Camera }
 import ./pen { Pen, Stencil, paper_blue, red_pencil }
-import ./room { Area }
 
 // It isn't to scale, or it would be lost beside a sea.
 fn usual_scale(camera: Camera, ride: Ride) -> F64 {

@@ -1,12 +1,12 @@
 // An enlarged detail of the basket, in the margin of a screen that has room for it.
 import browser
+import ../art/area { Area }
 import ../art/frame { Frame }
 import ../art/sketch { circle }
 import ../rules/vector { Vector }
 import ./camera { Camera }
 import ./lettering { small_print }
 import ./pen { Pen, Stencil, chalk, road_blue }
-import ./room { Area }
 
 // It leaves room below for a remark of three lines.
 fn middle_on(screen: Vector) -> Vector? {

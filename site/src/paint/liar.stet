@@ -1,6 +1,7 @@
 // The lie, in chalk. It has a top hat, a long nose and a penny-farthing.
 import browser
 import math { tau }
+import ../art/area { Area }
 import ../art/frame { Frame, to_paper }
 import ../art/sketch { circle, polygon, through }
 import ../rules/fugitive { Fugitive, waiting_spot }
@@ -10,7 +11,6 @@ import ../rules/vector { Vector }
 import ./camera { Camera }
 import ./cyclist { Pose }
 import ./pen { Pen, chalk, paper_blue }
-import ./room { Area }
 
 // It's sized in pixels, since the view draws back by more at each stage than it could grow. From
 // as far off as the whole sheet it shrinks with the town, but never to a speck.

@@ -1,5 +1,6 @@
 // The marks that the bell leaves, which are all in red pencil.
 import browser
+import ../art/area { Area }
 import ../art/buildings { puff }
 import ../art/fold { ease }
 import ../art/sketch { circle, through }
@@ -10,7 +11,6 @@ import ./camera { Camera }
 import ./ground { ground_frame }
 import ./lettering { Lettering }
 import ./pen { Pen, paper_blue, red_pencil }
-import ./room { Area }
 
 const hand = Lettering {
   size: 15.0,

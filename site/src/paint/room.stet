@@ -1,47 +1,9 @@
 // The part of the screen where the drawing can be seen, in CSS pixels.
+import ../art/area { Area, anywhere, shortest_shift }
 import ../rules/vector { Vector }
 
 // What's moved to fit keeps this far from its neighbors.
 const elbow_room = 3.0
-
-// An upright box, between its least and its greatest corner.
-pub data Area { low: Vector, high: Vector }
-
-const anywhere = Area.around(Vector {}, Vector(F64.infinity(), F64.infinity()))
-
-pub fn Area.around(middle: Vector, half: Vector) -> Area {
-  Area { low: middle - half, high: middle + half }
-}
-
-pub fn Area.middle(self) -> Vector { @low.toward(@high, 0.5) }
-
-pub fn Area.grown(self, margin: F64) -> Area {
-  Area { low: @low - Vector(margin, margin), high: @high + Vector(margin, margin) }
-}
-
-pub fn Area.moved(self, shift: Vector) -> Area { Area { low: @low + shift, high: @high + shift } }
-
-pub fn Area.joined(self, other: Area) -> Area {
-  Area { low: @low.least(other.low), high: @high.greatest(other.high) }
-}
-
-fn Area.cut_to(self, other: Area) -> Area {
-  Area { low: @low.greatest(other.low), high: @high.least(other.high) }
-}
-
-// Two areas that only touch don't overlap.
-pub fn Area.overlaps(self, other: Area) -> Bool {
-  @low.x < other.high.x
-    and other.low.x < @high.x
-    and @low.y < other.high.y
-    and other.low.y < @high.y
-}
-
-// The shortest move that would take it off all of the others.
-pub fn Area.shift_off(self, others: [Area]) -> Vector {
-  blocked = others.map(other => Area { low: other.low - @high, high: other.high - @low })
-  shortest_shift(anywhere, blocked) else panic("there's room beyond the last of them")
-}
 
 // It's what's inside the sheet's border, apart from the areas that panels and the like have taken.
 pub data Room {
@@ -92,22 +54,4 @@ pub fn Room.shift_to_fit(self, areas: [Area], sights: [Area] = []) -> Vector? {
   }
 
   shortest_shift(allowed, blocked)
-}
-
-// If the best shift is blocked, this looks on each of the four sides of what blocks it.
-fn shortest_shift(allowed: Area, blocked: [Area]) -> Vector? {
-  Area { low, high } = allowed
-  if low.x > high.x or low.y > high.y { return none }
-  best = Vector {}.greatest(low).least(high)
-  block =
-    blocked.first_where(area => area.overlaps(Area { low: best, high: best })) else return best
-  between = allowed.cut_to(block)
-  sides = [
-    Area { low, high: Vector(block.low.x, high.y) },
-    Area { low: Vector(block.high.x, low.y), high },
-    Area { low: Vector(between.low.x, low.y), high: Vector(between.high.x, block.low.y) },
-    Area { low: Vector(between.low.x, block.high.y), high: Vector(between.high.x, high.y) },
-  ]
-
-  sides.filter_map(side => shortest_shift(side, blocked)).min_by(shift => shift.length())
 }

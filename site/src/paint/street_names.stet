@@ -1,11 +1,11 @@
 // Each street is named along its middle, with an arrow that shows which way the rumor went.
 import math { pi }
+import ../art/area { Area }
 import ../rules/town { Town }
 import ../rules/spread { truth }
 import ../rules/vector { Vector }
 import ./lettering { Lettering }
 import ./pen { Pen }
-import ./room { Area }
 
 const names: List<Text> = [
   "HEARSAY LANE", "APPARENTLY ST", "THEY SAY WAY", "UPPER ESTIMATE", "HONESTLY HILL",
