@@ -147,6 +147,7 @@ pub fn captions_of(town: Town) -> List<Caption> {
       plot: town.plots[plot],
       dimension: marvel.dimension,
       highlight: marvel.highlight,
+      newest: marvel.newest,
       label_width: 9.5 * F64(marvel.label.size),
       figure_width: 11.0 * F64(marvel.figure.size),
       note_reach: 108.0,

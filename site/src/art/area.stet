@@ -1,5 +1,6 @@
 // Boxes on the paper or the screen.
 import ../rules/vector { Vector }
+import ./frame { Frame }
 
 // An upright box, between its least and its greatest corner.
 pub data Area { low: Vector, high: Vector }
@@ -8,6 +9,22 @@ pub const anywhere = Area.around(Vector {}, Vector(F64.infinity(), F64.infinity(
 
 pub fn Area.around(middle: Vector, half: Vector) -> Area {
   Area { low: middle - half, high: middle + half }
+}
+
+pub fn Area.enclosing(points: [Vector]) -> Area {
+  var area = Area { low: points[0], high: points[0] }
+  for point in points { area = area.joined(Area { low: point, high: point }) }
+
+  area
+}
+
+pub fn Area.corners(self) -> List<Vector> {
+  [@low, Vector(@high.x, @low.y), @high, Vector(@low.x, @high.y)]
+}
+
+// Where it ends up, if it's drawn in a frame that's upright.
+pub fn Area.within(self, frame: Frame) -> Area {
+  Area.enclosing([frame.locate(@low), frame.locate(@high)])
 }
 
 pub fn Area.middle(self) -> Vector { @low.toward(@high, 0.5) }

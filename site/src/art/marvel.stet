@@ -1,5 +1,7 @@
 // Puts together the drawing of one version of the story.
 import math { pi }
+import ./area { Area }
+import ./bounds { reach_of }
 import ./frame { to_paper }
 import ../rules/measure { measurement }
 import ../rules/plot { Plot }
@@ -36,6 +38,8 @@ pub data Marvel {
   figure: Text,
   label: Text,
   highlight: Vector,
+  // What each piece of that detail takes up, starting with the highlighted one.
+  newest: List<Area>,
 }
 
 pub fn Marvel.new(town: Town, index: Int) -> Marvel {
@@ -59,6 +63,7 @@ pub fn Marvel.new(town: Town, index: Int) -> Marvel {
     figure: measurement(town.version(index).centimeters),
     label: features[stage].label,
     highlight: newest.foot + Vector(0, 12.0 * newest.scale.abs()),
+    newest: features[stage].pieces.map(reach_of),
   }
 }
 

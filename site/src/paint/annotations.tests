@@ -2,8 +2,9 @@
 import test_tabs { BoundingBox, BrowserTab, css, wait }
 import ../art/frame { to_paper }
 import ../art/marvel { Marvel }
-import ../helpers { Unwritten, Viewport, open_town, ride_by }
+import ../helpers { Unwritten, Viewport, camera_shown, captions_of, open_town, ride_by }
 import ../rules/ride { Ride }
+import ../rules/town { Town }
 import ./camera { Camera }
 import ./lettering { Inscription, Words }
 
@@ -36,7 +37,7 @@ fn expect_whole_or_absent(tab: BrowserTab, texts: [Text]) {
   expect legible(tab, texts, are_optional: true) == texts
 }
 
-test "a phone shows the rowboat's words, and the lighthouse's" with Words = Unwritten {} {
+test "a phone shows the rowboat's words, and the lighthouse's beside it" with Words = Unwritten {} {
   set_time_limit(300s)
   tab = open_town()
   tab.resize(390, 800)
@@ -47,6 +48,12 @@ test "a phone shows the rowboat's words, and the lighthouse's" with Words = Unwr
   for _ in 0..2 { ride_by(tab, "Follow the rumor") }
 
   expect_whole(tab, ["LIGHTHOUSE, SECOND CLASS", "24.2 km"])
+
+  // The lighthouse stands at (-52, 20), and is 27 across and 60 high.
+  lake = captions_of(Town(1))[3].frame(camera_shown())
+  tower = Area { low: Vector(-66, 20), high: Vector(-38, 80) }.within(lake)
+  expect not next_frame()
+    .any(words => words.angle == 0.0 and box_of(words).overlaps(helpers.box_of(tower)))
 }
 
 test "a phone shows the yeti's words, standing or corrected" with Words = Unwritten {} {

@@ -84,10 +84,7 @@ fn extent_of(plot: Plot, is_tall: Bool) -> Area {
   Area { low: foot - Vector(across, tilt * ring), high: foot + Vector(across, height) }
 }
 
-fn Camera.pixels_of(self, paper: Area) -> Area {
-  (one, other) = (@frame().locate(paper.low), @frame().locate(paper.high))
-  Area { low: one.least(other), high: one.greatest(other) }
-}
+fn Camera.pixels_of(self, paper: Area) -> Area { paper.within(@frame()) }
 
 // Draws back and moves aside, no more than it must, until everything that's wanted is in the clear.
 // If the panels leave too little room for that, it stays as it is.

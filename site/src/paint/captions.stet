@@ -10,13 +10,14 @@ import ./camera { Camera }
 import ./cyclist { cyclist_area }
 import ./liar { liar_area }
 import ./revisions { note_area }
-import ./room { Room }
+import ./room { Room, elbow_room }
 
 // What a marvel's words are attached to, and their sizes in pixels.
 pub data Caption {
   plot: Plot,
   dimension: Dimension,
   highlight: Vector,
+  newest: List<Area>,
   label_width: F64,
   figure_width: F64,
   note_reach: F64,
@@ -36,6 +37,12 @@ pub fn Caption.detail(self, camera: Camera) -> Vector { @frame(camera).locate(@h
 
 fn Caption.detail_area(self, camera: Camera) -> Area { Area.around(@detail(camera), Vector(4, 4)) }
 
+// The pixels that the label should leave uncovered, with the most important first.
+fn Caption.sights(self, camera: Camera) -> List<Area> {
+  frame = @frame(camera)
+  @newest.map(area => area.within(frame))
+}
+
 fn Caption.middle_of_line(self, camera: Camera) -> Vector {
   @frame(camera).locate(@dimension.from.toward(@dimension.to, 0.5) + @dimension.offset)
 }
@@ -53,6 +60,12 @@ fn Caption.usual_label(self, camera: Camera) -> Area {
   elbow = Vector(side * max(@highlight.x.abs() + 22.0, 50.0), max(@highlight.y + 22.0, 72.0))
   half = Vector(@label_width / 2.0 + 4.0, 9)
   Area.around(@frame(camera).locate(elbow) + Vector(side * half.x, -half.y), half)
+}
+
+// The same, but moved off its detail if it would cover that.
+fn Caption.clear_label(self, camera: Camera) -> Area {
+  label = @usual_label(camera)
+  label.moved(label.grown(elbow_room).shift_off(@sights(camera)))
 }
 
 fn Caption.note_area(self, camera: Camera, is_brief: Bool) -> Area {
@@ -196,7 +209,7 @@ pub fn place_words(
     }
 
     if caption.has_label(camera) and room.border.overlaps(caption.detail_area(camera)) {
-      placements[plot].label = room.reserve(caption.usual_label(camera))
+      placements[plot].label = room.reserve(caption.clear_label(camera))
     }
   }
 
@@ -213,6 +226,6 @@ fn Caption.place_first(
   note: Area? = if is_corrected { @note_area(camera, false) } else { none }
   if note is some(area) { room.taken.push(area) }
   room.taken.push(@detail_area(camera).grown(6))
-  label = room.reserve_near(@usual_label(camera), [lie])
+  label = room.reserve_near(@usual_label(camera), @sights(camera) + [lie])
   Placement { note, label, figure: room.reserve_near(@usual_figure(camera), [lie]) }
 }

@@ -70,6 +70,19 @@ fn fault_at(ride: Ride, captions: [Caption], room: Room) -> Str? {
   }
 
   lie = liar_area(camera, ride.town, ride.lie.place)
+  for other, placed in placements {
+    label = placed.label else continue
+    pieces = captions[other].newest.map(area => area.within(captions[other].frame(camera)))
+    covered = pieces.find_where(piece => piece.overlaps(label)) else continue
+
+    // There's always room beside the piece that it points to, until a note or a remark comes.
+    is_crowded = other == plot and (covered > 0 or own.note is not none or room.remark is not none)
+    in_the_way = pieces[..covered + 1] + [bicycle, lie, detail.grown(7)] + [own.note].filter_map(note => note)
+    if not is_crowded or room.shift_to_fit([label], sights: in_the_way) is not none {
+      return "a label is over its detail"
+    }
+  }
+
   if ride.lie.place == plot {
     if lie.joined(room.border) != room.border { return "the lie is over the border" }
     if (room.taken + words + notes + [bicycle]).any(other => other.overlaps(lie)) {

@@ -63,6 +63,7 @@ pub fn Exhibit.caption(self, context: CanvasRenderingContext2D, note: Str) -> Ca
     plot: @plot,
     dimension: @marvel.dimension,
     highlight: @marvel.highlight,
+    newest: @marvel.newest,
     label_width: small_print.width_of(context, @marvel.label.upper_ascii()),
     figure_width: figures.width_of(context, @marvel.figure),
     note_reach: note_reach(context, note),

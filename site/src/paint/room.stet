@@ -3,7 +3,7 @@ import ../art/area { Area, anywhere, shortest_shift }
 import ../rules/vector { Vector }
 
 // What's moved to fit keeps this far from its neighbors.
-const elbow_room = 3.0
+pub const elbow_room = 3.0
 
 // It's what's inside the sheet's border, apart from the areas that panels and the like have taken.
 pub data Room {
