@@ -2,6 +2,7 @@
 import test_tabs { BoundingBox, BrowserTab, css, wait }
 import ./art/area { Area }
 import ./art/frame { Frame, to_paper }
+import ./art/measuring { borrowed_pieces, corners, lenders_to, points_reached }
 import ./art/marvel { Marvel }
 import ./helpers {
   Unwritten, Viewport, box_of, camera_shown, click_at, open_corrected, open_town, place, room_in,
@@ -18,65 +19,12 @@ import ./rules/vector { Vector }
 
 with test_tabs, Words = Unwritten {}
 
-// A curve stays inside its control points, and an arc within its radii of its chord's middle.
-fn points_around(path: Str) -> List<Vector> {
-  var spaced = Text(path)
-  for letter in "MLHVQCTSAZmlhvqctsaz".chars { spaced = spaced.replace("{letter}", ";{letter} ") }
-
-  var points = List<Vector>(), at = Vector {}, start = Vector {}
-  for step in spaced.split(';').list()[1..] {
-    numbers = step[1..].words().list().map(word => word.to_float() else panic("{word} in {path}"))
-    from = if step[0] is 'a'..='z' { at } else { Vector {} }
-    command = step[..1].upper_ascii()
-    end = match command {
-      "Z" => start
-      "H" => Vector(from.x + numbers[0], at.y)
-      "V" => Vector(at.x, from.y + numbers[0])
-      else => from + Vector(numbers[numbers.size - 2], numbers[numbers.size - 1])
-    }
-
-    if command == "A" {
-      middle = at.toward(end, 0.5)
-      points += [middle - Vector(numbers[0], numbers[1]), middle + Vector(numbers[0], numbers[1])]
-    } else if numbers.size > 2 {
-      points += numbers.chunks(2).map(pair => from + Vector(pair[0], pair[1]))
-    }
-
-    if command == "M" { start = end }
-    points.push(end)
-    at = end
-  }
-
-  points
-}
-
-// The lowest and the highest corner of a box round some points.
-fn corners(points: [Vector]) -> List<Vector> {
-  var low = points[0], high = points[0]
-  for point in points {
-    low = Vector(min(low.x, point.x), min(low.y, point.y))
-    high = Vector(max(high.x, point.x), max(high.y, point.y))
-  }
-
-  [low, high]
-}
-
-// How far each marvel's pieces reach as they move, apart from a beam of light.
+// How far each marvel's pieces reach as they move, whatever it has borrowed.
 fn reaches_in(town: Town) -> List<List<Vector>> {
   town.plot_indexes().map(index => {
-    var points = List<Vector>()
-    for piece in Marvel(town, index).pieces {
-      if piece.sketch.is_empty() or piece.motion is :sweep(_) { continue }
-      own = piece.sketch.flat_map(
-        stroke => points_around(stroke.path).map(point => stroke.frame.locate(point))
-      )
-      for second in 0..21 {
-        frame = piece.frame_at(F64(second))
-        points += corners(own.map(point => frame.locate(point)))
-      }
-    }
-
-    corners(points)
+    own = Marvel(town, index).pieces
+    loans = lenders_to(town, index).flat_map(lender => borrowed_pieces(town, index, lender))
+    corners((own + loans).flat_map(points_reached))
   })
 }
 

@@ -29,6 +29,8 @@ pub fn Area.within(self, frame: Frame) -> Area {
 
 pub fn Area.middle(self) -> Vector { @low.toward(@high, 0.5) }
 
+pub fn Area.surface(self) -> F64 { (@high.x - @low.x) * (@high.y - @low.y) }
+
 pub fn Area.grown(self, margin: F64) -> Area {
   Area { low: @low - Vector(margin, margin), high: @high + Vector(margin, margin) }
 }

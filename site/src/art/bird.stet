@@ -1,5 +1,7 @@
 // The goose, and the things that it's said to wear. They're all in the goose's own coordinates.
 import ../rules/rumor { Stage }
+import ../rules/vector { Vector }
+import ./area { Area }
 import ./piece { turned }
 import ./sketch { Sketch, circle, fine, framed, line, placed, repeated, shaded, solid, white }
 import ./solids { Block, windows }
@@ -10,6 +12,13 @@ const neck = "C20 60 18 78 19 98C19 121 43 121 47 109L46 101C37 100 33 96 35 84C
 
 pub const goose_outline =
   "M-62 66C-42 57 -20 68 6 62{neck}C42 18 -8 13 -34 32C-48 42 -58 52 -62 66Z"
+
+// Boxes round its body, its neck and head, and its legs.
+pub const goose_parts: List<Area> = [
+  Area { low: Vector(-58, 20), high: Vector(44, 62) },
+  Area { low: Vector(18, 62), high: Vector(56, 116) },
+  Area { low: Vector(-12, -8), high: Vector(28, 20) },
+]
 
 // The larger it's said to be, the more thoroughly it has been surveyed.
 pub fn standing_goose(stage: Stage) -> Sketch {

@@ -11,10 +11,14 @@ const longest_cycle = 21
 
 // Everywhere that it goes as it moves. A beam is only light, so it takes up nothing but its lamp.
 pub fn reach_of(piece: Piece) -> Area {
-  if piece.motion is :sweep(_) { return Area.enclosing([piece.frame_at(0).origin]) }
+  if piece.motion is :sweep(_) { return Area.around(piece.frame_at(0).origin, Vector(1, 1)) }
   corners = bounds_of(piece.sketch).corners()
   frames = List.filled_by(longest_cycle, second => piece.frame_at(F64(second)))
   Area.enclosing(frames.flat_map(frame => corners.map(corner => frame.locate(corner))))
+}
+
+pub fn reach_of_all(pieces: [Piece]) -> Area {
+  Area.enclosing(pieces.flat_map(piece => reach_of(piece).corners()))
 }
 
 fn bounds_of(sketch: Sketch) -> Area {

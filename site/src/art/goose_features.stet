@@ -5,6 +5,7 @@ import ./bird {
   chain_of_office, standing_goose, helmet, howdah, ladder, saddle, spare_head, top_hat,
 }
 import ./landmarks { beam, flag, palace, temple }
+import ./loan { Loan }
 import ./piece { Feature, Piece, attachment, feature, piece, several }
 import ./sketch {
   Sketch, circle, dashed, disc, ellipse, fine, line, placed, repeated, shaded, solid, wash, white,
@@ -66,6 +67,55 @@ pub fn feature_for(detail: Detail) -> Feature {
   }
 }
 
+// What one goose wore, the next one wears too. Most other details travel as the one piece that
+// their label points to.
+pub fn loan_of(detail: Detail) -> Loan {
+  pieces = feature_for(detail).pieces
+  match detail {
+    :saddle => worn([piece(saddle(), 0, 0, 1)], [(-8, 63, 1)])
+    :howdah => worn([piece(howdah(), 0, 0, 0.9)], [(-4, 62, 1), (-42, 60, 1)])
+    :village => worn(hamlet(), [(-24, 60, 1), (-12, 28, 1), (66, -4, 1), (-58, -14, 1)])
+    :city => worn(downtown(), [(-24, 62, 1), (-50, 60, 0.75), (-10, 26, 0.7), (-60, -10, 0.9)])
+    :rocket => worn(several(booster(), [(-14, 2, 0.7), (10, 0, 0.6)]), [
+      (-16, 6, 1), (-54, -16, 0.8), (14, -6, 0.8),
+    ])
+    :heads => worn(
+      [-0.5, -1.15].map(
+        angle => piece(spare_head(angle), 0, 0, 1, motion: :sway, is_behind: true)
+      ),
+      [(28, 42, 1), (-30, 52, -0.9)],
+    )
+    :honk => worn([piece(honk(), 0, 0, 1, motion: :bob)], [(64, 100, 1)])
+    :mayor => worn([piece(chain_of_office(), 0, 0, 1)], [(37, 52, 1)])
+    :emperor => worn([piece(works.crown(), 0, 0, 0.5)], [(32, 115, 1), (32, 124, 1)])
+    :weather => Loan { pieces: pieces[..1], footing: :sky }
+    :cordon => Loan {
+      pieces: several(barrier(), [(-22, 4, 1), (0, 0, 1), (22, 4, 1)])
+        + [piece(person(12), 0, 10, 1.2)],
+    }
+    :army => Loan { pieces: several(cannon(), [(-30, 20, 0.9), (20, 0, 1)]) }
+    :airfield | :windmills => Loan { pieces: pieces[..2] }
+    :gold | :followers => Loan { pieces }
+    :exchange => Loan {
+      pieces: [piece(works.skyscraper(8) + placed(top_hat(), 0, 66, 1.5), 0, 0, 1)],
+    }
+    else => Loan { pieces: pieces[..1] }
+  }
+}
+
+fn worn(take pieces: List<Piece>, take places: List<(F64, F64, F64)>) -> Loan {
+  Loan { pieces, footing: :worn(places) }
+}
+
+fn hamlet() -> List<Piece> {
+  [piece(church(), 2, 3, 0.5)] + several(house(22, 1, -0.4), [(-18, -2, 0.46), (18, -2, 0.46)])
+}
+
+fn downtown() -> List<Piece> {
+  several(works.skyscraper(14), [(0, 3, 0.5), (-14, 1, 0.38)])
+    + [piece(works.skyscraper(8), 13, 0, 0.48)]
+}
+
 const egg = "M0 0C-26 0 -18 46 0 46C18 46 26 0 0 0Z"
 
 fn village() -> List<Piece> {
@@ -91,13 +141,15 @@ fn airfield() -> List<Piece> {
   ]
 }
 
-fn launch_site() -> List<Piece> {
-  booster = white("M-5 12Q-8 2 0 -12Q8 2 5 12Z")
+fn booster() -> Sketch {
+  white("M-5 12Q-8 2 0 -12Q8 2 5 12Z")
     + shaded("M-8 34L-17 10L-6 15H6L17 10L8 34Z")
     + solid("M-8 12V76Q-7 88 0 98Q7 88 8 76V12Z")
     + white("M-8 64h8v6h8v6h-8v-6h-8z")
+}
 
-  several(booster, [(-30, 12, 0.8), (-2, 8, 0.6)])
+fn launch_site() -> List<Piece> {
+  several(booster(), [(-30, 12, 0.8), (-2, 8, 0.6)])
     + several(solid(puff(0, 0, 20, 6, 9)), [(-34, -4, 0.9), (0, -8, 0.8)], motion: :sway)
     + [
       piece(wash(circle(0, 0, 27)) + line(circle(0, 0, 27) + "M8 21Q17 17 21 8"), 39, 106, 1),
@@ -112,11 +164,16 @@ fn postman() -> Sketch {
     + white("M-30 56l10 4l-2 6l-10 -4zM-16 72l10 -3l2 6l-10 3z")
 }
 
-fn cordon() -> Sketch {
-  barrier = line("M-7 0V8M7 0V8")
+fn barrier() -> Sketch {
+  line("M-7 0V8M7 0V8")
     + solid("M-10 5H10V9H-10Z")
     + white(repeated(3, i => "M{6.0 * i - 9.0} 5h3l3 4h-3z"))
-  [-66.0, -46.0, -23.0, 0.0, 23.0, 46.0, 66.0].flat_map(x => placed(barrier, x, x * x / 240.0, 0.9))
+}
+
+fn cordon() -> Sketch {
+  [-66.0, -46.0, -23.0, 0.0, 23.0, 46.0, 66.0].flat_map(
+    x => placed(barrier(), x, x * x / 240.0, 0.9)
+  )
 }
 
 fn cannon() -> Sketch {

@@ -1,17 +1,18 @@
 // Puts together the drawing of one version of the story.
 import math { pi }
 import ./area { Area }
-import ./bounds { reach_of }
+import ./bounds { reach_of, reach_of_all }
 import ./frame { to_paper }
 import ../rules/measure { measurement }
 import ../rules/plot { Plot }
 import ../rules/spread { truth, usual_radius }
 import ../rules/town { Town }
 import ../rules/vector { Vector }
+import ./loan { Loan, Sight }
 import ./piece { Feature, Piece }
 import ./puddle_features
 import ./goose_features
-import ./bird { standing_goose, goose_height, goose_outline }
+import ./bird { standing_goose, goose_height, goose_outline, goose_parts }
 import ./molehill_features
 import ./mountain { mountain, mountain_outline, summit_height }
 import ../rules/rumor { Detail }
@@ -28,6 +29,7 @@ pub data Subject {
   outline: Text,
   dimension: Dimension,
   outline_at: Vector = Vector {},  // Where the next version shows this one's outline.
+  parts: List<Area> = [],          // What a loan shouldn't stand in front of.
 }
 
 // The label names the newest detail, and points to `highlight`.
@@ -40,9 +42,11 @@ pub data Marvel {
   highlight: Vector,
   // What each piece of that detail takes up, starting with the highlighted one.
   newest: List<Area>,
+  borrowed: Area?,
 }
 
-pub fn Marvel.new(town: Town, index: Int) -> Marvel {
+// It has the newest detail of the marvel at `lender` too, if the lie has brought that.
+pub fn Marvel.new(town: Town, index: Int, lender: Int? = none) -> Marvel {
   subject = subject_of(town, index)
   features = town.version(index).details.map(feature_for)
   stage = town.version(index).telling.stage
@@ -54,6 +58,14 @@ pub fn Marvel.new(town: Town, index: Int) -> Marvel {
 
   details.sort_by(piece => -piece.foot.y)
   newest = features[stage].pieces[0]
+  var borrowed: Area? = none
+  if lender is some(other) {
+    loan = loan_of(town.version(other).telling.adds)
+    pieces = loan.settled_among(sights_for(loan, subject, details, features[stage]))
+    borrowed = reach_of_all(pieces)
+    details += pieces
+  }
+
   Marvel {
     lying: subject.lying,
     pieces: details.filter(piece => piece.is_behind)
@@ -64,7 +76,17 @@ pub fn Marvel.new(town: Town, index: Int) -> Marvel {
     label: features[stage].label,
     highlight: newest.foot + Vector(0, 12.0 * newest.scale.abs()),
     newest: features[stage].pieces.map(reach_of),
+    borrowed,
   }
+}
+
+// A loan should hide as little as it can of any detail, and least of all the one that's labeled.
+fn sights_for(loan: Loan, subject: Subject, details: [Piece], newest: Feature) -> List<Sight> {
+  body: List<Area> = if loan.footing is :worn(_) { [] } else { subject.parts }
+  details.map(piece => Sight { area: reach_of(piece), worth: 1.0 })
+    + newest.pieces.map(piece => Sight { area: reach_of(piece), worth: 1.5 })
+    + [Sight { area: reach_of(newest.pieces[0]), worth: 16.0 }]
+    + body.map(area => Sight { area, worth: 6.0 })
 }
 
 // An old detail goes on growing, but more slowly than its marvel, which leaves room for new ones.
@@ -78,6 +100,14 @@ fn feature_for(detail: Detail) -> Feature {
     :puddle(added) => puddle_features.feature_for(added)
     :molehill(added) => molehill_features.feature_for(added)
     :goose(added) => goose_features.feature_for(added)
+  }
+}
+
+fn loan_of(detail: Detail) -> Loan {
+  match detail {
+    :puddle(added) => puddle_features.loan_of(added)
+    :molehill(added) => molehill_features.loan_of(added)
+    :goose(added) => goose_features.loan_of(added)
   }
 }
 
@@ -107,6 +137,7 @@ fn subject_of(town: Town, index: Int) -> Subject {
       lying: lawn(plot),
       standing: mountain(stage),
       outline: mountain_outline,
+      parts: [Area { low: Vector(-20, 50), high: Vector(20, summit_height) }],
       dimension: height_of(summit_height),
     }
     :goose => Subject {
@@ -114,6 +145,7 @@ fn subject_of(town: Town, index: Int) -> Subject {
       standing: standing_goose(stage),
       outline: goose_outline,
       outline_at: Vector(-38, -14),
+      parts: goose_parts,
       dimension: height_of(goose_height),
     }
   }

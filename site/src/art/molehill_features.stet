@@ -1,9 +1,11 @@
 // What the tellers have put on the molehill.
+import ../rules/vector { Vector }
 import ../stories/molehill { Detail }
 import ./buildings { house, pine, puff }
 import ./creatures { dragon, goat, mole, yeti }
-import ./landforms { eruption }
+import ./landforms { eruption, volcano }
 import ./landmarks { flag, palace }
+import ./loan { Loan }
 import ./mountain { summit_height }
 import ./piece { Feature, Piece, attachment, feature, piece, several }
 import ./sketch { Sketch, circle, line, placed, solid, white }
@@ -52,6 +54,32 @@ pub fn feature_for(detail: Detail) -> Feature {
         + several(mole(), [(-34, 4, 0.3), (6, 36, 0.28)], motion: :sway),
     )
     :pyramids => feature("Mole IX, the Great", royal_valley())
+  }
+}
+
+// Most details travel as the one piece that their label points to.
+pub fn loan_of(detail: Detail) -> Loan {
+  pieces = feature_for(detail).pieces
+  match detail {
+    :moon | :dragon => Loan { pieces: pieces[..1], footing: :sky }
+    :flag | :steam => Loan {
+      pieces: [Piece { ..pieces[0], foot: Vector {} }],
+      footing: :worn([(0, summit_height, 1), (-36, 36, -1)]),
+    }
+    :cable_car => Loan {
+      pieces: [piece(works.cable_car(), 0, 0, 1)],
+      footing: :worn([(-72, -14, 0.9), (72, -14, -0.9), (-30, -40, 0.6), (64, 8, -0.55), (-38, 42, 0.42)]),
+    }
+    :goats => Loan { pieces: several(goat(), [(0, 48, 0.8), (-36, 0, 0.9), (36, -6, -0.9)]) }
+    :yeti => Loan { pieces: [piece(yeti(), 0, 0, 1, motion: :sway)] }
+    :eruption => Loan { pieces: [piece(volcano(), 0, 0, 1)] }
+    :mine => Loan { pieces }
+    :railway => Loan { pieces: [piece(works.viaduct(), 0, 0, 0.7), piece(works.train(), 0, 14, 1)] }
+    :exchange => Loan {
+      pieces: several(works.skyscraper(8), [(-24, 4, 1), (24, 4, 0.9)])
+        + [piece(works.skyscraper(14), 0, 0, 1)],
+    }
+    else => Loan { pieces: pieces[..1] }
   }
 }
 

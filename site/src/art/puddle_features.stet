@@ -7,6 +7,7 @@ import ./landforms { floe, iceberg, island, volcano }
 import ./landmarks {
   beam, bridge, igloo, lamp_height, lighthouse, north_pole, oil_rig, palace, temple, turret,
 }
+import ./loan { Loan }
 import ./piece { Feature, Piece, attachment, feature, piece, several, turned }
 import ./sketch { Sketch, framed, placed }
 import ./solids { drum }
@@ -37,6 +38,21 @@ pub fn feature_for(detail: Detail) -> Feature {
     :island => feature("Island, freehold", [piece(island(), 36, -18, 0.75)])
     :pirates => feature("Pirates, unlicensed", [piece(galleon(), -40, 6, 0.56, motion: :sail)])
     :archipelago => feature("Volcano, scenic", archipelago())
+  }
+}
+
+// Most details travel as the one piece that their label points to.
+pub fn loan_of(detail: Detail) -> Loan {
+  pieces = feature_for(detail).pieces
+  Loan {
+    pieces: match detail {
+      :lighthouse => pieces
+      :navy => several(warship(), [(14, 30, 0.6), (-22, 14, 0.7), (16, -6, 0.8)], motion: :bob)
+      :whale => several(whale(), [(26, 30, -0.7), (-14, 0, 1)], motion: :bob)
+      :kraken => [piece(kraken(), 0, 0, 1, motion: :bob)]
+        + several(tentacle(), [(-38, -2, -0.7), (38, -4, 0.8)], motion: :sway)
+      else => pieces[..1]
+    },
   }
 }
 

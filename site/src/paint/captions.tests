@@ -77,7 +77,8 @@ fn fault_at(ride: Ride, captions: [Caption], room: Room) -> Str? {
 
     // There's always room beside the piece that it points to, until a note or a remark comes.
     is_crowded = other == plot and (covered > 0 or own.note is not none or room.remark is not none)
-    in_the_way = pieces[..covered + 1] + [bicycle, lie, detail.grown(7)] + [own.note].filter_map(note => note)
+    in_the_way =
+      pieces[..covered + 1] + [bicycle, lie, detail.grown(7)] + [own.note].filter_map(note => note)
     if not is_crowded or room.shift_to_fit([label], sights: in_the_way) is not none {
       return "a label is over its detail"
     }
