@@ -60,6 +60,7 @@ fn animate(canvas: HTMLCanvasElement) {
   loop {
     now = await Window.next_frame()
     if scene.sheet != session.ride.town.sheet { scene = Scene(session.ride.town, context) }
+    scene.follow_lie(session.ride, context)
     (width, height) = Window.size()
     screen = Vector(F64(max(width, 1)), F64(max(height, 1)))
     room = room_on(screen) else continue

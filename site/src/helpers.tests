@@ -141,18 +141,21 @@ pub fn room_in(tab: BrowserTab) -> Room {
 // A test can't measure words, so these letters are wider than in any of the faces that the page
 // asks for.
 pub fn captions_of(town: Town) -> List<Caption> {
-  town.plot_indexes().map(plot => {
-    marvel = Marvel(town, plot)
-    Caption {
-      plot: town.plots[plot],
-      dimension: marvel.dimension,
-      highlight: marvel.highlight,
-      newest: marvel.newest,
-      label_width: 9.5 * F64(marvel.label.size),
-      figure_width: 11.0 * F64(marvel.figure.size),
-      note_reach: 108.0,
-    }
-  })
+  town.plot_indexes().map(plot => caption_of(town, plot, none))
+}
+
+pub fn caption_of(town: Town, plot: Int, lender: Int?) -> Caption {
+  marvel = Marvel(town, plot, lender: lender)
+  Caption {
+    plot: town.plots[plot],
+    dimension: marvel.dimension,
+    highlight: marvel.highlight,
+    newest: marvel.newest,
+    borrowed: marvel.borrowed,
+    label_width: 9.5 * F64(marvel.label.size),
+    figure_width: 11.0 * F64(marvel.figure.size),
+    note_reach: 108.0,
+  }
 }
 
 // Shows the whole sheet, and clicks a point on its ground.

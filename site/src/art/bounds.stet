@@ -17,6 +17,11 @@ pub fn reach_of(piece: Piece) -> Area {
   Area.enclosing(frames.flat_map(frame => corners.map(corner => frame.locate(corner))))
 }
 
+// A piece that sails is measured in the middle of its course.
+pub fn at_rest(piece: Piece) -> Area {
+  reach_of(if piece.motion is :sail { Piece { ..piece, motion: :still } } else { copy piece })
+}
+
 pub fn reach_of_all(pieces: [Piece]) -> Area {
   Area.enclosing(pieces.flat_map(piece => reach_of(piece).corners()))
 }

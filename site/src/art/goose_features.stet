@@ -74,15 +74,13 @@ pub fn loan_of(detail: Detail) -> Loan {
   match detail {
     :saddle => worn([piece(saddle(), 0, 0, 1)], [(-8, 63, 1)])
     :howdah => worn([piece(howdah(), 0, 0, 0.9)], [(-4, 62, 1), (-42, 60, 1)])
-    :village => worn(hamlet(), [(-24, 60, 1), (-12, 28, 1), (66, -4, 1), (-58, -14, 1)])
-    :city => worn(downtown(), [(-24, 62, 1), (-50, 60, 0.75), (-10, 26, 0.7), (-60, -10, 0.9)])
+    :village => worn(hamlet(), [(-24, 60, 1), (-42, 60, 0.9), (-12, 28, 1), (10, -44, 0.9)])
+    :city => worn(downtown(), [(-24, 62, 1), (-50, 60, 0.75), (-10, 26, 0.7), (-40, -24, 0.8)])
     :rocket => worn(several(booster(), [(-14, 2, 0.7), (10, 0, 0.6)]), [
-      (-16, 6, 1), (-54, -16, 0.8), (14, -6, 0.8),
+      (-16, 6, 1), (-42, -28, 0.75), (14, -6, 0.8),
     ])
     :heads => worn(
-      [-0.5, -1.15].map(
-        angle => piece(spare_head(angle), 0, 0, 1, motion: :sway, is_behind: true)
-      ),
+      [-0.5, -1.15].map(angle => piece(spare_head(angle), 0, 0, 1, motion: :sway, is_behind: true)),
       [(28, 42, 1), (-30, 52, -0.9)],
     )
     :honk => worn([piece(honk(), 0, 0, 1, motion: :bob)], [(64, 100, 1)])

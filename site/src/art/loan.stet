@@ -17,8 +17,8 @@ pub data Sight { area: Area, worth: F64 }
 
 // Where the two cyclists stand at a stop, in a window that's small enough for them to matter.
 const cyclists = [
-  Sight { area: Area { low: Vector(-100, -45), high: Vector(-58, -5) }, worth: 1.0 },
-  Sight { area: Area { low: Vector(56, -45), high: Vector(100, 25) }, worth: 3.0 },
+  Area { low: Vector(-100, -48), high: Vector(-55, 5) },
+  Area { low: Vector(62, -42), high: Vector(110, 40) },
 ]
 
 // Puts it where it hides least, and only makes it smaller if that hides a good deal less.
@@ -30,8 +30,7 @@ pub fn Loan.settled_among(self, sights: [Sight]) -> List<Piece> {
     :worn(places) => List.filled_by(places.size, i => perch(places[i], 0.3 * F64(i)))
   }
 
-  all_sights = sights + cyclists
-  best = berths.min_by(berth => berth.cost + hidden_by(own.within(berth.frame), all_sights))
+  best = berths.min_by(berth => berth.cost + loss_at(own.within(berth.frame), sights))
     else panic("every loan has somewhere to go")
   @pieces.map(piece => {
     Piece { ..piece, foot: best.frame.locate(piece.foot), scale: piece.scale * best.frame.right.x }
@@ -48,13 +47,17 @@ fn perch(place: (F64, F64, F64), cost: F64) -> Berth {
   }
 }
 
+// It counts both what a loan would hide there, and how much of it a cyclist would.
+fn loss_at(area: Area, sights: [Sight]) -> F64 {
+  sights.sum(sight => sight.worth * loss(sight.area, area))
+    + cyclists.sum(cyclist => 4.0 * loss(area, cyclist))
+}
+
 // Hiding a little of several things is better than hiding all of one.
-fn hidden_by(area: Area, sights: [Sight]) -> F64 {
-  sights.sum(sight => {
-    if not sight.area.overlaps(area) { return 0.0 }
-    share = sight.area.cut_to(area).surface() / sight.area.surface()
-    sight.worth * (share + 4.0 * share.powi(4))
-  })
+fn loss(area: Area, cover: Area) -> F64 {
+  if not area.overlaps(cover) { return 0.0 }
+  share = area.cut_to(cover).surface() / area.surface()
+  share + 4.0 * share.powi(4)
 }
 
 // A loan is sized to its new plot, whatever its size was at home. The front middle is liked best.

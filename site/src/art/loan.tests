@@ -57,7 +57,10 @@ test "a loan is large enough to make out, and leaves the marvel's own details in
     town = Town(sheet)
     for host in 1..=20 {
       plain = Marvel(town, host)
-      pieces = plain.pieces.filter(piece => not points_reached(piece).is_empty())
+      moving = plain.pieces.filter(piece => not points_reached(piece).is_empty())
+      pieces = moving + moving
+        .filter(piece => piece.motion is :sail)
+        .map(piece => Piece { ..piece, motion: :still })
       for lender in lenders_to(town, host) {
         fault = fault_in(plain, pieces, borrowed_pieces(town, host, lender)) else continue
         faults.push("{fault}: {lender} to {host} on sheet {sheet}")

@@ -1,7 +1,7 @@
 // Puts together the drawing of one version of the story.
 import math { pi }
 import ./area { Area }
-import ./bounds { reach_of, reach_of_all }
+import ./bounds { at_rest, reach_of, reach_of_all }
 import ./frame { to_paper }
 import ../rules/measure { measurement }
 import ../rules/plot { Plot }
@@ -83,7 +83,7 @@ pub fn Marvel.new(town: Town, index: Int, lender: Int? = none) -> Marvel {
 // A loan should hide as little as it can of any detail, and least of all the one that's labeled.
 fn sights_for(loan: Loan, subject: Subject, details: [Piece], newest: Feature) -> List<Sight> {
   body: List<Area> = if loan.footing is :worn(_) { [] } else { subject.parts }
-  details.map(piece => Sight { area: reach_of(piece), worth: 1.0 })
+  details.map(piece => Sight { area: at_rest(piece), worth: 1.0 })
     + newest.pieces.map(piece => Sight { area: reach_of(piece), worth: 1.5 })
     + [Sight { area: reach_of(newest.pieces[0]), worth: 16.0 }]
     + body.map(area => Sight { area, worth: 6.0 })

@@ -66,7 +66,8 @@ pub fn points_reached(piece: Piece) -> List<Vector> {
 // On one sheet or another, the lie can come from any other marvel that's at as late a stage.
 pub fn lenders_to(town: Town, host: Int) -> List<Int> {
   stage = town.version(host).telling.stage
-  town.plot_indexes().filter(other => other != host and 0 < stage <= town.version(other).telling.stage)
+  town.plot_indexes()
+    .filter(other => other != host and 0 < stage <= town.version(other).telling.stage)
 }
 
 pub fn borrowed_pieces(town: Town, host: Int, lender: Int) -> List<Piece> {

@@ -68,7 +68,9 @@ pub fn loan_of(detail: Detail) -> Loan {
     }
     :cable_car => Loan {
       pieces: [piece(works.cable_car(), 0, 0, 1)],
-      footing: :worn([(-72, -14, 0.9), (72, -14, -0.9), (-30, -40, 0.6), (64, 8, -0.55), (-38, 42, 0.42)]),
+      footing: :worn([
+        (-72, -14, 0.9), (72, -14, -0.9), (-30, -40, 0.6), (64, 8, -0.55), (-38, 42, 0.42),
+      ]),
     }
     :goats => Loan { pieces: several(goat(), [(0, 48, 0.8), (-36, 0, 0.9), (36, -6, -0.9)]) }
     :yeti => Loan { pieces: [piece(yeti(), 0, 0, 1, motion: :sway)] }

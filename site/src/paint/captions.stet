@@ -18,6 +18,7 @@ pub data Caption {
   dimension: Dimension,
   highlight: Vector,
   newest: List<Area>,
+  borrowed: Area?,
   label_width: F64,
   figure_width: F64,
   note_reach: F64,
@@ -40,7 +41,12 @@ fn Caption.detail_area(self, camera: Camera) -> Area { Area.around(@detail(camer
 // The pixels that the label should leave uncovered, with the most important first.
 fn Caption.sights(self, camera: Camera) -> List<Area> {
   frame = @frame(camera)
-  @newest.map(area => area.within(frame))
+  @showpieces(camera) + @newest[1..].map(area => area.within(frame))
+}
+
+// The pixels of the piece that the label points to, and then of any detail that has been borrowed.
+fn Caption.showpieces(self, camera: Camera) -> List<Area> {
+  [some(@newest[0]), @borrowed].filter_map(area => area?.within(@frame(camera)))
 }
 
 fn Caption.middle_of_line(self, camera: Camera) -> Vector {
@@ -135,13 +141,11 @@ fn Caption.essentials(
   label_side: Side?,
 ) -> List<Area> {
   var areas: List<Area> = [@detail_area(camera)]
-  if ride.lie.place == plot {
-    areas.push(liar_area(camera, ride.town, plot))
-  } else if is_lie_leaving(ride, plot) {
-    // Its ring road bends out this far to the east.
-    areas.push(
-      liar_area(camera, ride.town, plot).moved(Vector(0.3 * @plot.radius * camera.zoom, 0))
-    )
+  if ride.lie.place == plot or is_lie_leaving(ride, plot) {
+    // As it sets off, its ring road can take it this much farther east.
+    lead = if ride.lie.place == plot { 0.0 } else { 0.2 * @plot.radius * camera.zoom }
+    areas += @showpieces(camera) + [liar_area(camera, ride.town, plot).moved(Vector(lead, 0))]
+    areas.push(cyclist_area(camera, ride))
   } else if plot != truth {
     areas.push(@note_area(camera, false))
   }
@@ -190,11 +194,14 @@ pub fn place_words(
       captions[plot].place_first(camera, edit room, ride.corrected_at.has(plot), lie)
   }
 
-  room.taken.push(lie)
+  // At the lie's stop, no other marvel's words cover the details that it has to show.
+  var sights: List<Area> = [lie]
+  if ride.lie.place == subject { sights += captions[ride.lie.place].showpieces(camera) }
+  room.taken.extend(sights)
 
-  // Another marvel's note may run off the screen, but it mustn't cover the subject's words or the
-  // lie.
-  first = placements.flat_map(placement => placement.areas()) + [lie]
+  // Another marvel's note may run off the screen, but it mustn't cover those or the subject's
+  // words.
+  first = placements.flat_map(placement => placement.areas()) + sights
   for plot, _ in ride.corrected_at {
     note = captions[plot].note_area(camera, camera.is_far_off())
     if plot == subject or first.any(area => area.overlaps(note)) { continue }
@@ -226,6 +233,7 @@ fn Caption.place_first(
   note: Area? = if is_corrected { @note_area(camera, false) } else { none }
   if note is some(area) { room.taken.push(area) }
   room.taken.push(@detail_area(camera).grown(6))
+  shown: List<Area> = if @borrowed is none { [] } else { @showpieces(camera).reversed() }
   label = room.reserve_near(@usual_label(camera), @sights(camera) + [lie])
-  Placement { note, label, figure: room.reserve_near(@usual_figure(camera), [lie]) }
+  Placement { note, label, figure: room.reserve_near(@usual_figure(camera), shown + [lie]) }
 }

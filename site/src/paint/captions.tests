@@ -1,6 +1,9 @@
 // These lay out the words for all 999 sheets, among panels that were measured on the page.
 import test_tabs
-import ../helpers { all_but, captions_of, open_saved, open_town, ride_by, room_in, windows }
+import ../art/measuring { lenders_to }
+import ../helpers {
+  all_but, caption_of, captions_of, open_saved, open_town, ride_by, room_in, windows,
+}
 import ../rules/town { last_sheet }
 
 // Each window is measured with the longest heading, with and without a warning that follows the
@@ -41,6 +44,20 @@ fn wrapped(take room: Room, has_warning: Bool) -> Room {
   room
 }
 
+// The piece that the label points to, any borrowed detail, and the rest of the newest one.
+fn details_of(caption: Caption, camera: Camera) -> List<Area> {
+  areas = caption.newest[..1] + [caption.borrowed].filter_map(area => area) + caption.newest[1..]
+  areas.map(area => area.within(caption.frame(camera)))
+}
+
+// A cyclist is mostly gaps, so one may stand over half of a detail.
+fn is_obscured(detail: Area, cyclists: [Area], words: [Area]) -> Bool {
+  size = detail.high - detail.low
+  max(size.x, size.y) < 12.0
+    or words.any(area => area.overlaps(detail))
+    or cyclists.any(area => area.overlaps(detail) and area.cut_to(detail).surface() > 0.5 * detail.surface())
+}
+
 // Says what's wrong with the words at a stop, if anything is.
 fn fault_at(ride: Ride, captions: [Caption], room: Room) -> Str? {
   plot = ride.here()
@@ -72,7 +89,7 @@ fn fault_at(ride: Ride, captions: [Caption], room: Room) -> Str? {
   lie = liar_area(camera, ride.town, ride.lie.place)
   for other, placed in placements {
     label = placed.label else continue
-    pieces = captions[other].newest.map(area => area.within(captions[other].frame(camera)))
+    pieces = details_of(captions[other], camera)
     covered = pieces.find_where(piece => piece.overlaps(label)) else continue
 
     // There's always room beside the piece that it points to, until a note or a remark comes.
@@ -88,6 +105,17 @@ fn fault_at(ride: Ride, captions: [Caption], room: Room) -> Str? {
     if lie.joined(room.border) != room.border { return "the lie is over the border" }
     if (room.taken + words + notes + [bicycle]).any(other => other.overlaps(lie)) {
       return "the lie is covered"
+    }
+
+    // The piece that the label points to, and the loan if there is one.
+    details = details_of(captions[plot], camera)[..if captions[plot].borrowed is none { 1 } else { 2 }]
+    if not details.all(shown => room.is_clear(shown)) { return "a detail is out of view" }
+    if room.remark is none and captions[plot].borrowed is not none {
+      if details.any(shown => is_obscured(shown, [lie], notes + [own.label].filter_map(area => area))) {
+        return "a detail can't be made out"
+      }
+
+      if is_obscured(details[1], [bicycle], words) { return "the loan can't be made out" }
     }
   }
 
@@ -130,10 +158,17 @@ test "wherever the lie waits it's in full view, and so are the words, then and a
   rooms = tight_rooms()
   for sheet in 1..=last_sheet {
     var ride = Ride(sheet)
-    captions = captions_of(ride.town)
+    var captions = captions_of(ride.town)
     for _ in 0..=20 {
       plot = ride.lie.place
       ride_to(edit ride, plot)
+
+      // The sheets take turns at the loans that other orders of ringing would bring.
+      lenders = lenders_to(ride.town, plot)
+      if plot != truth {
+        captions[plot] = caption_of(ride.town, plot, lenders[sheet / 3 % lenders.size])
+      }
+
       var rung = ride
       _ = rung.ring_bell()
       rung.advance(2.0)

@@ -15,16 +15,17 @@ const eraser_smudge = "M-70 -12L-42 30L-44 -28L-6 40L-12 -38L28 36L20 -36L56 22L
 
 pub type Exhibit {
   pub readonly plot: Plot,
+  pub readonly lender: Int?,  // The marvel whose detail it's drawn with, besides its own.
   marvel: Marvel,
   lying: Stencil,
   standing: List<Stencil>,  // There's one for each of the marvel's pieces.
 }
 
-pub fn Exhibit.new(town: Town, index: Int) -> Exhibit {
-  marvel = Marvel(town, index)
+pub fn Exhibit.new(town: Town, index: Int, lender: Int? = none) -> Exhibit {
+  marvel = Marvel(town, index, lender: lender)
   lying = Stencil(marvel.lying)
   standing = marvel.pieces.map(piece => Stencil(piece.sketch))
-  Exhibit { plot: town.plots[index], marvel, lying, standing }
+  Exhibit { plot: town.plots[index], lender, marvel, lying, standing }
 }
 
 pub fn Exhibit.frame(self) -> Frame {
@@ -64,6 +65,7 @@ pub fn Exhibit.caption(self, context: CanvasRenderingContext2D, note: Str) -> Ca
     dimension: @marvel.dimension,
     highlight: @marvel.highlight,
     newest: @marvel.newest,
+    borrowed: @marvel.borrowed,
     label_width: small_print.width_of(context, @marvel.label.upper_ascii()),
     figure_width: figures.width_of(context, @marvel.figure),
     note_reach: note_reach(context, note),

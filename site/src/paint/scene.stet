@@ -45,6 +45,16 @@ pub fn Scene.new(town: Town, context: CanvasRenderingContext2D) -> Scene {
   }
 }
 
+// Redraws any marvel that has borrowed a detail, or has lost one because its sheet started again.
+pub fn Scene.follow_lie(edit self, ride: Ride, context: CanvasRenderingContext2D) {
+  for plot in ride.town.plot_indexes() {
+    lender = ride.lie.lender_to(plot)
+    if @exhibits[plot].lender == lender { continue }
+    @exhibits[plot] = Exhibit(ride.town, plot, lender: lender)
+    @captions[plot] = @exhibits[plot].caption(context, ride.town.version(plot).telling.note)
+  }
+}
+
 pub fn Scene.draw(
   edit self,
   pen: Pen,

@@ -6,7 +6,7 @@ import ./route { Route }
 import ./vector { Vector }
 
 // The corner of a ring road where the lie waits, across the front of the plot from a guided stop.
-const waiting_corner = 31
+const waiting_corner = 32
 
 // It waits with its back to the marvel, ready to go.
 const waiting_heading = Vector { x: 0.8, y: 0.6 }

@@ -1,0 +1,84 @@
+// These read the pixels of a borrowed detail, on the page.
+import test_tabs { BrowserTab, becomes_true, css, wait }
+import ../art/area { Area }
+import ../helpers { all_but, caption_of, captions_of, click_on_sheet, open_saved, remark, room_in }
+import ../rules/ride { Ride }
+import ./camera { Camera }
+import ./captions { view_of }
+
+with test_tabs
+
+// How much red there is across the middle of where a marvel would have a loan. The paper's red is
+// 18, and the chalk's is 242.
+fn reds_of_loan(tab: BrowserTab, town: Town, camera: Camera, host: Int, lender: Int) -> List<Int> {
+  caption = caption_of(town, host, lender)
+  Area { low, high } = (caption.borrowed else panic("it has a loan")).within(caption.frame(camera))
+  List.filled_by(80, i => {
+    at = low.toward(high, 0.25 + 0.5 * F64(i) / 80.0)
+    tab.color_at(css("canvas"), at.x, at.y).r
+  })
+}
+
+// Rides to the lie on the page, and returns the view of a ride that has done the same.
+fn chase(tab: BrowserTab, edit ride: Ride) -> Camera {
+  tab.press("l")
+  expect becomes_true(40s, () => remark(tab).starts_with("The lie:"))
+  wait(5s)
+  hideout = ride.lie.place
+  ride.visit(hideout)
+  while ride.aim is not :coast { ride.advance(0.25) }
+
+  view_in(tab, ride)
+}
+
+fn view_in(tab: BrowserTab, ride: Ride) -> Camera {
+  var captions = captions_of(ride.town)
+  for escape in ride.lie.escapes {
+    captions[escape.to] = caption_of(ride.town, escape.to, escape.from)
+  }
+
+  view_of(ride, captions, room_in(tab), 1)
+}
+
+fn chalk_in(reds: [Int]) -> Int { reds.count(red => red > 180) }
+
+test "the duck pond borrows the lost city, which folds with it and leaves a faint outline" {
+  set_time_limit(300s)
+  corrected = all_but([13, 14])
+  tab = open_saved(1, corrected)
+  var ride = Ride.resumed(1, corrected)
+  _ = chase(tab, edit ride)
+  tab.press("space")
+  _ = ride.ring_bell()
+  camera = chase(tab, edit ride)
+  standing = reds_of_loan(tab, ride.town, camera, 14, 13)
+  expect chalk_in(standing) > 15
+
+  tab.press("space")
+  _ = ride.ring_bell()
+  ride.advance(5)
+  wait(5s)
+  tab.press("m")
+  wait(4s)
+  erased = reds_of_loan(tab, ride.town, view_in(tab, ride), 14, 13)
+
+  // The true puddle is drawn in chalk, over part of it.
+  expect erased.count(red => 55 < red < 150) > 15 and 3 * chalk_in(erased) < chalk_in(standing)
+}
+
+test "a loan is drawn again after a reload, and is gone once its sheet is chosen afresh" {
+  set_time_limit(300s)
+  corrected = all_but([13, 14]) + [13]
+  tab = open_saved(1, corrected)
+  var ride = Ride.resumed(1, corrected)
+  camera = chase(tab, edit ride)
+  expect chalk_in(reds_of_loan(tab, ride.town, camera, 14, 13)) > 15
+
+  tab.press("n")
+  tab.click("Open that sheet")
+  wait(1s)
+  click_on_sheet(tab, ride.town, ride.position())
+  wait(10s)
+  afresh = Camera.following(ride, camera.screen, 1)
+  expect chalk_in(reds_of_loan(tab, ride.town, afresh, 14, 13)) == 0
+}
