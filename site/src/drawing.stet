@@ -65,6 +65,9 @@ fn animate(canvas: HTMLCanvasElement) {
     screen = Vector(F64(max(width, 1)), F64(max(height, 1)))
     room = room_on(screen) else continue
 
+    is_still = Window.matches_media("(prefers-reduced-motion: reduce)")
+    if is_still { session.skip_getaway() }
+
     // A hidden tab gets no frames, so a long gap counts as a short one.
     session.advance(min(now - last_frame, 250.0) / 1000.0, room, scene.captions)
     last_frame = now
@@ -78,7 +81,12 @@ fn animate(canvas: HTMLCanvasElement) {
       session.facing,
       session.lie,
       session.chimes,
-      Viewing { room, subject: session.subject, is_whole_sheet: session.shows_whole_sheet },
+      Viewing {
+        room,
+        subject: session.subject,
+        is_whole_sheet: session.shows_whole_sheet,
+        is_still,
+      },
     )
   }
 }

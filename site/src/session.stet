@@ -83,10 +83,14 @@ pub fn advance(seconds: F64, room: Room, captions: [Caption]) {
   target = if @shows_whole_sheet {
     Camera.over(@ride.town, room)
   } else {
-    view_of(@ride, captions, room, @magnification)
+    view_of(@ride, captions, room, @magnification, is_lie_riding: @lie.is_riding())
   }
 
   @camera = @camera?.eased_toward(target, seconds) else target
+}
+
+pub fn skip_getaway() {
+  if @lie.is_riding() { @lie = Fugitive(@ride) }
 }
 
 // It calls out once for each visit, and never interrupts a ring's remark.

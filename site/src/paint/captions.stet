@@ -87,15 +87,16 @@ fn Caption.has_label(self, camera: Camera) -> Bool {
 }
 
 // Follows the bicycle. Where a guided ride stops, it also makes room for the marvel's words.
-pub fn view_of(ride: Ride, captions: [Caption], room: Room, magnification: F64) -> Camera {
+pub fn view_of(ride: Ride, captions: [Caption], room: Room, magnification: F64, is_lie_riding: Bool = false) -> Camera {
   if not ride.is_at_viewpoint() { return following(ride, room, magnification) }
   (plot, usual) = (ride.here(), following(ride, room, 1))
-  var roomy = captions[plot].drawn_back(usual, ride, room)
+  company = company_at(ride, plot, is_lie_riding)
+  var roomy = captions[plot].drawn_back(usual, ride, company, room)
 
   // A note in the middle of a small window can leave too little on either side for the label.
   for side in Side.all {
-    if captions[plot].fits(roomy, ride, captions, room) { break }
-    roomy = captions[plot].drawn_back(usual, ride, room, label_side: side)
+    if captions[plot].fits(roomy, ride, company, captions, room) { break }
+    roomy = captions[plot].drawn_back(usual, ride, company, room, label_side: side)
   }
 
   if roomy == usual { return following(ride, room, magnification) }
@@ -103,12 +104,12 @@ pub fn view_of(ride: Ride, captions: [Caption], room: Room, magnification: F64) 
 }
 
 // Whether the view has left room for all that's essential at a stop, and for its words.
-fn Caption.fits(self, camera: Camera, ride: Ride, captions: [Caption], room: Room) -> Bool {
+fn Caption.fits(self, camera: Camera, ride: Ride, company: Company, captions: [Caption], room: Room) -> Bool {
   plot = ride.here()
   Placement { label, figure, .. } = place_words(ride, captions, plot, camera, room)[plot]
   label is not none
     and figure is not none
-    and @essentials(camera, ride, plot, none).all(area => room.is_clear(area))
+    and @essentials(camera, ride, company, none).all(area => room.is_clear(area))
 }
 
 fn following(ride: Ride, room: Room, magnification: F64) -> Camera {
@@ -120,45 +121,52 @@ fn Caption.drawn_back(
   self,
   usual: Camera,
   ride: Ride,
+  company: Company,
   room: Room,
   label_side: Side? = none,
 ) -> Camera {
-  plot = ride.here()
   usual
     .making_room(room.without_remark(), camera => {
       line = Area.around(@middle_of_line(camera), Vector(4, 4))
-      @essentials(camera, ride, plot, label_side) + [cyclist_area(camera, ride), line]
+      @essentials(camera, ride, company, label_side) + [cyclist_area(camera, ride), line]
     })
-    .making_room(room, camera => @essentials(camera, ride, plot, label_side))
+    .making_room(room, camera => @essentials(camera, ride, company, label_side))
 }
 
-// The note has its place kept for it before it's written, unless the lie needs the room.
 fn Caption.essentials(
   self,
   camera: Camera,
   ride: Ride,
-  plot: Int,
+  company: Company,
   label_side: Side?,
 ) -> List<Area> {
   var areas: List<Area> = [@detail_area(camera)]
-  if ride.lie.place == plot or is_lie_leaving(ride, plot) {
-    // As it sets off, its ring road can take it this much farther east.
-    lead = if ride.lie.place == plot { 0.0 } else { 0.2 * @plot.radius * camera.zoom }
-    areas += @showpieces(camera) + [liar_area(camera, ride.town, plot).moved(Vector(lead, 0))]
-    areas.push(cyclist_area(camera, ride))
-  } else if plot != truth {
-    areas.push(@note_area(camera, false))
+  match company {
+    :note => areas.push(@note_area(camera, false))
+    :lie(plot, lead) => {
+      lie = liar_area(camera, ride.town, plot).moved(Vector(lead * camera.zoom, 0))
+      areas += @showpieces(camera) + [lie, cyclist_area(camera, ride)]
+    }
+    :nothing => {}
   }
 
   if label_side is some(side) { areas.push(@label_by_note(camera, side)) }
   areas
 }
 
-// The view waits to see it off, and still has time to move before the note is written.
-fn is_lie_leaving(ride: Ride, plot: Int) -> Bool {
-  rung_at = ride.corrected_at.get(plot) else return false
+// What else a stop's view has to show. The lie may be as much as `lead` east of where it waits.
+type Company = note | lie(plot: Int, lead: F64) | nothing
+
+// The note has its place kept for it before it's written, unless the lie needs the room.
+fn company_at(ride: Ride, plot: Int, is_lie_riding: Bool) -> Company {
+  if ride.lie.place == plot { return :lie(plot, 0) }
+  if plot == truth { return :nothing }
+
+  // The view waits to see it off round the ring road, and still has time to move for the note.
+  rung_at = ride.corrected_at.get(plot) else return :note
   has_left = ride.lie.place == truth or ride.lie.lender_to(ride.lie.place) == plot
-  has_left and ride.seconds - rung_at < 1.25
+  is_leaving = is_lie_riding and has_left and ride.seconds - rung_at < 1.25
+  if is_leaving { :lie(plot, 0.2 * ride.town.plots[plot].radius) } else { :note }
 }
 
 type Side = right | left

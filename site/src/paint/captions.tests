@@ -55,7 +55,9 @@ fn is_obscured(detail: Area, cyclists: [Area], words: [Area]) -> Bool {
   size = detail.high - detail.low
   max(size.x, size.y) < 12.0
     or words.any(area => area.overlaps(detail))
-    or cyclists.any(area => area.overlaps(detail) and area.cut_to(detail).surface() > 0.5 * detail.surface())
+    or cyclists.any(
+      area => area.overlaps(detail) and area.cut_to(detail).surface() > 0.5 * detail.surface()
+    )
 }
 
 // Says what's wrong with the words at a stop, if anything is.
@@ -108,10 +110,13 @@ fn fault_at(ride: Ride, captions: [Caption], room: Room) -> Str? {
     }
 
     // The piece that the label points to, and the loan if there is one.
-    details = details_of(captions[plot], camera)[..if captions[plot].borrowed is none { 1 } else { 2 }]
+    details =
+      details_of(captions[plot], camera)[..if captions[plot].borrowed is none { 1 } else { 2 }]
     if not details.all(shown => room.is_clear(shown)) { return "a detail is out of view" }
     if room.remark is none and captions[plot].borrowed is not none {
-      if details.any(shown => is_obscured(shown, [lie], notes + [own.label].filter_map(area => area))) {
+      if details.any(
+        shown => is_obscured(shown, [lie], notes + [own.label].filter_map(area => area))
+      ) {
         return "a detail can't be made out"
       }
 

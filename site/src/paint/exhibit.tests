@@ -1,7 +1,9 @@
-// These read the pixels of a borrowed detail, on the page.
+// These read the pixels of marvels on the page, with what they've borrowed and how they move.
 import test_tabs { BrowserTab, becomes_true, css, wait }
 import ../art/area { Area }
-import ../helpers { all_but, caption_of, captions_of, click_on_sheet, open_saved, remark, room_in }
+import ../helpers {
+  all_but, caption_of, captions_of, click_on_sheet, open_saved, remark, ride_by, room_in,
+}
 import ../rules/ride { Ride }
 import ./camera { Camera }
 import ./captions { view_of }
@@ -81,4 +83,55 @@ test "a loan is drawn again after a reload, and is gone once its sheet is chosen
   wait(10s)
   afresh = Camera.following(ride, camera.screen, 1)
   expect chalk_in(reds_of_loan(tab, ride.town, afresh, 14, 13)) == 0
+}
+
+// The red along a line across a marvel, which is given in the marvel's own coordinates.
+fn reds_across(tab: BrowserTab, ride: Ride, from: Vector, to: Vector) -> List<Int> {
+  frame = captions_of(ride.town)[ride.here()].frame(view_in(tab, ride))
+  List.filled_by(60, i => {
+    at = frame.locate(from.toward(to, F64(i) / 60.0))
+    tab.color_at(css("canvas"), at.x, at.y).r
+  })
+}
+
+fn is_alike(one: [Int], other: [Int]) -> Bool {
+  List.filled_by(one.size, i => (one[i] - other[i]).abs()).all(difference => difference <= 4)
+}
+
+test "the ferry and the lighthouse's beam hold still, only if the device asks for that" {
+  set_time_limit(300s)
+  is_still = each(true, false)
+  tab = open_saved(1, [])
+  tab.resize(390, 800)
+  tab.set_reduced_motion(is_still)
+  for _ in 0..3 { ride_by(tab, "Follow the rumor") }
+
+  var ride = Ride(1)
+  ride.visit(3)
+  while ride.aim is not :coast { ride.advance(0.25) }
+
+  wait(3s)
+  for (from, to) in [(Vector(0, -10), Vector(60, -10)), (Vector(-100, 60), Vector(0, 60))] {
+    before = reds_across(tab, ride, from, to)
+    wait(1500ms)
+    expect is_alike(reds_across(tab, ride, from, to), before) == is_still
+  }
+}
+
+test "with reduced motion, Atlantis fades where it stands" {
+  set_time_limit(300s)
+  is_still = each(true, false)
+  tab = open_saved(1, [])
+  tab.set_reduced_motion(is_still)
+  var ride = Ride(1)
+  _ = chase(tab, edit ride)
+
+  // This crosses the palace's white columns, which fall away from it as soon as they fold.
+  (from, to) = (Vector(-10, 25), Vector(28, 20))
+  standing = reds_across(tab, ride, from, to)
+  columns = List.filled_by(60, i => i).filter(i => standing[i] > 230)
+  tab.press("space")
+  wait(1s)
+  fading = reds_across(tab, ride, from, to)
+  expect columns.size > 10 and columns.all(i => 120 < fading[i] < 230) == is_still
 }

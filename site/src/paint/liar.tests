@@ -81,3 +81,16 @@ test "the lie is drawn at the duck pond, and at the bakery" {
   wait(3s)
   expect is_lie_in(tab, chase(tab, Ride.resumed(1, corrected)))
 }
+
+test "with reduced motion, the lie is simply at its new place" {
+  set_time_limit(300s)
+  tab = open_saved(1, [])
+  tab.set_reduced_motion(true)
+  _ = chase(tab, Ride(1))
+  tab.press("m")
+  wait(4s)
+  expect hideouts_drawn(tab) == [13]
+  tab.press("space")
+  wait(250ms)
+  expect hideouts_drawn(tab) == [10]
+}

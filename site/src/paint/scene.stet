@@ -31,7 +31,12 @@ pub type Scene {
 }
 
 // How the town is being looked at. The subject is the marvel whose words have to be shown.
-pub data Viewing { room: Room, subject: Int?, is_whole_sheet: Bool }
+pub data Viewing {
+  room: Room,
+  subject: Int?,
+  is_whole_sheet: Bool,
+  is_still: Bool,  // Whether the device asks for reduced motion.
+}
 
 pub fn Scene.new(town: Town, context: CanvasRenderingContext2D) -> Scene {
   exhibits = town.plot_indexes().map(i => Exhibit(town, i))
@@ -68,7 +73,7 @@ pub fn Scene.draw(
   @backdrop.draw(pen)
   draw_street_names(pen, ride.town, liar_area(pen.camera, ride.town, ride.lie.place))
   for plot in ride.town.plot_indexes().sorted_by(i => -ride.town.plots[i].center.y) {
-    @draw_marvel(pen, ride, plot)
+    @draw_marvel(pen, ride, plot, viewing.is_still)
   }
 
   if not viewing.is_whole_sheet { draw_liar(pen, lie, ride) }
@@ -127,15 +132,16 @@ fn is_in_view(pen: Pen, exhibit: Exhibit) -> Bool {
   pen.camera.can_see(center + Vector(0, 0.7 * radius), 1.15 * radius + 160.0 / pen.camera.zoom)
 }
 
-fn Scene.draw_marvel(self, pen: Pen, ride: Ride, plot: Int) {
+fn Scene.draw_marvel(self, pen: Pen, ride: Ride, plot: Int, is_still: Bool) {
   exhibit = @exhibits[plot]
   if not is_in_view(pen, exhibit) { return }
+  now = if is_still { 0.0 } else { ride.seconds }
   rung_at = ride.corrected_at.get(plot) else {
-    exhibit.draw(pen, exhibit.frame(), ride.seconds, opacity: solidity(ride, exhibit.plot))
+    exhibit.draw(pen, exhibit.frame(), now, opacity: solidity(ride, exhibit.plot))
     return
   }
 
-  exhibit.draw_erased(pen, rung_at)
+  exhibit.draw_erased(pen, if is_still { now } else { rung_at })
   draw_paths(pen, ride.town, plot)
 
   actual = @exhibits[truth]
@@ -145,8 +151,14 @@ fn Scene.draw_marvel(self, pen: Pen, ride: Ride, plot: Int) {
   }
 
   frame = Frame { ..actual.frame(), origin: exhibit.frame().origin }
-  actual.draw(pen, frame, ride.seconds, opacity: ease(fold.elapsed, fold_seconds - 0.3, 0.3))
-  if fold.elapsed < fold_seconds { exhibit.draw_folding(pen, fold, rung_at) }
+  actual.draw(pen, frame, now, opacity: ease(fold.elapsed, fold_seconds - 0.3, 0.3))
+  if fold.elapsed >= fold_seconds { return }
+  if is_still {
+    left = 1.0 - ease(fold.elapsed, 0, fold_seconds)
+    exhibit.draw(pen, exhibit.frame(), now, opacity: left * solidity(ride, exhibit.plot))
+  } else {
+    exhibit.draw_folding(pen, fold, rung_at)
+  }
 }
 
 // A tall marvel turns to tracing paper when it would hide the streets that the rider is in.
