@@ -8,6 +8,7 @@ import ./bell_sound { AudioBell, Bell }
 import ./drawing { Drawing }
 import ./handlebars { Handlebars }
 import ./paint/lettering { CanvasWords, Words }
+import ./rules/lie { Lie }
 import ./rules/ride { Ride }
 import ./saves
 import ./schedule { Schedule, Stamp }
@@ -35,6 +36,9 @@ claim never uses saves.forget except [session.open]
 claim never uses Ride.ring_bell except [run, Handlebars]
 claim never uses run except [Page]
 claim never uses Ride.resumed except [saves.load]
+
+// Only a correction moves the lie.
+claim never uses Lie.flee except [Ride.ring_bell, Ride.resumed]
 
 // Every shortcut goes through the one function that's never given a steering key.
 claim never uses shortcuts.Listener.press except [try_shortcut]

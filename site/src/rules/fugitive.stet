@@ -36,15 +36,18 @@ pub fn Fugitive.is_riding(self) -> Bool { @aim is :follow(_) }
 
 // Call this after each ring, which may have moved the lie, or opened paths that its route lacks.
 pub fn Fugitive.hear_bell(edit self, ride: Ride) {
+  require @bicycle.is_on(ride.roads)
+
   if @place == ride.lie.place and not @is_riding() { return }
   @place = ride.lie.place
   @aim = :follow(Route(ride.roads, waiting_spot(ride.town.plots[@place])))
-  if @bicycle.is_on(ride.roads) { @bicycle.face(ride.roads, @aim, 0) } else { panic(lost) }
+  @bicycle.face(ride.roads, @aim, 0)
 }
 
 pub fn Fugitive.advance(edit self, ride: Ride, seconds: F64) {
+  require @bicycle.is_on(ride.roads)
+
   if not @is_riding() { return }
-  if not @bicycle.is_on(ride.roads) { panic(lost) }
   speed = haste * top_speed_at(@bicycle.position(ride.roads))
   if @bicycle.pedal(ride.roads, @aim, speed, seconds) {
     self = Fugitive(ride)
@@ -54,5 +57,3 @@ pub fn Fugitive.advance(edit self, ride: Ride, seconds: F64) {
   @facing = @facing.toward(@bicycle.heading(ride.roads), min(1.0, 14.0 * seconds))
   @stage += (F64(ride.town.version(@place).telling.stage) - @stage) * min(1.0, seconds)
 }
-
-const lost = "the lie belongs to another ride"
