@@ -60,9 +60,6 @@ def check(tab, wait, window, label):
 
 def ride(tab, sheet, window):
     labels = labels_on(sheet)
-    tab.call("Emulation.setDeviceMetricsOverride",
-             width=window[0], height=window[1], deviceScaleFactor=1, mobile=False)
-    tab.open(sheet)
     check(tab, "rest()", window, labels[0])
     for label in labels[1:]:
         tab.press("KeyF", "f")
@@ -79,16 +76,25 @@ def ride(tab, sheet, window):
         check(tab, "rest()", window, label)
 
 
-def ride_in_each_window(sheet):
+def ride_in_each_window(sheet, tour, windows):
     # With storage full, each ring has its longest remark and each visit starts afresh.
     full = "Storage.prototype.setItem = () => { throw new DOMException('', 'QuotaExceededError') };"
     with new_tab() as tab:
         tab.call("Page.enable")
         tab.call("Page.addScriptToEvaluateOnNewDocument",
                  source=full + (HERE / "labels.js").read_text())
-        for window in WINDOWS:
-            ride(tab, int(sheet), window)
+        for window in windows:
+            tab.call("Emulation.setDeviceMetricsOverride",
+                     width=window[0], height=window[1], deviceScaleFactor=1, mobile=False)
+            tab.open(sheet)
+            tour(tab, sheet, window)
 
 
-with ThreadPoolExecutor(3) as pool:
-    list(pool.map(ride_in_each_window, sys.argv[1:] or [1, 2, 3]))
+def main(tour, windows):
+    sheets = map(int, sys.argv[1:] or [1, 2, 3])
+    with ThreadPoolExecutor(3) as pool:
+        list(pool.map(lambda sheet: ride_in_each_window(sheet, tour, windows), sheets))
+
+
+if __name__ == "__main__":
+    main(ride, WINDOWS)
