@@ -19,7 +19,7 @@ The four keys in the places of W, A, S and D steer on any layout, whatever they 
 
 Apart from steering and zooming, each key has a button too. There are 999 sheets, each with its own layout, and they take turns among three stories: a puddle, a molehill and a slightly large goose. The sheet is in the address, as in `?sheet=3`. A tab remembers each sheet's corrections through a reload, Back and Forward. If the browser won't store a correction, it still happens, and its remark ends "Not saved: a reload will lose this." The next ring that can save stores them all. The bicycle starts from the bakery each time. Choosing a sheet in the dialog, or opening a new tab, lets the rumor out again.
 
-The lie is in town too, in white, on a penny-farthing. It waits by the largest marvel that's still standing, going by the figures as they're written. Among equals it takes the one that F reaches first from the bakery, and once none is standing it waits at the bakery. Stop within earshot and it calls out, once for each visit. Correct its marvel and it gets away to the next largest, which borrows the detail that the old one's label named. Revisions says where it is and counts its escapes. All of that follows from the order of your corrections, so nothing more is saved.
+The lie is in town too, in white, on a penny-farthing. It waits by the largest marvel that's still standing, going by the figures as they're written. Among equals it takes the one that F reaches first from the bakery, and once none is standing it waits at the bakery. L leads to it, and closes the whole sheet. Stop within earshot and it calls out, once for each visit. Correct its marvel and it gets away to the next largest, which borrows the detail that the old one's label named. Revisions says where it is and counts its escapes. All of that follows from the order of your corrections, so nothing more is saved.
 
 If the device asks for reduced motion, the lie is simply at its new place, the marvels hold still, and a correction fades.
 
@@ -73,8 +73,23 @@ The proofs are about calls that return, and all but three are about the code in 
 - Tested on three marvels of the puddle and one of each other story: the words and the number that are written on the canvas.
 
 **The lie is always at the largest marvel still standing. You can always ride to it, and only your bell moves it.**
+- Proved: in every ride, resumed or not, the lie's marvel is standing. No standing marvel is larger, nor as large and earlier in the story. It's at the bakery just when none is standing.
+- Only tested, on all 999 sheets: that the sizes which it compares are the figures as written, so that those written alike tie.
+- Proved: steering and the passing of time leave it where it is, and so does a ring that doesn't correct its marvel. The compiler checks that only ringing and resuming call the code that moves it.
+- Proved: a correction adds one escape if it's of the lie's marvel and another is standing, and otherwise adds none. No marvel lends twice or borrows twice.
+- Proved, as above: its marvel's ring road can be reached from any corner. That L gets there is tested on some sheets, at all 21 of its places.
+- Only tested: that one ring takes its marvels by revision number, that a resumed ride has the same escapes, and what the remark, Revisions and the stamp say.
+- Only tested: it calls once for each visit, waits for a ring's remark, and is silent for half an hour after. A visit lasts until you leave earshot.
+- Tested on some sheets: it's seen to ride off along the roads, half as fast again as you could there, and arrives even if you ring on the way. It also rides to the bakery, though that's no escape.
 
 **Whatever the lie has brought, you can read the words at each stop, and see and tap every marvel on the whole sheet.**
+- A borrowed detail is just what the label named. It's sized to its new plot, and goes where it hides least. What one goose wore, the next one wears.
+- Tested for every detail on every marvel that could borrow it, by boxes round their lines: it changes nothing else, it's at least a quarter of the plot's radius across or high, and it hides at most 15% of the labeled piece and 80% of any other. A few stand behind their marvel, and are only tested to stick out.
+- Tested on all 999 sheets in ten windows, at each of the lie's stops, with the sheets taking turns at the loans: the words have their places, and the lie, the loan and the labeled piece are inside the border and clear of the panels. The lie is clear of the words and the bicycle. Leaving out a street's name under it isn't tested.
+- Tested by test/chase.py, on one sheet of each story in three windows: the words that Chromium draws are whole at every stop of a chase.
+- Tested on all 999 whole sheets in ten windows: every marvel fits with any loan. The lie shows at any of its places, isn't under the stamp, and covers no marvel's middle. To keep off one, it may step up to 12 pixels from its ring road.
+- Tested on 30 sheets: at its stops, the lie is larger on the screen at each stage.
+- Tested by sampling pixels, on a few marvels: the lie is drawn, a loan is drawn and leaves an outline, and reduced motion does what it should.
 
 **Corrections last as long as the tab, unless their sheet is chosen afresh.**
 - Proved: a resumed ride has corrected just the marvels in the list that it's given.
@@ -90,14 +105,14 @@ The proofs are about calls that return, and all but three are about the code in 
 
 **When you're led to a marvel, you can read its label and its size.**
 - Where F or T stops, the view draws back if it must, to show the marvel's newest detail, its dimension line and its note. The label and the figure move to the nearest clear place. The truth at the bakery is treated the same way.
-- A label keeps off the detail that it names, wherever there's room.
-- Any other marvel's label or figure is whole or left out. Its note can run off the screen, and is only left out where it would cover the words of the marvel that you're beside.
+- A label keeps off the detail that it names, wherever there's room. That's tested on all 999 sheets, in the layouts below.
+- Any other marvel's label or figure is whole or left out. Its note can run off the screen, and is only left out where it would cover the words of the marvel that you're beside, the lie, or the details at the lie's stop.
 - Tested on all 999 sheets, at every stop, in ten windows from 320 by 568 up, with no marvel corrected and with all of them: the label and the figure have a place inside the border, clear of the panels, the remark, the bicycle, the notes and each other. This supposes wide letters, tries taller panels too in the smallest windows, and doesn't draw them.
 - Tested by test/labels.py, on one sheet of each story in five windows: the words that Chromium draws there are whole and at full size, and the label's leader ends in view.
 - Tested on one marvel: an erased figure is faint, and no house shows through it.
 
 **The whole sheet shows every marvel, and any of them can be tapped.**
-- Tested on all 999 sheets, in ten windows from 320 by 568 up: each marvel, with its top and its ring road, is inside the border and clear of the panels and buttons. The stamp may lie over it, and a lighthouse's or an airfield's beam may sweep under a panel.
+- Tested on all 999 sheets, in ten windows from 320 by 568 up: each marvel, with its top and its ring road, is inside the border and clear of the panels and buttons. The stamp may lie over it, unless that would hide the lie, and a lighthouse's or an airfield's beam may sweep under a panel.
 - Tested on one sheet of each story: the page draws with that view, and the pixel at each marvel's middle leads to it.
 - In this view a low window's title block keeps only its figures, and a phone's bicycle is drawn smaller.
 
@@ -105,9 +120,9 @@ The proofs are about calls that return, and all but three are about the code in 
 
 In site/src:
 
-- **rules/** has the spread of the story, the town, its roads, the bicycle and the ride.
+- **rules/** has the spread of the story, the town, its roads, the bicycle, the lie and the ride.
 - **stories/** has the words of the three rumors.
-- **art/** turns those into sketches, which are plain values.
+- **art/** turns those into sketches, which are plain values, and finds a place for a borrowed detail.
 - **paint/** puts sketches on the canvas, and finds room among the panels for the view and the words. Words go through a port, so that tests can read them.
 - The files beside them are the page's state and views.
 
