@@ -129,7 +129,11 @@ test "however storage comes and goes, a reload loses only what the rider was war
       tab.press("f")
       wait(15s)
       tab.press("space")
-      usual = "Corrected: {tellings[corrected].title}."
+
+      // These rides only get far enough to meet the lie on sheet 2.
+      title = tellings[corrected].title
+      news = if title == "A mountain range with a yeti" { " The lie got away." } else { "" }
+      usual = "Corrected: {title}.{news}"
       expect remark(tab) == if is_full { usual + warning } else { usual }
       corrected += 1
     } else {
