@@ -87,7 +87,13 @@ fn Caption.has_label(self, camera: Camera) -> Bool {
 }
 
 // Follows the bicycle. Where a guided ride stops, it also makes room for the marvel's words.
-pub fn view_of(ride: Ride, captions: [Caption], room: Room, magnification: F64, is_lie_riding: Bool = false) -> Camera {
+pub fn view_of(
+  ride: Ride,
+  captions: [Caption],
+  room: Room,
+  magnification: F64,
+  is_lie_riding: Bool = false,
+) -> Camera {
   if not ride.is_at_viewpoint() { return following(ride, room, magnification) }
   (plot, usual) = (ride.here(), following(ride, room, 1))
   company = company_at(ride, plot, is_lie_riding)
@@ -104,7 +110,14 @@ pub fn view_of(ride: Ride, captions: [Caption], room: Room, magnification: F64, 
 }
 
 // Whether the view has left room for all that's essential at a stop, and for its words.
-fn Caption.fits(self, camera: Camera, ride: Ride, company: Company, captions: [Caption], room: Room) -> Bool {
+fn Caption.fits(
+  self,
+  camera: Camera,
+  ride: Ride,
+  company: Company,
+  captions: [Caption],
+  room: Room,
+) -> Bool {
   plot = ride.here()
   Placement { label, figure, .. } = place_words(ride, captions, plot, camera, room)[plot]
   label is not none
