@@ -215,5 +215,9 @@ pub fn Ride.marvels_in_earshot(self) -> List<Int> {
     every earlier in 0..later { result[earlier] < result[later] }
   }
 
-  @town.plot_indexes().filter(plot => @is_standing(plot) and @is_in_earshot(plot))
+  heard = @town.plot_indexes().filter(plot => @is_standing(plot) and @is_in_earshot(plot))
+
+  // Without this step, the first claim takes a long search.
+  prove every plot in heard { @is_standing(plot) and @is_in_earshot(plot) }
+  heard
 }
