@@ -17,9 +17,11 @@ The bicycle keeps to the roads. If a key points off a ring road, toward a street
 
 The four keys in the places of W, A, S and D steer on any layout, whatever they type. So on Colemak, Revisions has only its button.
 
-Apart from steering and zooming, each key has a button too. There are 999 sheets, each with its own layout, and they take turns among three stories: a puddle, a molehill and a slightly large goose. The sheet is in the address, as in `?sheet=3`. A tab remembers each sheet's corrections through a reload, Back and Forward. If the browser won't store a correction, it still happens, and its remark ends "Not saved: a reload will lose this." The next ring that can save stores them all. The bicycle starts from the bakery each time. Choosing a sheet in the dialog, or opening a new tab, lets the rumor out again.
+Apart from steering and zooming, each key has a button too. There are 999 sheets, each with its own layout, and they take turns among three stories: a puddle, a molehill and a slightly large goose. The sheet is in the address, as in `?sheet=3`. A tab remembers each sheet's corrections through a reload, Back and Forward. If the browser won't store a correction, it still happens, and its remark ends "Not saved: a reload will lose this." The next ring that can save stores them all. Choosing a sheet in the dialog, or opening a new tab, lets the rumor out again.
 
-The lie is in town too, in white, on a penny-farthing. It waits by the largest marvel that's still standing, going by the figures as they're written. Among equals it takes the one that F reaches first from the bakery, and once none is standing it waits at the bakery. L leads to it, and closes the whole sheet. Stop within earshot and it calls out, once for each visit. Correct its marvel and it gets away to the next largest, which borrows the detail that the old one's label named. Revisions says where it is and counts its escapes. All of that follows from the order of your corrections, so nothing more is saved.
+Each time the bicycle comes to rest after riding, its spot goes in the address, as in `?sheet=1&at=-1234_567_90`. That's how far east and north of the bakery it is, and the way it faces, in degrees from east toward north. It adds nothing to the history, and carries no corrections. Opening the address starts the bicycle there, standing still and facing as it was. If the spot is on a path that this tab hasn't opened, it starts on the nearest road. With no spot, or one that can't be read, it starts at the bakery. So does choosing a sheet in the dialog, which takes the spot out of the address.
+
+The lie is in town too, in white, on a penny-farthing. It waits by the largest marvel that's still standing, going by the figures as they're written. Among equals it takes the one that F reaches first from the bakery, and once none is standing it waits at the bakery. L leads to it, and closes the whole sheet. Stop within earshot and it calls out, once for each visit. Its call doesn't move the view. Correct its marvel and it gets away to the next largest, which borrows the detail that the old one's label named. Revisions says where it is and counts its escapes. All of that follows from the order of your corrections, so nothing more is saved.
 
 If the device asks for reduced motion, the lie is simply at its new place, the marvels hold still, and a correction fades.
 
