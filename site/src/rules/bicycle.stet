@@ -1,6 +1,7 @@
 // The bicycle keeps to the roads by itself, so its rider only has to say roughly where to go.
 import ./roads { Roads }
 import ./route { Route }
+import ./spot { Spot, rounding }
 import ./vector { Vector }
 
 pub type Aim = coast | head(Vector) | follow(Route)
@@ -22,6 +23,42 @@ pub type Bicycle {
 }
 
 pub fn Bicycle.new(from: Int, to: Int) -> Bicycle { Bicycle { from, to } }
+
+// Stands the bicycle on the road that's nearest to a spot. That has been rounded, so of the roads
+// that it could have been on, this takes the one that runs most nearly its way.
+pub fn Bicycle.park_at(edit self, roads: Roads, spot: Spot) {
+  proved require @is_on(roads)
+  claim @is_on(roads) and @speed == 0.0 and @mileage == 0.0
+
+  (point, heading) = (spot.position(), spot.heading())
+  var nearest = F64.infinity()
+  for from, corner in roads.corners {
+    for to in corner.exits { nearest = min(nearest, distance_to_road(roads, from, to, point)) }
+  }
+
+  var best = -2.0
+  for from, corner in roads.corners {
+    for to in corner.exits {
+      if distance_to_road(roads, from, to, point) > nearest + rounding { continue }
+      if alignment(roads, from, to, heading) > best {
+        (@from, @to, best) = (from, to, alignment(roads, from, to, heading))
+      }
+    }
+  }
+
+  self = Bicycle { from: @from, to: @to, along: distance_along(roads, @from, @to, point) }
+}
+
+fn distance_to_road(roads: Roads, from: Int, to: Int, point: Vector) -> F64 {
+  point.nearest_on_line(roads.position(from), roads.position(to)).distance_to(point)
+}
+
+// A guided ride stops exactly at a corner, so a point that was rounded off one goes back to it.
+fn distance_along(roads: Roads, from: Int, to: Int, point: Vector) -> F64 {
+  (start, end) = (roads.position(from), roads.position(to))
+  corner = [start, end].first_where(position => position.distance_to(point) < rounding)
+  start.distance_to(corner else point.nearest_on_line(start, end))
+}
 
 pub fn Bicycle.heading(self, roads: Roads) -> Vector { roads.span(@from, @to).direction() }
 

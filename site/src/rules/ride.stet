@@ -5,6 +5,7 @@ import ./lie { Escape, Lie, is_hideout }
 import ./paving { are_open, has_every_street, open_paths, pave, stay_open }
 import ./roads { Roads, keeps_every_road }
 import ./route { Route }
+import ./spot { Spot }
 import ./spread { truth }
 import ./town { Sheet, Town }
 import ./vector { Vector }
@@ -81,12 +82,24 @@ pub fn Ride.resumed(sheet: Sheet, corrected: [Int]) -> Ride {
   ride
 }
 
+// Stands the bicycle at a spot, or as near as this ride's roads go.
+pub fn Ride.park_at(edit self, spot: Spot) {
+  // Whatever the spot is, it makes no correction and loses none.
+  claim identical(self, Ride { ..old self, bicycle: @bicycle, aim: :coast })
+  claim @is_stopped() and @bicycle.speed == 0.0 and @bicycle.mileage == 0.0
+
+  @bicycle.park_at(@roads, spot)
+  @aim = :coast
+}
+
 // The farther out, the larger everything is. The bicycle's speed, the bell's reach and the view
 // all grow by this factor, so that a sea doesn't take all day.
 pub fn grandeur_at(point: Vector) -> F64 { min(1.0 + point.length() / 1150.0, 2.65) }
 pub fn top_speed_at(point: Vector) -> F64 { 120.0 * grandeur_at(point) }
 
 pub fn Ride.position(self) -> Vector { @bicycle.position(@roads) }
+pub fn Ride.heading(self) -> Vector { @bicycle.heading(@roads) }
+pub fn Ride.spot(self) -> Spot { Spot(@position(), @heading()) }
 pub fn Ride.here(self) -> Int { @town.nearest_plot(@position()) }
 pub fn Ride.bell_reach(self) -> F64 { 58.0 * grandeur_at(@position()) }
 fn Ride.top_speed(self) -> F64 { top_speed_at(@position()) }

@@ -361,3 +361,62 @@ test "no way of riding leaves the road, or enters a standing marvel" (
     }
   }
 }
+
+fn parked(take ride: Ride, spot: Spot) -> Ride {
+  ride.park_at(spot)
+  ride
+}
+
+test "on every sheet, a bicycle that's parked at a guided stop is exactly there, facing as it was" {
+  set_time_limit(300s)
+  for sheet in 1..=last_sheet {
+    var ride = Ride(sheet)
+    fresh = Ride(sheet)
+    for plot in List.filled_by(21, i => (i + 1) % 21) {
+      arrive_at(edit ride, plot)
+      again = parked(fresh, ride.spot())
+      expect again.is_at_viewpoint() and again.position().distance_to(ride.position()) < 0.000001
+
+      // Two pieces of a ring road can be less than a degree apart, which a spot can't tell.
+      expect again.heading().dot(ride.heading()) > F64(1).to_radians().cos()
+    }
+  }
+}
+
+test "after any ride, a spot finds the bicycle again, whatever order the paths were opened in" (
+  sheet: Sheet,
+  moves: List<Move>,
+) {
+  set_time_limit(120s)
+  var ride = Ride.resumed(sheet, [1, 7, 14])
+  for move in moves {
+    make(edit ride, move)
+    for _ in 0..5 { ride.advance(0.25) }
+
+    again = parked(Ride.resumed(sheet, ride.corrected_at.keys().reversed()), ride.spot())
+    expect again.position().distance_to(ride.position()) < 1.5
+    expect again.heading().dot(ride.heading()) > 0.999
+  }
+}
+
+test "a spot on a path that isn't open gives the nearest of its marvel's ring road" {
+  var ride = Ride.resumed(1, [4])
+  sea = copy ride.town.plots[4]
+  ride.go_to(path_corner(sea, each(0, 9, 22)))
+  finish_route(edit ride)
+  expect ride.position().distance_to(sea.center) < 25.0
+
+  again = parked(Ride(1), ride.spot())
+  nearest = Route(again.roads, ride.position()).stop.distance_to(ride.position())
+  expect again.position().distance_to(ride.position()) < nearest + 2.0
+  expect again.here() == 4 and sea.gap_to(again.position()) > 0.0
+}
+
+test "any spot at all is a place on a road, from which the bakery can be reached" (
+  sheet: Sheet,
+  spot: Spot,
+) {
+  var ride = parked(Ride(sheet), spot)
+  expect Route(ride.roads, ride.position()).stop.distance_to(ride.position()) < 0.001
+  arrive_at(edit ride, truth)
+}
