@@ -25,7 +25,12 @@ const config = site.Config { base: "./" }
 claim never uses Ride.new except [session.ride_on_load, session.start]
 claim never uses session.start except [session.open, session.follow_back_and_forward]
 claim never uses session.open except [SheetChooser]
+claim never uses Ride.park_at except [saves.load]
+
+// Riding adds nothing to the history. Only choosing a sheet does.
 claim never uses router.push except [session.open]
+claim never uses router.step
+claim never uses router.replace except [session.open, session.keep_place]
 
 // A sheet's corrections are only forgotten when it's chosen afresh.
 claim never uses Storage.set except [saves.keep, saves.forget]

@@ -1,12 +1,20 @@
 // A tab remembers each sheet's corrections, so that they outlast a reload or a change of sheet.
 import json
 import ./rules/ride { Ride }
+import ./rules/spot { Spot }
 import ./rules/town { Sheet }
 
 fn key_of(sheet: Sheet) -> Text { "sheet-{sheet}" }
 
+// The corrections come from the tab, and only the bicycle's place comes from the spot.
+pub fn load(sheet: Sheet, spot: Spot?) -> Ride {
+  var ride = saved_ride(sheet)
+  if spot is some(at) { ride.park_at(at) }
+  ride
+}
+
 // What's stored may have been changed by hand. If it can't be read, the sheet starts afresh.
-pub fn load(sheet: Sheet) -> Ride {
+fn saved_ride(sheet: Sheet) -> Ride {
   text = Storage.get(:tab, key_of(sheet)) else return Ride(sheet)
   corrected = json.decode<List<Int>>(text) catch _ { return Ride(sheet) }
   Ride.resumed(sheet, corrected)

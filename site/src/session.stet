@@ -8,12 +8,14 @@ import ./paint/captions { Caption, view_of }
 import ./paint/room { Room }
 import ./rules/fugitive { Fugitive }
 import ./rules/ride { Ride }
+import ./rules/spot { Spot }
 import ./rules/spread { truth }
 import ./rules/vector { Vector }
 import ./saves
 
-// The sheet is in the address, so that a town can be sent to a friend.
+// The sheet and the spot are in the address, so that a sight can be sent to a friend.
 pub live sheet: Sheet = sheet_in_address() else 1
+live spot: Spot? = spot_in_address()
 
 pub var ride = ride_on_load()
 pub var lie = Fugitive(@ride)
@@ -23,7 +25,10 @@ pub var shows_whole_sheet = false
 pub var camera: Camera? = none
 
 // The way that the bicycle is drawn, which swings round a little after its road does.
-pub var facing = Vector(1, 0)
+pub var facing = @ride.heading()
+
+// Where the bicycle started or came to rest, until it's ridden again.
+var resting_at: Spot? = @ride.spot()
 
 pub var chimes: List<Chime> = []
 var magnification = 1.0
@@ -48,23 +53,27 @@ live is_close_up = not @shows_whole_sheet and @magnification > 0.9
 pub live subject: Int? = if @is_close_up and @ride.is_in_earshot(@here) { @here } else { none }
 
 fn sheet_in_address() -> Sheet? { Sheet.of(try (try router.query("sheet")).to_int()) }
+fn spot_in_address() -> Spot? { Spot.parse(try router.query("at")) }
 
-fn ride_on_load() -> Ride { saves.load(@sheet) }
+fn ride_on_load() -> Ride { saves.load(@sheet, @spot) }
 
 pub fn open(wanted: Sheet) {
   saves.forget(wanted)
-  start(wanted)
-  if wanted != @sheet { router.push("?sheet={wanted}") }
+  start(wanted, none)
+  address: Href = "?sheet={wanted}"
+  if wanted == @sheet { router.replace(address) } else { router.push(address) }
 }
 
 task follow_back_and_forward {
-  restart on @sheet
+  restart on @sheet, @spot
 
-  if @sheet != @ride.town.sheet { start(@sheet) }
+  if router.arrival == :back_forward { start(@sheet, @spot) }
 }
 
-fn start(wanted: Sheet) {
-  @ride = saves.load(wanted)
+fn start(wanted: Sheet, at: Spot?) {
+  @ride = saves.load(wanted, at)
+  @facing = @ride.heading()
+  @resting_at = @ride.spot()
   @lie = Fugitive(@ride)
   @camera = none
   @chimes = []
@@ -78,8 +87,11 @@ pub fn toggle_whole_sheet() { @shows_whole_sheet = not @shows_whole_sheet }
 pub fn advance(seconds: F64, room: Room, captions: [Caption]) {
   @ride.advance(seconds)
   @lie.advance(@ride, seconds)
+
+  // A bicycle that's about to set off looks as if it's at rest, until some time has passed.
+  if seconds > 0.0 { keep_place() }
   listen_for_lie()
-  @facing = @facing.toward(@ride.bicycle.heading(@ride.roads), min(1.0, 14.0 * seconds))
+  @facing = @facing.toward(@ride.heading(), min(1.0, 14.0 * seconds))
   target = if @shows_whole_sheet {
     Camera.over(@ride.town, room)
   } else {
@@ -87,6 +99,16 @@ pub fn advance(seconds: F64, room: Room, captions: [Caption]) {
   }
 
   @camera = @camera?.eased_toward(target, seconds) else target
+}
+
+// Puts the spot in the address when the bicycle comes to rest.
+fn keep_place() {
+  rest: Spot? = if @ride.is_at_rest() { @ride.spot() } else { none }
+  if rest is some(at) and rest != @resting_at {
+    router.replace("?sheet={@sheet}&at={at.written()}")
+  }
+
+  @resting_at = rest
 }
 
 pub fn skip_getaway() {

@@ -142,7 +142,8 @@ test "however storage comes and goes, a reload loses only what the rider was war
     }
 
     if not is_full { stored = corrected }
-    if rng.chance(0.3) {
+    is_reloaded = rng.chance(0.3)
+    if is_reloaded {
       tab.reload()
       corrected = stored
     }
@@ -150,5 +151,8 @@ test "however storage comes and goes, a reload loses only what the rider was war
     tab.press("r")
     expect tab.texts(css("td.revised")) == tellings[..corrected].map(telling => telling.note)
     tab.press("escape")
+
+    // From the bakery, F leads to the first marvel whose correction was lost.
+    if is_reloaded { tab.visit("/?sheet={number}") }
   }
 }

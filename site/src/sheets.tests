@@ -3,7 +3,7 @@ import ./helpers { figures, open_town, place, ride_by, tally }
 
 with test_tabs
 
-test "another rumor starts afresh, and Back returns to the puddle" {
+test "another rumor starts afresh, and Back returns to the pond" {
   set_time_limit(120s)
   tab = open_town()
   ride_by(tab, "Follow the rumor")
@@ -16,7 +16,7 @@ test "another rumor starts afresh, and Back returns to the puddle" {
   expect figures(tab) == ["91 cm", "91 cm", "1 : 1", "0 of 20"]
 
   tab.back()
-  expect place(tab) == "A puddle"
+  expect place(tab) == "A pond with a rowboat"
 }
 
 test "closing the dialog keeps the corrections, and opening the same sheet clears them" {

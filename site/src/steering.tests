@@ -38,7 +38,7 @@ test "the bicycle obeys the last thing that was pressed, whatever is let go" wit
   tab = open_town()
   by_click = each(false, true)
   for lifted in [0, 1, 2] {
-    tab.reload()
+    tab.visit("/")
     wait(750ms)
     held = ["down", "left"]
     for key in held { tab.key_down(key) }
@@ -53,7 +53,7 @@ test "the bicycle obeys the last thing that was pressed, whatever is let go" wit
     for key in held[lifted..] { tab.key_up(key) }
   }
 
-  tab.reload()
+  tab.visit("/")
   wait(750ms)
   if by_click { click_at(tab, 1100, 300) } else { tab.press("f") }
   tab.key_down("down")

@@ -86,7 +86,7 @@ pub fn Ride.resumed(sheet: Sheet, corrected: [Int]) -> Ride {
 pub fn Ride.park_at(edit self, spot: Spot) {
   // Whatever the spot is, it makes no correction and loses none.
   claim identical(self, Ride { ..old self, bicycle: @bicycle, aim: :coast })
-  claim @is_stopped() and @bicycle.speed == 0.0 and @bicycle.mileage == 0.0
+  claim @is_at_rest() and @bicycle.speed == 0.0 and @bicycle.mileage == 0.0
 
   @bicycle.park_at(@roads, spot)
   @aim = :coast
@@ -137,6 +137,9 @@ pub fn Ride.visit(edit self, plot: Int) { @go_to(@town.plots[plot].ring_corner(v
 
 // A bicycle that's coasting slows down for ever, so a crawl counts as a stop.
 pub fn Ride.is_stopped(self) -> Bool { @aim is not :follow(_) and @bicycle.speed < 1.0 }
+
+// While a key is held, a crawl is only the start of a ride. It's at rest if its road has run out.
+pub fn Ride.is_at_rest(self) -> Bool { @is_stopped() and (@aim is :coast or @bicycle.speed == 0.0) }
 
 // Whether the bicycle has stopped where a guided ride leaves it.
 pub fn Ride.is_at_viewpoint(self) -> Bool {
