@@ -21,9 +21,15 @@ with Words = CanvasWords {}, Bell = AudioBell {}
 
 const config = site.Config { base: "./" }
 
-// There's no timer: a ride only starts when a sheet is chosen, or the address changes.
+// There's no timer: a ride only starts when a sheet is chosen, or an address is opened.
 claim never uses Ride.new except [session.ride_on_load, session.start]
-claim never uses session.start except [session.open, session.follow_back_and_forward]
+
+claim never uses session.start except [
+  session.open,
+  session.follow_back_and_forward,
+  session.follow_return_to_page,
+]
+
 claim never uses session.open except [SheetChooser]
 claim never uses Ride.park_at except [saves.load]
 

@@ -70,6 +70,16 @@ task follow_back_and_forward {
   if router.arrival == :back_forward { start(@sheet, @spot) }
 }
 
+// A browser may freeze the page while another address is open in its tab, and show it again at
+// Back. That address may have saved more corrections, which this ride's next ring would overwrite.
+task follow_return_to_page {
+  loop {
+    await Window.wait_for(["pagehide"])
+    await Window.wait_for(["pageshow"])
+    start(@sheet, @spot)
+  }
+}
+
 fn start(wanted: Sheet, at: Spot?) {
   @ride = saves.load(wanted, at)
   @facing = @ride.heading()

@@ -33,7 +33,9 @@ pub fn Bicycle.park_at(edit self, roads: Roads, spot: Spot) {
   (point, heading) = (spot.position(), spot.heading())
   var nearest = F64.infinity()
   for from, corner in roads.corners {
-    for to in corner.exits { nearest = min(nearest, distance_to_road(roads, from, to, point)) }
+    for to in corner.exits {
+      nearest = min(nearest, distance_to_road(roads, from, to, point))
+    }
   }
 
   var best = -2.0
