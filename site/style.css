@@ -43,7 +43,7 @@ h1, h2, p, dl, dd { margin: 0 }
 h1 { font-size: 1.45rem; letter-spacing: 0.14em }
 h2 { font-size: 1.05rem }
 
-.note { font: italic 1rem/1.35 var(--font-hand); color: var(--pencil) }
+.note, .call-space { font: italic 1rem/1.35 var(--font-hand); color: var(--pencil) }
 .panel { position: absolute; background: var(--panel); border: var(--rule) }
 
 button {
@@ -88,7 +88,7 @@ main > header p { max-width: 23rem }
 .handlebars button { pointer-events: auto }
 .handlebars button:not(.bell) { width: 7.6rem; padding: 0 0.6rem; white-space: normal; line-height: 1.15 }
 
-.handlebars .note {
+.handlebars .note, .call-space {
   position: absolute;
   inset: auto 0 calc(100% + 0.5rem);
   width: fit-content;
@@ -99,6 +99,8 @@ main > header p { max-width: 23rem }
 }
 
 .handlebars .note:empty { padding: 0 }
+.call-space { background: none }
+.call-space::before { content: attr(data-call); visibility: hidden }
 
 button.bell {
   flex-direction: column;
@@ -213,7 +215,7 @@ td.revised { font: italic 1rem var(--font-hand); color: var(--pencil) }
 
 @media (max-width: 660px) {
   main > header { max-width: calc(100% - 2 * var(--margin) - 13rem) }
-  main > header p, main > header .note, .handlebars .note { font-size: 0.85rem }
+  main > header p, main > header .note, .handlebars .note, .call-space { font-size: 0.85rem }
   h1 { font-size: 0.95rem }
   .handlebars button:not(.bell) { width: 3.6rem; font-size: 0.7rem; letter-spacing: 0 }
   button.bell { width: 4rem; height: 4rem; padding: 0 }
@@ -228,4 +230,14 @@ td.revised { font: italic 1rem var(--font-hand); color: var(--pencil) }
   .handlebars button:not(.bell) { width: 4.6rem; font-size: 0.75rem; letter-spacing: 0.03em }
   .title-block { left: var(--margin); width: auto }
   .stamp { top: 5.5rem }
+}
+
+/* The view keeps clear of the lie's call, so in a low window a remark takes as little as it can. */
+@media (max-height: 480px) {
+  .handlebars .note, .call-space {
+    bottom: calc(100% + 0.2rem);
+    padding: 0 0.3rem;
+    font-size: 0.85rem;
+    line-height: 1.15;
+  }
 }

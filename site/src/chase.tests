@@ -1,9 +1,15 @@
 // These ride after the lie, and listen to it.
 import test_tabs { BrowserTab, becomes_true, css, wait }
 import ./helpers {
-  all_but, figures, open_corrected, open_saved, open_town, place, record, remark, ride_by, warning,
+  Unwritten, all_but, camera_shown, figures, open_corrected, open_saved, open_town, place, record,
+  remark, ride_by, warning, windows,
 }
+import ./paint/inset { inset_area }
+import ./paint/lettering { Words }
+import ./rules/paving { ring_road }
+import ./rules/ride { Ride }
 import ./rules/rumor { Rumor }
+import ./rules/vector { Vector }
 
 with test_tabs
 
@@ -110,6 +116,50 @@ test "an escape that can't be stored says so last, and a reload undoes it" {
   expect record(tab).starts_with("The lie is at: A volcano with a dragon.")
   tab.reload()
   expect record(tab) == "The lie is at: A mountain range with a yeti. Escapes: 0."
+}
+
+test "the Goose Emperor keeps clear of the basket's detail, and stays put as the call ends"
+    with Words = Unwritten {} {
+  set_time_limit(120s)
+  tab = open_town("/?sheet=3")
+  chase(tab)
+  wait(1750ms)
+  calling = camera_shown()
+  expect place(tab) == "The Goose Emperor" and remark(tab) == "The lie: You should see the gander."
+  expect tab.bounding_box(css(".call-space")) == tab.bounding_box(css(".handlebars p"))
+
+  // Its wall is inside its ring road.
+  ride = Ride(3)
+  emperor = ride.town.plots[ride.lie.place]
+  inset = inset_area(calling.screen) else panic("a large window has the detail")
+  expect ring_road(emperor).all(corner => calling.pixel_of(corner).x > inset.high.x)
+
+  wait(5s)
+  after = camera_shown()
+  expect remark(tab) == ""
+  expect ring_road(emperor)
+    .all(corner => after.pixel_of(corner).distance_to(calling.pixel_of(corner)) < 1.0)
+}
+
+test "the call doesn't move the view in any window, close up or on the whole sheet"
+    with Words = Unwritten {} {
+  set_time_limit(600s)
+  tab = open_saved(3, [4])
+  chase(tab)
+  for (width, height) in windows {
+    tab.resize(width, height)
+    for is_whole_sheet in [false, true] {
+      tab.reload()
+      if is_whole_sheet { tab.press("m") }
+      wait(2250ms)
+      calling = camera_shown()
+      expect remark(tab).starts_with("The lie:")
+      wait(1500ms)
+      after = camera_shown()
+      expect remark(tab) == "" and after.zoom.is_near(calling.zoom, 0.01 * after.zoom)
+      expect after.pixel_of(calling.ground_at(Vector {})).length() < 1.0
+    }
+  }
 }
 
 test "Help lists the key" {

@@ -100,7 +100,8 @@ fn room_on(screen: Vector) -> Room? {
   footers = [".handlebars", ".title-block"].filter_map(area_of)
   remark = area_of(".handlebars .note:not(:empty)")
   taken = footers + [top, tools] + [remark, inset_area(screen)].filter_map(area => area)
-  Room { screen, border: try area_of(".border"), taken, footers, remark, stamp: area_of(".stamp") }
+  (call, stamp) = (area_of(".call-space"), area_of(".stamp"))
+  Room { screen, border: try area_of(".border"), taken, footers, remark, call, stamp }
 }
 
 fn area_of(selector: Str) -> Area? {

@@ -5,6 +5,8 @@ import ./session
 pub view Handlebars() {
   <div class="handlebars">
     <p role="status" class="note">{session.remark}</p>
+    // This is never seen. It measures the lie's call, so that the view can leave room beforehand.
+    <span class="call-space" data-call={session.call}></span>
     <button disabled={not session.can_go_smaller} on.click={session.go_smaller()}>
       <Icon name={icons.minimize_2}/>"Smaller things"
     </button>

@@ -135,7 +135,9 @@ pub fn room_in(tab: BrowserTab) -> Room {
     + [top, area_of(tab.bounding_box(css(".tools")))]
     + [remark, inset_area(screen)].filter_map(area => area)
   stamp = area_if_shown(tab, css(".stamp"))
-  Room { screen, border: area_of(tab.bounding_box(css(".border"))), taken, footers, remark, stamp }
+  (border, call) =
+    (area_of(tab.bounding_box(css(".border"))), area_of(tab.bounding_box(css(".call-space"))))
+  Room { screen, border, taken, footers, remark, call, stamp }
 }
 
 // A test can't measure words, so these letters are wider than in any of the faces that the page

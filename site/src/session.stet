@@ -46,6 +46,7 @@ pub live corrections = @ride.corrected_at.size
 pub live is_all_corrected = @corrections == @marvels
 pub live can_go_smaller = @here != truth
 pub live would_be_heard = not @ride.marvels_in_earshot().is_empty()
+pub live call = "The lie: {@rumor.call_at(@ride.town.version(@ride.lie.place).telling.stage)}"
 pub live has_set_off = @ride.bicycle.mileage > 120.0
 
 // The marvel that the bicycle is beside has its words shown, unless the rider has zoomed out.
@@ -102,10 +103,13 @@ pub fn advance(seconds: F64, room: Room, captions: [Caption]) {
   if seconds > 0.0 { keep_place() }
   listen_for_lie()
   @facing = @facing.toward(@ride.heading(), min(1.0, 14.0 * seconds))
+
+  // A ring's remark can move the view, but the lie's call can't.
+  steady = if @remark == @call { room.without_remark() } else { room }
   target = if @shows_whole_sheet {
-    Camera.over(@ride.town, room)
+    Camera.over(@ride.town, steady)
   } else {
-    view_of(@ride, captions, room, @magnification, is_lie_riding: @lie.is_riding())
+    view_of(@ride, captions, steady, @magnification, is_lie_riding: @lie.is_riding())
   }
 
   @camera = @camera?.eased_toward(target, seconds) else target
@@ -132,7 +136,7 @@ fn listen_for_lie() {
     @heard_at = none
   } else if @heard_at != hideout and @ride.is_stopped() and @remark.is_empty() {
     @heard_at = hideout
-    show_remark("The lie: {@rumor.call_at(@ride.town.version(hideout).telling.stage)}")
+    show_remark(@call)
   }
 }
 

@@ -87,13 +87,15 @@ test "the goose with its own weather shows on a phone's whole sheet, and can be 
   expect place(tab) == "A goose with its own weather"
 }
 
-test "all 999 sheets fit what the panels leave of any window" {
+test "all 999 sheets fit what the panels and the lie's call leave of any window" {
   set_time_limit(600s)
   first = each(1, 2, 3)
   tab = open_whole_sheet(first)
   layouts = windows.map(((width, height)) => {
     tab.resize(width, height)
-    (room_in(tab), Viewport(tab))
+    var viewport = Viewport(tab)
+    viewport.covers.push(tab.bounding_box(css(".call-space")))
+    (room_in(tab), viewport)
   })
 
   reaches = reaches_in(Town(first))

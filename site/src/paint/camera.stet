@@ -50,7 +50,9 @@ pub fn Camera.keeping_above(self, panels: [Area], ground: Vector) -> Camera {
 }
 
 // Shows the whole town, with every marvel in the clear, and the lie too, wherever it waits.
-pub fn Camera.over(town: Town, room: Room) -> Camera {
+pub fn Camera.over(town: Town, take room: Room) -> Camera {
+  // The lie can call while the whole sheet is showing, and mustn't move it or hide any of it.
+  if room.call is some(call) { room.taken.push(call) }
   camera = Camera.fitting(town, room)
 
   // A finished sheet has the lie at its bakery, and moves aside if the stamp would hide that.

@@ -119,10 +119,16 @@ fn Caption.fits(
   room: Room,
 ) -> Bool {
   plot = ride.here()
-  Placement { label, figure, .. } = place_words(ride, captions, plot, camera, room)[plot]
+  left = allowing_for_call(ride, room)
+  Placement { label, figure, .. } = place_words(ride, captions, plot, camera, left)[plot]
   label is not none
     and figure is not none
-    and @essentials(camera, ride, company, none).all(area => room.is_clear(area))
+    and @essentials(camera, ride, company, none).all(area => left.is_clear(area))
+}
+
+// Within earshot of the lie, its call has a place kept for it, before it's made and after.
+fn allowing_for_call(ride: Ride, room: Room) -> Room {
+  if ride.is_in_earshot(ride.lie.place) { room.with_call() } else { room }
 }
 
 fn following(ride: Ride, room: Room, magnification: F64) -> Camera {
@@ -143,7 +149,10 @@ fn Caption.drawn_back(
       line = Area.around(@middle_of_line(camera), Vector(4, 4))
       @essentials(camera, ride, company, label_side) + [cyclist_area(camera, ride), line]
     })
-    .making_room(room, camera => @essentials(camera, ride, company, label_side))
+    .making_room(
+      allowing_for_call(ride, room),
+      camera => @essentials(camera, ride, company, label_side),
+    )
 }
 
 fn Caption.essentials(

@@ -6,9 +6,9 @@ import ../helpers {
 }
 import ../rules/town { last_sheet }
 
-// Each window is measured with the longest heading, with and without a warning that follows the
-// longest news of the lie. A device that has no narrow face wraps more, so the smallest have a copy
-// whose panels are a line or two taller.
+// Each window is measured with the longest heading and call, with and without a warning that
+// follows the longest news of the lie. A device that has no narrow face wraps more, so the smallest
+// have a copy whose panels are a line or two taller.
 fn tight_rooms() -> List<Room> {
   tab = open_saved(3, all_but([1]))
   tab.set_storage_full(true)
@@ -44,6 +44,11 @@ fn wrapped(take room: Room, has_warning: Bool) -> Room {
   room
 }
 
+fn during_call(room: Room) -> Room {
+  call = room.call else panic("the page always measures the call")
+  Room { ..room, taken: room.taken + [call], remark: call }
+}
+
 // The piece that the label points to, any borrowed detail, and the rest of the newest one.
 fn details_of(caption: Caption, camera: Camera) -> List<Area> {
   areas = caption.newest[..1] + [caption.borrowed].filter_map(area => area) + caption.newest[1..]
@@ -63,7 +68,10 @@ fn is_obscured(detail: Area, cyclists: [Area], words: [Area]) -> Bool {
 // Says what's wrong with the words at a stop, if anything is.
 fn fault_at(ride: Ride, captions: [Caption], room: Room) -> Str? {
   plot = ride.here()
-  camera = view_of(ride, captions, room, 1)
+
+  // The page doesn't tell the view when the lie is calling.
+  camera =
+    view_of(ride, captions, if room.remark == room.call { room.without_remark() } else { room }, 1)
   placements = place_words(ride, captions, plot, camera, room)
   own = placements[plot]
   if own.label is none or own.figure is none { return "the label or the figure is left out" }
@@ -178,7 +186,8 @@ test "wherever the lie waits it's in full view, and so are the words, then and a
       _ = rung.ring_bell()
       rung.advance(2.0)
       for room in rooms {
-        faults = [fault_at(ride, captions, room), fault_at(rung, captions, room)]
+        var faults: List<Str?> = [fault_at(ride, captions, room), fault_at(rung, captions, room)]
+        if room.remark is none { faults.push(fault_at(ride, captions, during_call(room))) }
         stop = "plot {plot} of sheet {sheet}, at {room.screen.x} by {room.screen.y}"
         expect faults.filter_map(fault => "{try fault}, on {stop}") == []
       }
