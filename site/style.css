@@ -241,3 +241,9 @@ td.revised { font: italic 1rem var(--font-hand); color: var(--pencil) }
     line-height: 1.15;
   }
 }
+
+/* A ride can start beside any marvel, whose words need room under the opening ones. */
+@media (max-height: 480px), (max-width: 660px) and (max-height: 640px) {
+  main > header:has(p) { gap: 0.1rem; padding-block: 0.3rem }
+  main > header p, main > header .note { font-size: 0.85rem; line-height: 1.15 }
+}

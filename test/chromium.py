@@ -16,6 +16,10 @@ class Site(http.server.SimpleHTTPRequestHandler):
         pass
 
 
+class PageHasGone(Exception):
+    """The tab moved to another page while it was being asked a question."""
+
+
 class Tab:
     """Speaks the DevTools protocol, over the pipes that Chromium expects at 3 and 4."""
 
@@ -38,6 +42,8 @@ class Tab:
         self.browser.stdin.flush()
         while True:
             reply = json.loads(b"".join(iter(self.next_byte, b"\0")))
+            if "Inspected target navigated" in reply.get("error", {}).get("message", ""):
+                raise PageHasGone
             if "id" in reply:
                 return reply["result"]
 
@@ -56,7 +62,10 @@ class Tab:
 
     def wait_until(self, is_done, complaint):
         deadline = time.monotonic() + 60
-        while not is_done():
+        while True:
+            with contextlib.suppress(PageHasGone):
+                if is_done():
+                    return
             assert time.monotonic() < deadline, complaint
             time.sleep(0.05)
 

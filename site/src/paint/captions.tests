@@ -1,8 +1,9 @@
 // These lay out the words for all 999 sheets, among panels that were measured on the page.
-import test_tabs
+import test_tabs { css, wait }
 import ../art/measuring { lenders_to }
 import ../helpers {
-  all_but, caption_of, captions_of, open_saved, open_town, ride_by, room_in, windows,
+  all_but, caption_of, captions_of, open_saved, open_town, remark, ride_by, room_in, warning,
+  windows,
 }
 import ../rules/town { last_sheet }
 
@@ -165,6 +166,18 @@ test "at every stop the marvel's words are placed, and all words are in the clea
   }
 }
 
+// Returns its plot. The sheets take turns at the loans that other orders of ringing would bring.
+fn ride_to_lie(edit ride: Ride, edit captions: List<Caption>) -> Int {
+  plot = ride.lie.place
+  ride_to(edit ride, plot)
+  lenders = lenders_to(ride.town, plot)
+  if plot != truth {
+    captions[plot] = caption_of(ride.town, plot, lenders[ride.town.sheet / 3 % lenders.size])
+  }
+
+  plot
+}
+
 test "wherever the lie waits it's in full view, and so are the words, then and after"
     with test_tabs {
   set_time_limit(900s)
@@ -173,15 +186,7 @@ test "wherever the lie waits it's in full view, and so are the words, then and a
     var ride = Ride(sheet)
     var captions = captions_of(ride.town)
     for _ in 0..=20 {
-      plot = ride.lie.place
-      ride_to(edit ride, plot)
-
-      // The sheets take turns at the loans that other orders of ringing would bring.
-      lenders = lenders_to(ride.town, plot)
-      if plot != truth {
-        captions[plot] = caption_of(ride.town, plot, lenders[sheet / 3 % lenders.size])
-      }
-
+      plot = ride_to_lie(edit ride, edit captions)
       var rung = ride
       _ = rung.ring_bell()
       rung.advance(2.0)
@@ -237,5 +242,63 @@ test "a view that has drawn back can still be zoomed, and keeps the bicycle in i
     camera = view_of(ride, captions, room, magnification)
     expect camera.zoom.is_near(magnification * usual.zoom, 0.000001)
     expect camera.pixel_of(ride.position()).distance_to(usual.pixel_of(ride.position())) < 0.001
+  }
+}
+
+// A ride that starts from an address has the opening words too. They're still there after a ring.
+fn opening_rooms(has_warning: Bool) -> List<Room> {
+  var ride = Ride(3)
+  ride_to(edit ride, 1)
+  tab = open_saved(3, all_but([1]))
+  tab.visit("/?sheet=3&at={ride.spot().written()}")
+  tab.set_storage_full(true)
+  wait(4s)
+  if has_warning { tab.click("Ring") }
+  expect tab.count(css("header p")) > 0 and remark(tab).ends_with(warning) == has_warning
+  windows.map(((width, height)) => {
+    tab.resize(width, height)
+    room_in(tab)
+  })
+}
+
+test "a ride that starts at any stop has the marvel's words, under the opening ones"
+    with test_tabs {
+  set_time_limit(900s)
+  (quiet, rung) = (opening_rooms(false), opening_rooms(true))
+  for sheet in 1..=last_sheet {
+    var standing = Ride(sheet), corrected = Ride.resumed(sheet, standing.town.plot_indexes())
+    captions = captions_of(standing.town)
+    for plot in standing.town.plot_indexes() {
+      ride_to(edit standing, plot)
+      corrected.park_at(standing.spot())
+      for i, room in quiet {
+        faults = [
+          fault_at(standing, captions, room),
+          fault_at(corrected, captions, room),
+          fault_at(corrected, captions, rung[i]),
+        ]
+
+        stop = "plot {plot} of sheet {sheet}, at {room.screen.x} by {room.screen.y}"
+        expect faults.filter_map(fault => "{try fault}, on {stop}") == []
+      }
+    }
+  }
+}
+
+test "a ride that starts at the lie's stop has them too, as it calls" with test_tabs {
+  set_time_limit(900s)
+  rooms = opening_rooms(false).map(during_call)
+  for sheet in 1..=last_sheet {
+    var ride = Ride(sheet)
+    var captions = captions_of(ride.town)
+    for _ in 0..=20 {
+      plot = ride_to_lie(edit ride, edit captions)
+      for room in rooms {
+        stop = "plot {plot} of sheet {sheet}, at {room.screen.x} by {room.screen.y}"
+        expect fault_at(ride, captions, room).map(fault => "{fault}, on {stop}") == none
+      }
+
+      _ = ride.ring_bell()
+    }
   }
 }
