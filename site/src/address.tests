@@ -135,6 +135,11 @@ test "one Back and one Forward each find a sheet as it was left" {
   wait(1s)
   expect place(tab) == "A mountain range with a yeti" and tally(tab) == "0 of 20"
   expect remark(tab) == "The lie: And that's only the part above the ground."
+
+  // The next rest changes the address, and that mustn't start the ride again as Forward did.
+  ride_by_key(tab, "t")
+  wait(1s)
+  expect not has_opening_words(tab)
 }
 
 test "choosing the same sheet goes back to the bakery, and adds nothing to the history" {
