@@ -21,7 +21,7 @@ Apart from steering and zooming, each key has a button too. There are 999 sheets
 
 Each time the bicycle comes to rest after riding, its spot goes in the address, as in `?sheet=1&at=-1234_567_90`. That's how far east and north of the bakery it is, and the way it faces, in degrees from east toward north. It adds nothing to the history, and carries no corrections. Opening the address starts the bicycle there, standing still and facing as it was. If the spot is on a path that this tab hasn't opened, it starts on the nearest road. With no spot, or one that can't be read, it starts at the bakery. So does choosing a sheet in the dialog, which takes the spot out of the address.
 
-The lie is in town too, in white, on a penny-farthing. It waits by the largest marvel that's still standing, going by the figures as they're written. Among equals it takes the one that F reaches first from the bakery, and once none is standing it waits at the bakery. L leads to it, and closes the whole sheet. Stop within earshot and it calls out, once for each visit. Its call doesn't move the view. Correct its marvel and it gets away to the next largest, which borrows the detail that the old one's label named. Revisions says where it is and counts its escapes. All of that follows from the order of your corrections, so nothing more is saved.
+The lie is in town too, in white, on a penny-farthing. It waits by the largest marvel that's still standing, going by the figures as they're written. Among equals it takes the one that F reaches first from the bakery, and once none is standing it waits at the bakery. L leads to it, and closes the whole sheet. Stop within earshot and it calls out, once for each visit. Its call doesn't move the view, which keeps a place for it: at any stop within earshot, and always on the whole sheet. Correct its marvel and it gets away to the next largest, which borrows the detail that the old one's label named. Revisions says where it is and counts its escapes. All of that follows from the order of your corrections, so nothing more is saved.
 
 If the device asks for reduced motion, the lie is simply at its new place, the marvels hold still, and a correction fades.
 
@@ -59,7 +59,7 @@ The proofs are about calls that return, and all but three are about the code in 
 
 **There's no timer, and ringing is optional.**
 - Proved: neither steering nor the passing of time changes a ride's town, its roads or its corrections.
-- Checked by the compiler, of the whole page: a ride is only started by the code for loading the page, choosing a sheet or following the address. Only the code for the keys and the buttons rings the bell, and drawing a frame never steers or rings. Neither of the page's two waits starts a ride, and it's proved that a frame doesn't.
+- Checked by the compiler, of the whole page: a ride is only started by the code for loading the page, choosing a sheet, following the address or returning to a page that the browser had frozen. Only the code for the keys and the buttons rings the bell, and drawing a frame never steers or rings. Neither of the page's two timed waits starts a ride, and it's proved that a frame doesn't.
 - Those claims say which code may make a call, and not when it runs. They'd allow a new timer that called the code for loading the page, or one inside a view that rang the bell.
 - Tested: the page is unchanged after half an hour in view and a day in a hidden tab, and can still be ridden. The same moves give the same ride, however late they're made. Every marvel can be visited without ringing.
 
@@ -82,12 +82,13 @@ The proofs are about calls that return, and all but three are about the code in 
 - Proved, as above: its marvel's ring road can be reached from any corner. That L gets there is tested on some sheets, at all 21 of its places.
 - Only tested: that one ring takes its marvels by revision number, that a resumed ride has the same escapes, and what the remark, Revisions and the stamp say.
 - Only tested: it calls once for each visit, waits for a ring's remark, and is silent for half an hour after. A visit lasts until you leave earshot.
+- Tested at the Goose Emperor in ten windows, close up and on the whole sheet: the view is the same during its call and after it.
 - Tested on some sheets: it's seen to ride off along the roads, half as fast again as you could there, and arrives even if you ring on the way. It also rides to the bakery, though that's no escape.
 
 **Whatever the lie has brought, you can read the words at each stop, and see and tap every marvel on the whole sheet.**
 - A borrowed detail is just what the label named. It's sized to its new plot, and goes where it hides least. What one goose wore, the next one wears.
 - Tested for every detail on every marvel that could borrow it, by boxes round their lines: it changes nothing else, it's at least a quarter of the plot's radius across or high, and it hides at most 15% of the labeled piece and 80% of any other. A few stand behind their marvel, and are only tested to stick out.
-- Tested on all 999 sheets in ten windows, at each of the lie's stops, with the sheets taking turns at the loans: the words have their places, and the lie, the loan and the labeled piece are inside the border and clear of the panels. The lie is clear of the words and the bicycle. Leaving out a street's name under it isn't tested.
+- Tested on all 999 sheets in ten windows, at each of the lie's stops, with the sheets taking turns at the loans: the words have their places, and the lie, the loan and the labeled piece are inside the border and clear of the panels and the call. The lie is clear of the words and the bicycle. Leaving out a street's name under it isn't tested.
 - Tested by test/chase.py, on one sheet of each story in three windows: the words that Chromium draws are whole at every stop of a chase.
 - Tested on all 999 whole sheets in ten windows: every marvel fits with any loan. The lie shows at any of its places, isn't under the stamp, and covers no marvel's middle. To keep off one, it may step up to 12 pixels from its ring road.
 - Tested on 30 sheets: at its stops, the lie is larger on the screen at each stage.
@@ -98,6 +99,18 @@ The proofs are about calls that return, and all but three are about the code in 
 - Checked by the compiler: only the code for choosing a sheet removes its save.
 - Only tested: writing and reading that list, and keeping its order, through reloads, Back and Forward.
 - Only tested: a ring warns just when it has corrected something that couldn't be stored, and the warning fits in a range of windows.
+
+**An address never makes a correction, and never loses one that the tab has saved.**
+- Proved: parking the bicycle at any spot changes nothing in a ride but the bicycle, which is left on a road and standing still.
+- Checked by the compiler: only the code for ringing writes a save, and only the code for choosing a sheet removes one.
+- Tested by test/history.py: a page that Chromium froze picks up what its tab saved in the meantime. Like a reload, that drops any correction that couldn't be stored.
+
+**The address keeps your place, and one Back leaves the sheet however much you ride.**
+- Checked by the compiler: only the code for choosing a sheet adds to the history through the router. test/history.py counts the entries.
+- Proved: a spot that's written is read back the same.
+- Only tested, on all 999 sheets: where F, T or L stops, the spot gives exactly that place, and the same heading to within a degree. Anywhere else it's within 1.5, on generated rides.
+- Only tested: when the address is written, that the page starts from it, and that the view is there from the first frame. Which way the bicycle is drawn was only checked by eye.
+- Tested on all 999 sheets in ten windows, and by test/reload.py on one sheet of each story in four: at every stop, the label and the figure are whole under the opening words, and during the call. In a window that's 320 high, the view can be so far back that a cyclist hides most of a detail, until the opening words go.
 
 **The page can be read and used.**
 - Proved: the scale is rounded to the nearest whole number, and only a finger or the main button starts a click or a drag on the drawing.
@@ -114,7 +127,7 @@ The proofs are about calls that return, and all but three are about the code in 
 - Tested on one marvel: an erased figure is faint, and no house shows through it.
 
 **The whole sheet shows every marvel, and any of them can be tapped.**
-- Tested on all 999 sheets, in ten windows from 320 by 568 up: each marvel, with its top and its ring road, is inside the border and clear of the panels and buttons. The stamp may lie over it, unless that would hide the lie, and a lighthouse's or an airfield's beam may sweep under a panel.
+- Tested on all 999 sheets, in ten windows from 320 by 568 up: each marvel, with its top and its ring road, is inside the border and clear of the panels, the buttons and the lie's call. The stamp may lie over it, unless that would hide the lie, and a lighthouse's or an airfield's beam may sweep under a panel.
 - Tested on one sheet of each story: the page draws with that view, and the pixel at each marvel's middle leads to it.
 - In this view a low window's title block keeps only its figures, and a phone's bicycle is drawn smaller.
 
@@ -122,12 +135,12 @@ The proofs are about calls that return, and all but three are about the code in 
 
 In site/src:
 
-- **rules/** has the spread of the story, the town, its roads, the bicycle, the lie and the ride.
+- **rules/** has the spread of the story, the town, its roads, the bicycle and its spot, the lie and the ride.
 - **stories/** has the words of the three rumors.
 - **art/** turns those into sketches, which are plain values, and finds a place for a borrowed detail.
 - **paint/** puts sketches on the canvas, and finds room among the panels for the view and the words. Words go through a port, so that tests can read them.
 - The files beside them are the page's state and views.
 
-The scripts in test/ drive Chromium themselves, and need Python. A page test can't press a key of another layout, and its page measures the panels without their capital letters.
+The scripts in test/ drive Chromium themselves, and need Python. A page test can't press a key of another layout or return to a frozen page, and its page measures the panels without their capital letters.
 
 The page uses Stet's look, icons, dialog, tooltips, shortcuts, gestures and data_table. It leaves out toasts, since a bell gets rung over and over, and one line that's replaced doesn't pile up over the drawing. It leaves out menus, since choosing a sheet takes a form. The view follows the bicycle, so it zooms by gestures, and not by zoomable.
