@@ -41,7 +41,9 @@ It's written in Stet, whose pages are experimental, and has only been tried in C
 
 ## The rules that it keeps
 
-The proofs are about calls that return, and all but three are about the code in site/src/rules. No proof covers what's drawn, or where the steering takes the bicycle.
+The proofs are about calls that return, and all but three are about the code in site/src/rules. No proof covers what's drawn, or where the steering takes the bicycle. "Checked by the compiler" means that no other code on the page can make a certain call. It doesn't say when the allowed code runs, or that it passes the right values.
+
+A marvel is an exaggeration, and it's standing until it's corrected. Its plot is the ground that it takes up, and a ring road goes round that. Roads are short straight pieces that meet at corners.
 
 **Each exaggeration grows out of the one before it.**
 - Proved: it's over half as large again as its source, both in its stated size and in its plot's radius, and it has all of its source's details and one more.
@@ -59,9 +61,10 @@ The proofs are about calls that return, and all but three are about the code in 
 
 **There's no timer, and ringing is optional.**
 - Proved: neither steering nor the passing of time changes a ride's town, its roads or its corrections.
-- Checked by the compiler, of the whole page: a ride is only started by the code for loading the page, choosing a sheet, following the address or returning to a page that the browser had frozen. Only the code for the keys and the buttons rings the bell, and drawing a frame never steers or rings. Neither of the page's two timed waits starts a ride, and it's proved that a frame doesn't.
-- Those claims say which code may make a call, and not when it runs. They'd allow a new timer that called the code for loading the page, or one inside a view that rang the bell.
-- Tested: the page is unchanged after half an hour in view and a day in a hidden tab, and can still be ridden. The same moves give the same ride, however late they're made. Every marvel can be visited without ringing.
+- Proved: drawing a frame never starts the ride again.
+- Checked by the compiler: a ride is only started by the code for loading the page, choosing a sheet, or going Back or Forward. Neither of the page's two timed waits starts one. Only the code for the keys and the buttons rings the bell, and drawing a frame never steers or rings.
+- A new timer could still call that code, and only the tests would notice.
+- Tested: the page is unchanged after half an hour in view and a day in a hidden tab, and can still be ridden. The same moves give the same ride, however late they're made, if the frames come at the same pace. Every marvel can be visited without ringing.
 
 **The bell corrects the nearby marvels.**
 - Proved: it corrects just the marvels that are in earshot, never undoes a correction, and never corrects the truth. Earshot reaches at least 58 beyond a marvel's edge and at most 154, where a house is about 24 across. The first of those supposes that the bicycle's position is finite.
@@ -95,20 +98,20 @@ The proofs are about calls that return, and all but three are about the code in 
 - Tested by sampling pixels, on a few marvels: the lie is drawn, a loan is drawn and leaves an outline, and reduced motion does what it should.
 
 **Corrections last as long as the tab, unless their sheet is chosen afresh.**
-- Proved: a resumed ride has corrected just the marvels in the list that it's given.
-- Checked by the compiler: only the code for choosing a sheet removes its save.
-- Only tested: writing and reading that list, and keeping its order, through reloads, Back and Forward.
+- Proved: a ride that's resumed from a saved list of corrections has just those marvels corrected.
+- Checked by the compiler: only the code for ringing writes that list, and only the code for choosing a sheet removes it.
+- Only tested: that the whole list is written and read back, in order and for the right sheet, through reloads, Back and Forward.
 - Only tested: a ring warns just when it has corrected something that couldn't be stored, and the warning fits in a range of windows.
 
 **An address never makes a correction, and never loses one that the tab has saved.**
-- Proved: parking the bicycle at any spot changes nothing in a ride but the bicycle, which is left on a road and standing still.
-- Checked by the compiler: only the code for ringing writes a save, and only the code for choosing a sheet removes one.
+- Proved: moving the bicycle to an address's spot changes no correction, whatever the spot is. The bicycle is left on a road and standing still.
+- Only tested: that opening an address picks up all that the tab has saved. That matters because the next ring replaces the saved list.
 - Tested by test/history.py: a page that Chromium froze picks up what its tab saved in the meantime. Like a reload, that drops any correction that couldn't be stored.
 
 **The address keeps your place, and one Back leaves the sheet however much you ride.**
 - Checked by the compiler: only the code for choosing a sheet adds to the history through the router. test/history.py counts the entries.
-- Proved: a spot that's written is read back the same.
-- Only tested, on all 999 sheets: where F, T or L stops, the spot gives exactly that place, and the same heading to within a degree. Anywhere else it's within 1.5, on generated rides.
+- Proved: a spot's three numbers are read back just as they were written.
+- Only tested: that those numbers put the bicycle back where it was. Where F, T or L stops, on all 999 sheets, it's at exactly that place and faces the same way to within a degree. Anywhere else, on generated rides, it's within 1.5, where a road is 18 wide.
 - Only tested: when the address is written, that the page starts from it, and that the view is there from the first frame. Which way the bicycle is drawn was only checked by eye.
 - Tested on all 999 sheets in ten windows, and by test/reload.py on one sheet of each story in four: at every stop, the label and the figure are whole under the opening words, and during the call. In a window that's 320 high, the view can be so far back that a cyclist hides most of a detail, until the opening words go.
 
@@ -116,7 +119,7 @@ The proofs are about calls that return, and all but three are about the code in 
 - Proved: the scale is rounded to the nearest whole number, and only a finger or the main button starts a click or a drag on the drawing.
 - Proved: the keys in the places of W, A, S and D are never tried as shortcuts, unless Ctrl, Alt or Meta is held. That they steer is only tested, on Colemak's S by test/keyboard.py.
 - Tested: each key does what its button does, the keys zoom as far as the wheel, and letting go of a key doesn't cancel a guided ride.
-- Tested on one sheet, in a range of windows from 320 by 568 up, either way round: the panels don't overlap, and don't hide a bicycle that has stopped beside an enormity.
+- Tested on one sheet, in a range of windows from 320 by 568 up, either way round: the panels don't overlap, and don't hide a bicycle that has been ridden to an enormity. In a low window, the opening words can hide one that starts behind a sea (see REVIEWS.md).
 
 **When you're led to a marvel, you can read its label and its size.**
 - Where F or T stops, the view draws back if it must, to show the marvel's newest detail, its dimension line and its note. The label and the figure move to the nearest clear place. The truth at the bakery is treated the same way.
