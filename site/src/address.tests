@@ -224,3 +224,23 @@ test "coming to rest doesn't disturb a dialog, the focus or a correction that is
   expect tab.value("Sheet number") == "42" and tab.is_focused("Sheet number")
   expect tally(tab) == "1 of 20"
 }
+
+test "F stops facing the way that it came, however the frames fall" {
+  set_time_limit(300s)
+  (sheet, degrees) = each((2, 303), (4, 311))
+  tab = open_town()
+  tab.resize(480, 400)
+  paces: List<List<Int>> = [[4], [30], [60], [144], [7, 90, 24, 5, 50]]
+  for rates in paces {
+    tab.visit("/?sheet={sheet}")
+    tab.press("f")
+    for i in 0..20 {
+      if spot_of(tab) is not none { break }
+      tab.set_frame_rate(rates[i % rates.size])
+      wait(250ms)
+    }
+
+    spot = spot_of(tab) else panic("five seconds are enough for the first marvel")
+    expect (rates, (spot.degrees - degrees).abs() <= 15) == (rates, true)
+  }
+}
