@@ -420,3 +420,56 @@ test "any spot at all is a place on a road, from which the bakery can be reached
   expect Route(ride.roads, ride.position()).stop.distance_to(ride.position()) < 0.001
   arrive_at(edit ride, truth)
 }
+
+// The way that it's going a moment before it arrives, which ever shorter frames creep up on.
+fn last_way(take ride: Ride) -> Vector {
+  var seconds = 0.25
+  while seconds > 0.00001 {
+    var later = ride
+    later.advance(seconds)
+    if later.aim is :coast { seconds /= 2.0 } else { ride = later }
+  }
+
+  ride.heading()
+}
+
+type Errand = visit(plot: u8) | click(x: i8, y: i8)
+
+fn set_off(edit ride: Ride, errand: Errand) {
+  match errand {
+    :visit(plot) => ride.visit(Int(plot) % ride.town.plots.size)
+    :click(x, y) => ride.go_to(Vector(F64(x), F64(y)) * 20.0)
+  }
+}
+
+test "a guided ride ends facing the way that it was going, whatever its frames" (
+  sheet: Sheet,
+  errand: Errand,
+  has_paths: Bool,
+  milliseconds: [u8; 5],
+) {
+  set_time_limit(120s)
+  var ride = if has_paths { with_every_path_open(sheet) } else { Ride(sheet) }
+  set_off(edit ride, errand)
+  way = last_way(ride)
+  while ride.aim is not :coast {
+    for frame in milliseconds { ride.advance(F64(Int(frame) + 1) / 1000.0) }
+  }
+
+  expect ride.heading() == way
+}
+
+test "on every sheet, being led to where it's standing doesn't turn the bicycle" {
+  set_time_limit(300s)
+  for sheet in 1..=last_sheet {
+    var ride = Ride(sheet)
+    for plot in ride.town.plot_indexes() {
+      if plot != truth { arrive_at(edit ride, plot) }
+      for start in [ride, parked(ride, ride.spot())] {
+        var again = copy start
+        arrive_at(edit again, plot)
+        expect (sheet, plot, again.spot()) == (sheet, plot, start.spot())
+      }
+    }
+  }
+}
