@@ -13,7 +13,7 @@ You are a correction, on a bicycle. The lie left the bakery ten minutes ago, and
 | List your revisions | R |
 | Choose another rumor | N |
 
-The bicycle keeps to the roads. If a key points off a ring road, toward a street or a path just round the bend, it makes for that turning.
+The bicycle keeps to the roads. If a key points off a ring road, toward a street or a path just round the bend, it makes for that turning. A guided ride ends facing the way that it was going, and being led to where you're standing doesn't turn you.
 
 The four keys in the places of W, A, S and D steer on any layout, whatever they type. So on Colemak, Revisions has only its button.
 
@@ -58,6 +58,7 @@ A marvel is an exaggeration, and it's standing until it's corrected. Its plot is
 - Checked at run time: paving panics if a corner isn't where the plan puts it. All 999 sheets are tested, with every path opened.
 - Tested on all 999 sheets: no marvel's ground covers a road, and the arrow keys turn into every street from a standing start up to 30° round the ring road, on either side.
 - Tested on some sheets: no house stands on a road, guided rides arrive, the keys turn into each street at speed, ride its length and go round each ring road, and the bicycle never runs off the end of its road.
+- Tested on generated rides, with frames from 1 to 256 milliseconds long: a guided ride ends facing as it did a moment before. Being led to the stop that you're at is tested on all 999 sheets.
 
 **There's no timer, and ringing is optional.**
 - Proved: neither steering nor the passing of time changes a ride's town, its roads or its corrections.

@@ -117,6 +117,13 @@ fn Bicycle.roll(edit self, roads: Roads, aim: Aim, distance: F64) {
   @along += distance
   while @along > roads.span(@from, @to).length() {
     length = roads.span(@from, @to).length()
+
+    // A route that ends at this corner leaves the bicycle on the road that it came by.
+    if aim is :follow(route) and route.ends_at(roads.position(@to)) {
+      @along = length
+      break
+    }
+
     next = @choose_exit(roads, aim) else {
       (@along, @speed) = (length, 0.0)
       return

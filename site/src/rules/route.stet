@@ -30,8 +30,12 @@ fn distances_via(roads: Roads, corner: Int, stop: Vector) -> List<F64> {
   roads.distances_to(corner).map(distance => distance + roads.position(corner).distance_to(stop))
 }
 
+// Rounding leaves a bicycle a hair to one side of its stop or the other, and both count as there.
+pub fn Route.ends_at(self, position: Vector) -> Bool { position.distance_to(@stop) < 0.000001 }
+
 // How far is left for someone at `position`, who's riding from one corner to the next.
 pub fn Route.distance_left(self, roads: Roads, position: Vector, from: Int, to: Int) -> F64 {
+  if @ends_at(position) { return 0.0 }
   is_on_last_road = @last_road == (from, to) or @last_road == (to, from)
   if is_on_last_road and (@stop - position).dot(roads.span(from, to)) >= 0.0 {
     return position.distance_to(@stop)
