@@ -1,7 +1,7 @@
 // These follow the bicycle's spot into the address, and out of it again.
 import test_tabs { BrowserTab, becomes_true, css, open_tab, wait }
 import ./helpers {
-  Unwritten, camera_shown, click_at, open_saved, open_town, place, record, remark, tally,
+  Unwritten, camera_shown, click_at, open_saved, open_town, place, record, remark, spot_of, tally,
 }
 import ./paint/lettering { Words }
 import ./rules/ride { Ride }
@@ -10,8 +10,6 @@ import ./rules/town { Street, Town }
 import ./rules/vector { Vector }
 
 with test_tabs
-
-fn spot_of(tab: BrowserTab) -> Spot? { Spot.parse(try tab.address().cut_text("&at=").1) }
 
 fn until_at_rest(tab: BrowserTab, steer: fn()) -> Spot {
   before = tab.address()

@@ -8,6 +8,7 @@ import ./paint/inset { inset_area }
 import ./paint/lettering { Inscription, Words }
 import ./paint/pen { Pen }
 import ./paint/room { Room }
+import ./rules/spot { Spot }
 import ./rules/town { Town }
 import ./rules/vector { Vector }
 
@@ -45,6 +46,7 @@ pub fn place(tab: BrowserTab) -> Text { tab.texts(css(".title-block h2")).join("
 pub fn figures(tab: BrowserTab) -> List<Text> { tab.texts(css(".title-block dd")) }
 pub fn tally(tab: BrowserTab) -> Text { figures(tab)[3] }
 pub fn remark(tab: BrowserTab) -> Text { tab.texts(css(".handlebars p")).join("") }
+pub fn spot_of(tab: BrowserTab) -> Spot? { Spot.parse(try tab.address().cut_text("&at=").1) }
 
 // What Revisions says about the lie.
 pub fn record(tab: BrowserTab) -> Text {
