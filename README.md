@@ -15,6 +15,8 @@ You are a correction, on a bicycle. The lie left the bakery ten minutes ago, and
 
 The bicycle keeps to the roads. If a key points off a ring road, toward a street or a path just round the bend, it makes for that turning. A guided ride ends facing the way that it was going, and being led to where you're standing doesn't turn you.
 
+On the whole sheet, a press that strays less than 20 pixels leads where it was pressed, once you let go. A second press within 20 pixels of it, and within half a second of letting go, changes nothing. That goes for fingers too. Any press that strays 20 pixels is a drag, and leads to whatever is under it.
+
 The four keys in the places of W, A, S and D steer on any layout, whatever they type. So on Colemak, Revisions has only its button.
 
 Apart from steering and zooming, each key has a button too. There are 999 sheets, each with its own layout, and they take turns among three stories: a puddle, a molehill and a slightly large goose. The sheet is in the address, as in `?sheet=3`. A tab remembers each sheet's corrections through a reload, Back and Forward. If the browser won't store a correction, it still happens, and its remark ends "Not saved: a reload will lose this." The next ring that can save stores them all. Choosing a sheet in the dialog, or opening a new tab, lets the rumor out again.
@@ -132,7 +134,7 @@ A marvel is an exaggeration, and it's standing until it's corrected. Its plot is
 
 **The whole sheet shows every marvel, and any of them can be tapped.**
 - Tested on all 999 sheets, in ten windows from 320 by 568 up: each marvel, with its top and its ring road, is inside the border and clear of the panels, the buttons and the lie's call. The stamp may lie over it, unless that would hide the lie, and a lighthouse's or an airfield's beam may sweep under a panel.
-- Tested on one sheet of each story: the page draws with that view, and the pixel at each marvel's middle leads to it.
+- Tested on one sheet of each story: the page draws with that view, and the pixel at each marvel's middle leads to it. A click that slips, or a double-click, leads to the ground that was first pressed, by mouse or by finger.
 - In this view a low window's title block keeps only its figures, and a phone's bicycle is drawn smaller.
 
 ## Where things are

@@ -10,22 +10,23 @@ import ./rules/vector { Vector }
 
 with test_tabs
 
+// It presses whatever is on top, since a panel can grow under it as the whole sheet closes.
 type Hand { tab: BrowserTab, is_finger: Bool }
 
 fn Hand.down(self, pixel: Vector) {
   if @is_finger {
-    @tab.finger_down(css("canvas"), pixel.x, pixel.y)
+    @tab.finger_down(css("main"), pixel.x, pixel.y)
   } else {
-    @tab.point_at(css("canvas"), pixel.x, pixel.y)
+    @tab.point_at(css("main"), pixel.x, pixel.y)
     @tab.pointer_down()
   }
 }
 
 fn Hand.move(self, pixel: Vector) {
   if @is_finger {
-    @tab.finger_move(css("canvas"), pixel.x, pixel.y)
+    @tab.finger_move(css("main"), pixel.x, pixel.y)
   } else {
-    @tab.point_at(css("canvas"), pixel.x, pixel.y)
+    @tab.point_at(css("main"), pixel.x, pixel.y)
   }
 }
 

@@ -3,6 +3,7 @@ import browser
 import page
 import extra/gestures
 import ./art/area { Area }
+import ./clicks { Clicks }
 import ./paint/inset { inset_area }
 import ./paint/pen { Pen }
 import ./paint/room { Room }
@@ -16,6 +17,7 @@ pub view Drawing() {
   claim before gestures.Pointers.press(_, pressed) { pressed.button == 0 }
 
   var pointers = gestures.Pointers.new()
+  var clicks = Clicks()
 
   // This lasts until the next touch, since a pinch's fingers never lift at quite the same time.
   var is_pinch = false
@@ -24,16 +26,34 @@ pub view Drawing() {
     if event.button != 0 { return }
     @pointers.press(event)
     @is_pinch = @pointers.count() > 1
+    if @is_pinch {
+      @clicks.cancel()
+    } else {
+      pixel = pixel_of(event)
+      @clicks.press(pixel, event.time_stamp, session.ground_on_whole_sheet(pixel))
+    }
   }
 
   // One finger leads the bicycle, and two zoom.
   fn move(event: PointerEvent) {
     motion = @pointers.move(event) else return
+    @clicks.move(pixel_of(event))
     if @is_pinch {
       session.magnify(motion.scale)
-    } else {
-      session.ride_to_pixel(Vector(event.x, event.y))
+    } else if not @clicks.is_held() {
+      session.ride_to_pixel(pixel_of(event))
     }
+  }
+
+  fn lift(event: PointerEvent) {
+    is_tap = @pointers.lift(event)
+    if is_tap and not @clicks.is_held() { session.ride_to_pixel(pixel_of(event)) }
+    if @clicks.lift(event.time_stamp) is some(ground) { session.ride_to(ground) }
+  }
+
+  fn cancel(event: PointerEvent) {
+    @pointers.cancel(event)
+    @clicks.cancel()
   }
 
   <canvas
@@ -42,11 +62,13 @@ pub view Drawing() {
     on.mount={await animate(element)}
     on.pointerdown={press(event)}
     on.pointermove={move(event)}
-    on.pointerup={if @pointers.lift(event) { session.ride_to_pixel(Vector(event.x, event.y)) }}
-    on.pointercancel={@pointers.cancel(event)}
+    on.pointerup={lift(event)}
+    on.pointercancel={cancel(event)}
     on.wheel.prevent={session.magnify(gestures.wheel(event, always_zooms: true).scale)}
   ></canvas>
 }
+
+fn pixel_of(event: PointerEvent) -> Vector { Vector(event.x, event.y) }
 
 fn animate(canvas: HTMLCanvasElement) {
   // A frame moves the bicycle on, but never steers, rings or starts the ride again.

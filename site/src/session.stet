@@ -144,9 +144,17 @@ pub fn head(heading: Vector) {
   @ride.steer(if heading.length() == 0.0 { :coast } else { :head(heading.direction()) })
 }
 
+pub fn ground_on_whole_sheet(pixel: Vector) -> Vector? {
+  if @shows_whole_sheet { @camera?.ground_at(pixel) } else { none }
+}
+
 pub fn ride_to_pixel(pixel: Vector) {
   view = @camera else return
-  @ride.go_to(view.ground_at(pixel))
+  ride_to(view.ground_at(pixel))
+}
+
+pub fn ride_to(ground: Vector) {
+  @ride.go_to(ground)
   @shows_whole_sheet = false
 }
 
