@@ -1,4 +1,4 @@
-import test_tabs { wait }
+import test_tabs { BrowserTab, becomes_true, wait }
 import ./helpers { click_at, open_town, place }
 
 test heading_of {
@@ -61,4 +61,45 @@ test "the bicycle obeys the last thing that was pressed, whatever is let go" wit
   tab.key_up("down")
   wait(4s)
   expect place(tab) == "A pond with something in it"
+}
+
+const gulf = "/?sheet=1&at=-1646_-1639_316"
+
+fn wait_for_title(tab: BrowserTab, title: Str) {
+  expect becomes_true(20s, () => place(tab) == title)
+}
+
+test "F again on the way from the gulf doesn't turn back" with test_tabs {
+  set_time_limit(120s)
+  tab = open_town(gulf)
+  follow = each("key", "button")
+  for title in [
+    "A gulf with an oil field",
+    "A strait with a toll bridge",
+    "A lake with a ferry",
+    "A pond with a rowboat",
+    "A puddle",
+  ] {
+    wait_for_title(tab, title)
+    if follow == "key" { tab.press("f") } else { tab.click("Follow the rumor") }
+  }
+
+  wait(8s)
+  expect place(tab) == "A pond with something in it"
+}
+
+test "F leads on from what the title block names, once that's its marvel or T is leading"
+    with test_tabs {
+  set_time_limit(120s)
+  (address, key, passed, stop) = each(
+    ("/", "f", "A pond with a rowboat", "A lake with a ferry"),
+    (gulf, "t", "A strait with a toll bridge", "A gulf with an oil field"),
+  )
+
+  tab = open_town(address)
+  tab.press(key)
+  wait_for_title(tab, passed)
+  tab.press("f")
+  wait(12s)
+  expect place(tab) == stop
 }
