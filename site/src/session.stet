@@ -158,9 +158,7 @@ pub fn ride_to(ground: Vector) {
   @shows_whole_sheet = false
 }
 
-pub fn follow_rumor() {
-  if @ride.next_marvel() is some(plot) { @ride.visit(plot) }
-}
+pub fn follow_rumor() { @ride.follow_rumor() }
 
 pub fn go_smaller() {
   source = @ride.town.version(@here).source

@@ -153,6 +153,10 @@ pub fn Ride.next_marvel(self) -> Int? {
   standing.min_by(plot => (plot <= here, plot))
 }
 
+pub fn Ride.follow_rumor(edit self) {
+  if @next_marvel() is some(plot) { @visit(plot) }
+}
+
 // Returns the plots that it corrected.
 pub fn Ride.ring_bell(edit self) -> List<Int> {
   claim every plot in 0..@town.plots.size {

@@ -473,3 +473,55 @@ test "on every sheet, being led to where it's standing doesn't turn the bicycle"
     }
   }
 }
+
+test "from any stop, F in every frame gets to the marvel that the first F chose" (
+  sheet: Sheet,
+  start: u8,
+  corrected: List<u8>,
+) {
+  set_time_limit(120s)
+  var ride = Ride.resumed(sheet, corrected.map(plot => Int(plot) % 21))
+  arrive_at(edit ride, Int(start) % 21)
+  marvel = ride.next_marvel() else return
+  var patient = copy ride
+  patient.visit(marvel)
+  for _ in 0..600 {
+    if ride.here() == marvel { return }
+    ride.follow_rumor()
+    ride.advance(0.1)
+    patient.advance(0.1)
+    expect ride.bicycle == patient.bicycle
+  }
+
+  panic("the route took over a minute")
+}
+
+// F is tried on a copy before each move, and a move of none is F itself.
+test "F only leaves a ride alone on its own way to a standing marvel that hasn't been named" (
+  sheet: Sheet,
+  moves: List<(Move?, u8)>,
+) {
+  set_time_limit(120s)
+  var ride = Ride(sheet), awaited: Int? = none
+  for (move, frames) in moves {
+    var wanted = copy ride, pressed = ride
+    if awaited is none and ride.next_marvel() is some(marvel) { wanted.visit(marvel) }
+    pressed.follow_rumor()
+    expect pressed.aim == wanted.aim and pressed.bicycle == wanted.bicycle
+
+    if move is some(other) {
+      make(edit ride, other)
+      if other is not :ring { awaited = none }
+    } else {
+      awaited = awaited else ride.next_marvel()
+      ride = pressed
+    }
+
+    for _ in 0..frames % 16 {
+      ride.advance(0.25)
+      if ride.here() == awaited { awaited = none }
+    }
+
+    if awaited is some(marvel) and not ride.is_standing(marvel) { awaited = none }
+  }
+}
