@@ -15,6 +15,8 @@ You are a correction, on a bicycle. The lie left the bakery ten minutes ago, and
 
 The bicycle keeps to the roads. If a key points off a ring road, toward a street or a path just round the bend, it makes for that turning. A guided ride ends facing the way that it was going, and being led to where you're standing doesn't turn you.
 
+While F is leading to a standing marvel, another F leaves that ride as it is, until the title block names that marvel. At any other time, F leads on from the marvel that the title block names.
+
 On the whole sheet, a press that strays less than 20 pixels leads where it was pressed, once you let go. A second press within 20 pixels of it, and within half a second of letting go, changes nothing. That goes for fingers too. Any press that strays 20 pixels is a drag, and leads to whatever is under it.
 
 The four keys in the places of W, A, S and D steer on any layout, whatever they type. So on Colemak, Revisions has only its button.
@@ -61,6 +63,10 @@ A marvel is an exaggeration, and it's standing until it's corrected. Its plot is
 - Tested on all 999 sheets: no marvel's ground covers a road, and the arrow keys turn into every street from a standing start up to 30° round the ring road, on either side.
 - Tested on some sheets: no house stands on a road, guided rides arrive, the keys turn into each street at speed, ride its length and go round each ring road, and the bicycle never runs off the end of its road.
 - Tested on generated rides, with frames from 1 to 256 milliseconds long: a guided ride ends facing as it did a moment before. Being led to the stop that you're at is tested on all 999 sheets.
+
+**A second F never undoes the first.**
+- Proved: while a ride remembers that F is leading to a standing marvel, another F changes nothing. It only remembers that during a guided ride, and forgets it at any other steering. While there's a next marvel, F always leaves a guided ride under way.
+- Only tested, on generated rides: that it remembers the marvel which F chose, until the title block names it.
 
 **There's no timer, and ringing is optional.**
 - Proved: neither steering nor the passing of time changes a ride's town, its roads or its corrections.

@@ -19,11 +19,14 @@ pub type Ride {
   pub readonly bicycle: Bicycle,
   pub readonly lie: Lie,
   pub readonly aim: Aim = :coast,
-  pub readonly seconds: F64 = 0.0,                   // This only drives the animation.
+  pub readonly seconds: F64 = 0.0,  // This only drives the animation.
   pub readonly corrected_at: Map<Int, F64> = Map(),  // By plot, in the order that they were rung.
+  bound_for: Int? = none,  // The marvel that F is leading to, until it's the nearest one.
 }
   claim has_every_street(@roads, @town)
   claim @bicycle.is_on(@roads)
+  // F can only be waiting on a guided ride that's under way.
+  claim @bound_for is none or @aim is :follow(_)
   claim not @corrected_at.has(truth)
   claim are_open(@roads, @town, @corrected_at.keys())
   // The lie is always at the largest marvel that's still standing.
@@ -85,11 +88,11 @@ pub fn Ride.resumed(sheet: Sheet, corrected: [Int]) -> Ride {
 // Stands the bicycle at a spot, or as near as this ride's roads go.
 pub fn Ride.park_at(edit self, spot: Spot) {
   // Whatever the spot is, it makes no correction and loses none.
-  claim identical(self, Ride { ..old self, bicycle: @bicycle, aim: :coast })
+  claim identical(self, Ride { ..old self, bicycle: @bicycle, aim: :coast, bound_for: none })
   claim @is_at_rest() and @bicycle.speed == 0.0 and @bicycle.mileage == 0.0
 
   @bicycle.park_at(@roads, spot)
-  @aim = :coast
+  (@aim, @bound_for) = (:coast, none)
 }
 
 // The farther out, the larger everything is. The bicycle's speed, the bell's reach and the view
@@ -117,19 +120,26 @@ pub fn Ride.is_in_earshot(self, plot: Int) -> Bool {
 
 // Nothing but the bell changes the town, however long the ride takes.
 pub fn Ride.advance(edit self, seconds: F64) {
-  claim identical(self, Ride { ..old self, bicycle: @bicycle, aim: @aim, seconds: @seconds })
+  claim identical(self, Ride {
+    ..old self,
+    bicycle: @bicycle,
+    aim: @aim,
+    seconds: @seconds,
+    bound_for: @bound_for,
+  })
 
   @seconds += seconds
   top_speed = @top_speed()
-  if @bicycle.pedal(@roads, @aim, top_speed, seconds) { @aim = :coast }
+  if @bicycle.pedal(@roads, @aim, top_speed, seconds) { (@aim, @bound_for) = (:coast, none) }
+  if @bound_for is some(plot) and plot == @here() { @bound_for = none }
 }
 
 pub fn Ride.steer(edit self, take aim: Aim) {
-  claim identical(self, Ride { ..old self, bicycle: @bicycle, aim: @aim })
+  claim identical(self, Ride { ..old self, bicycle: @bicycle, aim: @aim, bound_for: none })
 
   top_speed = @top_speed()
   @bicycle.face(@roads, aim, top_speed)
-  @aim = aim
+  (@aim, @bound_for) = (aim, none)
 }
 
 pub fn Ride.go_to(edit self, point: Vector) { @steer(:follow(Route(@roads, point))) }
@@ -153,8 +163,19 @@ pub fn Ride.next_marvel(self) -> Int? {
   standing.min_by(plot => (plot <= here, plot))
 }
 
+// The way to the next marvel can pass earlier ones, from which the rumor would lead back again.
 pub fn Ride.follow_rumor(edit self) {
-  if @next_marvel() is some(plot) { @visit(plot) }
+  claim if (old @bound_for) is some(plot) and (old self).is_standing(plot) {
+    identical(self, old self)
+  }
+
+  // It's never ignored by a bicycle that's going nowhere, while there's a marvel to go to.
+  claim if (old self).next_marvel() is not none { @aim is :follow(_) }
+
+  if @bound_for is some(plot) and @is_standing(plot) { return }
+  next = @next_marvel() else return
+  @visit(next)
+  @bound_for = next
 }
 
 // Returns the plots that it corrected.
