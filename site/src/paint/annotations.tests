@@ -72,6 +72,21 @@ test "a phone shows the yeti's words, standing or corrected" with Words = Unwrit
   }
 }
 
+test "a phone that has zoomed out shows the words where F and L stop" with Words = Unwritten {} {
+  set_time_limit(300s)
+  tab = open_town()
+  tab.resize(390, 800)
+  tab.press("-")
+  ride_by(tab, "Follow the rumor")
+  expect_whole(tab, ["ROWBOAT, SEATS 1", "14.4 m"])
+
+  for _ in 0..5 { tab.press("-") }
+
+  ride_by(tab, "Chase the lie")
+  wait(10s)
+  expect_whole(tab, ["LOST CITY, FOUND", "438.7 km"])
+}
+
 test "no scrap of a label hangs at the edge of the first screen" with Words = Unwritten {} {
   set_time_limit(120s)
   expect_whole_or_absent(open_town(), ["ROWBOAT, SEATS 1"])
