@@ -86,6 +86,12 @@ fn Caption.has_label(self, camera: Camera) -> Bool {
   not camera.is_far_off() and @plot.radius * camera.zoom >= 80.0
 }
 
+// The marvel that the bicycle is beside has its words shown, unless the rider has zoomed out.
+pub fn subject_of(ride: Ride, magnification: F64) -> Int? {
+  here = ride.here()
+  if magnification > 0.9 and ride.is_in_earshot(here) { here } else { none }
+}
+
 // Follows the bicycle. Where a guided ride stops, it also makes room for the marvel's words.
 pub fn view_of(
   ride: Ride,

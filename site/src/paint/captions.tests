@@ -245,6 +245,58 @@ test "a view that has drawn back can still be zoomed, and keeps the bicycle in i
   }
 }
 
+// Says what's wrong with the marvel's own words at a stop that's seen at another zoom.
+fn fault_when_zoomed(ride: Ride, captions: [Caption], room: Room, magnification: F64) -> Str? {
+  steady = if room.remark == room.call { room.without_remark() } else { room }
+  camera = view_of(ride, captions, steady, magnification)
+  placements = place_words(ride, captions, subject_of(ride, magnification), camera, room)
+  own = placements[ride.here()]
+  (some(label), some(figure)) =
+    (own.label, own.figure) else return "the label or the figure is left out"
+
+  covers = placements.flat_map(placed => placed.areas()) + [cyclist_area(camera, ride)]
+  for area in [label, figure] {
+    if not room.is_clear(area) { return "the words are out of view" }
+    if covers.count(cover => cover.overlaps(area)) > 1 { return "the words are covered" }
+  }
+
+  none
+}
+
+// These are the keys' steps out and in, and one that only the wheel or a pinch gives.
+const zooms = [0.35, 0.41, 0.512, 0.64, 0.8, 0.95, 1.25, 1.56, 2.0]
+
+test "at every stop the label and the figure are whole, at any zoom" with test_tabs {
+  set_time_limit(900s)
+  rooms = tight_rooms() + opening_rooms(false)
+  for sheet in 1..=last_sheet {
+    var standing = Ride(sheet), corrected = Ride.resumed(sheet, standing.town.plot_indexes())
+    captions = captions_of(standing.town)
+    for plot in standing.town.plot_indexes() {
+      ride_to(edit standing, plot)
+      corrected.park_at(standing.spot())
+
+      // The sheets of each story take turns at the zooms.
+      zoom = zooms[(sheet / 3 + plot) % zooms.size]
+      for room in rooms {
+        is_calling = room.remark is none and standing.lie.place == plot
+        faults = [
+          fault_when_zoomed(
+            standing,
+            captions,
+            if is_calling { during_call(room) } else { room },
+            zoom,
+          ),
+          fault_when_zoomed(corrected, captions, room, zoom),
+        ]
+
+        stop = "plot {plot} of sheet {sheet}, at {room.screen.x} by {room.screen.y} and zoom {zoom}"
+        expect faults.filter_map(fault => "{try fault}, on {stop}") == []
+      }
+    }
+  }
+}
+
 // A ride that starts from an address has the opening words too. They're still there after a ring.
 fn opening_rooms(has_warning: Bool) -> List<Room> {
   var ride = Ride(3)
