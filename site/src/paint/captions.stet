@@ -86,10 +86,19 @@ fn Caption.has_label(self, camera: Camera) -> Bool {
   not camera.is_far_off() and @plot.radius * camera.zoom >= 80.0
 }
 
-// The marvel that the bicycle is beside has its words shown, unless the rider has zoomed out.
-pub fn subject_of(ride: Ride, magnification: F64) -> Int? {
-  here = ride.here()
-  if magnification > 0.9 and ride.is_in_earshot(here) { here } else { none }
+// The marvel whose words have to be shown.
+pub data Subject { plot: Int, is_close_up: Bool }
+
+// It's the one that the bicycle is beside. A rider who has zoomed out has to stop there first.
+pub fn subject_of(ride: Ride, magnification: F64) -> Subject? {
+  (plot, is_close_up) = (ride.here(), magnification > 0.9)
+  is_shown = ride.is_in_earshot(plot) and (is_close_up or ride.is_stopped())
+  if is_shown { Subject { plot, is_close_up } } else { none }
+}
+
+// From far off every note is brief, unless the view only drew back to make room for it.
+pub fn has_brief_note(plot: Int, subject: Subject?, camera: Camera) -> Bool {
+  camera.is_far_off() and subject != Subject { plot, is_close_up: true }
 }
 
 // Follows the bicycle. Where a guided ride stops, it also makes room for the marvel's words.
@@ -101,18 +110,39 @@ pub fn view_of(
   is_lie_riding: Bool = false,
 ) -> Camera {
   if not ride.is_at_viewpoint() { return following(ride, room, magnification) }
-  (plot, usual) = (ride.here(), following(ride, room, 1))
-  company = company_at(ride, plot, is_lie_riding)
-  var roomy = captions[plot].drawn_back(usual, ride, company, room)
+  (usual, company) = (following(ride, room, 1), company_at(ride, ride.here(), is_lie_riding))
+  roomy = roomy_view(usual, ride, company, captions, room)
+  zoomed = if roomy == usual {
+    following(ride, room, magnification)
+  } else {
+    roomy.magnified(magnification, ride.position())
+  }
+
+  // Zooming moves a note without shrinking it, which can take the place that the words had.
+  if magnification == 1.0 or has_words(zoomed, ride, captions, room, magnification) {
+    return zoomed
+  }
+
+  roomy_view(zoomed, ride, company, captions, room)
+}
+
+fn roomy_view(
+  usual: Camera,
+  ride: Ride,
+  company: Company,
+  captions: [Caption],
+  room: Room,
+) -> Camera {
+  caption = captions[ride.here()]
+  var roomy = caption.drawn_back(usual, ride, company, room)
 
   // A note in the middle of a small window can leave too little on either side for the label.
   for side in Side.all {
-    if captions[plot].fits(roomy, ride, company, captions, room) { break }
-    roomy = captions[plot].drawn_back(usual, ride, company, room, label_side: side)
+    if caption.fits(roomy, ride, company, captions, room) { break }
+    roomy = caption.drawn_back(usual, ride, company, room, label_side: side)
   }
 
-  if roomy == usual { return following(ride, room, magnification) }
-  roomy.magnified(magnification, ride.position())
+  roomy
 }
 
 // Whether the view has left room for all that's essential at a stop, and for its words.
@@ -124,12 +154,21 @@ fn Caption.fits(
   captions: [Caption],
   room: Room,
 ) -> Bool {
-  plot = ride.here()
   left = allowing_for_call(ride, room)
-  Placement { label, figure, .. } = place_words(ride, captions, plot, camera, left)[plot]
-  label is not none
-    and figure is not none
+  has_words(camera, ride, captions, room, 1)
     and @essentials(camera, ride, company, none).all(area => left.is_clear(area))
+}
+
+fn has_words(
+  camera: Camera,
+  ride: Ride,
+  captions: [Caption],
+  room: Room,
+  magnification: F64,
+) -> Bool {
+  (subject, left) = (subject_of(ride, magnification), allowing_for_call(ride, room))
+  Placement { label, figure, .. } = place_words(ride, captions, subject, camera, left)[ride.here()]
+  label is not none and figure is not none
 }
 
 // Within earshot of the lie, its call has a place kept for it, before it's made and after.
@@ -213,7 +252,7 @@ fn Caption.label_by_note(self, camera: Camera, side: Side) -> Area {
 pub fn place_words(
   ride: Ride,
   captions: [Caption],
-  subject: Int?,
+  subject: Subject?,
   camera: Camera,
   take room: Room,
 ) -> List<Placement> {
@@ -222,17 +261,18 @@ pub fn place_words(
 
   // The lie only gives way to the words of a marvel that isn't its own.
   lie = liar_area(camera, ride.town, ride.lie.place)
-  if ride.lie.place == subject { room.taken.push(lie) }
+  if ride.lie.place == subject?.plot { room.taken.push(lie) }
 
   var placements = List.filled(captions.size, Placement {})
-  if subject is some(plot) {
-    placements[plot] =
-      captions[plot].place_first(camera, edit room, ride.corrected_at.has(plot), lie)
+  if subject?.plot is some(plot) {
+    note = captions[plot].note_area(camera, has_brief_note(plot, subject, camera))
+    written: Area? = if ride.corrected_at.has(plot) { note } else { none }
+    placements[plot] = captions[plot].place_first(camera, edit room, written, lie)
   }
 
   // At the lie's stop, no other marvel's words cover the details that it has to show.
   var sights: List<Area> = [lie]
-  if ride.lie.place == subject { sights += captions[ride.lie.place].showpieces(camera) }
+  if ride.lie.place == subject?.plot { sights += captions[ride.lie.place].showpieces(camera) }
   room.taken.extend(sights)
 
   // Another marvel's note may run off the screen, but it mustn't cover those or the subject's
@@ -240,13 +280,13 @@ pub fn place_words(
   first = placements.flat_map(placement => placement.areas()) + sights
   for plot, _ in ride.corrected_at {
     note = captions[plot].note_area(camera, camera.is_far_off())
-    if plot == subject or first.any(area => area.overlaps(note)) { continue }
+    if plot == subject?.plot or first.any(area => area.overlaps(note)) { continue }
     placements[plot].note = note
     room.taken.push(note)
   }
 
   for plot, caption in captions {
-    if plot == subject { continue }
+    if plot == subject?.plot { continue }
     if caption.has_dimension(camera) {
       placements[plot].figure = room.reserve(caption.usual_figure(camera))
     }
@@ -259,14 +299,7 @@ pub fn place_words(
   placements
 }
 
-fn Caption.place_first(
-  self,
-  camera: Camera,
-  edit room: Room,
-  is_corrected: Bool,
-  lie: Area,
-) -> Placement {
-  note: Area? = if is_corrected { @note_area(camera, false) } else { none }
+fn Caption.place_first(self, camera: Camera, edit room: Room, note: Area?, lie: Area) -> Placement {
   if note is some(area) { room.taken.push(area) }
   room.taken.push(@detail_area(camera).grown(6))
   shown: List<Area> = if @borrowed is none { [] } else { @showpieces(camera).reversed() }

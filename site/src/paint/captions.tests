@@ -73,7 +73,7 @@ fn fault_at(ride: Ride, captions: [Caption], room: Room) -> Str? {
   // The page doesn't tell the view when the lie is calling.
   camera =
     view_of(ride, captions, if room.remark == room.call { room.without_remark() } else { room }, 1)
-  placements = place_words(ride, captions, plot, camera, room)
+  placements = place_words(ride, captions, subject_of(ride, 1), camera, room)
   own = placements[plot]
   if own.label is none or own.figure is none { return "the label or the figure is left out" }
   if (own.note is not none) != ride.corrected_at.has(plot) { return "the note is wrong" }
@@ -266,6 +266,9 @@ fn fault_when_zoomed(ride: Ride, captions: [Caption], room: Room, magnification:
 // These are the keys' steps out and in, and one that only the wheel or a pinch gives.
 const zooms = [0.35, 0.41, 0.512, 0.64, 0.8, 0.95, 1.25, 1.56, 2.0]
 
+// The sheets of each story take turns at them.
+fn zoom_for(sheet: Int, plot: Int) -> F64 { zooms[(sheet / 3 + plot) % zooms.size] }
+
 test "at every stop the label and the figure are whole, at any zoom" with test_tabs {
   set_time_limit(900s)
   rooms = tight_rooms() + opening_rooms(false)
@@ -275,9 +278,7 @@ test "at every stop the label and the figure are whole, at any zoom" with test_t
     for plot in standing.town.plot_indexes() {
       ride_to(edit standing, plot)
       corrected.park_at(standing.spot())
-
-      // The sheets of each story take turns at the zooms.
-      zoom = zooms[(sheet / 3 + plot) % zooms.size]
+      zoom = zoom_for(sheet, plot)
       for room in rooms {
         is_calling = room.remark is none and standing.lie.place == plot
         faults = [
@@ -348,6 +349,8 @@ test "a ride that starts at the lie's stop has them too, as it calls" with test_
       for room in rooms {
         stop = "plot {plot} of sheet {sheet}, at {room.screen.x} by {room.screen.y}"
         expect fault_at(ride, captions, room).map(fault => "{fault}, on {stop}") == none
+        zoomed = fault_when_zoomed(ride, captions, room, zoom_for(sheet, plot))
+        expect zoomed.map(fault => "{fault}, on {stop}, zoomed") == none
       }
 
       _ = ride.ring_bell()

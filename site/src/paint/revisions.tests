@@ -67,3 +67,13 @@ test "a corrected molehill or goose gets its own note" {
   ring(open_beside_second_marvel(sheet))
   expect pencil_above(Town(sheet).plots[2].center) == [verdict, remark, "1"]
 }
+
+test "a note is still brief at a stop, once the rider has zoomed far out" {
+  set_time_limit(300s)
+  tab = open_town("/?sheet=1&at=154_-2136_316")
+  tab.resize(600, 420)
+  for _ in 0..5 { tab.press("-") }
+
+  ring(tab)
+  expect pencil_above(Town(1).plots[10].center) == ["Puddle."]
+}

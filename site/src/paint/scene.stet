@@ -7,7 +7,7 @@ import ../rules/ride { Ride }
 import ../rules/town { Sheet, Town }
 import ../rules/vector { Vector }
 import ./annotations { draw_dimension, draw_leader }
-import ./captions { Caption, Placement, place_words }
+import ./captions { Caption, Placement, Subject, has_brief_note, place_words }
 import ./cyclist { draw_cyclist }
 import ./exhibit { Exhibit }
 import ./liar { draw_liar, liar_area }
@@ -30,10 +30,10 @@ pub type Scene {
   basket: Stencil,
 }
 
-// How the town is being looked at. The subject is the marvel whose words have to be shown.
+// How the town is being looked at.
 pub data Viewing {
   room: Room,
-  subject: Int?,
+  subject: Subject?,
   is_whole_sheet: Bool,
   is_still: Bool,  // Whether the device asks for reduced motion.
 }
@@ -92,7 +92,7 @@ pub fn Scene.draw(
 fn Scene.annotate(self, pen: Pen, ride: Ride, viewing: Viewing) {
   placements = place_words(ride, @captions, viewing.subject, pen.camera, viewing.room)
   for plot, caption in @captions {
-    has_line = plot == viewing.subject or caption.has_dimension(pen.camera)
+    has_line = plot == viewing.subject?.plot or caption.has_dimension(pen.camera)
     if has_line and is_in_view(pen, @exhibits[plot]) {
       draw_dimension(pen, caption.dimension, caption.frame(pen.camera), strength(ride, plot))
     }
@@ -110,7 +110,7 @@ fn strength(ride: Ride, plot: Int) -> F64 {
   if ride.corrected_at.has(plot) { 0.4 } else { 1.0 }
 }
 
-fn Scene.draw_notes(self, pen: Pen, ride: Ride, placements: [Placement], subject: Int?) {
+fn Scene.draw_notes(self, pen: Pen, ride: Ride, placements: [Placement], subject: Subject?) {
   for revision in ride.revisions() {
     exhibit = @exhibits[revision.plot]
     is_speck = exhibit.plot.radius * pen.camera.zoom < 9.0
@@ -120,7 +120,7 @@ fn Scene.draw_notes(self, pen: Pen, ride: Ride, placements: [Placement], subject
 
     rung_at = ride.corrected_at.get(revision.plot) else panic("a revision has been rung")
     opacity = ease(ride.seconds - rung_at, fold_seconds - 0.1, 0.3)
-    is_brief = pen.camera.is_far_off() and revision.plot != subject
+    is_brief = has_brief_note(revision.plot, subject, pen.camera)
     draw_note(pen, revision.note, revision.number, exhibit.plot.center, is_brief, opacity)
   }
 }
