@@ -87,6 +87,20 @@ test "a phone that has zoomed out shows the words where F and L stop" with Words
   expect_whole(tab, ["LOST CITY, FOUND", "438.7 km"])
 }
 
+test "the sound's figure doesn't read as the kraken's" with Words = Unwritten {} {
+  set_time_limit(120s)
+  tab = open_town("/?sheet=1&at=154_-2136_316")
+  tab.resize(568, 320)
+  wait(3s)
+  expect_whole(tab, ["KRAKEN, UPPER PART", "414.1 km"])
+
+  frame = next_frame()
+  label = frame.first_where(words => words.text == "KRAKEN, UPPER PART") else panic("it's whole")
+  BoundingBox { x, y, width, height } = box_of(label)
+  around = BoundingBox { x: x - 20.0, y: y - 20.0, width: width + 40.0, height: height + 40.0 }
+  expect not frame.any(words => words.text == "25.4 km" and box_of(words).overlaps(around))
+}
+
 test "no scrap of a label hangs at the edge of the first screen" with Words = Unwritten {} {
   set_time_limit(120s)
   expect_whole_or_absent(open_town(), ["ROWBOAT, SEATS 1"])
