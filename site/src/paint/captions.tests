@@ -66,6 +66,18 @@ fn is_obscured(detail: Area, cyclists: [Area], words: [Area]) -> Bool {
     )
 }
 
+// Whether another marvel's figure is under 20 pixels from this one's label.
+fn has_stray_figure(placements: [Placement], plot: Int) -> Bool {
+  label = placements[plot].label else return false
+  for other, placed in placements {
+    figure = placed.figure else continue
+    gap = (figure.low - label.high).greatest(label.low - figure.high).greatest(Vector {})
+    if other != plot and gap.length() < 20.0 { return true }
+  }
+
+  false
+}
+
 // Says what's wrong with the words at a stop, if anything is.
 fn fault_at(ride: Ride, captions: [Caption], room: Room) -> Str? {
   plot = ride.here()
@@ -77,6 +89,7 @@ fn fault_at(ride: Ride, captions: [Caption], room: Room) -> Str? {
   own = placements[plot]
   if own.label is none or own.figure is none { return "the label or the figure is left out" }
   if (own.note is not none) != ride.corrected_at.has(plot) { return "the note is wrong" }
+  if has_stray_figure(placements, plot) { return "another's figure is by the label" }
 
   detail = Area.around(captions[plot].detail(camera), Vector(3, 3))
   words = placements.flat_map(placed => Placement { ..placed, note: none }.areas())
@@ -254,6 +267,7 @@ fn fault_when_zoomed(ride: Ride, captions: [Caption], room: Room, magnification:
   (some(label), some(figure)) =
     (own.label, own.figure) else return "the label or the figure is left out"
 
+  if has_stray_figure(placements, ride.here()) { return "another's figure is by the label" }
   covers = placements.flat_map(placed => placed.areas()) + [cyclist_area(camera, ride)]
   for area in [label, figure] {
     if not room.is_clear(area) { return "the words are out of view" }
@@ -354,6 +368,29 @@ test "a ride that starts at the lie's stop has them too, as it calls" with test_
       }
 
       _ = ride.ring_bell()
+    }
+  }
+}
+
+test "no other figure comes near the label of the marvel that the bicycle is passing"
+    with test_tabs {
+  set_time_limit(300s)
+  rooms = tight_rooms()
+  for sheet in 1..=30 {
+    var ride = Ride(sheet)
+    captions = captions_of(ride.town)
+    for plot in 1..=20 {
+      ride.visit(plot)
+      while ride.aim is not :coast {
+        ride.advance(0.25)
+        for i, room in rooms {
+          zoom = zoom_for(sheet, plot + i)
+          camera = view_of(ride, captions, room, zoom)
+          placements = place_words(ride, captions, subject_of(ride, zoom), camera, room)
+          expect (sheet, plot, i, has_stray_figure(placements, ride.here()))
+            == (sheet, plot, i, false)
+        }
+      }
     }
   }
 }
