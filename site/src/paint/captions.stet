@@ -296,7 +296,18 @@ pub fn place_words(
     }
   }
 
+  leave_out_stray_figures(edit placements, ride.here())
   placements
+}
+
+// Another marvel's figure would read as this one's size, if it were right by this one's label.
+fn leave_out_stray_figures(edit placements: List<Placement>, plot: Int) {
+  surroundings = placements[plot].label?.grown(20) else return
+  for other, edit placed in placements {
+    if other != plot and placed.figure is some(area) and area.overlaps(surroundings) {
+      placed.figure = none
+    }
+  }
 }
 
 fn Caption.place_first(self, camera: Camera, edit room: Room, note: Area?, lie: Area) -> Placement {
