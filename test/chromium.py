@@ -82,6 +82,13 @@ class Tab:
         self.key_down(place, letter)
         self.key_up(place, letter)
 
+    def resize(self, width, height):
+        self.call("Emulation.setDeviceMetricsOverride",
+                  width=width, height=height, deviceScaleFactor=1, mobile=False)
+
+    def set_font_size(self, pixels):
+        self.call("Page.setFontSizes", fontSizes={"standard": pixels})
+
     def open(self, sheet):
         self.call("Page.navigate", url=f"{self.address}?sheet={sheet}")
         self.wait_until(lambda: self.text(".title-block h2"), "the page hasn't opened")

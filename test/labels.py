@@ -84,8 +84,7 @@ def ride_in_each_window(sheet, tour, windows):
         tab.call("Page.addScriptToEvaluateOnNewDocument",
                  source=full + (HERE / "labels.js").read_text())
         for window in windows:
-            tab.call("Emulation.setDeviceMetricsOverride",
-                     width=window[0], height=window[1], deviceScaleFactor=1, mobile=False)
+            tab.resize(*window)
             tab.open(sheet)
             tour(tab, sheet, window)
 
