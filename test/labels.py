@@ -76,23 +76,27 @@ def ride(tab, sheet, window):
         check(tab, "rest()", window, label)
 
 
-def ride_in_each_window(sheet, tour, windows):
+def take_over(tab):
     # With storage full, each ring has its longest remark and each visit starts afresh.
     full = "Storage.prototype.setItem = () => { throw new DOMException('', 'QuotaExceededError') };"
+    tab.call("Page.enable")
+    tab.call("Page.addScriptToEvaluateOnNewDocument", source=full + (HERE / "labels.js").read_text())
+
+
+def ride_in_each_window(sheet, tour, windows, font_size):
     with new_tab() as tab:
-        tab.call("Page.enable")
-        tab.call("Page.addScriptToEvaluateOnNewDocument",
-                 source=full + (HERE / "labels.js").read_text())
+        take_over(tab)
+        tab.set_font_size(font_size)
         for window in windows:
             tab.resize(*window)
             tab.open(sheet)
             tour(tab, sheet, window)
 
 
-def main(tour, windows):
+def main(tour, windows, font_size=16):
     sheets = map(int, sys.argv[1:] or [1, 2, 3])
     with ThreadPoolExecutor(3) as pool:
-        list(pool.map(lambda sheet: ride_in_each_window(sheet, tour, windows), sheets))
+        list(pool.map(lambda sheet: ride_in_each_window(sheet, tour, windows, font_size), sheets))
 
 
 if __name__ == "__main__":
