@@ -48,7 +48,12 @@ pub live can_go_smaller = @here != truth
 pub live would_be_heard = not @ride.marvels_in_earshot().is_empty()
 pub live call = "The lie: {@rumor.call_at(@ride.town.version(@ride.lie.place).telling.stage)}"
 pub live has_set_off = @ride.bicycle.mileage > 120.0
-pub live subject: Subject? = if @shows_whole_sheet { none } else { subject_of(@ride, @magnification) }
+
+pub live subject: Subject? = if @shows_whole_sheet {
+  none
+} else {
+  subject_of(@ride, @magnification)
+}
 
 fn sheet_in_address() -> Sheet? { Sheet.of(try (try router.query("sheet")).to_int()) }
 fn spot_in_address() -> Spot? { Spot.parse(try router.query("at")) }
