@@ -27,6 +27,8 @@ Each time the bicycle comes to rest after riding, its spot goes in the address, 
 
 The lie is in town too, in white, on a penny-farthing. It waits by the largest marvel that's still standing, going by the figures as they're written. Among equals it takes the one that F reaches first from the bakery, and once none is standing it waits at the bakery. L leads to it, and closes the whole sheet. Stop within earshot and it calls out, once for each visit. Its call doesn't move the view, which keeps a place for it: at any stop within earshot, and always on the whole sheet. Correct its marvel and it gets away to the next largest, which borrows the detail that the old one's label named. Revisions says where it is and counts its escapes. All of that follows from the order of your corrections, so nothing more is saved.
 
+The panels and dialogs grow with the browser's font size for as far as the window has room, and a small window never takes their letters below what they are at 16. So a setting of 24 gives about 22 at 1280 by 800, 20 at 1024 by 768, and 16 at 320 by 568.
+
 If the device asks for reduced motion, the lie is simply at its new place, the marvels hold still, and a correction fades.
 
 It's written in Stet, whose pages are experimental, and has only been tried in Chromium.
@@ -129,6 +131,7 @@ A marvel is an exaggeration, and it's standing until it's corrected. Its plot is
 - Proved: the keys in the places of W, A, S and D are never tried as shortcuts, unless Ctrl, Alt or Meta is held. That they steer is only tested, on Colemak's S by test/keyboard.py.
 - Tested: each key does what its button does, the keys zoom as far as the wheel, and letting go of a key doesn't cancel a guided ride.
 - Tested on one sheet, in a range of windows from 320 by 568 up, either way round: the panels don't overlap, and don't hide a bicycle that has been ridden to an enormity. In a low window, the opening words can hide one that starts behind a sea (see REVIEWS.md).
+- Tested by test/panels.py, at font sizes from 16 to 24 in 88 such windows, with a narrow face and a wide one: the buttons are whole, no panels overlap, and no letters are smaller than at 16. The windows take turns at the stops of each story. At 24, a dialog's buttons can all be scrolled to.
 
 **When you're led to a marvel, you can read its label and its size.**
 - Where F or T stops, the view draws back if it must, to show the marvel's newest detail, its dimension line and its note. The label and the figure move to the nearest clear place. The truth at the bakery is treated the same way.
@@ -137,7 +140,7 @@ A marvel is an exaggeration, and it's standing until it's corrected. Its plot is
 - Any other marvel's label or figure is whole or left out. Its figure is also left out within 20 pixels of the label of the marvel that you're beside, which is tested at all the stops below, and on the way to them on 30 sheets. Its note can run off the screen, and is only left out where it would cover the words of the marvel that you're beside, the lie, or the details at the lie's stop.
 - Tested on all 999 sheets, at every stop, in ten windows from 320 by 568 up, with no marvel corrected and with all of them: the label and the figure have a place inside the border, clear of the panels, the remark, the bicycle, the notes and each other. This supposes wide letters, tries taller panels too in the smallest windows, and doesn't draw them.
 - Tested at the same stops, with the sheets taking turns at nine zooms from the farthest to the nearest: the label and the figure still have such a place.
-- Tested by test/labels.py, on one sheet of each story in five windows: the words that Chromium draws there are whole and at full size, and the label's leader ends in view.
+- Tested by test/labels.py, on one sheet of each story in five windows: the words that Chromium draws there are whole and at full size, and the label's leader ends in view. test/large_letters.py does the same in four windows with the font size at 24.
 - Tested on one marvel: an erased figure is faint, and no house shows through it.
 
 **The whole sheet shows every marvel, and any of them can be tapped.**
@@ -155,6 +158,6 @@ In site/src:
 - **paint/** puts sketches on the canvas, and finds room among the panels for the view and the words. Words go through a port, so that tests can read them.
 - The files beside them are the page's state and views.
 
-The scripts in test/ drive Chromium themselves, and need Python. A page test can't press a key of another layout or return to a frozen page, and its page measures the panels without their capital letters.
+The scripts in test/ drive Chromium themselves, and need Python. A page test can't press a key of another layout, change the font size or return to a frozen page, and its page measures the panels without their capital letters.
 
 The page uses Stet's look, icons, dialog, tooltips, shortcuts, gestures and data_table. It leaves out toasts, since a bell gets rung over and over, and one line that's replaced doesn't pile up over the drawing. It leaves out menus, since choosing a sheet takes a form. The view follows the bicycle, so it zooms by gestures, and not by zoomable.

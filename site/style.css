@@ -17,6 +17,21 @@
   --font-hand: Georgia, "Liberation Serif", serif;
 }
 
+/* The panels are sized in rem, and each layout needs a window of so many rem across and down. They
+   grow with the browser's font size until they have just that, but aren't squeezed below 16px. */
+:root {
+  --across: 57;
+  --down: 31;
+  font-size: min(1rem, max(16px, min(100vw / var(--across), 100svh / var(--down))));
+}
+
+@media (max-width: 1160px) { :root { --across: 52 } }
+@media (max-width: 860px) { :root { --across: 41.5 } }
+@media (max-width: 660px) { :root { --across: 35.5; --down: 40 } }
+@media (max-width: 560px) { :root { --across: 20 } }
+@media (max-width: 660px) and (max-height: 640px) { :root { --down: 35.5 } }
+@media (max-height: 480px) { :root { --down: 20 } }
+
 html, body { background: var(--paper); overflow: hidden }
 
 main { position: fixed; inset: 0; color: var(--chalk); font-size: 1rem; line-height: 1.35 }
@@ -177,6 +192,10 @@ td.revised { font: italic 1rem var(--font-hand); color: var(--pencil) }
 @keyframes ink { from { opacity: 0 } }
 @keyframes stamp { from { scale: 2 } }
 
+@media (min-width: 1161px) {
+  main > header { max-width: calc(100% - 2 * var(--margin) - 33.5rem) }
+}
+
 @media (max-width: 1160px) {
   .tools span { display: none }
   .handlebars button:not(.bell) { width: 6.2rem; font-size: 0.75rem }
@@ -226,9 +245,14 @@ td.revised { font: italic 1rem var(--font-hand); color: var(--pencil) }
   main > header { max-width: calc(100% - 2 * var(--margin) - 2.65rem) }
   .tools { flex-direction: column }
   .tools button { width: 2.65rem; margin: 0 0 -1px; padding: 0 }
-  .handlebars { inset: auto var(--margin) 8.4rem; justify-content: center }
+
+  /* The buttons keep their place over the title block, unless it grows tall enough to reach them. */
+  main { display: grid; grid-template: 1fr auto minmax(8.4rem, auto) / 100%; padding-inline: var(--margin) }
+  main > div:has(.handlebars) { grid-row: 2 }
+  .handlebars, .title-block { position: relative; inset: auto }
+  .handlebars { justify-content: center }
   .handlebars button:not(.bell) { width: 4.6rem; font-size: 0.75rem; letter-spacing: 0.03em }
-  .title-block { left: var(--margin); width: auto }
+  .title-block { grid-row: 3; align-self: end; width: auto; margin-bottom: var(--margin) }
   .stamp { top: 5.5rem }
 }
 

@@ -72,7 +72,7 @@ def the_panels_fit_any_window_and_their_letters_never_shrink(tab, sheet):
 def the_letters_grow_where_there_is_room(tab):
     tab.open(1)
     tab.set_font_size(24)
-    for window, least in [((1920, 1080), 24), ((1280, 800), 20), ((1024, 768), 19), ((390, 800), 19)]:
+    for window, least in [((1920, 1080), 24), ((1280, 800), 22), ((1024, 768), 19), ((390, 800), 19)]:
         tab.resize(*window)
         size = tab.value("parseFloat(getComputedStyle(document.querySelector('main')).fontSize)")
         assert least <= size <= 24, f"the letters are {size} in {window}"

@@ -121,9 +121,10 @@ fn room_on(screen: Vector) -> Room? {
   top = Area { ..header, high: Vector(tools.high.x, header.high.y) }
   footers = [".handlebars", ".title-block"].filter_map(area_of)
   remark = area_of(".handlebars .note:not(:empty)")
-  taken = footers + [top, tools] + [remark, inset_area(screen)].filter_map(area => area)
+  inset = inset_area(screen, try area_of(".handlebars"))
+  taken = footers + [top, tools] + [remark, inset].filter_map(area => area)
   (call, stamp) = (area_of(".call-space"), area_of(".stamp"))
-  Room { screen, border: try area_of(".border"), taken, footers, remark, call, stamp }
+  Room { screen, border: try area_of(".border"), taken, footers, inset, remark, call, stamp }
 }
 
 fn area_of(selector: Str) -> Area? {

@@ -133,13 +133,14 @@ pub fn room_in(tab: BrowserTab) -> Room {
   top = Area { ..header, high: Vector(screen.x, header.high.y) }
   footers = tab.bounding_boxes(css(".handlebars, .title-block")).map(area_of)
   remark = area_if_shown(tab, css(".handlebars .note:not(:empty)"))
+  inset = inset_area(screen, footers[0])
   taken = footers
     + [top, area_of(tab.bounding_box(css(".tools")))]
-    + [remark, inset_area(screen)].filter_map(area => area)
+    + [remark, inset].filter_map(area => area)
   stamp = area_if_shown(tab, css(".stamp"))
   (border, call) =
     (area_of(tab.bounding_box(css(".border"))), area_of(tab.bounding_box(css(".call-space"))))
-  Room { screen, border, taken, footers, remark, call, stamp }
+  Room { screen, border, taken, footers, inset, remark, call, stamp }
 }
 
 // A test can't measure words, so these letters are wider than in any of the faces that the page

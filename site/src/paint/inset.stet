@@ -8,19 +8,16 @@ import ./camera { Camera }
 import ./lettering { small_print }
 import ./pen { Pen, Stencil, chalk, road_blue }
 
-// It leaves room below for a remark of three lines.
-fn middle_on(screen: Vector) -> Vector? {
-  if screen.x < 900.0 or screen.y < 560.0 { none } else { Vector(96, screen.y - 272.0) }
+// What the detail and its caption cover. It leaves room below for a remark of three lines, which is
+// about as tall as the handlebars at any font size.
+pub fn inset_area(screen: Vector, handlebars: Area) -> Area? {
+  if screen.x < 900.0 or screen.y < 560.0 { return none }
+  bottom = (handlebars.low.y - (handlebars.high.y - handlebars.low.y) - 10.0).round()
+  Area { low: Vector(12, bottom - 140.0), high: Vector(180, bottom) }
 }
 
-// What the detail and its caption cover.
-pub fn inset_area(screen: Vector) -> Area? {
-  middle = try middle_on(screen)
-  Area { low: middle - Vector(84, 60), high: middle + Vector(84, 80) }
-}
-
-pub fn draw_inset(pen: Pen, basket: Stencil) {
-  middle = middle_on(pen.camera.screen) else return
+pub fn draw_inset(pen: Pen, basket: Stencil, area: Area) {
+  middle = area.low + Vector(84, 60)
   rim = Path2D(circle(middle.x, middle.y, 58))
   pen.use_pixels()
   pen.fill(rim, road_blue)

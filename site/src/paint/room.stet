@@ -11,6 +11,7 @@ pub data Room {
   border: Area,
   taken: List<Area>,
   footers: List<Area> = [],  // Those of them that are the panels along the bottom.
+  inset: Area? = none,  // The one for the detail of the basket, if the screen is large enough.
   remark: Area? = none,  // The one that's only there for a moment after a ring.
   call: Area? = none,  // Where the lie's call would be. It's only taken while it's the remark.
   stamp: Area? = none,  // This may lie over a finished sheet, so it isn't taken.

@@ -85,7 +85,7 @@ pub fn Scene.draw(
 
   // From that far off, a bicycle at the same marvel would hide it.
   if viewing.is_whole_sheet { draw_liar(pen, lie, ride) }
-  draw_inset(pen, @basket)
+  if viewing.room.inset is some(area) { draw_inset(pen, @basket, area) }
 }
 
 // The words go on last, so that no line crosses them.
