@@ -45,6 +45,22 @@ It's written in Stet, whose pages are experimental, and has only been tried in C
 - The page test is guard enough against a timer.
 - Tests are enough for movement and drawing.
 
+## Known limits
+
+The owner has settled these, and they stay as they are.
+
+- A finished sheet draws back to the whole sheet whenever it's opened. M brings the close view back.
+- Back drops a correction that couldn't be saved, as a reload does. Any later remark replaces the warning.
+- A sheet number that's refused just leaves its button gray.
+- Shortcuts go by the letter that's typed, so on a Russian layout the key marked F does nothing.
+- Ring needn't answer a second finger while the first is on the drawing.
+
+These bugs are still there. REVIEWS.md has their inputs.
+
+- In a low window, the opening words can hide a bicycle that starts behind a sea, until you've ridden away.
+- On a device with none of the narrow faces in style.css, a small window's title block can cut off "CORRECTED", as at 568 by 320.
+- With forced colors, a blank bar lies over the drawing, above the bell.
+
 ## The rules that it keeps
 
 The proofs are about calls that return, and all but three are about the code in site/src/rules. No proof covers what's drawn, or where the steering takes the bicycle. "Checked by the compiler" means that no other code on the page can make a certain call. It doesn't say when the allowed code runs, or that it passes the right values.
@@ -130,7 +146,7 @@ A marvel is an exaggeration, and it's standing until it's corrected. Its plot is
 - Proved: the scale is rounded to the nearest whole number, and only a finger or the main button starts a click or a drag on the drawing.
 - Proved: the keys in the places of W, A, S and D are never tried as shortcuts, unless Ctrl, Alt or Meta is held. That they steer is only tested, on Colemak's S by test/keyboard.py.
 - Tested: each key does what its button does, the keys zoom as far as the wheel, and letting go of a key doesn't cancel a guided ride.
-- Tested on one sheet, in a range of windows from 320 by 568 up, either way round: the panels don't overlap, and don't hide a bicycle that has been ridden to an enormity. In a low window, the opening words can hide one that starts behind a sea (see REVIEWS.md).
+- Tested on one sheet, in a range of windows from 320 by 568 up, either way round: the panels don't overlap, and don't hide a bicycle that has been ridden to an enormity.
 - Tested by test/panels.py, at font sizes from 16 to 24 in 88 such windows, with a narrow face and a wide one: the buttons are whole, no panels overlap, and no letters are smaller than at 16. The windows take turns at the stops of each story. At 24, a dialog's buttons can all be scrolled to.
 
 **When you're led to a marvel, you can read its label and its size.**
@@ -160,4 +176,4 @@ In site/src:
 
 The scripts in test/ drive Chromium themselves, and need Python. A page test can't press a key of another layout, change the font size or return to a frozen page, and its page measures the panels without their capital letters.
 
-The page uses Stet's look, icons, dialog, tooltips, shortcuts, gestures and data_table. It leaves out toasts, since a bell gets rung over and over, and one line that's replaced doesn't pile up over the drawing. It leaves out menus, since choosing a sheet takes a form. The view follows the bicycle, so it zooms by gestures, and not by zoomable.
+The page uses Stet's look, icons, dialog, tooltips, shortcuts, gestures and data_table. It leaves out toasts, since a bell gets rung over and over, and one line that's replaced doesn't pile up over the drawing. It leaves out menus, since choosing a sheet takes a form. The view follows the bicycle, so it zooms by gestures, and not by zoomable. It tells a double-click itself, and not by gestures.Taps, whose limits can't be set and which only hears of a press that didn't slip.
