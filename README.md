@@ -151,7 +151,7 @@ A marvel is an exaggeration, and it's standing until it's corrected. Its plot is
 
 **When you're led to a marvel, you can read its label and its size.**
 - Where F or T stops, the view draws back if it must, to show the marvel's newest detail, its dimension line and its note. The label and the figure move to the nearest clear place. The truth at the bakery is treated the same way.
-- That goes for the label and the figure at any zoom, for which a zoomed view only moves if they'd have no place. Once you've zoomed out, a marvel that you ride past is treated like any other, until you stop beside it.
+- Where F, T or L stops, the label and the figure are whole at any zoom. A view that you've zoomed only makes room if they'd have no place. Once you've zoomed out, a marvel that you ride past is treated like any other, until you stop beside it.
 - A label keeps off the detail that it names, wherever there's room. That's tested on all 999 sheets, in the layouts below.
 - Any other marvel's label or figure is whole or left out. Its figure is also left out within 20 pixels of the label of the marvel that you're beside, which is tested at all the stops below, and on the way to them on 30 sheets. Its note can run off the screen, and is only left out where it would cover the words of the marvel that you're beside, the lie, or the details at the lie's stop.
 - Tested on all 999 sheets, at every stop, in ten windows from 320 by 568 up, with no marvel corrected and with all of them: the label and the figure have a place inside the border, clear of the panels, the remark, the bicycle, the notes and each other. This supposes wide letters, tries taller panels too in the smallest windows, and doesn't draw them.
