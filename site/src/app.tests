@@ -56,6 +56,20 @@ test "the bell leaves the truth alone, and corrects a pond just once" {
   expect remark(tab) == "Already corrected." and tally(tab) == "1 of 20"
 }
 
+test "holding Space rings once, however often the key repeats" {
+  set_time_limit(120s)
+  tab = open_town()
+  ride_by(tab, "Follow the rumor")
+  tab.key_down("space")
+  for _ in 0..5 {
+    wait(100ms)
+    tab.key_repeat("space")
+  }
+
+  tab.key_up("space")
+  expect remark(tab) == "Corrected: A pond with a rowboat."
+}
+
 test "there's no timer: after half an hour in view and a day out of it, the ride goes on" {
   set_time_limit(600s)
   tab = open_town()
@@ -200,6 +214,32 @@ test "the panels keep clear of each other on a phone, either way up" {
   set_time_limit(120s)
   (width, height) = each((360, 740), (740, 360), (640, 360))
   expect_panels_apart(open_town("/?sheet=3"), width, height)
+}
+
+test "up to 560 across, the tools are in a column and the bell is above the title block" {
+  set_time_limit(120s)
+  tab = open_town()
+  for (width, is_upright) in [(560, true), (561, false)] {
+    tab.resize(width, 800)
+    tools = tab.bounding_boxes(css(".tools button"))
+    (bell, block) = (tab.bounding_box("Ring"), tab.bounding_box(css(".title-block")))
+    expect tools.size == 5
+    expect tools.all(tool => tool.x == tools[0].x) == is_upright
+    expect tools.all(tool => tool.y == tools[0].y) == not is_upright
+    expect (bell.y + bell.height <= block.y) == is_upright
+    expect (bell.x + bell.width <= block.x) == not is_upright
+  }
+}
+
+test "up to 1160 across, the tools show only their icons" {
+  set_time_limit(120s)
+  tab = open_town()
+  for width in [1160, 1161] {
+    tab.resize(width, 800)
+    for words in ["Whole sheet", "Revisions", "Other rumors"] {
+      expect tab.is_visible(css(".tools span", text: words)) == (width == 1161)
+    }
+  }
 }
 
 fn expect_panels_apart_in_any_window(tab: BrowserTab) {

@@ -1,5 +1,6 @@
-import test_tabs { css, wait }
-import ./helpers { figures, open_town, place, ride_by, tally }
+import test_tabs { css, role, wait }
+import ./helpers { Unwritten, camera_shown, figures, open_town, place, ride_by, tally }
+import ./paint/lettering { Words }
 
 with test_tabs
 
@@ -62,4 +63,35 @@ test "a key that's held as a dialog opens doesn't go on pedaling" {
   tab.click("Other rumors")
   wait(3s)
   expect place(tab) == "A puddle"
+}
+
+test "a rumor's button opens the next sheet that has it, and starts again after the last" {
+  set_time_limit(120s)
+  tab = open_town()
+  for (sheet, button, next) in [
+    (999, "It was a puddle", 1),
+    (999, "It was a slightly large goose", 3),
+    (998, "It was a molehill", 2),
+    (997, "It was a slightly large goose", 999),
+  ] {
+    tab.visit("/?sheet={sheet}")
+    tab.click("Other rumors")
+    tab.click(role(:button, button))
+    expect tab.address() == "/?sheet={next}"
+  }
+}
+
+test "opening a sheet keeps the zoom, and the bell stays muted" with Words = Unwritten {} {
+  set_time_limit(120s)
+  tab = open_town()
+  usual = camera_shown().zoom
+  for _ in 0..2 { tab.press("-") }
+
+  tab.click("Mute")
+  wait(4s)
+  expect camera_shown().zoom.is_near(0.64 * usual, 0.001)
+  tab.click("Other rumors")
+  tab.click("Open that sheet")
+  expect camera_shown().zoom.is_near(0.64 * usual, 0.001)
+  expect tab.attribute("Mute", "aria-pressed") == "true"
 }

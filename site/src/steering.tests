@@ -1,5 +1,5 @@
 import test_tabs { BrowserTab, becomes_true, wait }
-import ./helpers { click_at, open_town, place }
+import ./helpers { click_at, open_town, place, spot_of }
 
 test heading_of {
   "ArrowUp"    => Vector(0, 1)
@@ -21,6 +21,19 @@ test "two held keys steer between them" with test_tabs {
   tab.key_down("up")
   wait(2s)
   expect place(tab) == pond
+}
+
+test "an arrow key doesn't steer while Ctrl, Alt or Meta is held" with test_tabs {
+  set_time_limit(120s)
+  modifier = each("ctrl", "alt", "meta")
+  tab = open_town()
+  tab.key_down(modifier)
+  tab.key_down("down")
+  wait(2s)
+  tab.key_up("down")
+  tab.key_up(modifier)
+  wait(3s)
+  expect place(tab) == "A puddle" and spot_of(tab) is none
 }
 
 test "letting go of an arrow just after pressing F doesn't cancel the ride" with test_tabs {

@@ -164,3 +164,32 @@ test "on a phone's whole sheet, the bicycle is less than half as tall as in a la
     }
   }
 }
+
+fn is_showing(tab: BrowserTab) -> Bool { tab.attribute("Whole sheet", "aria-pressed") == "true" }
+
+test "zooming out leaves the whole sheet showing, and zooming in brings back the view from before" {
+  set_time_limit(120s)
+  tab = open_town()
+  before = camera_shown()
+  tab.press("m")
+  tab.press("-")
+  wait(2s)
+  expect is_showing(tab)
+
+  tab.press("+")
+  wait(4s)
+  after = camera_shown()
+  expect not is_showing(tab) and after.zoom.is_near(before.zoom, 0.001)
+  expect after.focus.distance_to(before.focus) < 0.1
+}
+
+test "F and T leave the whole sheet showing" {
+  set_time_limit(120s)
+  tab = open_town()
+  tab.press("m")
+  for (key, stop) in [("f", "A pond with a rowboat"), ("t", "A puddle")] {
+    tab.press(key)
+    wait(7s)
+    expect place(tab) == stop and is_showing(tab)
+  }
+}

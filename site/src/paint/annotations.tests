@@ -106,6 +106,15 @@ test "no scrap of a label hangs at the edge of the first screen" with Words = Un
   expect_whole_or_absent(open_town(), ["ROWBOAT, SEATS 1"])
 }
 
+test "the detail of the basket needs a window of 900 by 560" with Words = Unwritten {} {
+  set_time_limit(120s)
+  tab = open_town()
+  for (width, height, is_drawn) in [(900, 560, true), (899, 560, false), (900, 559, false)] {
+    tab.resize(width, height)
+    expect next_frame().any(words => words.text == "DETAIL A: THE TRUTH") == is_drawn
+  }
+}
+
 test "an erased figure is faint, and no house shows through it" {
   set_time_limit(300s)
   tab = open_town()
