@@ -2,7 +2,7 @@
 import test_tabs { BrowserTab, becomes_true, css, wait }
 import ./helpers {
   Unwritten, all_but, camera_shown, figures, open_corrected, open_saved, open_town, place, record,
-  remark, ride_by, room_in, warning, windows,
+  remark, ride_by, panels_in, warning, windows,
 }
 import ./paint/lettering { Words }
 import ./rules/paving { ring_road }
@@ -130,7 +130,7 @@ test "the Goose Emperor keeps clear of the basket's detail, and stays put as the
   // Its wall is inside its ring road.
   ride = Ride(3)
   emperor = ride.town.plots[ride.lie.place]
-  inset = room_in(tab).inset else panic("a large window has the detail")
+  inset = panels_in(tab).inset else panic("a large window has the detail")
   expect ring_road(emperor).all(corner => calling.pixel_of(corner).x > inset.high.x)
 
   wait(5s)

@@ -2,7 +2,7 @@
 import math { tau }
 import random { Rng }
 import test_tabs { BrowserTab, becomes_true, css, wait }
-import ./helpers { open_town, place, room_in, spot_of }
+import ./helpers { open_town, place, panels_in, spot_of }
 import ./paint/camera { Camera }
 import ./rules/ride { Ride }
 import ./rules/spot { Spot }
@@ -115,7 +115,7 @@ test "however a click or a double-click is fumbled, it leads to the ground that 
   for _ in 0..5 {
     var ride = Ride(sheet)
     show_whole_sheet(tab, sheet)
-    camera = Camera.over(ride.town, room_in(tab))
+    camera = Camera.over(ride.town, panels_in(tab))
     pixel = camera.pixel_of(ride.town.plots[rng.between(1, 20)].ring_corner(rng.below(36)))
     stop = stop_after(tab, () => {
       hand.fumble(pixel, edit rng)

@@ -5,8 +5,8 @@ import extra/gestures
 import ./art/area { Area }
 import ./clicks { Clicks }
 import ./paint/inset { inset_area }
+import ./paint/panels { Panels }
 import ./paint/pen { Pen }
-import ./paint/room { Room }
 import ./paint/scene { Scene, Viewing }
 import ./rules/ride { Ride }
 import ./rules/vector { Vector }
@@ -85,13 +85,13 @@ fn animate(canvas: HTMLCanvasElement) {
     scene.follow_lie(session.ride, context)
     (width, height) = Window.size()
     screen = Vector(F64(max(width, 1)), F64(max(height, 1)))
-    room = room_on(screen) else continue
+    panels = panels_on(screen) else continue
 
     is_still = Window.matches_media("(prefers-reduced-motion: reduce)")
     if is_still { session.skip_getaway() }
 
     // A hidden tab gets no frames, so a long gap counts as a short one.
-    session.advance(min(now - last_frame, 250.0) / 1000.0, room, scene.captions)
+    session.advance(min(now - last_frame, 250.0) / 1000.0, panels, scene.captions)
     last_frame = now
 
     pixel_ratio = min(window.device_pixel_ratio, 2.0)
@@ -104,7 +104,7 @@ fn animate(canvas: HTMLCanvasElement) {
       session.lie,
       session.chimes,
       Viewing {
-        room,
+        panels,
         subject: session.subject,
         is_whole_sheet: session.shows_whole_sheet,
         is_still,
@@ -114,17 +114,22 @@ fn animate(canvas: HTMLCanvasElement) {
 }
 
 // The panels are measured afresh in each frame, since they change size with what they say.
-fn room_on(screen: Vector) -> Room? {
-  (header, tools) = (try area_of("main > header"), try area_of(".tools"))
-
-  // Nothing is wedged into the gap between the heading and the tools.
-  top = Area { ..header, high: Vector(tools.high.x, header.high.y) }
-  footers = [".handlebars", ".title-block"].filter_map(area_of)
-  remark = area_of(".handlebars .note:not(:empty)")
-  inset = inset_area(screen, try area_of(".handlebars"))
-  taken = footers + [top, tools] + [remark, inset].filter_map(area => area)
-  (call, stamp) = (area_of(".call-space"), area_of(".stamp"))
-  Room { screen, border: try area_of(".border"), taken, footers, inset, remark, call, stamp }
+fn panels_on(screen: Vector) -> Panels? {
+  (heading, tools) = (try area_of("main > header"), try area_of(".tools"))
+  handlebars = try area_of(".handlebars")
+  Panels {
+    screen,
+    border: try area_of(".border"),
+    footers: [handlebars, try area_of(".title-block")],
+    // Nothing is wedged into the gap between the heading and the tools.
+    header: Area { ..heading, high: Vector(tools.high.x, heading.high.y) },
+    tools,
+    inset: inset_area(screen, handlebars),
+    remark: area_of(".handlebars .note:not(:empty)"),
+    is_calling: session.is_lie_calling,
+    call_space: try area_of(".call-space"),
+    stamp: area_of(".stamp"),
+  }
 }
 
 fn area_of(selector: Str) -> Area? {

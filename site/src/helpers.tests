@@ -6,8 +6,8 @@ import ./paint/camera { Camera }
 import ./paint/captions { Caption }
 import ./paint/inset { inset_area }
 import ./paint/lettering { Inscription, Words }
+import ./paint/panels { Panels }
 import ./paint/pen { Pen }
-import ./paint/room { Room }
 import ./rules/spot { Spot }
 import ./rules/town { Town }
 import ./rules/vector { Vector }
@@ -46,6 +46,7 @@ pub fn place(tab: BrowserTab) -> Text { tab.texts(css(".title-block h2")).join("
 pub fn figures(tab: BrowserTab) -> List<Text> { tab.texts(css(".title-block dd")) }
 pub fn tally(tab: BrowserTab) -> Text { figures(tab)[3] }
 pub fn remark(tab: BrowserTab) -> Text { tab.texts(css(".handlebars p")).join("") }
+pub fn is_lie_calling(tab: BrowserTab) -> Bool { remark(tab).starts_with("The lie: ") }
 pub fn spot_of(tab: BrowserTab) -> Spot? { Spot.parse(try tab.address().cut_text("&at=").1) }
 
 // What Revisions says about the lie.
@@ -126,21 +127,23 @@ pub fn box_of(area: Area) -> BoundingBox {
   BoundingBox { x: area.low.x, y: area.low.y, width: size.x, height: size.y }
 }
 
-// The room that the page has for its drawing, for a test that has to work out the page's camera.
-pub fn room_in(tab: BrowserTab) -> Room {
+// What lies over the page's drawing, for a test that has to work out the page's camera.
+pub fn panels_in(tab: BrowserTab) -> Panels {
   screen = area_of(tab.bounding_box(css("canvas"))).high
-  header = area_of(tab.bounding_box(css("main > header")))
-  top = Area { ..header, high: Vector(screen.x, header.high.y) }
+  heading = area_of(tab.bounding_box(css("main > header")))
   footers = tab.bounding_boxes(css(".handlebars, .title-block")).map(area_of)
-  remark = area_if_shown(tab, css(".handlebars .note:not(:empty)"))
-  inset = inset_area(screen, footers[0])
-  taken = footers
-    + [top, area_of(tab.bounding_box(css(".tools")))]
-    + [remark, inset].filter_map(area => area)
-  stamp = area_if_shown(tab, css(".stamp"))
-  (border, call) =
-    (area_of(tab.bounding_box(css(".border"))), area_of(tab.bounding_box(css(".call-space"))))
-  Room { screen, border, taken, footers, inset, remark, call, stamp }
+  Panels {
+    screen,
+    border: area_of(tab.bounding_box(css(".border"))),
+    footers,
+    header: Area { ..heading, high: Vector(screen.x, heading.high.y) },
+    tools: area_of(tab.bounding_box(css(".tools"))),
+    inset: inset_area(screen, footers[0]),
+    remark: area_if_shown(tab, css(".handlebars .note:not(:empty)")),
+    is_calling: is_lie_calling(tab),
+    call_space: area_of(tab.bounding_box(css(".call-space"))),
+    stamp: area_if_shown(tab, css(".stamp")),
+  }
 }
 
 // A test can't measure words, so these letters are wider than in any of the faces that the page
@@ -167,6 +170,6 @@ pub fn caption_of(town: Town, plot: Int, lender: Int?) -> Caption {
 pub fn click_on_sheet(tab: BrowserTab, town: Town, ground: Vector) {
   tab.click("Whole sheet")
   wait(3s)
-  pixel = Camera.over(town, room_in(tab)).pixel_of(ground)
+  pixel = Camera.over(town, panels_in(tab)).pixel_of(ground)
   click_at(tab, pixel.x, pixel.y)
 }

@@ -5,7 +5,7 @@ import ./rules/town { Sheet }
 import ./bell_sound
 import ./paint/revisions { Chime }
 import ./paint/captions { Caption, Subject, subject_of, view_of }
-import ./paint/room { Room }
+import ./paint/panels { Panels }
 import ./rules/fugitive { Fugitive }
 import ./rules/ride { Ride }
 import ./rules/spot { Spot }
@@ -34,7 +34,11 @@ pub var chimes: List<Chime> = []
 var magnification = 1.0
 
 // What the last ring came to, or what the lie has just called out.
-pub var remark = ""
+data Remark { text: Text, is_call: Bool = false }
+
+var showing: Remark? = none
+pub live remark = @showing?.text else ""
+pub live is_lie_calling = @showing?.is_call == true
 
 // Where the lie has called out from, for as long as the bicycle stays in earshot.
 var heard_at: Int? = none
@@ -90,14 +94,14 @@ fn start(wanted: Sheet, at: Spot?) {
   @lie = Fugitive(@ride)
   @camera = none
   @chimes = []
-  @remark = ""
+  @showing = none
   @heard_at = none
   @shows_whole_sheet = false
 }
 
 pub fn toggle_whole_sheet() { @shows_whole_sheet = not @shows_whole_sheet }
 
-pub fn advance(seconds: F64, room: Room, captions: [Caption]) {
+pub fn advance(seconds: F64, panels: Panels, captions: [Caption]) {
   @ride.advance(seconds)
   @lie.advance(@ride, seconds)
 
@@ -106,12 +110,10 @@ pub fn advance(seconds: F64, room: Room, captions: [Caption]) {
   listen_for_lie()
   @facing = @facing.toward(@ride.heading(), min(1.0, 14.0 * seconds))
 
-  // A ring's remark can move the view, but the lie's call can't.
-  steady = if @remark == @call { room.without_remark() } else { room }
   target = if @shows_whole_sheet {
-    Camera.over(@ride.town, steady)
+    Camera.over(@ride.town, panels)
   } else {
-    view_of(@ride, captions, steady, @magnification, is_lie_riding: @lie.is_riding())
+    view_of(@ride, captions, panels, @magnification, is_lie_riding: @lie.is_riding())
   }
 
   @camera = @camera?.eased_toward(target, seconds) else target
@@ -136,9 +138,9 @@ fn listen_for_lie() {
   hideout = @ride.lie.place
   if not @ride.is_in_earshot(hideout) {
     @heard_at = none
-  } else if @heard_at != hideout and @ride.is_stopped() and @remark.is_empty() {
+  } else if @heard_at != hideout and @ride.is_stopped() and @showing is none {
     @heard_at = hideout
-    show_remark(@call)
+    show_remark(Remark { text: @call, is_call: true })
   }
 }
 
@@ -191,7 +193,7 @@ pub fn ring() {
   corrected = @ride.ring_bell()
   @lie.hear_bell(@ride)
   is_saved = saves.keep(@ride)
-  show_remark(remark_on(corrected, hideout, is_saved))
+  show_remark(Remark { text: remark_on(corrected, hideout, is_saved) })
 }
 
 fn remark_on(corrected: [Int], hideout: Int, is_saved: Bool) -> Text {
@@ -211,15 +213,15 @@ fn news_of_lie(hideout: Int) -> Str {
   if @ride.lie.place == truth { " The lie has nowhere left to go." } else { " The lie got away." }
 }
 
-action show_remark(text: Text) {
+action show_remark(said: Remark) {
   restart if running
 
   // The end of this wait isn't the end of the ride.
   claim never uses Ride.new
 
-  @remark = text
+  @showing = said
   await sleep(3s)
-  @remark = ""
+  @showing = none
 }
 
 // Once the last note has been read, the view draws back to show the finished sheet.

@@ -5,7 +5,7 @@ import ./art/frame { Frame, to_paper }
 import ./art/measuring { borrowed_pieces, corners, lenders_to, points_reached }
 import ./art/marvel { Marvel }
 import ./helpers {
-  Unwritten, Viewport, box_of, camera_shown, click_at, open_corrected, open_town, place, room_in,
+  Unwritten, Viewport, box_of, camera_shown, click_at, open_corrected, open_town, place, panels_in,
   windows,
 }
 import ./paint/camera { Camera }
@@ -95,16 +95,17 @@ test "all 999 sheets fit what the panels and the lie's call leave of any window"
     tab.resize(width, height)
     var viewport = Viewport(tab)
     viewport.covers.push(tab.bounding_box(css(".call-space")))
-    (room_in(tab), viewport)
+    (panels_in(tab), viewport)
   })
 
   reaches = reaches_in(Town(first))
   for sheet in first..=last_sheet by 3 {
     town = Town(sheet)
-    for (room, viewport) in layouts {
-      camera = Camera.over(town, room)
+    for (panels, viewport) in layouts {
+      camera = Camera.over(town, panels)
       expect (sheet, hidden(town, reaches, camera, viewport)) == (sheet, [])
-      expect (sheet, room.screen, bad_hideouts(town, camera, viewport)) == (sheet, room.screen, [])
+      expect (sheet, panels.screen, bad_hideouts(town, camera, viewport))
+        == (sheet, panels.screen, [])
     }
   }
 }
@@ -116,10 +117,10 @@ test "on all 999 finished sheets, the stamp doesn't hide the lie" {
   wait(6s)
   for (width, height) in windows {
     tab.resize(width, height)
-    (room, stamp) = (room_in(tab), tab.bounding_box(css(".stamp")))
+    (panels, stamp) = (panels_in(tab), tab.bounding_box(css(".stamp")))
     for sheet in first..=last_sheet by 3 {
       town = Town(sheet)
-      lie = box_of(liar_area(Camera.over(town, room), town, 0))
+      lie = box_of(liar_area(Camera.over(town, panels), town, 0))
       expect (sheet, width, height, stamp.overlaps(lie)) == (sheet, width, height, false)
     }
   }

@@ -7,6 +7,7 @@ import ../rules/spread { truth }
 import ../rules/town { Town }
 import ../rules/vector { Vector }
 import ./liar { liar_area, usual_liar_area }
+import ./panels { Panels }
 import ./room { Room }
 
 pub data Camera {
@@ -37,10 +38,10 @@ pub fn Camera.following(ride: Ride, screen: Vector, magnification: F64) -> Camer
 
 // Lifts a point on the ground clear of the panels along the bottom of the screen, though never past
 // the screen's middle.
-pub fn Camera.keeping_above(self, panels: [Area], ground: Vector) -> Camera {
+pub fn Camera.keeping_above(self, footers: [Area], ground: Vector) -> Camera {
   pixel = @pixel_of(ground)
   var lift = 0.0
-  for panel in panels {
+  for panel in footers {
     if panel.low.x - 24.0 < pixel.x < panel.high.x + 24.0 {
       lift = max(lift, pixel.y - max(panel.low.y - 12.0, @screen.y / 2.0))
     }
@@ -50,27 +51,26 @@ pub fn Camera.keeping_above(self, panels: [Area], ground: Vector) -> Camera {
 }
 
 // Shows the whole town, with every marvel in the clear, and the lie too, wherever it waits.
-pub fn Camera.over(town: Town, take room: Room) -> Camera {
-  // The lie can call while the whole sheet is showing, and mustn't move it or hide any of it.
-  if room.call is some(call) { room.taken.push(call) }
-  camera = Camera.fitting(town, room)
+pub fn Camera.over(town: Town, panels: Panels) -> Camera {
+  room = panels.room_for_whole_sheet()
+  camera = Camera.fitting(town, panels.screen, room)
 
   // A finished sheet has the lie at its bakery, and moves aside if the stamp would hide that.
-  if room.stamp is some(stamp) and stamp.overlaps(liar_area(camera, town, truth)) {
-    return Camera.fitting(town, Room { ..room, taken: room.taken + [stamp] })
+  if panels.stamp is some(stamp) and stamp.overlaps(liar_area(camera, town, truth)) {
+    return Camera.fitting(town, panels.screen, room.without(stamp))
   }
 
   camera
 }
 
-fn Camera.fitting(town: Town, room: Room) -> Camera {
+fn Camera.fitting(town: Town, screen: Vector, room: Room) -> Camera {
   var paper = Area.around(Vector {}, Vector {})
   extents = town.plots.map(plot => extent_of(plot, town.spread.rumor.is_tall))
   for extent in extents { paper = paper.joined(extent) }
 
   size = paper.high - paper.low
-  zoom = 0.94 * min(room.screen.x / size.x, room.screen.y / size.y)
-  Camera { focus: paper.middle(), zoom, screen: room.screen }.making_room(
+  zoom = 0.94 * min(screen.x / size.x, screen.y / size.y)
+  Camera { focus: paper.middle(), zoom, screen }.making_room(
     room,
     camera => town.plot_indexes()
       .map(i => camera.pixels_of(extents[i]).joined(usual_liar_area(camera, town, i))),

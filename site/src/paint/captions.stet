@@ -9,6 +9,7 @@ import ../rules/vector { Vector }
 import ./camera { Camera }
 import ./cyclist { cyclist_area }
 import ./liar { liar_area }
+import ./panels { Panels }
 import ./revisions { note_area }
 import ./room { Room, elbow_room }
 
@@ -105,25 +106,25 @@ pub fn has_brief_note(plot: Int, subject: Subject?, camera: Camera) -> Bool {
 pub fn view_of(
   ride: Ride,
   captions: [Caption],
-  room: Room,
+  panels: Panels,
   magnification: F64,
   is_lie_riding: Bool = false,
 ) -> Camera {
-  if not ride.is_at_viewpoint() { return following(ride, room, magnification) }
-  (usual, company) = (following(ride, room, 1), company_at(ride, ride.here(), is_lie_riding))
-  roomy = roomy_view(usual, ride, company, captions, room)
+  if not ride.is_at_viewpoint() { return following(ride, panels, magnification) }
+  (usual, company) = (following(ride, panels, 1), company_at(ride, ride.here(), is_lie_riding))
+  roomy = roomy_view(usual, ride, company, captions, panels)
   zoomed = if roomy == usual {
-    following(ride, room, magnification)
+    following(ride, panels, magnification)
   } else {
     roomy.magnified(magnification, ride.position())
   }
 
   // Zooming moves a note without shrinking it, which can take the place that the words had.
-  if magnification == 1.0 or has_words(zoomed, ride, captions, room, magnification) {
+  if magnification == 1.0 or has_words(zoomed, ride, captions, panels, magnification) {
     return zoomed
   }
 
-  roomy_view(zoomed, ride, company, captions, room)
+  roomy_view(zoomed, ride, company, captions, panels)
 }
 
 fn roomy_view(
@@ -131,15 +132,15 @@ fn roomy_view(
   ride: Ride,
   company: Company,
   captions: [Caption],
-  room: Room,
+  panels: Panels,
 ) -> Camera {
   caption = captions[ride.here()]
-  var roomy = caption.drawn_back(usual, ride, company, room)
+  var roomy = caption.drawn_back(usual, ride, company, panels)
 
   // A note in the middle of a small window can leave too little on either side for the label.
   for side in Side.all {
-    if caption.fits(roomy, ride, company, captions, room) { break }
-    roomy = caption.drawn_back(usual, ride, company, room, label_side: side)
+    if caption.fits(roomy, ride, company, captions, panels) { break }
+    roomy = caption.drawn_back(usual, ride, company, panels, label_side: side)
   }
 
   roomy
@@ -152,10 +153,10 @@ fn Caption.fits(
   ride: Ride,
   company: Company,
   captions: [Caption],
-  room: Room,
+  panels: Panels,
 ) -> Bool {
-  left = allowing_for_call(ride, room)
-  has_words(camera, ride, captions, room, 1)
+  left = room_at_stop(ride, panels)
+  has_words(camera, ride, captions, panels, 1)
     and @essentials(camera, ride, company, none).all(area => left.is_clear(area))
 }
 
@@ -163,21 +164,21 @@ fn has_words(
   camera: Camera,
   ride: Ride,
   captions: [Caption],
-  room: Room,
+  panels: Panels,
   magnification: F64,
 ) -> Bool {
-  (subject, left) = (subject_of(ride, magnification), allowing_for_call(ride, room))
+  (subject, left) = (subject_of(ride, magnification), room_at_stop(ride, panels))
   Placement { label, figure, .. } = place_words(ride, captions, subject, camera, left)[ride.here()]
   label is not none and figure is not none
 }
 
-// Within earshot of the lie, its call has a place kept for it, before it's made and after.
-fn allowing_for_call(ride: Ride, room: Room) -> Room {
-  if ride.is_in_earshot(ride.lie.place) { room.with_call() } else { room }
+fn room_at_stop(ride: Ride, panels: Panels) -> Room {
+  panels.room_for_stop(ride.is_in_earshot(ride.lie.place))
 }
 
-fn following(ride: Ride, room: Room, magnification: F64) -> Camera {
-  Camera.following(ride, room.screen, magnification).keeping_above(room.footers, ride.position())
+fn following(ride: Ride, panels: Panels, magnification: F64) -> Camera {
+  Camera.following(ride, panels.screen, magnification)
+    .keeping_above(panels.footers, ride.position())
 }
 
 // A remark may lie over the bicycle or the dimension line, so that a ring seldom moves the view.
@@ -186,16 +187,16 @@ fn Caption.drawn_back(
   usual: Camera,
   ride: Ride,
   company: Company,
-  room: Room,
+  panels: Panels,
   label_side: Side? = none,
 ) -> Camera {
   usual
-    .making_room(room.without_remark(), camera => {
+    .making_room(panels.room_when_quiet(), camera => {
       line = Area.around(@middle_of_line(camera), Vector(4, 4))
       @essentials(camera, ride, company, label_side) + [cyclist_area(camera, ride), line]
     })
     .making_room(
-      allowing_for_call(ride, room),
+      room_at_stop(ride, panels),
       camera => @essentials(camera, ride, company, label_side),
     )
 }

@@ -2,7 +2,7 @@
 import test_tabs { css, wait }
 import ../art/measuring { lenders_to }
 import ../helpers {
-  all_but, caption_of, captions_of, open_saved, open_town, remark, ride_by, room_in, warning,
+  all_but, caption_of, captions_of, open_saved, open_town, remark, ride_by, panels_in, warning,
   windows,
 }
 import ../rules/town { last_sheet }
@@ -10,44 +10,50 @@ import ../rules/town { last_sheet }
 // Each window is measured with the longest heading and call, with and without a warning that
 // follows the longest news of the lie. A device that has no narrow face wraps more, so the smallest
 // have a copy whose panels are a line or two taller.
-fn tight_rooms() -> List<Room> {
+fn tight_layouts() -> List<Panels> {
   tab = open_saved(3, all_but([1]))
   tab.set_storage_full(true)
   ride_by(tab, "Follow the rumor")
-  var rooms = List<Room>()
+  var layouts = List<Panels>()
   for has_warning in [false, true] {
     if has_warning { tab.click("Ring") }
     for (width, height) in windows {
       tab.resize(width, height)
-      rooms.push(room_in(tab))
-      if min(width, height) == 320 { rooms.push(wrapped(room_in(tab), has_warning)) }
+      layouts.push(panels_in(tab))
+      if min(width, height) == 320 { layouts.push(wrapped(panels_in(tab), has_warning)) }
     }
   }
 
-  rooms
+  layouts
 }
 
 // A marvel that has been corrected has no hearsay, so its title block grows less.
-fn wrapped(take room: Room, has_warning: Bool) -> Room {
-  title_block = copy room.footers[1]
-  for edit area in room.taken {
-    if area == title_block {
-      area.low.y -= if has_warning { 22.0 } else { 38.0 }
-    }
-
-    if area.low.y < room.border.low.y and area.low.x < room.border.low.x { area.high.y = 59.0 }
-    if area == room.remark {
-      area.low.y -= 22.0
-      room.remark = area
-    }
-  }
-
-  room
+fn wrapped(take panels: Panels, has_warning: Bool) -> Panels {
+  panels.footers[1].low.y -= if has_warning { 22.0 } else { 38.0 }
+  panels.header.high.y = 59.0
+  if edit panels.remark is some(area) { area.low.y -= 22.0 }
+  panels
 }
 
-fn during_call(room: Room) -> Room {
-  call = room.call else panic("the page always measures the call")
-  Room { ..room, taken: room.taken + [call], remark: call }
+fn during_call(panels: Panels) -> Panels {
+  Panels { ..panels, remark: panels.call_space, is_calling: true }
+}
+
+// The test lists what's in the way for itself, so that it would notice if the page left one out.
+fn room_left_by(panels: Panels) -> Room {
+  others = [some(panels.header), panels.tools, panels.remark, panels.inset].filter_map(area => area)
+  Room { border: panels.border, taken: panels.footers + others }
+}
+
+// The page's view at a stop, and the places that it gives to the words.
+fn laid_out(
+  ride: Ride,
+  captions: [Caption],
+  panels: Panels,
+  zoom: F64,
+) -> (Camera, List<Placement>) {
+  camera = view_of(ride, captions, panels, zoom)
+  (camera, place_words(ride, captions, subject_of(ride, zoom), camera, panels.room_for_words()))
 }
 
 // The piece that the label points to, any borrowed detail, and the rest of the newest one.
@@ -79,13 +85,9 @@ fn has_stray_figure(placements: [Placement], plot: Int) -> Bool {
 }
 
 // Says what's wrong with the words at a stop, if anything is.
-fn fault_at(ride: Ride, captions: [Caption], room: Room) -> Str? {
-  plot = ride.here()
-
-  // The page doesn't tell the view when the lie is calling.
-  camera =
-    view_of(ride, captions, if room.remark == room.call { room.without_remark() } else { room }, 1)
-  placements = place_words(ride, captions, subject_of(ride, 1), camera, room)
+fn fault_at(ride: Ride, captions: [Caption], panels: Panels) -> Str? {
+  (plot, room) = (ride.here(), room_left_by(panels))
+  (camera, placements) = laid_out(ride, captions, panels, 1)
   own = placements[plot]
   if own.label is none or own.figure is none { return "the label or the figure is left out" }
   if (own.note is not none) != ride.corrected_at.has(plot) { return "the note is wrong" }
@@ -100,7 +102,7 @@ fn fault_at(ride: Ride, captions: [Caption], room: Room) -> Str? {
 
   bicycle = cyclist_area(camera, ride)
   if bicycle.joined(room.border) != room.border { return "the bicycle is over the border" }
-  if room.remark is none and room.taken.any(panel => panel.overlaps(bicycle)) {
+  if panels.remark is none and room.taken.any(panel => panel.overlaps(bicycle)) {
     return "the bicycle is under a panel"
   }
 
@@ -117,7 +119,8 @@ fn fault_at(ride: Ride, captions: [Caption], room: Room) -> Str? {
     covered = pieces.find_where(piece => piece.overlaps(label)) else continue
 
     // There's always room beside the piece that it points to, until a note or a remark comes.
-    is_crowded = other == plot and (covered > 0 or own.note is not none or room.remark is not none)
+    is_crowded =
+      other == plot and (covered > 0 or own.note is not none or panels.remark is not none)
     in_the_way =
       pieces[..covered + 1] + [bicycle, lie, detail.grown(7)] + [own.note].filter_map(note => note)
     if not is_crowded or room.shift_to_fit([label], sights: in_the_way) is not none {
@@ -135,7 +138,7 @@ fn fault_at(ride: Ride, captions: [Caption], room: Room) -> Str? {
     details =
       details_of(captions[plot], camera)[..if captions[plot].borrowed is none { 1 } else { 2 }]
     if not details.all(shown => room.is_clear(shown)) { return "a detail is out of view" }
-    if room.remark is none and captions[plot].borrowed is not none {
+    if panels.remark is none and captions[plot].borrowed is not none {
       if details.any(
         shown => is_obscured(shown, [lie], notes + [own.label].filter_map(area => area))
       ) {
@@ -162,7 +165,7 @@ fn ride_to(edit ride: Ride, plot: Int) {
 
 test "at every stop the marvel's words are placed, and all words are in the clear" with test_tabs {
   set_time_limit(900s)
-  rooms = tight_rooms()
+  layouts = tight_layouts()
   for sheet in 1..=last_sheet {
     // Its neighbors' notes take the most room once they've all been corrected.
     var standing = Ride(sheet), corrected = Ride.resumed(sheet, standing.town.plot_indexes())
@@ -170,9 +173,9 @@ test "at every stop the marvel's words are placed, and all words are in the clea
     for plot in standing.town.plot_indexes() {
       ride_to(edit standing, plot)
       ride_to(edit corrected, plot)
-      for room in rooms {
-        faults = [fault_at(standing, captions, room), fault_at(corrected, captions, room)]
-        stop = "plot {plot} of sheet {sheet}, at {room.screen.x} by {room.screen.y}"
+      for panels in layouts {
+        faults = [fault_at(standing, captions, panels), fault_at(corrected, captions, panels)]
+        stop = "plot {plot} of sheet {sheet}, at {panels.screen.x} by {panels.screen.y}"
         expect faults.filter_map(fault => "{try fault}, on {stop}") == []
       }
     }
@@ -194,7 +197,7 @@ fn ride_to_lie(edit ride: Ride, edit captions: List<Caption>) -> Int {
 test "wherever the lie waits it's in full view, and so are the words, then and after"
     with test_tabs {
   set_time_limit(900s)
-  rooms = tight_rooms()
+  layouts = tight_layouts()
   for sheet in 1..=last_sheet {
     var ride = Ride(sheet)
     var captions = captions_of(ride.town)
@@ -203,10 +206,13 @@ test "wherever the lie waits it's in full view, and so are the words, then and a
       var rung = ride
       _ = rung.ring_bell()
       rung.advance(2.0)
-      for room in rooms {
-        var faults: List<Str?> = [fault_at(ride, captions, room), fault_at(rung, captions, room)]
-        if room.remark is none { faults.push(fault_at(ride, captions, during_call(room))) }
-        stop = "plot {plot} of sheet {sheet}, at {room.screen.x} by {room.screen.y}"
+      for panels in layouts {
+        var faults: List<Str?> = [
+          fault_at(ride, captions, panels),
+          fault_at(rung, captions, panels),
+        ]
+        if panels.remark is none { faults.push(fault_at(ride, captions, during_call(panels))) }
+        stop = "plot {plot} of sheet {sheet}, at {panels.screen.x} by {panels.screen.y}"
         expect faults.filter_map(fault => "{try fault}, on {stop}") == []
       }
 
@@ -217,7 +223,7 @@ test "wherever the lie waits it's in full view, and so are the words, then and a
 
 test "at its stops, the lie is larger on the screen at each stage" with test_tabs {
   set_time_limit(300s)
-  rooms = tight_rooms()
+  layouts = tight_layouts()
   for sheet in 1..=30 {
     var ride = Ride(sheet), stops = List<Ride>()
     captions = captions_of(ride.town)
@@ -228,9 +234,9 @@ test "at its stops, the lie is larger on the screen at each stage" with test_tab
       _ = ride.ring_bell()
     }
 
-    for room in rooms {
+    for panels in layouts {
       sizes = stops.map(stop => {
-        lie = liar_area(view_of(stop, captions, room, 1), stop.town, stop.lie.place)
+        lie = liar_area(view_of(stop, captions, panels, 1), stop.town, stop.lie.place)
         (stop.town.version(stop.lie.place).telling.stage, lie.high.y - lie.low.y)
       })
 
@@ -245,24 +251,22 @@ test "a view that has drawn back can still be zoomed, and keeps the bicycle in i
   set_time_limit(120s)
   tab = open_town("/?sheet=3")
   tab.resize(568, 320)
-  room = room_in(tab)
+  panels = panels_in(tab)
   var ride = Ride(3)
   ride_to(edit ride, 20)
   captions = captions_of(ride.town)
-  usual = view_of(ride, captions, room, 1)
-  expect usual.zoom < Camera.following(ride, room.screen, 1).zoom
+  usual = view_of(ride, captions, panels, 1)
+  expect usual.zoom < Camera.following(ride, panels.screen, 1).zoom
   for magnification in [0.35, 2.0] {
-    camera = view_of(ride, captions, room, magnification)
+    camera = view_of(ride, captions, panels, magnification)
     expect camera.zoom.is_near(magnification * usual.zoom, 0.000001)
     expect camera.pixel_of(ride.position()).distance_to(usual.pixel_of(ride.position())) < 0.001
   }
 }
 
 // Says what's wrong with the marvel's own words at a stop that's seen at another zoom.
-fn fault_when_zoomed(ride: Ride, captions: [Caption], room: Room, magnification: F64) -> Str? {
-  steady = if room.remark == room.call { room.without_remark() } else { room }
-  camera = view_of(ride, captions, steady, magnification)
-  placements = place_words(ride, captions, subject_of(ride, magnification), camera, room)
+fn fault_when_zoomed(ride: Ride, captions: [Caption], panels: Panels, zoom: F64) -> Str? {
+  (camera, placements) = laid_out(ride, captions, panels, zoom)
   own = placements[ride.here()]
   (some(label), some(figure)) =
     (own.label, own.figure) else return "the label or the figure is left out"
@@ -270,7 +274,7 @@ fn fault_when_zoomed(ride: Ride, captions: [Caption], room: Room, magnification:
   if has_stray_figure(placements, ride.here()) { return "another's figure is by the label" }
   covers = placements.flat_map(placed => placed.areas()) + [cyclist_area(camera, ride)]
   for area in [label, figure] {
-    if not room.is_clear(area) { return "the words are out of view" }
+    if not room_left_by(panels).is_clear(area) { return "the words are out of view" }
     if covers.count(cover => cover.overlaps(area)) > 1 { return "the words are covered" }
   }
 
@@ -285,7 +289,7 @@ fn zoom_for(sheet: Int, plot: Int) -> F64 { zooms[(sheet / 3 + plot) % zooms.siz
 
 test "at every stop the label and the figure are whole, at any zoom" with test_tabs {
   set_time_limit(900s)
-  rooms = tight_rooms() + opening_rooms(false)
+  layouts = tight_layouts() + opening_layouts(false)
   for sheet in 1..=last_sheet {
     var standing = Ride(sheet), corrected = Ride.resumed(sheet, standing.town.plot_indexes())
     captions = captions_of(standing.town)
@@ -293,19 +297,20 @@ test "at every stop the label and the figure are whole, at any zoom" with test_t
       ride_to(edit standing, plot)
       corrected.park_at(standing.spot())
       zoom = zoom_for(sheet, plot)
-      for room in rooms {
-        is_calling = room.remark is none and standing.lie.place == plot
+      for panels in layouts {
+        is_calling = panels.remark is none and standing.lie.place == plot
         faults = [
           fault_when_zoomed(
             standing,
             captions,
-            if is_calling { during_call(room) } else { room },
+            if is_calling { during_call(panels) } else { panels },
             zoom,
           ),
-          fault_when_zoomed(corrected, captions, room, zoom),
+          fault_when_zoomed(corrected, captions, panels, zoom),
         ]
 
-        stop = "plot {plot} of sheet {sheet}, at {room.screen.x} by {room.screen.y} and zoom {zoom}"
+        stop =
+          "plot {plot} of sheet {sheet}, at {panels.screen.x} by {panels.screen.y} and zoom {zoom}"
         expect faults.filter_map(fault => "{try fault}, on {stop}") == []
       }
     }
@@ -313,7 +318,7 @@ test "at every stop the label and the figure are whole, at any zoom" with test_t
 }
 
 // A ride that starts from an address has the opening words too. They're still there after a ring.
-fn opening_rooms(has_warning: Bool) -> List<Room> {
+fn opening_layouts(has_warning: Bool) -> List<Panels> {
   var ride = Ride(3)
   ride_to(edit ride, 1)
   tab = open_saved(3, all_but([1]))
@@ -324,28 +329,28 @@ fn opening_rooms(has_warning: Bool) -> List<Room> {
   expect tab.count(css("header p")) > 0 and remark(tab).ends_with(warning) == has_warning
   windows.map(((width, height)) => {
     tab.resize(width, height)
-    room_in(tab)
+    panels_in(tab)
   })
 }
 
 test "a ride that starts at any stop has the marvel's words, under the opening ones"
     with test_tabs {
   set_time_limit(900s)
-  (quiet, rung) = (opening_rooms(false), opening_rooms(true))
+  (quiet, rung) = (opening_layouts(false), opening_layouts(true))
   for sheet in 1..=last_sheet {
     var standing = Ride(sheet), corrected = Ride.resumed(sheet, standing.town.plot_indexes())
     captions = captions_of(standing.town)
     for plot in standing.town.plot_indexes() {
       ride_to(edit standing, plot)
       corrected.park_at(standing.spot())
-      for i, room in quiet {
+      for i, panels in quiet {
         faults = [
-          fault_at(standing, captions, room),
-          fault_at(corrected, captions, room),
+          fault_at(standing, captions, panels),
+          fault_at(corrected, captions, panels),
           fault_at(corrected, captions, rung[i]),
         ]
 
-        stop = "plot {plot} of sheet {sheet}, at {room.screen.x} by {room.screen.y}"
+        stop = "plot {plot} of sheet {sheet}, at {panels.screen.x} by {panels.screen.y}"
         expect faults.filter_map(fault => "{try fault}, on {stop}") == []
       }
     }
@@ -354,16 +359,16 @@ test "a ride that starts at any stop has the marvel's words, under the opening o
 
 test "a ride that starts at the lie's stop has them too, as it calls" with test_tabs {
   set_time_limit(900s)
-  rooms = opening_rooms(false).map(during_call)
+  layouts = opening_layouts(false).map(during_call)
   for sheet in 1..=last_sheet {
     var ride = Ride(sheet)
     var captions = captions_of(ride.town)
     for _ in 0..=20 {
       plot = ride_to_lie(edit ride, edit captions)
-      for room in rooms {
-        stop = "plot {plot} of sheet {sheet}, at {room.screen.x} by {room.screen.y}"
-        expect fault_at(ride, captions, room).map(fault => "{fault}, on {stop}") == none
-        zoomed = fault_when_zoomed(ride, captions, room, zoom_for(sheet, plot))
+      for panels in layouts {
+        stop = "plot {plot} of sheet {sheet}, at {panels.screen.x} by {panels.screen.y}"
+        expect fault_at(ride, captions, panels).map(fault => "{fault}, on {stop}") == none
+        zoomed = fault_when_zoomed(ride, captions, panels, zoom_for(sheet, plot))
         expect zoomed.map(fault => "{fault}, on {stop}, zoomed") == none
       }
 
@@ -375,7 +380,7 @@ test "a ride that starts at the lie's stop has them too, as it calls" with test_
 test "no other figure comes near the label of the marvel that the bicycle is passing"
     with test_tabs {
   set_time_limit(300s)
-  rooms = tight_rooms()
+  layouts = tight_layouts()
   for sheet in 1..=30 {
     var ride = Ride(sheet)
     captions = captions_of(ride.town)
@@ -383,10 +388,9 @@ test "no other figure comes near the label of the marvel that the bicycle is pas
       ride.visit(plot)
       while ride.aim is not :coast {
         ride.advance(0.25)
-        for i, room in rooms {
+        for i, panels in layouts {
           zoom = zoom_for(sheet, plot + i)
-          camera = view_of(ride, captions, room, zoom)
-          placements = place_words(ride, captions, subject_of(ride, zoom), camera, room)
+          (_, placements) = laid_out(ride, captions, panels, zoom)
           expect (sheet, plot, i, has_stray_figure(placements, ride.here()))
             == (sheet, plot, i, false)
         }

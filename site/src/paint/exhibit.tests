@@ -2,7 +2,7 @@
 import test_tabs { BrowserTab, becomes_true, css, wait }
 import ../art/area { Area }
 import ../helpers {
-  all_but, caption_of, captions_of, click_on_sheet, open_saved, remark, ride_by, room_in,
+  all_but, caption_of, captions_of, click_on_sheet, open_saved, remark, ride_by, panels_in,
 }
 import ../rules/ride { Ride }
 import ./camera { Camera }
@@ -39,7 +39,7 @@ fn view_in(tab: BrowserTab, ride: Ride) -> Camera {
     captions[escape.to] = caption_of(ride.town, escape.to, escape.from)
   }
 
-  view_of(ride, captions, room_in(tab), 1)
+  view_of(ride, captions, panels_in(tab), 1)
 }
 
 fn chalk_in(reds: [Int]) -> Int { reds.count(red => red > 180) }

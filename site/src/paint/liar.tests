@@ -1,6 +1,6 @@
 // These look for the lie among the canvas's pixels.
 import test_tabs { BrowserTab, becomes_true, css, wait }
-import ../helpers { Viewport, all_but, box_of, captions_of, open_saved, remark, room_in }
+import ../helpers { Viewport, all_but, box_of, captions_of, open_saved, remark, panels_in }
 import ./captions { view_of }
 
 with test_tabs
@@ -24,7 +24,7 @@ fn chase(tab: BrowserTab, take ride: Ride) -> Area {
   ride.visit(hideout)
   while ride.aim is not :coast { ride.advance(0.25) }
 
-  liar_area(view_of(ride, captions_of(ride.town), room_in(tab), 1), ride.town, hideout)
+  liar_area(view_of(ride, captions_of(ride.town), panels_in(tab), 1), ride.town, hideout)
 }
 
 test "the lie is drawn at its stop, and rides off when the bell rings" {
@@ -43,7 +43,7 @@ test "the lie is drawn at its stop, and rides off when the bell rings" {
 // Whether it's waiting at Atlantis or at the abyss, on the whole of sheet 1.
 fn hideouts_drawn(tab: BrowserTab) -> List<Int> {
   town = Town(1)
-  camera = Camera.over(town, room_in(tab))
+  camera = Camera.over(town, panels_in(tab))
   [13, 10].filter(plot => is_lie_in(tab, liar_area(camera, town, plot)))
 }
 

@@ -6,27 +6,9 @@ import ../rules/vector { Vector }
 pub const elbow_room = 3.0
 
 // It's what's inside the sheet's border, apart from the areas that panels and the like have taken.
-pub data Room {
-  screen: Vector,
-  border: Area,
-  taken: List<Area>,
-  footers: List<Area> = [],  // Those of them that are the panels along the bottom.
-  inset: Area? = none,  // The one for the detail of the basket, if the screen is large enough.
-  remark: Area? = none,  // The one that's only there for a moment after a ring.
-  call: Area? = none,  // Where the lie's call would be. It's only taken while it's the remark.
-  stamp: Area? = none,  // This may lie over a finished sheet, so it isn't taken.
-}
+pub data Room { border: Area, taken: List<Area> }
 
-pub fn Room.without_remark(self) -> Room {
-  Room { ..self, taken: @taken.filter(area => area != @remark), remark: none }
-}
-
-// Takes a band right across the screen, so that the view rises over the call and doesn't slide off.
-pub fn Room.with_call(self) -> Room {
-  call = @call else return self
-  band = Area { low: Vector(0, call.low.y), high: Vector(@screen.x, call.high.y) }
-  Room { ..self, taken: @taken + [band] }
-}
+pub fn Room.without(self, area: Area) -> Room { Room { ..self, taken: @taken + [area] } }
 
 pub fn Room.is_clear(self, area: Area) -> Bool {
   area.cut_to(@border) == area and not @taken.any(other => other.overlaps(area))

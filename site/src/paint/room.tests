@@ -33,9 +33,8 @@ test "the shift is the shortest of all that fit" (first: Block, rest: Blocks, pa
     }
   }
 
-  screen = Vector(50, 50)
-  border = Area { low: Vector {}, high: screen }
-  room = Room { screen, border, taken: panels.map(panel => panel.area()) }
+  border = Area { low: Vector {}, high: Vector(50, 50) }
+  room = Room { border, taken: panels.map(panel => panel.area()) }
   if room.shift_to_fit(blocks.map(block => block.area())) is some(shift) {
     expect fitting.has(shift) and fitting.all(other => other.length() >= shift.length())
   } else {

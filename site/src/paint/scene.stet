@@ -11,8 +11,8 @@ import ./captions { Caption, Placement, Subject, has_brief_note, place_words }
 import ./cyclist { draw_cyclist }
 import ./exhibit { Exhibit }
 import ./liar { draw_liar, liar_area }
+import ./panels { Panels }
 import ./pen { Pen, Stencil }
-import ./room { Room }
 import ./inset { draw_inset }
 import ./street_names { draw_street_names }
 import ../art/basket { basket }
@@ -32,7 +32,7 @@ pub type Scene {
 
 // How the town is being looked at.
 pub data Viewing {
-  room: Room,
+  panels: Panels,
   subject: Subject?,
   is_whole_sheet: Bool,
   is_still: Bool,  // Whether the device asks for reduced motion.
@@ -85,12 +85,13 @@ pub fn Scene.draw(
 
   // From that far off, a bicycle at the same marvel would hide it.
   if viewing.is_whole_sheet { draw_liar(pen, lie, ride) }
-  if viewing.room.inset is some(area) { draw_inset(pen, @basket, area) }
+  if viewing.panels.inset is some(area) { draw_inset(pen, @basket, area) }
 }
 
 // The words go on last, so that no line crosses them.
 fn Scene.annotate(self, pen: Pen, ride: Ride, viewing: Viewing) {
-  placements = place_words(ride, @captions, viewing.subject, pen.camera, viewing.room)
+  room = viewing.panels.room_for_words()
+  placements = place_words(ride, @captions, viewing.subject, pen.camera, room)
   for plot, caption in @captions {
     has_line = plot == viewing.subject?.plot or caption.has_dimension(pen.camera)
     if has_line and is_in_view(pen, @exhibits[plot]) {

@@ -3,7 +3,7 @@ import test_tabs { BrowserTab, TestColor, css, wait }
 import ../art/frame { to_paper }
 import ../art/marvel { Marvel }
 import ../art/sketch { Sketch }
-import ../helpers { captions_of, open_town, room_in }
+import ../helpers { captions_of, open_town, panels_in }
 import ../rules/paving { gates_of, path_corner }
 import ./camera { Camera }
 import ./captions { Caption, view_of }
@@ -47,7 +47,7 @@ fn Tour.correct(edit self, plot: Int) {
   @tab.click("Ring")
   _ = @ride.ring_bell()
   @pass_frames(12)
-  @camera = view_of(@ride, @captions, room_in(@tab), 1)
+  @camera = view_of(@ride, @captions, panels_in(@tab), 1)
 }
 
 // A thin line can fall on either side of a point.
