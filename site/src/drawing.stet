@@ -105,7 +105,7 @@ fn animate(canvas: HTMLCanvasElement) {
       session.chimes,
       Viewing {
         panels,
-        subject: session.subject,
+        foremost: session.foremost,
         is_whole_sheet: session.shows_whole_sheet,
         is_still,
       },

@@ -4,7 +4,9 @@ import ./paint/camera { Camera }
 import ./rules/town { Sheet }
 import ./bell_sound
 import ./paint/revisions { Chime }
-import ./paint/captions { Caption, Subject, subject_of, view_of }
+import ./paint/captions { Caption }
+import ./paint/placement { Foremost, foremost_of }
+import ./paint/views { view_of }
 import ./paint/panels { Panels }
 import ./rules/fugitive { Fugitive }
 import ./rules/ride { Ride }
@@ -53,10 +55,10 @@ pub live would_be_heard = not @ride.marvels_in_earshot().is_empty()
 pub live call = "The lie: {@rumor.call_at(@ride.town.version(@ride.lie.place).telling.stage)}"
 pub live has_set_off = @ride.bicycle.mileage > 120.0
 
-pub live subject: Subject? = if @shows_whole_sheet {
+pub live foremost: Foremost? = if @shows_whole_sheet {
   none
 } else {
-  subject_of(@ride, @magnification)
+  foremost_of(@ride, @magnification)
 }
 
 fn sheet_in_address() -> Sheet? { Sheet.of(try (try router.query("sheet")).to_int()) }

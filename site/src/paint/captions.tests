@@ -1,11 +1,20 @@
-// These lay out the words for all 999 sheets, among panels that were measured on the page.
+// These choose the view and place the words on all 999 sheets, among panels that were measured on
+// the page.
 import test_tabs { css, wait }
 import ../art/measuring { lenders_to }
 import ../helpers {
   all_but, caption_of, captions_of, open_saved, open_town, remark, ride_by, panels_in, warning,
   windows,
 }
+import ../rules/ride { Ride }
+import ../rules/spread { truth }
 import ../rules/town { last_sheet }
+import ./cyclist { cyclist_area }
+import ./liar { liar_area }
+import ./panels { Panels }
+import ./placement { Placement, foremost_of, place_words }
+import ./room { Room }
+import ./views { view_of }
 
 // Each window is measured with the longest heading and call, with and without a warning that
 // follows the longest news of the lie. A device that has no narrow face wraps more, so the smallest
@@ -53,7 +62,7 @@ fn laid_out(
   zoom: F64,
 ) -> (Camera, List<Placement>) {
   camera = view_of(ride, captions, panels, zoom)
-  (camera, place_words(ride, captions, subject_of(ride, zoom), camera, panels.room_for_words()))
+  (camera, place_words(ride, captions, foremost_of(ride, zoom), camera, panels.room_for_words()))
 }
 
 // The piece that the label points to, any borrowed detail, and the rest of the newest one.

@@ -5,9 +5,10 @@ import ../art/marvel { Marvel }
 import ../rules/plot { Plot }
 import ../rules/town { Town }
 import ../rules/vector { Vector }
-import ./captions { Caption, Placement }
+import ./captions { Caption }
 import ./lettering { Lettering, figures, small_print }
 import ./pen { Pen, Stencil, chalk }
+import ./placement { Placement }
 import ./revisions { note_reach }
 import ../art/fold { Fold, ease, fold_seconds }
 

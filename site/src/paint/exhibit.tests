@@ -6,7 +6,7 @@ import ../helpers {
 }
 import ../rules/ride { Ride }
 import ./camera { Camera }
-import ./captions { view_of }
+import ./views { view_of }
 
 with test_tabs
 

@@ -1,7 +1,7 @@
 // These look for the lie among the canvas's pixels.
 import test_tabs { BrowserTab, becomes_true, css, wait }
 import ../helpers { Viewport, all_but, box_of, captions_of, open_saved, remark, panels_in }
-import ./captions { view_of }
+import ./views { view_of }
 
 with test_tabs
 

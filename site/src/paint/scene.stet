@@ -7,12 +7,13 @@ import ../rules/ride { Ride }
 import ../rules/town { Sheet, Town }
 import ../rules/vector { Vector }
 import ./annotations { draw_dimension, draw_leader }
-import ./captions { Caption, Placement, Subject, has_brief_note, place_words }
+import ./captions { Caption }
 import ./cyclist { draw_cyclist }
 import ./exhibit { Exhibit }
 import ./liar { draw_liar, liar_area }
 import ./panels { Panels }
 import ./pen { Pen, Stencil }
+import ./placement { Foremost, Placement, has_brief_note, place_words }
 import ./inset { draw_inset }
 import ./street_names { draw_street_names }
 import ../art/basket { basket }
@@ -33,7 +34,7 @@ pub type Scene {
 // How the town is being looked at.
 pub data Viewing {
   panels: Panels,
-  subject: Subject?,
+  foremost: Foremost?,
   is_whole_sheet: Bool,
   is_still: Bool,  // Whether the device asks for reduced motion.
 }
@@ -91,9 +92,9 @@ pub fn Scene.draw(
 // The words go on last, so that no line crosses them.
 fn Scene.annotate(self, pen: Pen, ride: Ride, viewing: Viewing) {
   room = viewing.panels.room_for_words()
-  placements = place_words(ride, @captions, viewing.subject, pen.camera, room)
+  placements = place_words(ride, @captions, viewing.foremost, pen.camera, room)
   for plot, caption in @captions {
-    has_line = plot == viewing.subject?.plot or caption.has_dimension(pen.camera)
+    has_line = plot == viewing.foremost?.plot or caption.has_dimension(pen.camera)
     if has_line and is_in_view(pen, @exhibits[plot]) {
       draw_dimension(pen, caption.dimension, caption.frame(pen.camera), strength(ride, plot))
     }
@@ -103,7 +104,7 @@ fn Scene.annotate(self, pen: Pen, ride: Ride, viewing: Viewing) {
     }
   }
 
-  @draw_notes(pen, ride, placements, viewing.subject)
+  @draw_notes(pen, ride, placements, viewing.foremost)
   for plot, exhibit in @exhibits { exhibit.write(pen, placements[plot], strength(ride, plot)) }
 }
 
@@ -111,7 +112,7 @@ fn strength(ride: Ride, plot: Int) -> F64 {
   if ride.corrected_at.has(plot) { 0.4 } else { 1.0 }
 }
 
-fn Scene.draw_notes(self, pen: Pen, ride: Ride, placements: [Placement], subject: Subject?) {
+fn Scene.draw_notes(self, pen: Pen, ride: Ride, placements: [Placement], foremost: Foremost?) {
   for revision in ride.revisions() {
     exhibit = @exhibits[revision.plot]
     is_speck = exhibit.plot.radius * pen.camera.zoom < 9.0
@@ -121,7 +122,7 @@ fn Scene.draw_notes(self, pen: Pen, ride: Ride, placements: [Placement], subject
 
     rung_at = ride.corrected_at.get(revision.plot) else panic("a revision has been rung")
     opacity = ease(ride.seconds - rung_at, fold_seconds - 0.1, 0.3)
-    is_brief = has_brief_note(revision.plot, subject, pen.camera)
+    is_brief = has_brief_note(revision.plot, foremost, pen.camera)
     draw_note(pen, revision.note, revision.number, exhibit.plot.center, is_brief, opacity)
   }
 }

@@ -6,7 +6,8 @@ import ../art/sketch { Sketch }
 import ../helpers { captions_of, open_town, panels_in }
 import ../rules/paving { gates_of, path_corner }
 import ./camera { Camera }
-import ./captions { Caption, view_of }
+import ./captions { Caption }
+import ./views { view_of }
 
 with test_tabs
 
