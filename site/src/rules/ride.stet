@@ -21,11 +21,11 @@ pub type Ride {
   pub readonly aim: Aim = :coast,
   pub readonly seconds: F64 = 0.0,  // This only drives the animation.
   pub readonly corrected_at: Map<Int, F64> = Map(),  // By plot, in the order that they were rung.
-  bound_for: Int? = none,  // The marvel that F is leading to, until it's the nearest one.
+  bound_for: Int? = none,  // The marvel that the rumor is leading to, until it's the nearest one.
 }
   claim has_every_street(@roads, @town)
   claim @bicycle.is_on(@roads)
-  // F can only be waiting on a guided ride that's under way.
+  // The rumor can only be leading while a guided ride is under way.
   claim @bound_for is none or @aim is :follow(_)
   claim not @corrected_at.has(truth)
   claim are_open(@roads, @town, @corrected_at.keys())
@@ -92,7 +92,7 @@ pub fn Ride.park_at(edit self, spot: Spot) {
   claim @is_at_rest() and @bicycle.speed == 0.0 and @bicycle.mileage == 0.0
 
   @bicycle.park_at(@roads, spot)
-  (@aim, @bound_for) = (:coast, none)
+  @change_aim(:coast)
 }
 
 // The farther out, the larger everything is. The bicycle's speed, the bell's reach and the view
@@ -130,7 +130,7 @@ pub fn Ride.advance(edit self, seconds: F64) {
 
   @seconds += seconds
   top_speed = @top_speed()
-  if @bicycle.pedal(@roads, @aim, top_speed, seconds) { (@aim, @bound_for) = (:coast, none) }
+  if @bicycle.pedal(@roads, @aim, top_speed, seconds) { @change_aim(:coast) }
   if @bound_for is some(plot) and plot == @here() { @bound_for = none }
 }
 
@@ -139,8 +139,11 @@ pub fn Ride.steer(edit self, take aim: Aim) {
 
   top_speed = @top_speed()
   @bicycle.face(@roads, aim, top_speed)
-  (@aim, @bound_for) = (aim, none)
+  @change_aim(aim)
 }
+
+// Any new aim takes over from the rumor, if that was leading.
+fn Ride.change_aim(edit self, take aim: Aim) { (@aim, @bound_for) = (aim, none) }
 
 pub fn Ride.go_to(edit self, point: Vector) { @steer(:follow(Route(@roads, point))) }
 pub fn Ride.visit(edit self, plot: Int) { @go_to(@town.plots[plot].ring_corner(viewpoint)) }
@@ -207,7 +210,8 @@ pub fn Ride.ring_bell(edit self) -> List<Int> {
     @correct(plot)
   }
 
-  // A route that's under way doesn't know about the paths that have just opened.
+  // A route that's under way doesn't know about the paths that have just opened. It keeps its stop,
+  // so this isn't a change of aim.
   if @aim is :follow(route) { @aim = :follow(Route(@roads, route.stop)) }
   heard
 }
