@@ -177,9 +177,9 @@ test "only riding changes the address, and a round trip counts" {
   expect tab.address() == "/"
   tab.press("f")
   wait(750ms)
-  spot = until_at_rest(tab, () => tab.press("t"))
+  rest = until_at_rest(tab, () => tab.press("t"))
   expect tab.address().starts_with("/?sheet=1&at=")
-  expect spot.position().distance_to(Ride(1).position()) < 1.0
+  expect rest.position().distance_to(Ride(1).position()) < 1.0
 }
 
 test "a held key changes the address once its road runs out, and not as it sets off" {
@@ -225,12 +225,12 @@ test "coming to rest doesn't disturb a dialog, the focus or a correction that is
 
 test "F stops facing the way that it came, however the frames fall" {
   set_time_limit(300s)
-  (sheet, degrees) = each((2, 303), (4, 311))
+  (number, degrees) = each((2, 303), (4, 311))
   tab = open_town()
   tab.resize(480, 400)
   paces: List<List<Int>> = [[4], [30], [60], [144], [7, 90, 24, 5, 50]]
   for rates in paces {
-    tab.visit("/?sheet={sheet}")
+    tab.visit("/?sheet={number}")
     tab.press("f")
     for i in 0..20 {
       if spot_of(tab) is not none { break }
@@ -238,7 +238,7 @@ test "F stops facing the way that it came, however the frames fall" {
       wait(250ms)
     }
 
-    spot = spot_of(tab) else panic("five seconds are enough for the first marvel")
-    expect (rates, (spot.degrees - degrees).abs() <= 15) == (rates, true)
+    rest = spot_of(tab) else panic("five seconds are enough for the first marvel")
+    expect (rates, (rest.degrees - degrees).abs() <= 15) == (rates, true)
   }
 }

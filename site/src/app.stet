@@ -16,6 +16,7 @@ import ./session
 import ./sheets { SheetChooser }
 import ./steering
 import ./title_block { TitleBlock }
+import ./viewfinder
 
 with Words = CanvasWords {}, Bell = AudioBell {}
 
@@ -91,9 +92,9 @@ fn run(action: Action) {
     :follow_rumor => session.follow_rumor()
     :go_smaller => session.go_smaller()
     :chase_lie => session.chase_lie()
-    :toggle_whole_sheet => session.toggle_whole_sheet()
-    :zoom_in => session.magnify(1.25)
-    :zoom_out => session.magnify(0.8)
+    :toggle_whole_sheet => viewfinder.toggle_whole_sheet()
+    :zoom_in => viewfinder.magnify(1.25)
+    :zoom_out => viewfinder.magnify(0.8)
     :show(wanted) => {
       steering.release_all()
       @panel = wanted
@@ -129,7 +130,7 @@ view Page() {
     >
       <Handlebars/>
       <Toolbar/>
-      if session.is_all_corrected and session.shows_whole_sheet {
+      if session.is_all_corrected and viewfinder.shows_whole_sheet {
         <Stamp on.next={run(:show(:sheets))}/>
       }
     </div>
@@ -145,7 +146,7 @@ view Page() {
 view Introduction() {
   <header class="panel">
     <h1>"It was {session.rumor.truth}"</h1>
-    if not session.has_set_off and not session.shows_whole_sheet {
+    if not session.has_set_off and not viewfinder.shows_whole_sheet {
       <p>
         "You are a correction, on a bicycle. The lie left ten minutes ago, and the town has been "
         "redrawn wherever it was believed."
@@ -160,7 +161,7 @@ view Toolbar() {
   <div class="tools">
     <button
       aria-label="Whole sheet"
-      aria-pressed={session.shows_whole_sheet}
+      aria-pressed={viewfinder.shows_whole_sheet}
       on.click={run(:toggle_whole_sheet)}
     >
       <Icon name={icons.map}/><span>"Whole sheet"</span>

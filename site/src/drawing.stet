@@ -8,9 +8,11 @@ import ./paint/inset { inset_area }
 import ./paint/panels { Panels }
 import ./paint/pen { Pen }
 import ./paint/scene { Scene, Viewing }
+import ./remarks
 import ./rules/ride { Ride }
 import ./rules/vector { Vector }
 import ./session
+import ./viewfinder
 
 pub view Drawing() {
   // Only a finger or the main button leads the bicycle. The other buttons are the browser's.
@@ -30,7 +32,7 @@ pub view Drawing() {
       @clicks.cancel()
     } else {
       pixel = pixel_of(event)
-      @clicks.press(pixel, event.time_stamp, session.ground_on_whole_sheet(pixel))
+      @clicks.press(pixel, event.time_stamp, viewfinder.ground_on_whole_sheet(pixel))
     }
   }
 
@@ -39,7 +41,7 @@ pub view Drawing() {
     motion = @pointers.move(event) else return
     @clicks.move(pixel_of(event))
     if @is_pinch {
-      session.magnify(motion.scale)
+      viewfinder.magnify(motion.scale)
     } else if not @clicks.is_held() {
       session.ride_to_pixel(pixel_of(event))
     }
@@ -64,7 +66,7 @@ pub view Drawing() {
     on.pointermove={move(event)}
     on.pointerup={lift(event)}
     on.pointercancel={cancel(event)}
-    on.wheel.prevent={session.magnify(gestures.wheel(event, always_zooms: true).scale)}
+    on.wheel.prevent={viewfinder.magnify(gestures.wheel(event, always_zooms: true).scale)}
   ></canvas>
 }
 
@@ -77,12 +79,13 @@ fn animate(canvas: HTMLCanvasElement) {
   claim Ride.new never called
 
   context = canvas.get_context("2d") else return
-  var scene = Scene(session.ride.town, context)
+  var scene = Scene(session.outing.ride.town, context)
   var last_frame = await Window.next_frame()
   loop {
     now = await Window.next_frame()
-    if scene.sheet != session.ride.town.sheet { scene = Scene(session.ride.town, context) }
-    scene.follow_lie(session.ride, context)
+    town = session.outing.ride.town
+    if scene.sheet != town.sheet { scene = Scene(town, context) }
+    scene.follow_lie(session.outing.ride, context)
     (width, height) = Window.size()
     screen = Vector(F64(max(width, 1)), F64(max(height, 1)))
     panels = panels_on(screen) else continue
@@ -96,20 +99,15 @@ fn animate(canvas: HTMLCanvasElement) {
 
     pixel_ratio = min(window.device_pixel_ratio, 2.0)
     resize(canvas, screen * pixel_ratio)
-    camera = session.camera else continue
-    scene.draw(
-      Pen { context, camera, pixel_ratio },
-      session.ride,
-      session.facing,
-      session.lie,
-      session.chimes,
-      Viewing {
-        panels,
-        foremost: session.foremost,
-        is_whole_sheet: session.shows_whole_sheet,
-        is_still,
-      },
-    )
+    camera = viewfinder.camera else continue
+    viewing = Viewing {
+      panels,
+      foremost: viewfinder.foremost(session.outing.ride),
+      is_whole_sheet: viewfinder.shows_whole_sheet,
+      is_still,
+    }
+
+    scene.draw(Pen { context, camera, pixel_ratio }, session.outing, viewing)
   }
 }
 
@@ -126,7 +124,7 @@ fn panels_on(screen: Vector) -> Panels? {
     tools,
     inset: inset_area(screen, handlebars),
     remark: area_of(".handlebars .note:not(:empty)"),
-    is_calling: session.is_lie_calling,
+    is_calling: remarks.is_lie_calling,
     call_space: try area_of(".call-space"),
     stamp: area_of(".stamp"),
   }

@@ -1,10 +1,11 @@
 // The bell, and the buttons beside it that steer.
 import icons { Icon }
+import ./remarks
 import ./session
 
 pub view Handlebars() {
   <div class="handlebars">
-    <p role="status" class="note">{session.remark}</p>
+    <p role="status" class="note">{remarks.text}</p>
     // This is never seen. It measures the lie's call, so that the view can leave room beforehand.
     <span class="call-space" data-call={session.call}></span>
     <button disabled={not session.can_go_smaller} on.click={session.go_smaller()}>

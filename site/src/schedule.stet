@@ -2,6 +2,7 @@
 import fields
 import extra/data_table
 import widgets/dialog
+import ./address
 import ./rules/measure { measurement }
 import ./rules/ride { Ride }
 import ./rules/spread { truth }
@@ -44,11 +45,11 @@ pub view Schedule(on.close) {
     data_table.column("as_told", "As told", sortable: false, numeric: true),
     data_table.column("note", "Now", sortable: false, cell_class: "revised"),
   ]
-  live table = data_table.table(rows_of(session.ride), row => "{row.number}", @columns)
+  live table = data_table.table(rows_of(session.outing.ride), row => "{row.number}", @columns)
 
   <dialog.Dialog class="schedule" aria-label="Schedule of revisions" on.close={on.close()}>
-    <h2>"Schedule of revisions, sheet {session.sheet}"</h2>
-    <Record ride={session.ride}/>
+    <h2>"Schedule of revisions, sheet {address.sheet}"</h2>
+    <Record ride={session.outing.ride}/>
     <data_table.Table
       table={@table}
       label="Revisions"
@@ -60,7 +61,7 @@ pub view Schedule(on.close) {
 }
 
 pub view Stamp(on.next) {
-  live escapes = session.ride.lie.escapes.size
+  live escapes = session.outing.ride.lie.escapes.size
 
   <aside class="stamp" role="alert">
     <strong>"As built"</strong>

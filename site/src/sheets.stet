@@ -1,11 +1,12 @@
 // The dialog for choosing another town.
 import widgets/dialog
+import ./address
 import ./rules/rumor { Rumor }
 import ./rules/town { Sheet, next_sheet_with }
 import ./session
 
 pub view SheetChooser(on.close) {
-  var number: Sheet? = session.sheet
+  var number: Sheet? = address.sheet
 
   fn open(sheet: Sheet) {
     session.open(sheet)
@@ -17,7 +18,7 @@ pub view SheetChooser(on.close) {
     <p>"Each sheet is a different town. Opening one starts afresh, with every marvel standing."</p>
     <div class="stack">
       for rumor in Rumor.all {
-        <button on.click={open(next_sheet_with(rumor, session.sheet))}>
+        <button on.click={open(next_sheet_with(rumor, address.sheet))}>
           "It was {rumor.truth}"
         </button>
       }

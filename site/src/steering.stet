@@ -30,7 +30,7 @@ pub fn release(code: Str) {
   @held_keys.swap_remove(code)
 
   // A guided ride that's under way was asked for after this key went down.
-  if session.ride.aim is not :follow(_) { steer() }
+  if session.outing.ride.aim is not :follow(_) { steer() }
 }
 
 pub fn release_all() {

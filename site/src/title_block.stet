@@ -2,15 +2,16 @@
 import ./rules/measure { measurement, scale }
 import ./rules/spread { truth }
 import ./session
+import ./viewfinder
 
 pub view TitleBlock() {
-  live version = session.ride.town.version(session.here)
-  live is_corrected = session.ride.corrected_at.has(session.here)
-  live actual = session.ride.town.version(truth).centimeters
+  live version = session.outing.ride.town.version(session.here)
+  live is_corrected = session.outing.ride.corrected_at.has(session.here)
+  live actual = session.outing.ride.town.version(truth).centimeters
 
   <section
     class="title-block panel"
-    class.is-brief={session.shows_whole_sheet}
+    class.is-brief={viewfinder.shows_whole_sheet}
     aria-label="Where you are"
   >
     <div class="subject" aria-live="polite">

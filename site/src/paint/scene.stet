@@ -1,7 +1,7 @@
 // Draws a whole frame, from the paper up.
 import browser
 import ../art/frame { Frame }
-import ../rules/fugitive { Fugitive }
+import ../outing { Outing }
 import ../rules/plot { Plot }
 import ../rules/ride { Ride }
 import ../rules/town { Sheet, Town }
@@ -18,7 +18,7 @@ import ./inset { draw_inset }
 import ./street_names { draw_street_names }
 import ../art/basket { basket }
 import ./backdrop { Backdrop }
-import ./revisions { Chime, draw_chime, draw_destination, draw_note, draw_paths }
+import ./revisions { draw_chime, draw_destination, draw_note, draw_paths }
 import ../art/fold { Fold, ease, fold_seconds }
 import ../rules/spread { truth }
 
@@ -61,15 +61,8 @@ pub fn Scene.follow_lie(edit self, ride: Ride, context: CanvasRenderingContext2D
   }
 }
 
-pub fn Scene.draw(
-  edit self,
-  pen: Pen,
-  ride: Ride,
-  facing: Vector,
-  lie: Fugitive,
-  chimes: [Chime],
-  viewing: Viewing,
-) {
+pub fn Scene.draw(edit self, pen: Pen, outing: Outing, viewing: Viewing) {
+  Outing { ride, lie, facing, chimes, .. } = outing
   pen.context.line_join = :bevel
   @backdrop.draw(pen)
   draw_street_names(pen, ride.town, liar_area(pen.camera, ride.town, ride.lie.place))
