@@ -3,11 +3,11 @@ import browser
 import page
 import extra/gestures
 import ./art/area { Area }
-import ./clicks { Clicks }
 import ./paint/inset { inset_area }
 import ./paint/panels { Panels }
 import ./paint/pen { Pen }
 import ./paint/scene { Scene, Viewing }
+import ./presses { Presses, Request, pixel_of }
 import ./remarks
 import ./rules/ride { Ride }
 import ./rules/vector { Vector }
@@ -18,59 +18,28 @@ pub view Drawing() {
   // Only a finger or the main button leads the bicycle. The other buttons are the browser's.
   claim before gestures.Pointers.press(_, pressed) { pressed.button == 0 }
 
-  var pointers = gestures.Pointers.new()
-  var clicks = Clicks()
-
-  // This lasts until the next touch, since a pinch's fingers never lift at quite the same time.
-  var is_pinch = false
-
-  fn press(event: PointerEvent) {
-    if event.button != 0 { return }
-    @pointers.press(event)
-    @is_pinch = @pointers.count() > 1
-    if @is_pinch {
-      @clicks.cancel()
-    } else {
-      pixel = pixel_of(event)
-      @clicks.press(pixel, event.time_stamp, viewfinder.ground_on_whole_sheet(pixel))
-    }
-  }
-
-  // One finger leads the bicycle, and two zoom.
-  fn move(event: PointerEvent) {
-    motion = @pointers.move(event) else return
-    @clicks.move(pixel_of(event))
-    if @is_pinch {
-      viewfinder.magnify(motion.scale)
-    } else if not @clicks.is_held() {
-      session.ride_to_pixel(pixel_of(event))
-    }
-  }
-
-  fn lift(event: PointerEvent) {
-    is_tap = @pointers.lift(event)
-    if is_tap and not @clicks.is_held() { session.ride_to_pixel(pixel_of(event)) }
-    if @clicks.lift(event.time_stamp) is some(ground) { session.ride_to(ground) }
-  }
-
-  fn cancel(event: PointerEvent) {
-    @pointers.cancel(event)
-    @clicks.cancel()
-  }
+  var presses = Presses()
 
   <canvas
     role="img"
     aria-label="A blueprint of the town, with a bicycle in red pencil"
     on.mount={await animate(element)}
-    on.pointerdown={press(event)}
-    on.pointermove={move(event)}
-    on.pointerup={lift(event)}
-    on.pointercancel={cancel(event)}
+    on.pointerdown={@presses.press(event, viewfinder.ground_on_whole_sheet(pixel_of(event)))}
+    on.pointermove={carry_out(@presses.move(event))}
+    on.pointerup={carry_out(@presses.lift(event))}
+    on.pointercancel={@presses.cancel(event)}
     on.wheel.prevent={viewfinder.magnify(gestures.wheel(event, always_zooms: true).scale)}
   ></canvas>
 }
 
-fn pixel_of(event: PointerEvent) -> Vector { Vector(event.x, event.y) }
+fn carry_out(request: Request?) {
+  wanted = request else return
+  match wanted {
+    :ride_to_pixel(pixel) => session.ride_to_pixel(pixel)
+    :ride_to_ground(ground) => session.ride_to(ground)
+    :magnify(factor) => viewfinder.magnify(factor)
+  }
+}
 
 fn animate(canvas: HTMLCanvasElement) {
   // A frame moves the bicycle on, but never steers, rings or starts the ride again.
