@@ -17,20 +17,10 @@
   --font-hand: Georgia, "Liberation Serif", serif;
 }
 
-/* The panels are sized in rem, and each layout needs a window of so many rem across and down. They
-   grow with the browser's font size until they have just that, but aren't squeezed below 16px. */
-:root {
-  --across: 57;
-  --down: 31;
-  font-size: min(1rem, max(16px, min(100vw / var(--across), 100svh / var(--down))));
-}
-
-@media (max-width: 1160px) { :root { --across: 52 } }
-@media (max-width: 860px) { :root { --across: 41.5 } }
-@media (max-width: 660px) { :root { --across: 35.5; --down: 40 } }
-@media (max-width: 560px) { :root { --across: 20 } }
-@media (max-width: 660px) and (max-height: 640px) { :root { --down: 35.5 } }
-@media (max-height: 480px) { :root { --down: 20 } }
+/* The panels are sized in rem, and each layout at the end of this file says how many rem it needs
+   --across and --down the window. The panels grow with the browser's font size until they have just
+   that, but aren't squeezed below 16px. */
+:root { font-size: min(1rem, max(16px, min(100vw / var(--across), 100svh / var(--down)))) }
 
 html, body { background: var(--paper); overflow: hidden }
 
@@ -192,82 +182,123 @@ td.revised { font: italic 1rem var(--font-hand); color: var(--pencil) }
 @keyframes ink { from { opacity: 0 } }
 @keyframes stamp { from { scale: 2 } }
 
+/* The layouts, from the largest window to the smallest. A window gets every block that it fits, and
+   a later block overrides an earlier one. */
+
+/* A large window, which has the rules above. Its heading stops short of the tools. */
+:root { --across: 57; --down: 31 }
+
 @media (min-width: 1161px) {
-  main > header { max-width: calc(100% - 2 * var(--margin) - 33.5rem) }
+  :root { --tools-width: 33.5rem } /* Five tools, three with words, and some to spare. */
+  main > header { max-width: calc(100% - 2 * var(--margin) - var(--tools-width)) }
 }
 
+/* A laptop. The tools lose their words, and the buttons by the bell lose their icons. */
 @media (max-width: 1160px) {
+  :root { --across: 52 }
   .tools span { display: none }
   .handlebars button:not(.bell) { width: 6.2rem; font-size: 0.75rem }
   .handlebars button:not(.bell) svg { display: none }
 }
 
-@media (max-width: 860px), (max-height: 480px) {
-  :root { --margin: 5px }
+/* A tablet. The border is thinner, and the panels are tighter. */
+@media (max-width: 860px) {
+  :root { --across: 41.5; --margin: 5px }
   h1 { font-size: 1.1rem }
   main > header { padding: 0.55rem 0.8rem }
-  .handlebars { left: calc(var(--margin) + 0.5rem); bottom: calc(var(--margin) + 0.5rem) }
+  .handlebars { left: calc(var(--margin) + 0.5rem); bottom: calc(var(--margin) + 0.5rem); gap: 0.25rem }
+  .handlebars button:not(.bell) { width: 4.5rem; padding: 0 0.2rem; letter-spacing: 0.03em }
   .title-block { width: 21rem; font-size: 0.9rem }
   .title-block h2 { font-size: 0.95rem }
 }
 
-@media (max-width: 860px) {
-  .handlebars { gap: 0.25rem }
-  .handlebars button:not(.bell) { width: 4.5rem; padding: 0 0.2rem; letter-spacing: 0.03em }
-}
+/* A narrow window. The heading gets what the tools leave, and the title block what the bell does. */
+@media (max-width: 660px) {
+  :root {
+    --across: 35.5;
+    --down: 40;
+    --tools-width: 13rem; /* Five icons in a row, and some to spare. */
+    --handlebars-width: 17rem; /* The bell, its three buttons and the margins beside them. */
+  }
 
-@media (max-width: 660px), (max-height: 480px) {
+  h1 { font-size: 0.95rem }
+  main > header { max-width: calc(100% - 2 * var(--margin) - var(--tools-width)) }
+  main > header p, main > header .note, .handlebars .note, .call-space { font-size: 0.85rem }
+  .handlebars button:not(.bell) { width: 3.6rem; font-size: 0.7rem; letter-spacing: 0 }
+  button.bell { width: 4rem; height: 4rem; padding: 0 }
+  .title-block { width: calc(100% - var(--handlebars-width)) }
+
   .stamp { top: 4.2rem; left: 1.5rem; gap: 0.2rem; width: 14rem; padding: 0.3rem 0.5rem 0.5rem }
   .stamp strong { font-size: 1.3rem }
   .stamp .note { font-size: 0.8rem }
   .stamp button { padding-inline: 0; font-size: 0.75rem }
+
+  /* A ride can start beside any marvel, whose words need room under the opening ones. */
+  @media (max-height: 640px) {
+    :root { --down: 35.5 }
+    main > header:has(p) { gap: 0.1rem; padding-block: 0.3rem }
+    main > header p, main > header .note { line-height: 1.15 }
+  }
 }
 
-/* In a low window, the title block leaves most of its height to the whole sheet. */
+/* A sideways phone, or any other low window. It can be of any width, so it has its own copy of a
+   tablet's tight panels, and of a narrow window's opening words and stamp. */
 @media (max-height: 480px) {
+  :root { --down: 20; --margin: 5px }
+  main > header { padding: 0.55rem 0.8rem }
+  main > header:has(p) { gap: 0.1rem; padding-block: 0.3rem }
+  main > header p, main > header .note { font-size: 0.85rem; line-height: 1.15 }
+  .handlebars { left: calc(var(--margin) + 0.5rem); bottom: calc(var(--margin) + 0.5rem) }
+  .title-block { font-size: 0.9rem }
+  .title-block h2 { font-size: 0.95rem }
+
+  /* A narrow window has made these smaller still. */
+  @media (min-width: 661px) {
+    h1 { font-size: 1.1rem }
+    .title-block { width: 21rem }
+  }
+
+  /* The title block leaves most of its height to the whole sheet. */
   .title-block.is-brief .subject { display: none }
   .title-block.is-brief dl { border-top: none }
 
-  /* The left is for the lie, which can own up while the stamp is showing. */
-  .stamp { left: auto; right: 1rem }
-}
-
-@media (max-width: 660px) {
-  main > header { max-width: calc(100% - 2 * var(--margin) - 13rem) }
-  main > header p, main > header .note, .handlebars .note, .call-space { font-size: 0.85rem }
-  h1 { font-size: 0.95rem }
-  .handlebars button:not(.bell) { width: 3.6rem; font-size: 0.7rem; letter-spacing: 0 }
-  button.bell { width: 4rem; height: 4rem; padding: 0 }
-  .title-block { width: calc(100% - 17rem) }
-}
-
-@media (max-width: 560px) {
-  main > header { max-width: calc(100% - 2 * var(--margin) - 2.65rem) }
-  .tools { flex-direction: column }
-  .tools button { width: 2.65rem; margin: 0 0 -1px; padding: 0 }
-
-  /* The buttons keep their place over the title block, unless it grows tall enough to reach them. */
-  main { display: grid; grid-template: 1fr auto minmax(8.4rem, auto) / 100%; padding-inline: var(--margin) }
-  main > div:has(.handlebars) { grid-row: 2 }
-  .handlebars, .title-block { position: relative; inset: auto }
-  .handlebars { justify-content: center }
-  .handlebars button:not(.bell) { width: 4.6rem; font-size: 0.75rem; letter-spacing: 0.03em }
-  .title-block { grid-row: 3; align-self: end; width: auto; margin-bottom: var(--margin) }
-  .stamp { top: 5.5rem }
-}
-
-/* The view keeps clear of the lie's call, so in a low window a remark takes as little as it can. */
-@media (max-height: 480px) {
+  /* The view keeps clear of the lie's call, so a remark takes as little as it can. */
   .handlebars .note, .call-space {
     bottom: calc(100% + 0.2rem);
     padding: 0 0.3rem;
     font-size: 0.85rem;
     line-height: 1.15;
   }
+
+  /* The left is for the lie, which can own up while the stamp is showing. */
+  .stamp { inset: 4.2rem 1rem auto auto; gap: 0.2rem; width: 14rem; padding: 0.3rem 0.5rem 0.5rem }
+  .stamp strong { font-size: 1.3rem }
+  .stamp .note { font-size: 0.8rem }
+  .stamp button { padding-inline: 0; font-size: 0.75rem }
 }
 
-/* A ride can start beside any marvel, whose words need room under the opening ones. */
-@media (max-height: 480px), (max-width: 660px) and (max-height: 640px) {
-  main > header:has(p) { gap: 0.1rem; padding-block: 0.3rem }
-  main > header p, main > header .note { font-size: 0.85rem; line-height: 1.15 }
+/* An upright phone. The tools are in a column, and the bell is above the title block. */
+@media (max-width: 560px) {
+  :root {
+    --across: 20;
+    --tools-width: 2.65rem; /* One icon. */
+    --title-block-room: 8.4rem; /* The block at its usual height, with a gap above and below. */
+  }
+
+  .tools { flex-direction: column }
+  .tools button { width: var(--tools-width); margin: 0 0 -1px; padding: 0 }
+
+  /* The buttons keep their place over the title block, unless it grows tall enough to reach them. */
+  main {
+    display: grid;
+    grid-template: 1fr auto minmax(var(--title-block-room), auto) / 100%;
+    padding-inline: var(--margin);
+  }
+
+  main > div:has(.handlebars) { grid-row: 2 }
+  .handlebars, .title-block { position: relative; inset: auto }
+  .handlebars { justify-content: center }
+  .handlebars button:not(.bell) { width: 4.6rem; font-size: 0.75rem; letter-spacing: 0.03em }
+  .title-block { grid-row: 3; align-self: end; width: auto; margin-bottom: var(--margin) }
+  .stamp { top: 5.5rem }
 }
