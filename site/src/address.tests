@@ -1,7 +1,8 @@
 // These follow the bicycle's spot into the address, and out of it again.
 import test_tabs { BrowserTab, becomes_true, css, open_tab, wait }
 import ./helpers {
-  Unwritten, camera_shown, click_at, open_saved, open_town, place, record, remark, spot_of, tally,
+  Unwritten, camera_shown, choose_sheet, click_at, open_saved, open_town, place, record, remark,
+  spot_of, tally, until_at_rest,
 }
 import ./paint/lettering { Words }
 import ./rules/ride { Ride }
@@ -11,20 +12,7 @@ import ./rules/vector { Vector }
 
 with test_tabs
 
-fn until_at_rest(tab: BrowserTab, steer: fn()) -> Spot {
-  before = tab.address()
-  steer()
-  expect becomes_true(30s, () => tab.address() != before)
-  spot_of(tab) else panic("a rest has a spot")
-}
-
 fn ride_by_key(tab: BrowserTab, key: Str) { _ = until_at_rest(tab, () => tab.press(key)) }
-
-fn choose(tab: BrowserTab, sheet: Int) {
-  tab.press("n")
-  tab.type("Sheet number", "{sheet}")
-  tab.press("enter")
-}
 
 fn reload(tab: BrowserTab) {
   tab.reload()
@@ -122,7 +110,7 @@ test "one Back and one Forward each find a sheet as it was left" {
   for _ in 0..2 { ride_by_key(tab, "f") }
 
   tab.press("space")
-  choose(tab, 2)
+  choose_sheet(tab, 2)
   wait(1s)
   expect place(tab) == "A molehill" and tab.address() == "/?sheet=2"
   ride_by_key(tab, "l")
@@ -143,10 +131,10 @@ test "one Back and one Forward each find a sheet as it was left" {
 test "choosing the same sheet goes back to the bakery, and adds nothing to the history" {
   set_time_limit(120s)
   tab = open_town("/?sheet=2")
-  choose(tab, 1)
+  choose_sheet(tab, 1)
   ride_by_key(tab, "f")
   tab.press("space")
-  choose(tab, 1)
+  choose_sheet(tab, 1)
   for _ in 0..2 {
     wait(1s)
     expect place(tab) == "A puddle" and tally(tab) == "0 of 20" and tab.address() == "/?sheet=1"

@@ -1,8 +1,8 @@
 // These ride after the lie, and listen to it.
 import test_tabs { BrowserTab, becomes_true, css, wait }
 import ./helpers {
-  Unwritten, all_but, camera_shown, figures, open_corrected, open_saved, open_town, place, record,
-  remark, ride_by, panels_in, warning, windows,
+  Unwritten, all_but, calls_within, camera_shown, chase, figures, open_corrected, open_saved,
+  open_town, panels_in, place, record, remark, ride_by, warning, windows,
 }
 import ./paint/lettering { Words }
 import ./rules/paving { ring_road }
@@ -11,15 +11,6 @@ import ./rules/rumor { Rumor }
 import ./rules/vector { Vector }
 
 with test_tabs
-
-fn calls_within(tab: BrowserTab, time: Duration) -> Bool {
-  becomes_true(time, () => remark(tab).starts_with("The lie: "))
-}
-
-fn chase(tab: BrowserTab) {
-  tab.press("l")
-  expect calls_within(tab, 30s)
-}
 
 test "L leads to Atlantis, where the lie calls once and then waits for half an hour" {
   set_time_limit(600s)

@@ -6,6 +6,7 @@ import ./helpers {
 import ./paint/camera { Camera }
 import ./paint/lettering { Words }
 import ./rules/ride { Ride }
+import ./rules/riding { ride_beside }
 
 with test_tabs
 
@@ -22,17 +23,9 @@ fn reddest_near(tab: BrowserTab, pixel: Vector) -> TestColor {
   around.max_by(found => found.r) else panic("there are 25 pixels")
 }
 
-fn camera_beside(plot: Int) -> Camera {
-  var trip = Ride(1)
-  trip.visit(plot)
-  for _ in 0..200 { trip.advance(0.1) }
-
-  Camera.following(trip, window_size, 1)
-}
-
 test "a corrected pond leaves a faint shore, a puddle and a note" {
   set_time_limit(120s)
-  (pond, camera) = (Ride(1).town.plots[1], camera_beside(1))
+  (pond, camera) = (Ride(1).town.plots[1], Camera.following(ride_beside(1, 1), window_size, 1))
   northeast = Vector.polar(pond.shape.reach(0.4), 0.4)
   shore = camera.pixel_of(pond.center + northeast * pond.radius)
   puddle_edge = camera.pixel_of(pond.center + northeast * 14.0)

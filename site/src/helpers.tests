@@ -1,5 +1,5 @@
 import json
-import test_tabs { BoundingBox, BrowserTab, css, open_tab, wait }
+import test_tabs { BoundingBox, BrowserTab, becomes_true, css, open_tab, wait }
 import ./art/area { Area }
 import ./art/marvel { Marvel }
 import ./paint/camera { Camera }
@@ -8,6 +8,9 @@ import ./paint/inset { inset_area }
 import ./paint/lettering { Inscription, Words }
 import ./paint/panels { Panels }
 import ./paint/pen { Pen }
+import ./paint/views { view_of }
+import ./rules/ride { Ride }
+import ./rules/riding { arrive_at_lie }
 import ./rules/spot { Spot }
 import ./rules/town { Town }
 import ./rules/vector { Vector }
@@ -60,6 +63,29 @@ pub fn record(tab: BrowserTab) -> Text {
 pub fn ride_by(tab: BrowserTab, button: Str) {
   tab.click(button)
   wait(7s)
+}
+
+// Steers, and returns the spot that the address has once the bicycle has come to rest.
+pub fn until_at_rest(tab: BrowserTab, steer: fn()) -> Spot {
+  before = tab.address()
+  steer()
+  expect becomes_true(30s, () => tab.address() != before)
+  spot_of(tab) else panic("a rest has a spot")
+}
+
+pub fn calls_within(tab: BrowserTab, time: Duration) -> Bool {
+  becomes_true(time, () => is_lie_calling(tab))
+}
+
+pub fn chase(tab: BrowserTab) {
+  tab.press("l")
+  expect calls_within(tab, 30s)
+}
+
+pub fn choose_sheet(tab: BrowserTab, sheet: Int) {
+  tab.press("n")
+  tab.type("Sheet number", "{sheet}")
+  tab.press("enter")
 }
 
 pub fn click_at(tab: BrowserTab, x: F64, y: F64) {
@@ -164,6 +190,24 @@ pub fn caption_of(town: Town, plot: Int, lender: Int?) -> Caption {
     figure_width: 11.0 * F64(marvel.figure.size),
     note_reach: 108.0,
   }
+}
+
+// The view that the page should have, if its ride is like this one.
+pub fn view_in(tab: BrowserTab, ride: Ride) -> Camera {
+  var captions = captions_of(ride.town)
+  for escape in ride.lie.escapes {
+    captions[escape.to] = caption_of(ride.town, escape.to, escape.from)
+  }
+
+  view_of(ride, captions, panels_in(tab), 1)
+}
+
+// Chases the lie on the page and in the test's copy of its ride, and lets the view settle.
+pub fn view_of_lie(tab: BrowserTab, edit ride: Ride, settling: Duration = 5s) -> Camera {
+  chase(tab)
+  wait(settling)
+  _ = arrive_at_lie(edit ride)
+  view_in(tab, ride)
 }
 
 // Shows the whole sheet, and clicks a point on its ground.

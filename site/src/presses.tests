@@ -1,8 +1,8 @@
 // These press the whole sheet, whose view closes in under the pointer.
 import math { tau }
 import random { Rng }
-import test_tabs { BrowserTab, becomes_true, css, wait }
-import ./helpers { open_town, place, panels_in, spot_of }
+import test_tabs { BrowserTab, css, wait }
+import ./helpers { open_town, panels_in, place, until_at_rest }
 import ./paint/camera { Camera }
 import ./rules/ride { Ride }
 import ./rules/spot { Spot }
@@ -47,11 +47,11 @@ fn show_whole_sheet(tab: BrowserTab, sheet: Int) {
 
 // The view has to move during the gesture, so that has more frames than the ride after it.
 fn stop_after(tab: BrowserTab, gesture: fn()) -> Spot {
-  tab.set_frame_rate(20)
-  gesture()
-  tab.set_frame_rate(4)
-  expect becomes_true(30s, () => spot_of(tab) is not none)
-  spot_of(tab) else panic("a rest has a spot")
+  until_at_rest(tab, () => {
+    tab.set_frame_rate(20)
+    gesture()
+    tab.set_frame_rate(4)
+  })
 }
 
 test "a double-click on the whole sheet, or a click that slips, stops where one click does" {

@@ -1,6 +1,6 @@
 import random
 import test_tabs { BrowserTab, css, wait }
-import ./helpers { open_town, remark, ride_by, tally, warning }
+import ./helpers { choose_sheet, open_town, remark, ride_by, tally, warning }
 import ./rules/town { rumor_on }
 
 with test_tabs
@@ -41,9 +41,7 @@ fn Visit.correct_next(edit self) {
 }
 
 fn Visit.choose(edit self, wanted: Sheet) {
-  @tab.press("n")
-  @tab.type("Sheet number", "{wanted}")
-  @tab.press("enter")
+  choose_sheet(@tab, wanted)
   @corrected[wanted] = 0
   if wanted == @current() { return }
   @at += 1

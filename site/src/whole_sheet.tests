@@ -5,7 +5,7 @@ import ./art/frame { Frame, to_paper }
 import ./art/measuring { borrowed_pieces, corners, lenders_to, points_reached }
 import ./art/marvel { Marvel }
 import ./helpers {
-  Unwritten, Viewport, box_of, camera_shown, click_at, open_corrected, open_town, place, panels_in,
+  Unwritten, Viewport, box_of, camera_shown, click_at, open_corrected, open_town, panels_in, place,
   windows,
 }
 import ./paint/camera { Camera }

@@ -4,7 +4,7 @@ import ../rules/town { Town }
 import ./marvel { Marvel }
 import ./measuring { borrowed_pieces, corners, lenders_to, points_reached }
 
-fn box_of(pieces: [Piece]) -> Area {
+fn area_reached(pieces: [Piece]) -> Area {
   ends = corners(pieces.flat_map(points_reached))
   Area { low: ends[0], high: ends[1] }
 }
@@ -29,7 +29,7 @@ test "a loan adds pieces to its marvel, and changes nothing else" {
 
 // Says what's wrong with where a loan has been put, if anything is.
 fn fault_in(plain: Marvel, pieces: [Piece], loan: [Piece]) -> Str? {
-  box = box_of(loan)
+  box = area_reached(loan)
   if max(box.high.x - box.low.x, box.high.y - box.low.y) < 25.0 { return "it's too small" }
 
   // What's behind the marvel hides none of it, but has to stand out above it or beside it.
@@ -46,7 +46,10 @@ fn fault_in(plain: Marvel, pieces: [Piece], loan: [Piece]) -> Str? {
     return "it's over a quarter of the newest detail"
   }
 
-  if pieces.any(piece => share_under(box_of([piece]), box) > 0.8) { return "it hides a piece" }
+  if pieces.any(piece => share_under(area_reached([piece]), box) > 0.8) {
+    return "it hides a piece"
+  }
+
   none
 }
 
@@ -78,7 +81,7 @@ test "a loan is the detail that its lender's label names, at the size of its new
   original =
     city.pieces.first_where(piece => piece.sketch == on_pond.sketch) else panic("it's not the city")
   expect reach_of_all([original]) == city.newest[0]
-  expect box_of([on_pond]).corners().all(corner => corner.length() < 90.0)
+  expect area_reached([on_pond]).corners().all(corner => corner.length() < 90.0)
 
   expect borrowed_pieces(town, 4, 10)
     .all(piece => kraken.pieces.any(own => own.sketch == piece.sketch))

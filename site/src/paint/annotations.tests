@@ -2,8 +2,8 @@
 import test_tabs { BoundingBox, BrowserTab, css, wait }
 import ../art/frame { to_paper }
 import ../art/marvel { Marvel }
-import ../helpers { Unwritten, Viewport, camera_shown, captions_of, open_town, ride_by }
-import ../rules/ride { Ride }
+import ../helpers { Unwritten, Viewport, box_of, camera_shown, captions_of, open_town, ride_by }
+import ../rules/riding { ride_beside }
 import ../rules/town { Town }
 import ./camera { Camera }
 import ./lettering { Inscription, Words }
@@ -16,7 +16,7 @@ fn next_frame() -> List<Inscription> {
   Words.ink.calls[earlier..].map(call => call.args.inscription)
 }
 
-fn box_of(words: Inscription) -> BoundingBox {
+fn box_round(words: Inscription) -> BoundingBox {
   (middle, width, height) = (words.middle, words.width, words.lettering.size)
   BoundingBox { x: middle.x - width / 2.0, y: middle.y - height / 2.0, width, height }
 }
@@ -26,8 +26,8 @@ fn legible(tab: BrowserTab, texts: [Text], are_optional: Bool = false) -> List<T
   (frame, viewport) = (next_frame().filter(words => words.angle == 0.0), Viewport(tab))
   texts.filter(text => {
     words = frame.first_where(words => words.text == text) else return are_optional
-    viewport.shows(box_of(words))
-      and frame.all(other => other == words or not box_of(other).overlaps(box_of(words)))
+    viewport.shows(box_round(words))
+      and frame.all(other => other == words or not box_round(other).overlaps(box_round(words)))
   })
 }
 
@@ -53,7 +53,7 @@ test "a phone shows the rowboat's words, and the lighthouse's beside it" with Wo
   lake = captions_of(Town(1))[3].frame(camera_shown())
   tower = Area { low: Vector(-66, 20), high: Vector(-38, 80) }.within(lake)
   expect not next_frame()
-    .any(words => words.angle == 0.0 and box_of(words).overlaps(helpers.box_of(tower)))
+    .any(words => words.angle == 0.0 and box_round(words).overlaps(box_of(tower)))
 }
 
 test "a phone shows the yeti's words, standing or corrected" with Words = Unwritten {} {
@@ -96,9 +96,9 @@ test "the sound's figure doesn't read as the kraken's" with Words = Unwritten {}
 
   frame = next_frame()
   label = frame.first_where(words => words.text == "KRAKEN, UPPER PART") else panic("it's whole")
-  BoundingBox { x, y, width, height } = box_of(label)
+  BoundingBox { x, y, width, height } = box_round(label)
   around = BoundingBox { x: x - 20.0, y: y - 20.0, width: width + 40.0, height: height + 40.0 }
-  expect not frame.any(words => words.text == "25.4 km" and box_of(words).overlaps(around))
+  expect not frame.any(words => words.text == "25.4 km" and box_round(words).overlaps(around))
 }
 
 test "no scrap of a label hangs at the edge of the first screen" with Words = Unwritten {} {
@@ -121,10 +121,7 @@ test "an erased figure is faint, and no house shows through it" {
   for _ in 0..4 { ride_by(tab, "Follow the rumor") }
 
   // The figure is just below the middle of its dimension line.
-  var ride = Ride(1)
-  ride.visit(4)
-  for _ in 0..200 { ride.advance(0.1) }
-
+  ride = ride_beside(1, 4)
   (sea, dimension) = (ride.town.plots[4], Marvel(ride.town, 4).dimension)
   line = dimension.from.toward(dimension.to, 0.5) + dimension.offset
   middle = Camera.following(ride, Vector(1280, 800), 1)

@@ -3,10 +3,11 @@
 import test_tabs { css, wait }
 import ../art/measuring { lenders_to }
 import ../helpers {
-  all_but, caption_of, captions_of, open_saved, open_town, remark, ride_by, panels_in, warning,
+  all_but, caption_of, captions_of, open_saved, open_town, panels_in, remark, ride_by, warning,
   windows,
 }
 import ../rules/ride { Ride }
+import ../rules/riding { arrive_at, arrive_at_lie, longest_frame, ride_beside }
 import ../rules/spread { truth }
 import ../rules/town { last_sheet }
 import ./cyclist { cyclist_area }
@@ -165,13 +166,6 @@ fn fault_at(ride: Ride, captions: [Caption], panels: Panels) -> Str? {
   none
 }
 
-fn ride_to(edit ride: Ride, plot: Int) {
-  ride.visit(plot)
-  while ride.aim is not :coast { ride.advance(0.25) }
-
-  expect ride.here() == plot
-}
-
 test "at every stop the marvel's words are placed, and all words are in the clear" with test_tabs {
   set_time_limit(900s)
   layouts = tight_layouts()
@@ -180,8 +174,8 @@ test "at every stop the marvel's words are placed, and all words are in the clea
     var standing = Ride(sheet), corrected = Ride.resumed(sheet, standing.town.plot_indexes())
     captions = captions_of(standing.town)
     for plot in standing.town.plot_indexes() {
-      ride_to(edit standing, plot)
-      ride_to(edit corrected, plot)
+      arrive_at(edit standing, plot, frame: longest_frame)
+      arrive_at(edit corrected, plot, frame: longest_frame)
       for panels in layouts {
         faults = [fault_at(standing, captions, panels), fault_at(corrected, captions, panels)]
         stop = "plot {plot} of sheet {sheet}, at {panels.screen.x} by {panels.screen.y}"
@@ -193,8 +187,7 @@ test "at every stop the marvel's words are placed, and all words are in the clea
 
 // Returns its plot. The sheets take turns at the loans that other orders of ringing would bring.
 fn ride_to_lie(edit ride: Ride, edit captions: List<Caption>) -> Int {
-  plot = ride.lie.place
-  ride_to(edit ride, plot)
+  plot = arrive_at_lie(edit ride)
   lenders = lenders_to(ride.town, plot)
   if plot != truth {
     captions[plot] = caption_of(ride.town, plot, lenders[ride.town.sheet / 3 % lenders.size])
@@ -237,8 +230,7 @@ test "at its stops, the lie is larger on the screen at each stage" with test_tab
     var ride = Ride(sheet), stops = List<Ride>()
     captions = captions_of(ride.town)
     for _ in 0..=20 {
-      hideout = ride.lie.place
-      ride_to(edit ride, hideout)
+      _ = arrive_at_lie(edit ride)
       stops.push(ride)
       _ = ride.ring_bell()
     }
@@ -261,8 +253,7 @@ test "a view that has drawn back can still be zoomed, and keeps the bicycle in i
   tab = open_town("/?sheet=3")
   tab.resize(568, 320)
   panels = panels_in(tab)
-  var ride = Ride(3)
-  ride_to(edit ride, 20)
+  ride = ride_beside(3, 20)
   captions = captions_of(ride.town)
   usual = view_of(ride, captions, panels, 1)
   expect usual.zoom < Camera.following(ride, panels.screen, 1).zoom
@@ -303,7 +294,7 @@ test "at every stop the label and the figure are whole, at any zoom" with test_t
     var standing = Ride(sheet), corrected = Ride.resumed(sheet, standing.town.plot_indexes())
     captions = captions_of(standing.town)
     for plot in standing.town.plot_indexes() {
-      ride_to(edit standing, plot)
+      arrive_at(edit standing, plot, frame: longest_frame)
       corrected.park_at(standing.spot())
       zoom = zoom_for(sheet, plot)
       for panels in layouts {
@@ -328,8 +319,7 @@ test "at every stop the label and the figure are whole, at any zoom" with test_t
 
 // A ride that starts from an address has the opening words too. They're still there after a ring.
 fn opening_layouts(has_warning: Bool) -> List<Panels> {
-  var ride = Ride(3)
-  ride_to(edit ride, 1)
+  ride = ride_beside(3, 1)
   tab = open_saved(3, all_but([1]))
   tab.visit("/?sheet=3&at={ride.spot().written()}")
   tab.set_storage_full(true)
@@ -350,7 +340,7 @@ test "a ride that starts at any stop has the marvel's words, under the opening o
     var standing = Ride(sheet), corrected = Ride.resumed(sheet, standing.town.plot_indexes())
     captions = captions_of(standing.town)
     for plot in standing.town.plot_indexes() {
-      ride_to(edit standing, plot)
+      arrive_at(edit standing, plot, frame: longest_frame)
       corrected.park_at(standing.spot())
       for i, panels in quiet {
         faults = [

@@ -1,12 +1,12 @@
 // These read the pixels of marvels on the page, with what they've borrowed and how they move.
-import test_tabs { BrowserTab, becomes_true, css, wait }
+import test_tabs { BrowserTab, css, wait }
 import ../art/area { Area }
 import ../helpers {
-  all_but, caption_of, captions_of, click_on_sheet, open_saved, remark, ride_by, panels_in,
+  all_but, caption_of, captions_of, click_on_sheet, open_saved, ride_by, view_in, view_of_lie,
 }
 import ../rules/ride { Ride }
+import ../rules/riding { ride_beside }
 import ./camera { Camera }
-import ./views { view_of }
 
 with test_tabs
 
@@ -21,27 +21,6 @@ fn reds_of_loan(tab: BrowserTab, town: Town, camera: Camera, host: Int, lender: 
   })
 }
 
-// Rides to the lie on the page, and returns the view of a ride that has done the same.
-fn chase(tab: BrowserTab, edit ride: Ride) -> Camera {
-  tab.press("l")
-  expect becomes_true(40s, () => remark(tab).starts_with("The lie:"))
-  wait(5s)
-  hideout = ride.lie.place
-  ride.visit(hideout)
-  while ride.aim is not :coast { ride.advance(0.25) }
-
-  view_in(tab, ride)
-}
-
-fn view_in(tab: BrowserTab, ride: Ride) -> Camera {
-  var captions = captions_of(ride.town)
-  for escape in ride.lie.escapes {
-    captions[escape.to] = caption_of(ride.town, escape.to, escape.from)
-  }
-
-  view_of(ride, captions, panels_in(tab), 1)
-}
-
 fn chalk_in(reds: [Int]) -> Int { reds.count(red => red > 180) }
 
 test "the duck pond borrows the lost city, which folds with it and leaves a faint outline" {
@@ -49,10 +28,10 @@ test "the duck pond borrows the lost city, which folds with it and leaves a fain
   corrected = all_but([13, 14])
   tab = open_saved(1, corrected)
   var ride = Ride.resumed(1, corrected)
-  _ = chase(tab, edit ride)
+  _ = view_of_lie(tab, edit ride)
   tab.press("space")
   _ = ride.ring_bell()
-  camera = chase(tab, edit ride)
+  camera = view_of_lie(tab, edit ride)
   standing = reds_of_loan(tab, ride.town, camera, 14, 13)
   expect chalk_in(standing) > 15
 
@@ -73,7 +52,7 @@ test "a loan is drawn again after a reload, and is gone once its sheet is chosen
   corrected = all_but([13, 14]) + [13]
   tab = open_saved(1, corrected)
   var ride = Ride.resumed(1, corrected)
-  camera = chase(tab, edit ride)
+  camera = view_of_lie(tab, edit ride)
   expect chalk_in(reds_of_loan(tab, ride.town, camera, 14, 13)) > 15
 
   tab.press("n")
@@ -106,10 +85,7 @@ test "the ferry and the lighthouse's beam hold still, only if the device asks fo
   tab.set_reduced_motion(is_still)
   for _ in 0..3 { ride_by(tab, "Follow the rumor") }
 
-  var ride = Ride(1)
-  ride.visit(3)
-  while ride.aim is not :coast { ride.advance(0.25) }
-
+  ride = ride_beside(1, 3)
   wait(3s)
   for (from, to) in [(Vector(0, -10), Vector(60, -10)), (Vector(-100, 60), Vector(0, 60))] {
     before = reds_across(tab, ride, from, to)
@@ -124,7 +100,7 @@ test "with reduced motion, Atlantis fades where it stands" {
   tab = open_saved(1, [])
   tab.set_reduced_motion(is_still)
   var ride = Ride(1)
-  _ = chase(tab, edit ride)
+  _ = view_of_lie(tab, edit ride)
 
   // This crosses the palace's white columns, which fall away from it as soon as they fold.
   (from, to) = (Vector(-10, 25), Vector(28, 20))

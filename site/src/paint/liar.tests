@@ -1,7 +1,6 @@
 // These look for the lie among the canvas's pixels.
-import test_tabs { BrowserTab, becomes_true, css, wait }
-import ../helpers { Viewport, all_but, box_of, captions_of, open_saved, remark, panels_in }
-import ./views { view_of }
+import test_tabs { BrowserTab, css, wait }
+import ../helpers { Viewport, all_but, box_of, chase, open_saved, panels_in, view_of_lie }
 
 with test_tabs
 
@@ -15,16 +14,10 @@ fn is_lie_in(tab: BrowserTab, area: Area) -> Bool {
   })
 }
 
-// Chases the lie, and returns where it should be on the screen once the view has settled.
-fn chase(tab: BrowserTab, take ride: Ride) -> Area {
-  tab.press("l")
-  expect becomes_true(30s, () => remark(tab).starts_with("The lie:"))
-  wait(2500ms)
-  hideout = ride.lie.place
-  ride.visit(hideout)
-  while ride.aim is not :coast { ride.advance(0.25) }
-
-  liar_area(view_of(ride, captions_of(ride.town), panels_in(tab), 1), ride.town, hideout)
+// Where the lie should be on the screen, once it has been chased and while it's still calling.
+fn area_when_found(tab: BrowserTab, take ride: Ride) -> Area {
+  camera = view_of_lie(tab, edit ride, settling: 2500ms)
+  liar_area(camera, ride.town, ride.lie.place)
 }
 
 test "the lie is drawn at its stop, and rides off when the bell rings" {
@@ -32,7 +25,7 @@ test "the lie is drawn at its stop, and rides off when the bell rings" {
   (sheet, width, height) = each((1, 1280, 800), (2, 320, 568), (2, 568, 320))
   tab = open_saved(sheet, [])
   tab.resize(width, height)
-  lie = chase(tab, Ride(sheet))
+  lie = area_when_found(tab, Ride(sheet))
   expect Viewport(tab).shows(box_of(lie))
   expect is_lie_in(tab, lie)
   tab.press("space")
@@ -50,7 +43,8 @@ fn hideouts_drawn(tab: BrowserTab) -> List<Int> {
 test "on the whole sheet it takes a while to reach its new place, except after a reload" {
   set_time_limit(300s)
   tab = open_saved(1, [])
-  _ = chase(tab, Ride(1))
+  chase(tab)
+  wait(2500ms)
   tab.press("m")
   wait(4s)
   expect hideouts_drawn(tab) == [13]
@@ -79,14 +73,15 @@ test "the lie is drawn at the duck pond, and at the bakery" {
   wait(2s)
   tab.key_up("down")
   wait(3s)
-  expect is_lie_in(tab, chase(tab, Ride.resumed(1, corrected)))
+  expect is_lie_in(tab, area_when_found(tab, Ride.resumed(1, corrected)))
 }
 
 test "with reduced motion, the lie is simply at its new place" {
   set_time_limit(300s)
   tab = open_saved(1, [])
   tab.set_reduced_motion(true)
-  _ = chase(tab, Ride(1))
+  chase(tab)
+  wait(2500ms)
   tab.press("m")
   wait(4s)
   expect hideouts_drawn(tab) == [13]

@@ -1,11 +1,10 @@
+import ./riding { arrive_at, longest_frame }
 import ./town { Sheet }
 
 fn position(lie: Fugitive, ride: Ride) -> Vector { lie.bicycle.position(ride.roads) }
 
 fn ring_at(edit ride: Ride, plot: Int) {
-  ride.visit(plot)
-  while ride.aim is not :coast { ride.advance(0.25) }
-
+  arrive_at(edit ride, plot, frame: longest_frame)
   _ = ride.ring_bell()
 }
 

@@ -2,6 +2,7 @@ import random
 import ../helpers { all_but }
 import ./measure { measurement }
 import ./ride { Ride }
+import ./riding { arrive_at_lie, finish_route }
 import ./town { Sheet, Street, last_sheet }
 
 fn title_at(ride: Ride) -> Text { ride.town.version(ride.lie.place).telling.title }
@@ -32,8 +33,7 @@ test "one ring takes its marvels by revision number" {
   expect ride.lie == Lie { place: 2, escapes: [Escape { from: 20, to: 2 }] }
   (start, end) = ride.town.ends_of(Street { from: 1, to: 2 })
   ride.go_to(start.toward(end, 0.5))
-  while ride.aim is not :coast { ride.advance(0.1) }
-
+  finish_route(edit ride)
   expect ride.ring_bell() == [1, 2]
   expect ride.lie.escapes[1..] == [Escape { from: 2, to: 14 }]
 }
@@ -71,9 +71,8 @@ test "the lie can be ridden to wherever it goes, and gets away nineteen times" (
   set_time_limit(120s)
   var ride = Ride(sheet)
   for _ in 0..=20 {
-    ride.visit(ride.lie.place)
-    for _ in 0..240 { ride.advance(0.25) }
-
+    _ = arrive_at_lie(edit ride)
+    ride.advance(60)
     expect ride.is_at_viewpoint() and ride.here() == ride.lie.place
     _ = ride.ring_bell()
   }

@@ -1,22 +1,8 @@
 import ../art/frame { to_paper }
 import ./paving { gates_of, path_corner }
 import ./plot { Plot }
+import ./riding { arrive_at, finish_route }
 import ./town { Street, last_sheet }
-
-fn arrive_at(edit ride: Ride, plot: Int) {
-  ride.visit(plot)
-  finish_route(edit ride)
-  expect ride.here() == plot
-}
-
-fn finish_route(edit ride: Ride) {
-  for _ in 0..600 {
-    if ride.aim is :coast { return }
-    ride.advance(0.1)
-  }
-
-  panic("the route took over a minute")
-}
 
 test "ringing outside the bakery corrects nothing" (sheet: Sheet) {
   var ride = Ride(sheet)
