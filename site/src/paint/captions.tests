@@ -166,61 +166,75 @@ fn fault_at(ride: Ride, captions: [Caption], panels: Panels) -> Str? {
   none
 }
 
-test "at every stop the marvel's words are placed, and all words are in the clear" with test_tabs {
-  set_time_limit(900s)
-  layouts = tight_layouts()
+// Goes to every stop of every sheet, with no marvel corrected and with all of them, since their
+// notes then take the most room. That second bicycle can be parked there, as an address would do.
+fn at_every_stop(is_parked: Bool, check: fn(Ride, Ride, [Caption])) {
   for sheet in 1..=last_sheet {
-    // Its neighbors' notes take the most room once they've all been corrected.
     var standing = Ride(sheet), corrected = Ride.resumed(sheet, standing.town.plot_indexes())
     captions = captions_of(standing.town)
     for plot in standing.town.plot_indexes() {
       arrive_at(edit standing, plot, frame: longest_frame)
-      arrive_at(edit corrected, plot, frame: longest_frame)
-      for panels in layouts {
-        faults = [fault_at(standing, captions, panels), fault_at(corrected, captions, panels)]
-        stop = "plot {plot} of sheet {sheet}, at {panels.screen.x} by {panels.screen.y}"
-        expect faults.filter_map(fault => "{try fault}, on {stop}") == []
+      if is_parked {
+        corrected.park_at(standing.spot())
+      } else {
+        arrive_at(edit corrected, plot, frame: longest_frame)
       }
+
+      check(standing, corrected, captions)
     }
   }
 }
 
-// Returns its plot. The sheets take turns at the loans that other orders of ringing would bring.
-fn ride_to_lie(edit ride: Ride, edit captions: List<Caption>) -> Int {
-  plot = arrive_at_lie(edit ride)
-  lenders = lenders_to(ride.town, plot)
-  if plot != truth {
-    captions[plot] = caption_of(ride.town, plot, lenders[ride.town.sheet / 3 % lenders.size])
-  }
+// Chases the lie round every sheet. They take turns at the loans that other orders would bring.
+fn at_every_hideout(check: fn(Ride, [Caption])) {
+  for sheet in 1..=last_sheet {
+    var ride = Ride(sheet)
+    var captions = captions_of(ride.town)
+    for _ in 0..=20 {
+      plot = arrive_at_lie(edit ride)
+      lenders = lenders_to(ride.town, plot)
+      if plot != truth {
+        captions[plot] = caption_of(ride.town, plot, lenders[sheet / 3 % lenders.size])
+      }
 
-  plot
+      check(ride, captions)
+      _ = ride.ring_bell()
+    }
+  }
+}
+
+fn expect_no_faults(ride: Ride, captions: [Caption], layouts: [Panels]) {
+  for panels in layouts {
+    expect fault_at(ride, captions, panels).map(fault => located(fault, ride, panels)) == none
+  }
+}
+
+fn located(fault: Str, ride: Ride, panels: Panels) -> Text {
+  Vector { x, y } = panels.screen
+  "{fault}, on plot {ride.here()} of sheet {ride.town.sheet}, at {x} by {y}"
+}
+
+test "at every stop the marvel's words are placed, and all words are in the clear" with test_tabs {
+  set_time_limit(900s)
+  layouts = tight_layouts()
+  at_every_stop(is_parked: false, (standing, corrected, captions) => {
+    expect_no_faults(standing, captions, layouts)
+    expect_no_faults(corrected, captions, layouts)
+  })
 }
 
 test "wherever the lie waits it's in full view, and so are the words, then and after"
     with test_tabs {
   set_time_limit(900s)
   layouts = tight_layouts()
-  for sheet in 1..=last_sheet {
-    var ride = Ride(sheet)
-    var captions = captions_of(ride.town)
-    for _ in 0..=20 {
-      plot = ride_to_lie(edit ride, edit captions)
-      var rung = ride
-      _ = rung.ring_bell()
-      rung.advance(2.0)
-      for panels in layouts {
-        var faults: List<Str?> = [
-          fault_at(ride, captions, panels),
-          fault_at(rung, captions, panels),
-        ]
-        if panels.remark is none { faults.push(fault_at(ride, captions, during_call(panels))) }
-        stop = "plot {plot} of sheet {sheet}, at {panels.screen.x} by {panels.screen.y}"
-        expect faults.filter_map(fault => "{try fault}, on {stop}") == []
-      }
-
-      ride = rung
-    }
-  }
+  calling = layouts.filter(panels => panels.remark is none).map(during_call)
+  at_every_hideout((ride, captions) => {
+    var rung = ride
+    _ = rung.ring_bell()
+    rung.advance(2.0)
+    expect_no_faults(ride, captions, layouts + calling)
+    expect_no_faults(rung, captions, layouts)
+  })
 }
 
 test "at its stops, the lie is larger on the screen at each stage" with test_tabs {
@@ -287,34 +301,23 @@ const zooms = [0.35, 0.41, 0.512, 0.64, 0.8, 0.95, 1.25, 1.56, 2.0]
 // The sheets of each story take turns at them.
 fn zoom_for(sheet: Int, plot: Int) -> F64 { zooms[(sheet / 3 + plot) % zooms.size] }
 
+fn expect_no_faults_when_zoomed(ride: Ride, captions: [Caption], layouts: [Panels]) {
+  zoom = zoom_for(ride.town.sheet, ride.here())
+  for panels in layouts {
+    fault = fault_when_zoomed(ride, captions, panels, zoom)
+    expect fault.map(found => "{located(found, ride, panels)} and zoom {zoom}") == none
+  }
+}
+
 test "at every stop the label and the figure are whole, at any zoom" with test_tabs {
   set_time_limit(900s)
   layouts = tight_layouts() + opening_layouts(false)
-  for sheet in 1..=last_sheet {
-    var standing = Ride(sheet), corrected = Ride.resumed(sheet, standing.town.plot_indexes())
-    captions = captions_of(standing.town)
-    for plot in standing.town.plot_indexes() {
-      arrive_at(edit standing, plot, frame: longest_frame)
-      corrected.park_at(standing.spot())
-      zoom = zoom_for(sheet, plot)
-      for panels in layouts {
-        is_calling = panels.remark is none and standing.lie.place == plot
-        faults = [
-          fault_when_zoomed(
-            standing,
-            captions,
-            if is_calling { during_call(panels) } else { panels },
-            zoom,
-          ),
-          fault_when_zoomed(corrected, captions, panels, zoom),
-        ]
-
-        stop =
-          "plot {plot} of sheet {sheet}, at {panels.screen.x} by {panels.screen.y} and zoom {zoom}"
-        expect faults.filter_map(fault => "{try fault}, on {stop}") == []
-      }
-    }
-  }
+  calling = layouts.map(panels => if panels.remark is none { during_call(panels) } else { panels })
+  at_every_stop(is_parked: true, (standing, corrected, captions) => {
+    is_by_lie = standing.lie.place == standing.here()
+    expect_no_faults_when_zoomed(standing, captions, if is_by_lie { calling } else { layouts })
+    expect_no_faults_when_zoomed(corrected, captions, layouts)
+  })
 }
 
 // A ride that starts from an address has the opening words too. They're still there after a ring.
@@ -336,44 +339,19 @@ test "a ride that starts at any stop has the marvel's words, under the opening o
     with test_tabs {
   set_time_limit(900s)
   (quiet, rung) = (opening_layouts(false), opening_layouts(true))
-  for sheet in 1..=last_sheet {
-    var standing = Ride(sheet), corrected = Ride.resumed(sheet, standing.town.plot_indexes())
-    captions = captions_of(standing.town)
-    for plot in standing.town.plot_indexes() {
-      arrive_at(edit standing, plot, frame: longest_frame)
-      corrected.park_at(standing.spot())
-      for i, panels in quiet {
-        faults = [
-          fault_at(standing, captions, panels),
-          fault_at(corrected, captions, panels),
-          fault_at(corrected, captions, rung[i]),
-        ]
-
-        stop = "plot {plot} of sheet {sheet}, at {panels.screen.x} by {panels.screen.y}"
-        expect faults.filter_map(fault => "{try fault}, on {stop}") == []
-      }
-    }
-  }
+  at_every_stop(is_parked: true, (standing, corrected, captions) => {
+    expect_no_faults(standing, captions, quiet)
+    expect_no_faults(corrected, captions, quiet + rung)
+  })
 }
 
 test "a ride that starts at the lie's stop has them too, as it calls" with test_tabs {
   set_time_limit(900s)
   layouts = opening_layouts(false).map(during_call)
-  for sheet in 1..=last_sheet {
-    var ride = Ride(sheet)
-    var captions = captions_of(ride.town)
-    for _ in 0..=20 {
-      plot = ride_to_lie(edit ride, edit captions)
-      for panels in layouts {
-        stop = "plot {plot} of sheet {sheet}, at {panels.screen.x} by {panels.screen.y}"
-        expect fault_at(ride, captions, panels).map(fault => "{fault}, on {stop}") == none
-        zoomed = fault_when_zoomed(ride, captions, panels, zoom_for(sheet, plot))
-        expect zoomed.map(fault => "{fault}, on {stop}, zoomed") == none
-      }
-
-      _ = ride.ring_bell()
-    }
-  }
+  at_every_hideout((ride, captions) => {
+    expect_no_faults(ride, captions, layouts)
+    expect_no_faults_when_zoomed(ride, captions, layouts)
+  })
 }
 
 test "no other figure comes near the label of the marvel that the bicycle is passing"
@@ -386,7 +364,7 @@ test "no other figure comes near the label of the marvel that the bicycle is pas
     for plot in 1..=20 {
       ride.visit(plot)
       while ride.aim is not :coast {
-        ride.advance(0.25)
+        ride.advance(longest_frame)
         for i, panels in layouts {
           zoom = zoom_for(sheet, plot + i)
           (_, placements) = laid_out(ride, captions, panels, zoom)
