@@ -1,19 +1,12 @@
 #!/usr/bin/env python3
 """Chases the lie round every marvel of each story, and reads the canvas as labels.py does."""
-import re
-
-from labels import HERE, check, labels_on, main
+from canvas import check, labels_on, titles_on, tour_each_story
 
 UNTIL_IT_CALLS = """(async () => {
   const remark = document.querySelector(".handlebars p");
   for (let i = 0; i < 120 && !remark.textContent.startsWith("The lie:"); i++) await pass(0.25);
   return remark.textContent;
 })()"""
-
-
-def titles_on(sheet):
-    story = ["puddle", "molehill", "goose"][(sheet - 1) % 3]
-    return re.findall(r'title: "(.*?)"', (HERE.parent / f"site/src/stories/{story}.stet").read_text())
 
 
 def chase(tab, sheet, window):
@@ -31,4 +24,4 @@ def chase(tab, sheet, window):
             tab.value("pass(2)")  # The finished sheet is shown.
 
 
-main(chase, [(320, 568), (568, 320), (1280, 800)])
+tour_each_story(chase, [(320, 568), (568, 320), (1280, 800)])

@@ -6,8 +6,8 @@ drives Chromium itself.
 """
 import time
 
+from canvas import take_over
 from chromium import new_tab
-from labels import take_over
 
 
 def the_key_in_the_place_of_s_rides_south(tab):

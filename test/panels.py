@@ -5,8 +5,8 @@ A page test can't change that.
 """
 from concurrent.futures import ThreadPoolExecutor
 
+from canvas import HERE, take_over
 from chromium import new_tab
-from labels import HERE, take_over
 
 # Both sides of each of the style sheet's limits, and some sizes between them.
 WIDTHS = [320, 390, 560, 561, 660, 661, 768, 860, 861, 1024, 1160, 1161, 1440]

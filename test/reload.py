@@ -1,6 +1,6 @@
 #!/usr/bin/env python3
 """Reloads at every marvel of each story, and reads the canvas as labels.py does."""
-from labels import check, labels_on, main
+from canvas import check, labels_on, tour_each_story
 
 UNTIL_AT_REST = """(async () => {
   const before = location.search;
@@ -27,4 +27,4 @@ def reload_at_each_stop(tab, sheet, window):
         check(tab, "pass(3.5)", window, label)
 
 
-main(reload_at_each_stop, [(320, 568), (390, 800), (568, 320), (661, 320)])
+tour_each_story(reload_at_each_stop, [(320, 568), (390, 800), (568, 320), (661, 320)])

@@ -1,4 +1,4 @@
-// labels.py runs this before the page. It takes over the clock, and notes what each frame writes.
+// canvas.py runs this before the page. It takes over the clock, and notes what each frame writes.
 let now = 0, frames = [], timers = new Map(), lastTimer = 0, words = [], leaders = [];
 const started = Date.now();
 performance.now = () => now;
