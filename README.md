@@ -1,179 +1,139 @@
 # It Was a Puddle
 
-You are a correction, on a bicycle. The lie left the bakery ten minutes ago, and the blueprint of the town has been redrawn wherever it was believed. The puddle is a pond, then a lake with a ferry, and by the suburbs it's a sea with a navy, or a kraken, or Atlantis. Ring your bell, and it folds down to actual size.
+This is a web page on which you cycle through the blueprint of a town that has been redrawn to match a rumor. Outside the bakery is a puddle. A street later it's a pond, then a lake with a ferry, and by the suburbs it's a sea with a navy. You are the correction: ring your bell, and whatever is near folds down to actual size. There's no timer, and nothing to lose.
+
+## Take a first ride
+
+The page is written in Stet, whose pages are experimental, and it has only been tried in Chromium. With Stet and Node installed, run this in the project's folder, and open the address that it prints.
+
+    stet run --watch
+
+1. Press F. The bicycle rides off, and the title block in the corner says "A pond with a rowboat".
+2. When it stops, press Space. The pond folds down, and the page says "Corrected: A pond with a rowboat."
+3. Press T to ride back to the puddle, and then L to chase the lie to Atlantis.
 
 | To | Do this |
 |-|-|
-| Ride | Hold the arrow keys or W, A, S and D, or click or tap where you want to go |
+| Steer | Hold the arrow keys or W, A, S and D, or click or tap where you want to go |
 | Ring the bell | Space |
-| Be led to the next marvel, or toward smaller things | F, or T |
+| Follow the rumor, or ride toward smaller things | F, or T |
 | Chase the lie | L |
 | See the whole sheet | M |
 | Zoom | + and -, the wheel or a pinch |
 | List your revisions | R |
 | Choose another rumor | N |
 
-The bicycle keeps to the roads. If a key points off a ring road, toward a street or a path just round the bend, it makes for that turning. A guided ride ends facing the way that it was going, and being led to where you're standing doesn't turn you.
+Apart from steering and zooming, each key has a button too.
 
-While F is leading to a standing marvel, another F leaves that ride as it is, until the title block names that marvel. At any other time, F leads on from the marvel that the title block names.
+## The words that it uses
 
-On the whole sheet, a press that strays less than 20 pixels leads where it was pressed, once you let go. A second press within 20 pixels of it, and within half a second of letting go, changes nothing. That goes for fingers too. Any press that strays 20 pixels is a drag, and leads to whatever is under it.
+- A **sheet** is one town. There are 999, each with its own layout, and they take turns among three stories: a puddle, a molehill and a slightly large goose.
+- The **truth** is at the bakery. A **marvel** is one of a sheet's 20 exaggerations of it, and is **standing** until it's corrected.
+- A **plot** is the ground that a marvel or the truth takes up. A **ring road** goes round each plot, and streets join the ring roads.
+- A marvel's **label** names its newest detail, and its **figure** gives its size. Once it's corrected, it has a **note** too.
+- A **guided ride** steers itself, after a click or F, T or L. A **stop** is the place in front of a plot where those keys leave you.
+- A **spot** is any place where the bicycle is at rest, with the way that it faces.
+- The **lie** is the cyclist in white, on a penny-farthing. A **loan** is a detail that it has carried from one marvel to another.
+- The **panels** are the boxes and buttons over the drawing, such as the opening words that show until you set off. A **remark** is the line above the bell, which shows what a ring did, or the lie's **call**.
 
-The four keys in the places of W, A, S and D steer on any layout, whatever they type. So on Colemak, Revisions has only its button.
+## The rules
 
-Apart from steering and zooming, each key has a button too. There are 999 sheets, each with its own layout, and they take turns among three stories: a puddle, a molehill and a slightly large goose. The sheet is in the address, as in `?sheet=3`. A tab remembers each sheet's corrections through a reload, Back and Forward. If the browser won't store a correction, it still happens, and its remark ends "Not saved: a reload will lose this." The next ring that can save stores them all. Choosing a sheet in the dialog, or opening a new tab, lets the rumor out again.
+What's **proved** holds for every input, in any call that returns. No proof covers what's drawn, or where the steering takes the bicycle. What's **checked by the compiler** is that no other code can make a certain call, which doesn't say when the allowed code runs or what it passes. Everything else here is **only tested**, often on just a few sheets and windows. Rules about the layout are for windows from 320 by 568 up, either way round.
 
-Each time the bicycle comes to rest after riding, its spot goes in the address, as in `?sheet=1&at=-1234_567_90`. That's how far east and north of the bakery it is, and the way it faces, in degrees from east toward north. It adds nothing to the history, and carries no corrections. Opening the address starts the bicycle there, standing still and facing as it was. If the spot is on a path that this tab hasn't opened, it starts on the nearest road. With no spot, or one that can't be read, it starts at the bakery. So does choosing a sheet in the dialog, which takes the spot out of the address.
+### The town
 
-The lie is in town too, in white, on a penny-farthing. It waits by the largest marvel that's still standing, going by the figures as they're written. Among equals it takes the one that F reaches first from the bakery, and once none is standing it waits at the bakery. L leads to it, and closes the whole sheet. Stop within earshot and it calls out, once for each visit. Its call doesn't move the view, which keeps a place for it: at any stop within earshot, and always on the whole sheet. Correct its marvel and it gets away to the next largest, which borrows the detail that the old one's label named. Revisions says where it is and counts its escapes. All of that follows from the order of your corrections, so nothing more is saved.
+**Each marvel grows out of the one before it, so riding toward smaller things finds the truth.** It's proved that a marvel is over half as large again as its source, in its stated size and in its plot's radius, and has all of its source's details and one more. It's also proved that a street joins the two, and that nothing else is as small as the truth. It's only tested that nowhere else lacks a smaller neighbor, and that the picture has those details, in the same places and larger, with a dashed outline of each earlier size.
 
-The panels and dialogs grow with the browser's font size for as far as the window has room, and a small window never takes their letters below what they are at 16. So a setting of 24 gives about 22 at 1280 by 800, 20 at 1024 by 768, and 16 at 320 by 568.
+**Every street stays reachable.** It's proved that each street and ring road in the plan is a road, that all roads connect, that nothing a rider does removes or moves one, and that the bicycle is always on one. That a road's corners are where the plan puts them is checked whenever it's paved. It's only tested that no marvel or house covers a road, that the bicycle never runs off the end of one, and that guided rides arrive.
 
-If the device asks for reduced motion, the lie is simply at its new place, the marvels hold still, and a correction fades.
+### Riding
 
-It's written in Stet, whose pages are experimental, and has only been tried in Chromium.
+**The keys can take every road.** If a key points off a ring road, toward a street or a path just round the bend, the bicycle makes for that turning. That works at speed, or from a standing start up to 30° round the ring road. Letting go of a key doesn't cancel a guided ride. A guided ride ends facing the way that it was going, and being led to where you're standing doesn't turn you. All of this is only tested.
 
-    stet run --watch                  # serves the page
+**The keys in the places of W, A, S and D steer on any layout.** So on Colemak, Revisions has only its button. It's proved that they're never tried as shortcuts unless Ctrl, Alt or Meta is held, and that only a finger or the main mouse button starts a click or a drag. That they steer is only tested.
+
+**A second F never undoes the first.** While F is leading to a standing marvel, another F changes nothing until the title block names that marvel. At any other time, F leads on from the marvel that the title block names. It's proved that F changes nothing while the ride remembers such a marvel, that any other steering forgets it, and that F always leaves a guided ride under way if there's a next marvel. That it remembers the right marvel for the right time is only tested.
+
+**There's no timer, and ringing is optional.** It's proved that neither steering nor time changes the town, its roads or its corrections, and that drawing a frame never starts the ride again. The compiler checks that a ride is only started by loading the page, choosing a sheet, Back or Forward, and never by the page's two timed waits. It also checks that only the keys and the buttons ring, and that a frame never steers or rings. A new timer could still call that code, and only the tests would notice. It's only tested that every marvel can be visited without ringing, and that the same moves at the same pace of frames give the same ride, however late they're made.
+
+### The bell
+
+**The bell corrects just the marvels in earshot.** That's proved, and so is that it never undoes a correction or corrects the truth. Earshot is proved to reach at most 154 beyond a marvel's edge, and from any finite position at least 58, where a house is about 24 across. It's only tested that the distance is measured rightly, that earshot grows toward the suburbs, and that the bell sounds once for each ring unless it's muted. What it sounds like isn't tested.
+
+**A corrected marvel leaves a note, and a faint outline to ride through.** It's proved that a path goes round its middle, that each of its streets leads to that path, and that they stay open. It's also proved that in Revisions it has its own note and keeps its number. Drawing the note, the outline, the paths and the truth in the middle is only tested. So is reduced motion, with which the marvels hold still, a correction fades and the lie is simply at its new place.
+
+### The lie
+
+**The lie waits by the largest marvel that's still standing, and only your bell moves it.** Among equals it takes the one that F reaches first from the bakery, and once none is standing it waits at the bakery. That's proved, and so is that its ring road can be reached. The compiler checks that only ringing and resuming a save call the code that moves it. It's only tested that sizes are compared as their figures are written, and that L gets there. L also closes the whole sheet.
+
+**Correct its marvel and it escapes with a loan.** It's proved that this counts as one escape just if another marvel is standing, that no other correction does, and that no marvel lends or borrows twice. The rest is only tested:
+
+- One ring takes its marvels by revision number. Revisions says where the lie is and counts its escapes, which follow from the order of the corrections, so nothing more is saved.
+- The lie rides to its new place along the roads, half as fast again as you could, and arrives even if you ring on the way. It looks larger by marvels that are later in the story.
+- The loan is the detail that the old marvel's label named, and what one goose wore, the next one wears. It changes nothing else, goes where it hides least, and leaves an outline like any other detail. It's at least a quarter of its new plot's radius across or high, and hides at most 15% of the labeled piece and 80% of any other. A few loans stand behind their marvel, and only have to stick out.
+
+**It calls out once for each visit, and its call doesn't move the view.** It calls when you stop in earshot, after any ring's remark, and a visit lasts until you leave earshot. The view keeps a place for the call at any stop in earshot, and always on the whole sheet. This is only tested.
+
+### Saves and the address
+
+**Corrections last as long as the tab.** A tab keeps each sheet's corrections through a reload, Back and Forward. Choosing a sheet in the dialog, or opening a new tab, lets the rumor out again. If the browser won't store a correction, it still happens, and its remark ends "Not saved: a reload will lose this." The next ring that can save stores them all. It's proved that a ride resumed from a saved list has just those corrections, and the compiler checks that only ringing writes the list and only choosing a sheet removes it. Writing it, reading it back and the warning are only tested.
+
+**The address keeps your place, and one Back leaves the sheet however much you ride.** The sheet is in the address, and each time the bicycle comes to rest after riding, its spot goes there too, as in `?sheet=1&at=-1234_567_90`. That's how far east and north of the bakery it is, and its direction in degrees from east toward north. Opening the address starts the bicycle there, at rest and in view from the first frame. It's exact at a stop, to within a degree, and elsewhere within 1.5, where a road is 18 wide. A spot on a path that this tab hasn't opened gives the nearest road. A missing or unreadable spot gives the bakery, and so does choosing a sheet, which takes the spot out.
+
+It's proved that a spot's numbers are read back as they were written, and the compiler checks that only choosing a sheet adds to the history through the router. The rest is only tested, and the way that the bicycle is drawn facing was only checked by eye.
+
+**An address never makes a correction, or loses one that the tab has saved.** It's proved that moving to any spot changes no correction, and leaves the bicycle at rest on a road. It's only tested that a page picks up all that its tab has saved, even if the browser had frozen it meanwhile.
+
+### The view
+
+It's proved that the title block's scale is rounded to the nearest whole number. The rest of this part is only tested, and on most sheets just by working out where things would go, without drawing them.
+
+**At a stop, you can read the label and the figure, at any zoom.** They're whole, even under the opening words or during the call, and move to the nearest place that's clear of the border, the panels, the remark, the bicycle, the notes and each other. A label keeps off the detail that it names, wherever there's room. The view draws back if it must, to show that detail, the dimension line and the note, but one that you've zoomed only makes room if the words would have no place. Once you've zoomed out, a marvel gets none of this until you stop beside it.
+
+**At the lie's stop, you can also see the lie, its loan and the labeled piece.** They're clear of the panels and the call, and the lie is clear of the words and the bicycle. In a window that's 320 high, a cyclist can hide most of a detail until the opening words go. A street's name is left out under the lie, which isn't tested.
+
+**Other marvels' words give way.** Their labels and figures are whole or left out, and a figure is also left out within 20 pixels of the nearest marvel's label. Their notes can run off the screen, and are only left out where they'd cover the words of the marvel that you're beside, the lie, or the details at its stop. An erased figure is faint, and no house shows through it.
+
+**The whole sheet shows every marvel, and any of them can be tapped.** Each is inside the border and clear of the panels and the call, with its top, its ring road and any loan, though a beam of light may sweep under a panel. The lie shows too, and may step up to 12 pixels from its ring road to keep off a marvel's middle. A finished sheet's stamp may cover a marvel, but not the lie. In this view a low window's title block keeps only its figures, and a phone's bicycle is drawn smaller.
+
+**The keys zoom as far as the wheel does.** The zoom carries over to a newly chosen sheet. Zooming in closes the whole sheet, but zooming out, F and T leave it showing.
+
+**A press on the whole sheet leads where it was pressed, once you let go.** That holds for a mouse or a finger that strays less than 20 pixels. A second press within 20 pixels, and within half a second of letting go, changes nothing. Any press that strays 20 pixels is a drag, and leads to whatever is under it.
+
+**The panels don't overlap, or hide a bicycle that has been ridden to one of the largest marvels.** Their buttons and the warning are whole, and a dialog's can be scrolled to. They grow with the browser's font size for as far as the window has room, and never shrink below what they are at 16. So a setting of 24 gives about 22 at 1280 by 800, 20 at 1024 by 768, and 16 at 320 by 568.
+
+## Known limits
+
+The owner has decided that these stay as they are:
+
+- A later visit finds the rumor at full size, since corrections only last as long as the tab.
+- Back drops a correction that couldn't be saved, as a reload does. Any later remark replaces the warning.
+- From a near standstill, a key that's over 25° off the road can turn the bicycle back to a turning just behind it.
+- A finished sheet draws back to the whole sheet whenever it's opened. M brings the close view back.
+- A sheet number that's refused just leaves its button gray.
+- Shortcuts go by the letter that's typed, so on a Russian layout the key marked F does nothing.
+- Ring needn't answer a second finger while the first is on the drawing.
+- Tests are enough for movement and drawing, and to guard against a timer.
+
+Three bugs remain:
+
+- In a low window, the opening words can hide a bicycle that starts behind a sea, until you ride away. Open `?sheet=1&at=436_-1403_356` at 568 by 320.
+- Without any of the narrow faces in style.css, a small title block can cut off "CORRECTED". Give Chromium only Liberation Sans and Liberation Serif, and open `?sheet=1&at=-2159_289_144` at 568 by 320.
+- With forced colors, a blank bar lies above the bell. Turn on `forced-colors: active`, and open `?sheet=1` at 1280 by 800.
+
+## Working on it
+
     stet prove --thorough             # proves the claims
     stet test --thorough --scripts    # needs Chromium and Python
     stet release                      # writes the site to site/dist
 
-## What the owner has decided
+The code is in site/src:
 
-- Corrections last as long as the tab, so a later visit finds the rumor at full size.
-- From a near standstill, a key that's over 25° off the road can turn the bicycle back to a turning just behind it. That stays.
-- The page test is guard enough against a timer.
-- Tests are enough for movement and drawing.
+- **rules/** has the town, its roads, the bicycle, the lie and the ride. Nearly all of the proofs are about these.
+- **stories/** has the words of the three rumors, and **art/** turns them into sketches, which are plain values.
+- **paint/** puts sketches on the canvas. There panels.stet says what room is left, views.stet chooses the close view, and placement.stet places the words.
+- The files beside them are the page. session.stet holds the ride, and calls on address.stet, viewfinder.stet and remarks.stet.
 
-## Known limits
+Tests sit beside their code, and share helpers.tests and rules/riding.tests. The scripts in test/ drive Chromium themselves, through chromium.py and canvas.py. They do what a page test can't, such as changing the font size, pressing another layout's keys, or measuring the panels with their capital letters.
 
-The owner has settled these, and they stay as they are.
-
-- A finished sheet draws back to the whole sheet whenever it's opened. M brings the close view back.
-- Back drops a correction that couldn't be saved, as a reload does. Any later remark replaces the warning.
-- A sheet number that's refused just leaves its button gray.
-- Shortcuts go by the letter that's typed, so on a Russian layout the key marked F does nothing.
-- Ring needn't answer a second finger while the first is on the drawing.
-
-These bugs are still there. REVIEWS.md has their inputs.
-
-- In a low window, the opening words can hide a bicycle that starts behind a sea, until you've ridden away.
-- On a device with none of the narrow faces in style.css, a small window's title block can cut off "CORRECTED", as at 568 by 320.
-- With forced colors, a blank bar lies over the drawing, above the bell.
-
-## The rules that it keeps
-
-The proofs are about calls that return, and all but three are about the code in site/src/rules. No proof covers what's drawn, or where the steering takes the bicycle. "Checked by the compiler" means that no other code on the page can make a certain call. It doesn't say when the allowed code runs, or that it passes the right values.
-
-A marvel is an exaggeration, and it's standing until it's corrected. Its plot is the ground that it takes up, and a ring road goes round that. Roads are short straight pieces that meet at corners.
-
-**Each exaggeration grows out of the one before it.**
-- Proved: it's over half as large again as its source, both in its stated size and in its plot's radius, and it has all of its source's details and one more.
-- Tested: its picture has every one of those details, in the same place and larger, and a dashed outline of each size that it grew from.
-
-**Riding toward smaller things finds the truth.**
-- Proved: there's a street from every exaggeration to its smaller source, and nothing is as small as the truth.
-- Tested: on all 999 sheets, the truth is the only place with nothing smaller next to it. A page test rides back from the sea.
-
-**Every street stays reachable.**
-- Proved: in every ride, each street and ring road in the plan is a road, and there's a way from any corner of the roads to any other. Nothing that a rider does removes a road or moves a corner, and the bicycle is always going from one corner to another that's joined to it.
-- Checked at run time: paving panics if a corner isn't where the plan puts it. All 999 sheets are tested, with every path opened.
-- Tested on all 999 sheets: no marvel's ground covers a road, and the arrow keys turn into every street from a standing start up to 30° round the ring road, on either side.
-- Tested on some sheets: no house stands on a road, guided rides arrive, the keys turn into each street at speed, ride its length and go round each ring road, and the bicycle never runs off the end of its road.
-- Tested on generated rides, with frames from 1 to 256 milliseconds long: a guided ride ends facing as it did a moment before. Being led to the stop that you're at is tested on all 999 sheets.
-
-**A second F never undoes the first.**
-- Proved: while a ride remembers that F is leading to a standing marvel, another F changes nothing. It only remembers that during a guided ride, and forgets it at any other steering. While there's a next marvel, F always leaves a guided ride under way.
-- Only tested, on generated rides: that it remembers the marvel which F chose, until the title block names it.
-
-**There's no timer, and ringing is optional.**
-- Proved: neither steering nor the passing of time changes a ride's town, its roads or its corrections.
-- Proved: drawing a frame never starts the ride again.
-- Checked by the compiler: a ride is only started by the code for loading the page, choosing a sheet, or going Back or Forward. Neither of the page's two timed waits starts one. Only the code for the keys and the buttons rings the bell, and drawing a frame never steers or rings.
-- A new timer could still call that code, and only the tests would notice.
-- Tested: the page is unchanged after half an hour in view and a day in a hidden tab, and can still be ridden. The same moves give the same ride, however late they're made, if the frames come at the same pace. Every marvel can be visited without ringing.
-
-**The bell corrects the nearby marvels.**
-- Proved: it corrects just the marvels that are in earshot, never undoes a correction, and never corrects the truth. Earshot reaches at least 58 beyond a marvel's edge and at most 154, where a house is about 24 across. The first of those supposes that the bicycle's position is finite.
-- Tested: it sounds once for each ring, unless it's muted. What it sounds like isn't tested.
-- Only tested: measuring the distance to that edge, and that earshot grows toward the suburbs.
-
-**A corrected marvel leaves a note, and a faint outline to ride through.**
-- Proved: a path goes round the middle of every corrected marvel, each of its streets leads to that, and they all stay open. In the list of revisions, each has its own marvel's note, and keeps its number.
-- Tested on all 999 sheets: the arrow keys take every path, inward and outward.
-- Tested by sampling the canvas's pixels, for all 20 marvels on one sheet of each story: the faint outlines of the marvel and its details, the dashed paths, the truth in the middle, and pencil in the note.
-- Tested on three marvels of the puddle and one of each other story: the words and the number that are written on the canvas.
-
-**The lie is always at the largest marvel still standing. You can always ride to it, and only your bell moves it.**
-- Proved: in every ride, resumed or not, the lie's marvel is standing. No standing marvel is larger, nor as large and earlier in the story. It's at the bakery just when none is standing.
-- Only tested, on all 999 sheets: that the sizes which it compares are the figures as written, so that those written alike tie.
-- Proved: steering and the passing of time leave it where it is, and so does a ring that doesn't correct its marvel. The compiler checks that only ringing and resuming call the code that moves it.
-- Proved: a correction adds one escape if it's of the lie's marvel and another is standing, and otherwise adds none. No marvel lends twice or borrows twice.
-- Proved, as above: its marvel's ring road can be reached from any corner. That L gets there is tested on some sheets, at all 21 of its places.
-- Only tested: that one ring takes its marvels by revision number, that a resumed ride has the same escapes, and what the remark, Revisions and the stamp say.
-- Only tested: it calls once for each visit, waits for a ring's remark, and is silent for half an hour after. A visit lasts until you leave earshot.
-- Tested at the Goose Emperor in ten windows, close up and on the whole sheet: the view is the same during its call and after it.
-- Tested on some sheets: it's seen to ride off along the roads, half as fast again as you could there, and arrives even if you ring on the way. It also rides to the bakery, though that's no escape.
-
-**Whatever the lie has brought, you can read the words at each stop, and see and tap every marvel on the whole sheet.**
-- A borrowed detail is just what the label named. It's sized to its new plot, and goes where it hides least. What one goose wore, the next one wears.
-- Tested for every detail on every marvel that could borrow it, by boxes round their lines: it changes nothing else, it's at least a quarter of the plot's radius across or high, and it hides at most 15% of the labeled piece and 80% of any other. A few stand behind their marvel, and are only tested to stick out.
-- Tested on all 999 sheets in ten windows, at each of the lie's stops, with the sheets taking turns at the loans: the words have their places, and the lie, the loan and the labeled piece are inside the border and clear of the panels and the call. The lie is clear of the words and the bicycle. Leaving out a street's name under it isn't tested.
-- Tested by test/chase.py, on one sheet of each story in three windows: the words that Chromium draws are whole at every stop of a chase.
-- Tested on all 999 whole sheets in ten windows: every marvel fits with any loan. The lie shows at any of its places, isn't under the stamp, and covers no marvel's middle. To keep off one, it may step up to 12 pixels from its ring road.
-- Tested on 30 sheets: at its stops, the lie is larger on the screen at each stage.
-- Tested by sampling pixels, on a few marvels: the lie is drawn, a loan is drawn and leaves an outline, and reduced motion does what it should.
-
-**Corrections last as long as the tab, unless their sheet is chosen afresh.**
-- Proved: a ride that's resumed from a saved list of corrections has just those marvels corrected.
-- Checked by the compiler: only the code for ringing writes that list, and only the code for choosing a sheet removes it.
-- Only tested: that the whole list is written and read back, in order and for the right sheet, through reloads, Back and Forward.
-- Only tested: a ring warns just when it has corrected something that couldn't be stored, and the warning fits in a range of windows.
-
-**An address never makes a correction, and never loses one that the tab has saved.**
-- Proved: moving the bicycle to an address's spot changes no correction, whatever the spot is. The bicycle is left on a road and standing still.
-- Only tested: that opening an address picks up all that the tab has saved. That matters because the next ring replaces the saved list.
-- Tested by test/history.py: a page that Chromium froze picks up what its tab saved in the meantime. Like a reload, that drops any correction that couldn't be stored.
-
-**The address keeps your place, and one Back leaves the sheet however much you ride.**
-- Checked by the compiler: only the code for choosing a sheet adds to the history through the router. test/history.py counts the entries.
-- Proved: a spot's three numbers are read back just as they were written.
-- Only tested: that those numbers put the bicycle back where it was. Where F, T or L stops, on all 999 sheets, it's at exactly that place and faces the same way to within a degree. Anywhere else, on generated rides, it's within 1.5, where a road is 18 wide.
-- Only tested: when the address is written, that the page starts from it, and that the view is there from the first frame. Which way the bicycle is drawn was only checked by eye.
-- Tested on all 999 sheets in ten windows, and by test/reload.py on one sheet of each story in four: at every stop, the label and the figure are whole under the opening words, and during the call. In a window that's 320 high, the view can be so far back that a cyclist hides most of a detail, until the opening words go.
-
-**The page can be read and used.**
-- Proved: the scale is rounded to the nearest whole number, and only a finger or the main button starts a click or a drag on the drawing.
-- Proved: the keys in the places of W, A, S and D are never tried as shortcuts, unless Ctrl, Alt or Meta is held. That they steer is only tested, on Colemak's S by test/keyboard.py.
-- Tested: each key does what its button does, the keys zoom as far as the wheel, and letting go of a key doesn't cancel a guided ride.
-- Tested on one sheet, in a range of windows from 320 by 568 up, either way round: the panels don't overlap, and don't hide a bicycle that has been ridden to an enormity.
-- Tested by test/panels.py, at font sizes from 16 to 24 in 88 such windows, with a narrow face and a wide one: the buttons are whole, no panels overlap, and no letters are smaller than at 16. The windows take turns at the stops of each story. At 24, a dialog's buttons can all be scrolled to.
-
-**When you're led to a marvel, you can read its label and its size.**
-- Where F or T stops, the view draws back if it must, to show the marvel's newest detail, its dimension line and its note. The label and the figure move to the nearest clear place. The truth at the bakery is treated the same way.
-- Where F, T or L stops, the label and the figure are whole at any zoom. A view that you've zoomed only makes room if they'd have no place. Once you've zoomed out, a marvel that you ride past is treated like any other, until you stop beside it.
-- A label keeps off the detail that it names, wherever there's room. That's tested on all 999 sheets, in the layouts below.
-- Any other marvel's label or figure is whole or left out. Its figure is also left out within 20 pixels of the label of the marvel that you're beside, which is tested at all the stops below, and on the way to them on 30 sheets. Its note can run off the screen, and is only left out where it would cover the words of the marvel that you're beside, the lie, or the details at the lie's stop.
-- Tested on all 999 sheets, at every stop, in ten windows from 320 by 568 up, with no marvel corrected and with all of them: the label and the figure have a place inside the border, clear of the panels, the remark, the bicycle, the notes and each other. This supposes wide letters, tries taller panels too in the smallest windows, and doesn't draw them.
-- Tested at the same stops, with the sheets taking turns at nine zooms from the farthest to the nearest: the label and the figure still have such a place.
-- Tested by test/labels.py, on one sheet of each story in five windows: the words that Chromium draws there are whole and at full size, and the label's leader ends in view. test/large_letters.py does the same in four windows with the font size at 24.
-- Tested on one marvel: an erased figure is faint, and no house shows through it.
-
-**The whole sheet shows every marvel, and any of them can be tapped.**
-- Tested on all 999 sheets, in ten windows from 320 by 568 up: each marvel, with its top and its ring road, is inside the border and clear of the panels, the buttons and the lie's call. The stamp may lie over it, unless that would hide the lie, and a lighthouse's or an airfield's beam may sweep under a panel.
-- Tested on one sheet of each story: the page draws with that view, and the pixel at each marvel's middle leads to it. A click that slips, or a double-click, leads to the ground that was first pressed, by mouse or by finger.
-- In this view a low window's title block keeps only its figures, and a phone's bicycle is drawn smaller.
-
-## Where things are
-
-In site/src:
-
-- **rules/** has the spread of the story, the town, its roads, the bicycle and its spot, the lie and the ride.
-- **stories/** has the words of the three rumors.
-- **art/** turns those into sketches, which are plain values, and finds a place for a borrowed detail.
-- **paint/** puts sketches on the canvas, and finds room among the panels for the view and the words. Words go through a port, so that tests can read them.
-- The files beside them are the page's state and views.
-
-The scripts in test/ drive Chromium themselves, and need Python. A page test can't press a key of another layout, change the font size or return to a frozen page, and its page measures the panels without their capital letters.
-
-The page uses Stet's look, icons, dialog, tooltips, shortcuts, gestures and data_table. It leaves out toasts, since a bell gets rung over and over, and one line that's replaced doesn't pile up over the drawing. It leaves out menus, since choosing a sheet takes a form. The view follows the bicycle, so it zooms by gestures, and not by zoomable. It tells a double-click itself, and not by gestures.Taps, whose limits can't be set and which only hears of a press that didn't slip.
+The page uses Stet's look, icons, dialog, tooltips, shortcuts, gestures and data_table. It leaves out toasts, which would pile up as the bell is rung, and menus, since choosing a sheet takes a form. It leaves out zoomable, since the view follows the bicycle. It also leaves out gestures.Taps, whose limits can't be set, and which misses a press that slipped.
